@@ -1,0 +1,14 @@
+# Notes
+
+## Open questions
+- **Is a turn that's spent on a difference a skipped routine summary?** We say no. A node sends at most one message in an interval. While it knows of a difference, or suspects one, that message is about the difference, however many matching summaries it has heard. The rule for skipping covers all its other turns.
+- **What if two nodes give an item the same version and different values?** SPEC.md doesn't say, and they would disagree forever. We let the value whose bytes sort later win everywhere.
+- **Are "enough neighbors" different neighbors?** Messages don't name their sender, so we count summaries, as Trickle does. A caller shouldn't pass a node its own broadcasts.
+
+## Rules that must always hold
+1. An item's version never decreases, and an item is never lost.
+2. The interval is never shorter or longer than the limits that I set.
+3. A mismatch returns the interval to the shortest.
+4. A routine summary is skipped exactly when the required number of matching ones was heard in that interval.
+5. Nodes that can reach each other end up with the newest of every item, even if messages are lost, and then go quiet.
+6. Nothing that a node overhears can crash it, and it never sends more than my radio can carry.
