@@ -1,0 +1,79 @@
+// A Trickle timer (RFC 6206). Time is divided into intervals, and a node gets one turn to speak in
+// each. The turn comes at a random point in the second half, so that the node listens first.
+
+import ./config { Config }
+
+pub type Timer {
+  pub readonly config: Config,
+  pub readonly start: Duration,
+  pub readonly interval: Duration,
+
+  // How long after the start the turn comes, or none once it has been taken.
+  pub readonly turn: Duration?,
+
+  // The matching summaries that were heard in this interval. It stops at the required number.
+  pub readonly matches: Int,
+}
+  claim @config.shortest_interval <= @interval <= @config.longest_interval
+  claim if @turn is some(turn) { @interval / 2 <= turn < @interval }
+  claim 0 <= @matches <= @config.redundancy
+
+pub fn Timer.new(config: Config, now: Duration, random: u64) -> Timer {
+  claim result.config == config and result.has_just_begun(config.shortest_interval, now)
+
+  begin(config, config.shortest_interval, now, random)
+}
+
+fn begin(config: Config, interval: Duration, now: Duration, random: u64) -> Timer {
+  require config.shortest_interval <= interval <= config.longest_interval
+
+  half = interval / 2
+  delay = Int(random % u64((interval - half).micros())) * 1us
+  Timer { config, start: now, interval, turn: half + delay, matches: 0 }
+}
+
+// Returns the time of the turn, or of the interval's end once the turn has been taken.
+pub fn Timer.next_event(self) -> Duration { @start + (@turn else @interval) }
+
+pub fn Timer.is_turn_due(self, now: Duration) -> Bool {
+  @turn is some(turn) and now - @start >= turn
+}
+
+pub fn Timer.has_run_out(self, now: Duration) -> Bool { now - @start >= @interval }
+
+pub fn Timer.has_heard_enough(self) -> Bool { @matches >= @config.redundancy }
+
+// Returns true once in each interval, the first time that it's called at or after the turn.
+pub fn Timer.take_turn(edit self, now: Duration) -> Bool {
+  if not @is_turn_due(now) { return false }
+  @turn = none
+  true
+}
+
+// Counts a matching summary, unless it came too late for this interval.
+pub fn Timer.count_match(edit self, now: Duration) {
+  if not @has_run_out(now) and not @has_heard_enough() { @matches += 1 }
+}
+
+// Begins the next interval if this one is over. It's twice as long, unless the node is busy.
+//
+// An interval waits for its turn to be taken, and the next one begins at `now`. So a node that
+// oversleeps loses no turn, and doesn't send a burst to catch up.
+pub fn Timer.advance(edit self, now: Duration, random: u64, is_busy: Bool) {
+  if @turn is not none or not @has_run_out(now) { return }
+
+  interval = if is_busy { @interval } else { min(@interval * 2, @config.longest_interval) }
+  self = begin(@config, interval, now, random)
+}
+
+// Returns to the shortest interval. If it's there already, the interval runs on, or else a stream
+// of mismatches could put off the turn forever.
+pub fn Timer.reset(edit self, now: Duration, random: u64) {
+  claim @interval == @config.shortest_interval
+
+  if @interval > @config.shortest_interval { self = Timer.new(@config, now, random) }
+}
+
+pub spec fn Timer.has_just_begun(self, interval: Duration, now: Duration) -> Bool {
+  @interval == interval and @start == now and @matches == 0 and @turn is not none
+}
