@@ -1,0 +1,103 @@
+// The items that a node holds, in order of key, and the hashes that nodes compare them by.
+
+import siphash
+
+pub data Item { key: u32, version: u32, value: List<u8> }
+
+// Whether this item should replace another with the same key. Two nodes may publish the same
+// version at once, so a tie goes to the value that sorts later.
+pub fn Item.supersedes(self, other: Item) -> Bool {
+  @version > other.version or (@version == other.version and @value > other.value)
+}
+
+// The keys from first to last, including both.
+pub data Span { first: u32, last: u32 } where first <= last
+
+pub const last_key: u32 = 0xffff_ffff
+pub const all_keys = Span { first: 0, last: last_key }
+
+pub fn Span.has(self, key: u32) -> Bool { @first <= key <= @last }
+
+// Each item's fingerprint is kept, so that hashing a span doesn't have to read the values.
+pub type Store { pub readonly items: List<Item> = [], fingerprints: List<u64> = [] }
+  claim every i in 0..@items.size {
+    every j in 0..i { @items[j].key < @items[i].key }
+  }
+  claim @fingerprints.size == @items.size
+
+// Returns where the item with this key is, or where it would go.
+pub fn Store.position(self, key: u32) -> Size {
+  claim result <= @items.size
+  claim every i, item in @items { (i < result) == (item.key < key) }
+
+  @items.partition_point(item => item.key < key)
+}
+
+// Returns the positions of the items in a span, from the first to one past the last.
+pub fn Store.positions(self, span: Span) -> (Size, Size) {
+  claim result.0 <= result.1 <= @items.size
+  claim every i, item in @items { (result.0 <= i < result.1) == span.has(item.key) }
+
+  (@position(span.first), @items.partition_point(item => item.key <= span.last))
+}
+
+pub fn Store.find(self, key: u32) -> Size? {
+  claim if result is some(at) {
+    at < @items.size and @items[at].key == key
+  } else {
+    every item in @items { item.key != key }
+  }
+
+  at = @position(key)
+  if at < @items.size and @items[at].key == key { at } else { none }
+}
+
+pub fn Store.get(self, key: u32) -> read Item? { @items[try @find(key)] }
+
+// Keeps the item if its key is new or it supersedes the one that's held, and says whether it did.
+pub fn Store.merge(edit self, item: Item) -> Bool {
+  claim result == ((old self).get(item.key) is not some(held) or item.supersedes(held))
+  claim if result { @get(item.key) == item } else { identical(self, old self) }
+  claim every other: u32 { other == item.key or @get(other) == (old self).get(other) }
+
+  if @find(item.key) is some(at) {
+    if not item.supersedes(@items[at]) { return false }
+    @items[at] = item
+    @fingerprints[at] = fingerprint(item)
+  } else {
+    place = @position(item.key)
+    @items.insert(place, item)
+    @fingerprints.insert(place, fingerprint(item))
+  }
+
+  true
+}
+
+// Hashes the items in a span. Each message has a salt of its own, so two hashes that collide by
+// chance won't hide a difference for long.
+pub fn Store.hash(self, span: Span, salt: u16) -> u32 {
+  (start, end) = @positions(span)
+  var sum: u32 = 0
+  for each in @fingerprints[start..end] { sum = sum +% salted(each, salt) }
+  sum
+}
+
+// A short hash of the item at a position, which tells apart two values that share a version.
+pub fn Store.tag(self, at: Size, salt: u16) -> u16 {
+  require at < @items.size
+
+  u16.wrap(salted(@fingerprints[at], salt))
+}
+
+// Every node has to get the same answer, so SipHash's key isn't a secret here.
+fn fingerprint(item: Item) -> u64 {
+  siphash.siphash13([0; 16], (u64(item.key) << 32) | u64(item.version), item.value)
+}
+
+// This is SplitMix64, started at the fingerprint and run for as many steps as the salt says.
+fn salted(fingerprint: u64, salt: u16) -> u32 {
+  var mixed = fingerprint +% u64(salt) *% 0x9e37_79b9_7f4a_7c15
+  mixed = (mixed ^ (mixed >> 30)) *% 0xbf58_476d_1ce4_e5b9
+  mixed = (mixed ^ (mixed >> 27)) *% 0x94d0_49bb_1331_11eb
+  u32.wrap(mixed ^ (mixed >> 31))
+}
