@@ -2,7 +2,8 @@
 
 import siphash
 
-pub data Item { key: u32, version: u32, value: List<u8> }
+// A message has two bytes for a value's size.
+pub data Item { key: u32, version: u32, value: List<u8> } where value.size <= 0xffff
 
 // Whether this item should replace another with the same key. Two nodes may publish the same
 // version at once, so a tie goes to the value that sorts later.

@@ -1,0 +1,167 @@
+// What nodes say to each other, and its form on the air.
+//
+// A message begins with a byte for its kind. Numbers are big-endian, and these are their sizes in
+// bytes. What's in brackets repeats until the message ends.
+//
+//     1  routine    salt 2, hash 4
+//     2  summary    salt 2, first key 4, [last key 4, hash 4]
+//     3  versions   salt 2, first key 4, last key 4, [key 4, version 4, tag 2]
+//     4  items      [key 4, version 4, size 2, value]
+
+import cursor { Cursor }
+import ./store { Item, Span }
+
+pub type Message = routine(Routine) | summary(Summary) | versions(VersionList) | items(List<Item>)
+
+// The routine summary, which is one hash of everything that the sender holds.
+pub data Routine { salt: u16, hash: u32 }
+
+// A range of keys, split into parts that each have a hash.
+pub data Summary { salt: u16, parts: List<Part> } where are_consecutive(parts)
+pub data Part { span: Span, hash: u32 }
+
+// Every item that the sender holds in a span, so a key that's left out is one that it lacks.
+pub data VersionList { salt: u16, span: Span, entries: List<Entry> }
+  where are_in_order(entries, span)
+
+pub data Entry { key: u32, version: u32, tag: u16 }
+
+// The bytes weren't written by Message.encode, or were damaged on the way.
+pub data Malformed {}
+
+Malformed is Shown {
+  fn text(self) -> Text { "the bytes aren't a valid message" }
+}
+
+pub const routine_size = 7
+pub const summary_header_size = 7
+pub const part_size = 8
+pub const versions_header_size = 11
+pub const entry_size = 10
+pub const items_header_size = 1
+pub const item_header_size = 10
+
+fn are_consecutive(parts: [Part]) -> Bool {
+  parts.size > 0
+    and every i in 1..parts.size { Int(parts[i].span.first) == Int(parts[i - 1].span.last) + 1 }
+}
+
+fn are_in_order(entries: [Entry], span: Span) -> Bool {
+  (entries.all(entry => span.has(entry.key)))
+    and every i in 1..entries.size { entries[i - 1].key < entries[i].key }
+}
+
+// Returns the bytes to broadcast.
+pub fn Message.encode(self) -> List<u8> {
+  claim result.size == @size()
+
+  var out = List<u8>()
+  match self {
+    :routine(routine) => {
+      out.push(1)
+      out.put_be16(routine.salt)
+      out.put_be32(routine.hash)
+    }
+    :summary(summary) => {
+      out.push(2)
+      out.put_be16(summary.salt)
+      out.put_be32(summary.parts[0].span.first)
+      for part in summary.parts {
+        out.put_be32(part.span.last)
+        out.put_be32(part.hash)
+      }
+    }
+    :versions(list) => {
+      out.push(3)
+      out.put_be16(list.salt)
+      out.put_be32(list.span.first)
+      out.put_be32(list.span.last)
+      for entry in list.entries {
+        out.put_be32(entry.key)
+        out.put_be32(entry.version)
+        out.put_be16(entry.tag)
+      }
+    }
+    :items(items) => {
+      out.push(4)
+      for item in items {
+        out.put_be32(item.key)
+        out.put_be32(item.version)
+        out.put_be16(u16(item.value.size))
+        out.extend(item.value)
+      }
+    }
+  }
+
+  out
+}
+
+// The number of bytes that a message takes on the air.
+pub spec fn Message.size(self) -> Int {
+  match self {
+    :routine(_) => routine_size
+    :summary(summary) => summary_header_size + summary.parts.size * part_size
+    :versions(list) => versions_header_size + list.entries.size * entry_size
+    :items(items) => items_header_size + items.sum(item => item_header_size + item.value.size)
+  }
+}
+
+// Reads a message that was overheard.
+pub fn decode(bytes: [u8]) -> Message fails Malformed {
+  var input = cursor.new(bytes)
+  message = read_message(edit input) catch _ { fail Malformed {} }
+  if not input.is_at_end() { fail Malformed {} }
+  message
+}
+
+fn read_message(edit input: Cursor) -> Message {
+  match input.u8() {
+    1 => :routine(Routine { salt: input.be16(), hash: input.be32() })
+    2 => :summary(read_summary(edit input))
+    3 => :versions(read_versions(edit input))
+    4 => :items(read_items(edit input))
+    else => fail Malformed {}
+  }
+}
+
+fn read_summary(edit input: Cursor) -> Summary {
+  salt = input.be16()
+  var first = Int(input.be32()), parts = List<Part>()
+  while not input.is_at_end() {
+    span = checked_span(first, input.be32())
+    parts.push(Part { span, hash: input.be32() })
+    first = Int(span.last) + 1
+  }
+
+  if not are_consecutive(parts) { fail Malformed {} }
+  Summary { salt, parts }
+}
+
+fn read_versions(edit input: Cursor) -> VersionList {
+  salt = input.be16()
+  span = checked_span(input.be32(), input.be32())
+  var entries = List<Entry>()
+  while not input.is_at_end() {
+    entries.push(Entry { key: input.be32(), version: input.be32(), tag: input.be16() })
+  }
+
+  if not are_in_order(entries, span) { fail Malformed {} }
+  VersionList { salt, span, entries }
+}
+
+fn read_items(edit input: Cursor) -> List<Item> {
+  var items = List<Item>()
+  while not input.is_at_end() {
+    key = input.be32()
+    version = input.be32()
+    size = input.be16()
+    items.push(Item { key, version, value: input.bytes(size) })
+  }
+
+  items
+}
+
+fn checked_span(first: Int, last: u32) -> Span {
+  if not (0 <= first <= last) { fail Malformed {} }
+  Span { first: u32(first), last }
+}
