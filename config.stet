@@ -1,5 +1,9 @@
 // What a node's owner chooses. Every node of a network should be given the same.
 
+// A smaller message couldn't split a range three ways or list two versions, and a search could then
+// go round in circles. The largest is what the format's two bytes for a size can count.
+pub type MessageSize = Int where 31 <= it <= 0xffff
+
 pub data Config {
   // The interval after a mismatch. Make it long enough for several messages to be sent and heard.
   shortest_interval: Duration = 1s,
@@ -9,4 +13,7 @@ pub data Config {
 
   // How many matching summaries a node has to hear in an interval to skip its own.
   redundancy: Int = 2,
+
+  // The most bytes that the radio can send at once. An item's value has to be 11 bytes smaller.
+  max_message_size: MessageSize = 100,
 } where 0s < shortest_interval <= longest_interval and redundancy >= 1

@@ -20,11 +20,13 @@ pub const all_keys = Span { first: 0, last: last_key }
 pub fn Span.has(self, key: u32) -> Bool { @first <= key <= @last }
 
 // Each item's fingerprint is kept, so that hashing a span doesn't have to read the values.
-pub type Store { pub readonly items: List<Item> = [], fingerprints: List<u64> = [] }
+pub type Store { pub readonly items: List<Item>, fingerprints: List<u64> }
   claim every i in 0..@items.size {
     every j in 0..i { @items[j].key < @items[i].key }
   }
   claim @fingerprints.size == @items.size
+
+pub fn Store.new() -> Store { Store { items: [], fingerprints: [] } }
 
 // Returns where the item with this key is, or where it would go.
 pub fn Store.position(self, key: u32) -> Size {

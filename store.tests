@@ -3,7 +3,7 @@ fn item(key: u32, version: u32, value: Str) -> Item {
 }
 
 fn store_of(items: [Item]) -> Store {
-  var store = Store {}
+  var store = Store.new()
   for each in items { _ = store.merge(each) }
   store
 }

@@ -1,0 +1,157 @@
+import ./store { all_keys }
+
+const limits = Config { shortest_interval: 1s, longest_interval: 8s, redundancy: 2 }
+
+fn item(key: u32, version: u32, value: Str) -> Item {
+  Item { key, version, value: copy value.bytes }
+}
+
+// Polls up to the node's next turn, and returns what it said there.
+fn Node.next_turn(edit self) -> Message? {
+  if @timer.turn is none { expect @poll(@next_poll(), 1) is none }
+  @poll(@next_poll(), 2)
+}
+
+// Returns a node that's at the start of its longest interval, with nothing to follow up.
+fn quiet_node(items: [Item], config: Config = limits) -> Node {
+  var node = Node.new(config, 0s, 0)
+  for each in items { _ = node.offer(each, 0s, 0) }
+  while node.interval() < config.longest_interval { _ = node.poll(node.next_poll(), 0) }
+  node
+}
+
+// Hears a message at the start of the current interval.
+fn Node.overhear(edit self, message: Message) -> List<Item> { @hear(message, @timer.start, 3) }
+
+fn routine_of(items: [Item]) -> Message {
+  quiet_node(items).next_turn() else panic("a lone node always speaks")
+}
+
+test "a lone node sends one routine summary in each of its lengthening intervals" {
+  var node = Node.new(limits, 0s, 0)
+  for interval in [1s, 2s, 4s, 8s, 8s] {
+    expect node.next_turn() is some(:routine(_))
+    expect node.interval() == interval
+  }
+}
+
+test "a routine summary is skipped exactly when enough matching ones were heard" {
+  redundancy = each(1..4)
+  heard = each(0..5)
+  items = [item(1, 1, "a")]
+  var node = quiet_node(items, Config { ..limits, redundancy })
+  for _ in 0..heard { _ = node.overhear(routine_of(items)) }
+  expect (node.next_turn() is none) == (heard >= redundancy)
+  expect node.interval() == 8s
+
+  // They don't count in the next interval.
+  expect node.next_turn() is some(:routine(_))
+}
+
+test "a summary counts for the interval that it's heard in, even if the poll is late" {
+  var node = quiet_node([], Config { ..limits, redundancy: 1 })
+  _ = node.next_turn()
+  _ = node.hear(routine_of([]), node.next_poll() + 1ms, 0)
+  expect node.next_turn() is none
+}
+
+test "matching items don't count as summaries" {
+  var node = quiet_node([item(1, 1, "a")])
+  for _ in 0..5 { _ = node.overhear(:items([item(1, 1, "a")])) }
+  expect node.interval() == 8s and node.next_turn() is some(:routine(_))
+}
+
+test "a mismatch of any kind returns the interval to the shortest" {
+  var node = quiet_node([item(1, 2, "m")])
+  message: Message = each(
+    routine_of([item(1, 3, "m")]),
+    :versions(VersionList { salt: 0, span: all_keys, entries: [] }),
+    :items([item(1, 1, "m")]),
+    :items([item(1, 3, "m")]),
+    :items([item(1, 2, "a")]),
+    :items([item(2, 1, "m")]),
+  )
+
+  now = node.timer.start + 3s
+  _ = node.hear(message, now, 0)
+  expect node.interval() == 1s and now + 500ms <= node.next_poll() < now + 1s
+}
+
+test "what's published is sent at once, with the next version" {
+  var node = quiet_node([item(1, 4, "a")])
+  now = node.timer.start
+  expect node.publish(1, "b", now, 0) == 5
+  expect node.publish(2, "c", now, 0) == 1
+  expect node.interval() == 1s
+  expect node.next_turn() == :items([item(1, 5, "b"), item(2, 1, "c")])
+  expect node.next_turn() is some(:routine(_))
+}
+
+test "an offer of old news changes nothing" {
+  before = quiet_node([item(1, 4, "a")])
+  var node = copy before
+  expect not node.offer(each(item(1, 4, "a"), item(1, 3, "z")), 1h, 0)
+  expect node == before
+}
+
+test "news is reported once, and passed on" {
+  var node = quiet_node([item(1, 1, "a")])
+  expect node.overhear(:items([item(1, 2, "b")])) == [item(1, 2, "b")]
+  expect node.next_turn() == :items([item(1, 2, "b")])
+  expect node.overhear(:items([item(1, 2, "b")])) == []
+}
+
+test "news isn't passed on once another node has done that" {
+  var node = quiet_node([])
+  for _ in 0..2 { _ = node.overhear(:items([item(1, 2, "b")])) }
+  expect node.is_settled()
+}
+
+test "a stale item is answered with the newer one, however many neighbors agree" {
+  items = [item(1, 2, "b")]
+  var node = quiet_node(items)
+  expect node.overhear(:items([item(1, 1, "z")])) == []
+  for _ in 0..5 { _ = node.overhear(routine_of(items)) }
+  expect node.next_turn() == :items(copy items)
+}
+
+test "a version list is answered with the items that are stale, tied or missing in it" {
+  var node = quiet_node([item(1, 2, "a"), item(2, 2, "b"), item(3, 2, "c"), item(4, 2, "d")])
+  other = quiet_node([item(1, 1, "a"), item(2, 2, "b"), item(3, 2, "x")])
+  entries = List.filled_by(3, at => Entry {
+    key: other.items()[at].key,
+    version: other.items()[at].version,
+    tag: other.replica.store.tag(at, 9),
+  })
+
+  _ = node.overhear(:versions(VersionList { salt: 9, span: all_keys, entries }))
+  expect node.next_turn() == :items([item(1, 2, "a"), item(3, 2, "c"), item(4, 2, "d")])
+}
+
+test "items that don't fit in one message wait their turn, at the shortest interval" {
+  var node = quiet_node([])
+  for key in [9, 3, 5] {
+    _ = node.publish(u32(key), "x".repeat(89), node.timer.start, 0)
+  }
+
+  for key in [9, 3, 5] {
+    expect node.next_turn() == :items([item(u32(key), 1, "x".repeat(89))])
+    expect node.interval() == 1s
+  }
+}
+
+test "a value that's too large for a message is refused, wherever it comes from" {
+  before = quiet_node([])
+  var node = copy before
+  large = item(7, 1, "x".repeat(90))
+  expect node.publish(7, large.value, 1h, 0) fails TooLarge { key: 7, size: 90, limit: 89 }
+  expect node.offer(large, 1h, 0) fails TooLarge { .. }
+  expect node.hear(:items([item(1, 1, "a"), large]), 1h, 0) fails TooLarge { .. }
+  expect node == before
+}
+
+test "a version doesn't wrap around" {
+  var node = quiet_node([item(1, 0xffff_ffff, "a")])
+  expect node.publish(1, "b", 1h, 0) fails OutOfVersions { key: 1 }
+  expect node.get(1) == item(1, 0xffff_ffff, "a")
+}
