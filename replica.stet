@@ -2,7 +2,8 @@
 // and the timer decides when.
 
 import ./config { MessageSize }
-import ./messages { Entry, Message, Routine, VersionList }
+import ./estimates { Estimates }
+import ./messages { Entry, Message, Part, Routine, Summary, VersionList }
 import ./store { Item, Span, Store, all_keys }
 
 pub type Replica {
@@ -11,6 +12,8 @@ pub type Replica {
 
   // The keys of the items that a neighbor may be waiting for, with the longest wait first.
   owed: Set<u32> = Set(),
+
+  estimates: Estimates = Estimates.new(1),
 }
 
 pub fn Replica.new(max_message_size: MessageSize) -> Replica { Replica { max_message_size } }
@@ -20,13 +23,17 @@ pub fn Replica.max_value_size(self) -> Int {
 }
 
 // Whether there's no difference to follow up.
-pub fn Replica.is_settled(self) -> Bool { @owed.is_empty() }
+pub fn Replica.is_settled(self) -> Bool { @owed.is_empty() and @estimates.is_clear() }
 
 // Keeps an item if it's news, and says whether it was. News is passed on.
 pub fn Replica.adopt(edit self, item: Item) -> Bool {
   require item.value.size <= @max_value_size()
 
   if not @store.merge(item) { return false }
+
+  slot = @store.slot_of(item.key)
+  if @store.slot_count() > @estimates.odds.size { @estimates.add_slot(slot) }
+  @estimates.clear(slot, slot + 1)
   _ = @owed.add(item.key)
   true
 }
@@ -49,8 +56,16 @@ pub fn Replica.hear(edit self, message: Message, edit adopted: List<Item>) -> Bo
   }
 }
 
-fn Replica.hear_hash(self, span: Span, salt: u16, hash: u32) -> Bool {
-  @store.hash(span, salt) != hash
+fn Replica.hear_hash(edit self, span: Span, salt: u16, hash: u32) -> Bool {
+  if @store.hash(span, salt) != hash {
+    @suspect(span)
+    return true
+  }
+
+  // This only makes a difference less likely, since it may be with another neighbor.
+  (start, end) = @store.slots_within(span)
+  @estimates.fade(start, end, @part_capacity())
+  false
 }
 
 fn Replica.hear_versions(edit self, list: VersionList) -> Bool {
@@ -60,7 +75,22 @@ fn Replica.hear_versions(edit self, list: VersionList) -> Bool {
     if is_needed(entry, theirs.get(entry.key)) { _ = @owed.add(entry.key) }
   }
 
+  // The list has told every neighbor as much as this node's own would. All that's left to suspect
+  // is what the sender has and this node needs, and listing those slots asks for it.
+  (start, end) = @store.slots_within(list.span)
+  @estimates.clear(start, end)
+  for entry in list.entries {
+    if @store.get(entry.key) is not some(held) or held.version < entry.version {
+      @suspect(Span { first: entry.key, last: entry.key })
+    }
+  }
+
   ours != list.entries
+}
+
+fn Replica.suspect(edit self, span: Span) {
+  (start, end) = @store.slots_touching(span)
+  @estimates.suspect(start, end)
 }
 
 // Whether a node that holds `theirs` should be sent `ours`. A tag doesn't say which of two values
@@ -87,8 +117,23 @@ fn Replica.hear_items(edit self, items: [Item], edit adopted: List<Item>) -> Boo
 }
 
 // Returns the next message about a difference, or none if there's none to follow up.
-pub fn Replica.next_repair(edit self) -> Message? {
-  if @owed.is_empty() { none } else { @send_owed() }
+//
+// The more that's known, the more exact the message is. It's the items themselves if a neighbor
+// needs them, a list of versions if the suspects fit in one, and otherwise a summary that splits
+// them into parts.
+pub fn Replica.next_repair(edit self, salt: u16) -> Message? {
+  if not @owed.is_empty() { return @send_owed() }
+
+  (start, end) = try @estimates.next_search(@entry_capacity())
+
+  // It's now a neighbor's move. If this message is lost, a broader one follows.
+  @estimates.fade(start, end, @part_capacity())
+  if end - start <= @entry_capacity() {
+    span = @store.span_of(start, end)
+    :versions(VersionList { salt, span, entries: @entries(span, salt) })
+  } else {
+    :summary(@summarize(start, end, salt))
+  }
 }
 
 pub fn Replica.routine_summary(self, salt: u16) -> Routine {
@@ -109,6 +154,27 @@ fn Replica.send_owed(edit self) -> Message {
   sent = Set.of(items.map(item => item.key))
   @owed.retain(key => not sent.has(key))
   :items(items)
+}
+
+// Splits some slots as evenly as it can, into as many parts as fit in a message.
+fn Replica.summarize(self, start: Size, end: Size, salt: u16) -> Summary {
+  var parts = List<Part>(), at = start
+  for parts_left in reverse 1..=min(@part_capacity(), end - start) {
+    next = at + (end - at) / parts_left
+    span = @store.span_of(at, next)
+    parts.push(Part { span, hash: @store.hash(span, salt) })
+    at = next
+  }
+
+  Summary { salt, parts }
+}
+
+fn Replica.part_capacity(self) -> u16 {
+  u16((@max_message_size - messages.summary_header_size) / messages.part_size)
+}
+
+fn Replica.entry_capacity(self) -> u16 {
+  u16((@max_message_size - messages.versions_header_size) / messages.entry_size)
 }
 
 fn Replica.entries(self, span: Span, salt: u16) -> List<Entry> {

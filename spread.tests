@@ -155,3 +155,54 @@ test "a version doesn't wrap around" {
   expect node.publish(1, "b", 1h, 0) fails OutOfVersions { key: 1 }
   expect node.get(1) == item(1, 0xffff_ffff, "a")
 }
+
+// Returns items with the keys 0, 10, 20 and so on.
+fn many_items(count: Size) -> List<Item> { List.filled_by(count, at => item(u32(at * 10), 1, "a")) }
+
+// Has two nodes take turns, the first one first, and returns what they say until one sends items.
+fn dialogue(first: Node, second: Node) -> List<Message> {
+  var speaker = copy first, listener = copy second, said = List<Message>()
+  while said.last() is not some(:items(_)) and said.size < 20 {
+    message = speaker.next_turn() else panic("nobody has agreed with it")
+    _ = listener.overhear(message)
+    said.push(message)
+    swap(edit speaker, edit listener)
+  }
+
+  said
+}
+
+test "one difference in 1,000 items is narrowed down by summaries, then a list, then the item" {
+  stale = quiet_node(many_items(1000))
+  fresh = quiet_node(many_items(1000) + [item(7770, 2, "b")])
+  said = dialogue(fresh, stale)
+
+  // A summary has 11 parts, so the suspects go from 1,000 to 91 to 8.
+  expect said is [:routine(_), :summary(_), :summary(_), :versions(_), _]
+  expect said.last() == :items([item(7770, 2, "b")])
+}
+
+test "a few items are listed without any summary in between" {
+  stale = quiet_node(many_items(8))
+  fresh = quiet_node(many_items(8) + [item(30, 2, "b")])
+  expect dialogue(fresh, stale) is [:routine(_), :versions(_), :items(_)]
+}
+
+test "a node asks for a key that it has never heard of, by a list that leaves it out" {
+  news = item(each(5, 15, 0xffff_ffff), 1, "b")
+  said = dialogue(quiet_node(many_items(3)), quiet_node(many_items(3) + [news]))
+  expect said is [:routine(_), :versions(_), :versions(_), _]
+  expect said.last() == :items([news])
+}
+
+test "an empty node is sent everything" {
+  expect dialogue(quiet_node(many_items(3)), quiet_node([])).last() == :items(many_items(3))
+}
+
+test "a node doesn't repeat a search that a neighbor has just made" {
+  var first = quiet_node(many_items(each(5, 200)))
+  _ = first.overhear(routine_of([]))
+  var second = copy first
+  _ = second.overhear(first.next_turn() else panic("it has a suspicion"))
+  expect second.is_settled()
+}

@@ -76,6 +76,37 @@ pub fn Store.merge(edit self, item: Item) -> Bool {
   true
 }
 
+// The keys are divided into slots, so that a node can also suspect the keys that it lacks. An
+// item's slot has its key and the unused keys below it, and the last slot runs on to the last key.
+// An empty store has one slot.
+pub fn Store.slot_count(self) -> Size { max(@items.size, 1) }
+
+pub fn Store.slot_of(self, key: u32) -> Size { min(@position(key), @slot_count() - 1) }
+
+// Returns the keys of the slots from start up to end.
+pub fn Store.span_of(self, start: Size, end: Size) -> Span {
+  require start < end <= @slot_count()
+
+  Span {
+    first: if start == 0 { 0 } else { @items[start - 1].key + 1 },
+    last: if end == @slot_count() { last_key } else { @items[end - 1].key },
+  }
+}
+
+// Returns the slots that have any key in a span.
+pub fn Store.slots_touching(self, span: Span) -> (Size, Size) {
+  (@slot_of(span.first), @slot_of(span.last) + 1)
+}
+
+// Returns the slots that have all their keys in a span, which may be none.
+pub fn Store.slots_within(self, span: Span) -> (Size, Size) {
+  (start, end) = @slots_touching(span)
+  outer = @span_of(start, end)
+  inner_start = if outer.first < span.first { start + 1 } else { start }
+  inner_end = if outer.last > span.last { end - 1 } else { end }
+  (inner_start, max(inner_start, inner_end))
+}
+
 // Hashes the items in a span. Each message has a salt of its own, so two hashes that collide by
 // chance won't hide a difference for long.
 pub fn Store.hash(self, span: Span, salt: u16) -> u32 {

@@ -29,6 +29,18 @@ test "a span includes both its ends" {
   expect store.positions(Span { first: 6, last: 8 }) == (2, 2)
 }
 
+test "slots cover every key" {
+  expect Store.new().span_of(0, 1) == all_keys
+  store = store_of([item(10, 1, ""), item(20, 1, ""), item(30, 1, "")])
+  expect store.span_of(0, 1) == Span { first: 0, last: 10 }
+  expect store.span_of(1, 2) == Span { first: 11, last: 20 }
+  expect store.span_of(2, 3) == Span { first: 21, last: last_key }
+  expect store.slots_touching(Span { first: 10, last: 21 }) == (0, 3)
+  expect store.slots_within(Span { first: 10, last: 21 }) == (1, 2)
+  expect store.slots_within(Span { first: 12, last: 15 }) == (2, 2)
+  expect store.slots_within(all_keys) == (0, 3)
+}
+
 // There are few of each, so that keys and versions often clash.
 type Few = u8 where it < 3
 
