@@ -9,6 +9,7 @@
 //     4  items      [key 4, version 4, size 2, value]
 
 import cursor { Cursor }
+import ./config { MessageSize }
 import ./store { Item, Span }
 
 pub type Message = routine(Routine) | summary(Summary) | versions(VersionList) | items(List<Item>)
@@ -40,6 +41,11 @@ pub const versions_header_size = 11
 pub const entry_size = 10
 pub const items_header_size = 1
 pub const item_header_size = 10
+
+// The largest value that fits in a message by itself.
+pub fn max_value_size(message_size: MessageSize) -> Int {
+  message_size - items_header_size - item_header_size
+}
 
 fn are_consecutive(parts: [Part]) -> Bool {
   parts.size > 0

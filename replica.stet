@@ -8,18 +8,17 @@ import ./store { Item, Span, Store, all_keys }
 
 pub type Replica {
   pub readonly max_message_size: MessageSize,
-  pub readonly store: Store = Store.new(),
+  pub readonly store: Store,
 
   // The keys of the items that a neighbor may be waiting for, with the longest wait first.
-  owed: Set<u32> = Set(),
+  owed: Set<u32>,
 
-  estimates: Estimates = Estimates.new(1),
+  estimates: Estimates,
 }
 
-pub fn Replica.new(max_message_size: MessageSize) -> Replica { Replica { max_message_size } }
-
-pub fn Replica.max_value_size(self) -> Int {
-  @max_message_size - messages.items_header_size - messages.item_header_size
+pub fn Replica.new(max_message_size: MessageSize, take store: Store) -> Replica {
+  estimates = Estimates.new(store.slot_count())
+  Replica { max_message_size, store, owed: Set(), estimates }
 }
 
 // Whether there's no difference to follow up.
@@ -27,7 +26,7 @@ pub fn Replica.is_settled(self) -> Bool { @owed.is_empty() and @estimates.is_cle
 
 // Keeps an item if it's news, and says whether it was. News is passed on.
 pub fn Replica.adopt(edit self, item: Item) -> Bool {
-  require item.value.size <= @max_value_size()
+  require item.value.size <= messages.max_value_size(@max_message_size)
 
   if not @store.merge(item) { return false }
 

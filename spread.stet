@@ -12,7 +12,7 @@ import random
 import ./config as configs
 import ./messages
 import ./replica { Replica }
-import ./store
+import ./store { Store }
 import ./timer { Timer }
 
 pub type Config = configs.Config
@@ -52,8 +52,26 @@ pub fn decode(bytes: [u8]) -> Message fails Malformed { messages.decode(bytes) }
 
 // Starts a node that holds nothing.
 pub fn Node.new(config: Config, now: Duration, entropy: u64) -> Node {
+  start(config, Store.new(), now, entropy)
+}
+
+// Starts a node with the items that it saved before a restart, in any order. They aren't news, so
+// they're only sent to a neighbor that turns out to need them.
+pub fn Node.restore(config: Config, saved: [Item], now: Duration, entropy: u64) -> Node
+    fails TooLarge {
+  var held = Store.new()
+  for item in saved {
+    check_size(config, item.key, item.value)
+    _ = held.merge(item)
+  }
+
+  start(config, held, now, entropy)
+}
+
+fn start(config: Config, take held: Store, now: Duration, entropy: u64) -> Node {
   var rng = random.new(entropy)
-  Node { replica: Replica.new(config.max_message_size), timer: Timer.new(config, now, rng.next()) }
+  timer = Timer.new(config, now, rng.next())
+  Node { replica: Replica.new(config.max_message_size, held), timer }
 }
 
 pub fn Node.get(self, key: u32) -> read Item? { @replica.store.get(key) }
@@ -73,7 +91,7 @@ pub fn Node.next_poll(self) -> Duration { @timer.next_event() }
 // Gives an item a new value, and returns its version, which is 1 more than the one that was held.
 pub fn Node.publish(edit self, key: u32, value: [u8], now: Duration, entropy: u64) -> u32
     fails OutOfVersions | TooLarge {
-  @check_size(key, value)
+  check_size(@timer.config, key, value)
   version = (@get(key)?.version else 0).checked_add(1) else fail OutOfVersions { key }
   _ = @offer(Item { key, version, value }, now, entropy)
   version
@@ -82,7 +100,7 @@ pub fn Node.publish(edit self, key: u32, value: [u8], now: Duration, entropy: u6
 // Spreads an item whose version you chose. Returns false, and does nothing, if the node already
 // holds that item or a newer one.
 pub fn Node.offer(edit self, item: Item, now: Duration, entropy: u64) -> Bool fails TooLarge {
-  @check_size(item.key, item.value)
+  check_size(@timer.config, item.key, item.value)
   if not @replica.adopt(item) { return false }
 
   var rng = random.new(entropy)
@@ -96,7 +114,7 @@ pub fn Node.hear(edit self, message: Message, now: Duration, entropy: u64) -> Li
     fails TooLarge {
   // The node couldn't pass such an item on.
   if message is :items(items) {
-    for item in items { @check_size(item.key, item.value) }
+    for item in items { check_size(@timer.config, item.key, item.value) }
   }
 
   var rng = random.new(entropy), adopted = List<Item>()
@@ -123,7 +141,7 @@ fn Node.speak(edit self, salt: u16) -> Message? {
   if @timer.has_heard_enough() { none } else { :routine(@replica.routine_summary(salt)) }
 }
 
-fn Node.check_size(self, key: u32, value: [u8]) {
-  limit = @replica.max_value_size()
+fn check_size(config: Config, key: u32, value: [u8]) {
+  limit = messages.max_value_size(config.max_message_size)
   if value.size > limit { fail TooLarge { key, size: value.size, limit } }
 }

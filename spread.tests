@@ -14,8 +14,7 @@ fn Node.next_turn(edit self) -> Message? {
 
 // Returns a node that's at the start of its longest interval, with nothing to follow up.
 fn quiet_node(items: [Item], config: Config = limits) -> Node {
-  var node = Node.new(config, 0s, 0)
-  for each in items { _ = node.offer(each, 0s, 0) }
+  var node = Node.restore(config, items, 0s, 0)
   while node.interval() < config.longest_interval { _ = node.poll(node.next_poll(), 0) }
   node
 }
@@ -87,6 +86,12 @@ test "what's published is sent at once, with the next version" {
   expect node.next_turn() is some(:routine(_))
 }
 
+test "a restored node keeps the newest of what it saved, and doesn't announce it" {
+  var node = Node.restore(limits, [item(5, 1, "a"), item(2, 3, "c"), item(2, 2, "b")], 0s, 0)
+  expect node.items() == [item(2, 3, "c"), item(5, 1, "a")]
+  expect node.next_turn() is some(:routine(_))
+}
+
 test "an offer of old news changes nothing" {
   before = quiet_node([item(1, 4, "a")])
   var node = copy before
@@ -145,6 +150,7 @@ test "a value that's too large for a message is refused, wherever it comes from"
   var node = copy before
   large = item(7, 1, "x".repeat(90))
   expect node.publish(7, large.value, 1h, 0) fails TooLarge { key: 7, size: 90, limit: 89 }
+  expect Node.restore(limits, [large], 1h, 0) fails TooLarge { .. }
   expect node.offer(large, 1h, 0) fails TooLarge { .. }
   expect node.hear(:items([item(1, 1, "a"), large]), 1h, 0) fails TooLarge { .. }
   expect node == before
