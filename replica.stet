@@ -129,6 +129,8 @@ pub fn Replica.next_repair(edit self, salt: u16) -> Message? {
   @estimates.fade(start, end, @part_capacity())
   if end - start <= @entry_capacity() {
     span = @store.span_of(start, end)
+
+    // allow(slow-guard): the guard only reads one message's entries.
     :versions(VersionList { salt, span, entries: @entries(span, salt) })
   } else {
     :summary(@summarize(start, end, salt))

@@ -1,0 +1,127 @@
+// Whole networks, which use the package as a program would, and pass each other bytes.
+
+import random
+import spread { Config, Item }
+import ../demo/network { Layout, Network, Traffic }
+
+const limits = Config { shortest_interval: 1s, longest_interval: 64s, redundancy: 2 }
+
+fn item(key: Int, version: u32, value: Str = "a") -> Item {
+  Item { key: u32(key), version, value: copy value.bytes }
+}
+
+fn many_items(count: Size) -> List<Item> { List.filled_by(count, at => item(at * 10, 1)) }
+
+// Returns a network whose nodes agree, and have reached the longest interval.
+fn quiet_network(layout: Layout, node_count: Size, items: List<Item>, seed: u64) -> Network {
+  var network = Network.new(limits, layout, List.filled(node_count, items), seed)
+  network.run_for(5m)
+  network.traffic = Traffic {}
+  network
+}
+
+fn expect_quiet(network: Network) {
+  for node in network.nodes {
+    expect node.is_settled() and node.interval() == network.config.longest_interval
+  }
+}
+
+// What every node should end up with, worked out without the package.
+fn newest_of(items: [Item]) -> List<Item> {
+  ordered = items.sorted_by(each => (each.key, each.version, each.value))
+  var newest = List<Item>()
+  for each in ordered {
+    if newest.last()?.key == each.key { _ = newest.pop() }
+    newest.push(each)
+  }
+
+  newest
+}
+
+// The keys crowd at both ends of their range, and versions and values often clash.
+type Drawn { key: u8, is_high: Bool, version: Few, value: Few }
+type Few = u8 where it < 3
+type Holding = List<Drawn> where it.size <= 40
+type Holdings = List<Holding> where 2 <= it.size <= 6
+
+fn Drawn.item(self) -> Item {
+  item(if @is_high { 0xffff_ffff - Int(@key) } else { @key }, @version, "x".repeat(@value * 10))
+}
+
+test "whatever nodes start with, they end up with the newest of it all, and go quiet" (
+  holdings: Holdings,
+  shape: Few,
+  is_lossy: Bool,
+  has_small_radio: Bool,
+  seed: u64,
+) {
+  saved = holdings.map(holding => holding.map(drawn => drawn.item()))
+  config = Config { ..limits, max_message_size: if has_small_radio { 31 } else { 100 } }
+  var network = Network.new(config, [Layout.room, :line, :grid(2)][shape], saved, seed)
+  network.loss = if is_lossy { 0.3 } else { 0.0 }
+  expect network.run_until_agreed(24h) is not none
+  expect network.nodes[0].items() == newest_of(saved.flat_map(items => items))
+
+  network.run_for(10m)
+  expect_quiet(network)
+}
+
+test "two large sets with few keys in common are merged, even by the smallest messages" {
+  var rng = random.new(each(0..4))
+  saved = List.filled_by(2, _ => List.filled_by(150, _ => item(rng.below(1000), 1)))
+  var network = Network.new(Config { ..limits, max_message_size: 31 }, :room, saved, rng.next())
+  expect network.run_until_agreed(1h) is not none
+  expect network.nodes[0].items() == newest_of(saved[0] + saved[1])
+}
+
+test "a crowd that agrees sends no more than a few nodes would" {
+  var network = quiet_network(:room, each(3, 40), many_items(5), 1)
+  network.run_for(64s * 50)
+
+  // Two are needed in each interval, and the half that's spent listening at most doubles that.
+  expect 2 * 49 <= network.traffic.routines <= 4 * 50
+  expect network.traffic.messages() == network.traffic.routines
+}
+
+test "news crosses a sleepy line of nodes at one hop for each shortest interval" {
+  var network = quiet_network(:line, 12, many_items(50), each(1, 2, 3))
+  network.publish(0, 70, "b")
+  expect network.run_until_agreed(11s) is not none
+  expect network.nodes[11].get(70) == item(70, 2, "b")
+}
+
+test "nodes that publish the same version at once agree on one value" {
+  var network = quiet_network(:line, 5, many_items(20), each(1, 2, 3))
+  network.publish(0, 70, "left")
+  network.publish(4, 70, "right")
+  expect network.run_until_agreed(1m) is not none
+  expect network.nodes[0].get(70) == item(70, 2, "right")
+}
+
+test "one stale item in 2,000 is found in a few messages, where listing them would take 250" {
+  items = many_items(2000)
+  var network = quiet_network(:room, 2, items + [item(each(0, 7770, 19_990), 2)], 1)
+  network.restart(0, items)
+  expect network.run_until_agreed(1m) is not none
+  expect network.traffic.messages() <= 10
+}
+
+test "a node that lost everything gets it back, though half of all messages are lost" {
+  var network = quiet_network(:grid(3), 9, many_items(100), each(1, 2, 3))
+  network.loss = 0.5
+  network.restart(4, [])
+  expect network.run_until_agreed(1h) is not none
+  expect network.nodes[4].items() == many_items(100)
+}
+
+test "news that was published while a node was cut off reaches the others later" {
+  var network = quiet_network(:room, 4, many_items(30), each(1, 2, 3))
+  network.loss = 1.0
+  network.publish(0, 5, "b")
+  network.run_for(10m)
+  expect_quiet(network)
+
+  network.loss = 0.0
+  expect network.run_until_agreed(5m) is not none
+  expect network.nodes[3].get(5) == item(5, 1, "b")
+}
