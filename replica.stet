@@ -61,9 +61,9 @@ fn Replica.hear_hash(edit self, span: Span, salt: u16, hash: u32) -> Bool {
     return true
   }
 
-  // This only makes a difference less likely, since it may be with another neighbor.
-  (start, end) = @store.slots_within(span)
-  @estimates.fade(start, end, @part_capacity())
+  // The difference may be with another neighbor, but that one can answer the sender's hash just as
+  // well as this node's.
+  @clear_suspicion(span)
   false
 }
 
@@ -76,8 +76,7 @@ fn Replica.hear_versions(edit self, list: VersionList) -> Bool {
 
   // The list has told every neighbor as much as this node's own would. All that's left to suspect
   // is what the sender has and this node needs, and listing those slots asks for it.
-  (start, end) = @store.slots_within(list.span)
-  @estimates.clear(start, end)
+  @clear_suspicion(list.span)
   for entry in list.entries {
     if @store.get(entry.key) is not some(held) or held.version < entry.version {
       @suspect(Span { first: entry.key, last: entry.key })
@@ -90,6 +89,11 @@ fn Replica.hear_versions(edit self, list: VersionList) -> Bool {
 fn Replica.suspect(edit self, span: Span) {
   (start, end) = @store.slots_touching(span)
   @estimates.suspect(start, end)
+}
+
+fn Replica.clear_suspicion(edit self, span: Span) {
+  (start, end) = @store.slots_within(span)
+  @estimates.clear(start, end)
 }
 
 // Whether a node that holds `theirs` should be sent `ours`. A tag doesn't say which of two values

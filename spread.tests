@@ -212,3 +212,13 @@ test "a node doesn't repeat a search that a neighbor has just made" {
   _ = second.overhear(first.next_turn() else panic("it has a suspicion"))
   expect second.is_settled()
 }
+
+test "nor does it repeat the later steps of that search" {
+  var first = quiet_node(many_items(2000))
+  var fresh = quiet_node(many_items(2000) + [item(70, 2, "b")])
+  _ = fresh.overhear(routine_of(many_items(2000)))
+  _ = first.overhear(fresh.next_turn() else panic("it has a suspicion"))
+  var second = copy first
+  _ = second.overhear(first.next_turn() else panic("it has a suspicion"))
+  expect second.is_settled()
+}
