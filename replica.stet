@@ -6,6 +6,10 @@ import ./estimates { Estimates }
 import ./messages { Entry, Message, Part, Routine, Summary, VersionList }
 import ./store { Item, Span, Store, all_keys }
 
+// After this many messages of items in a row, a turn goes to searching. Otherwise an item that
+// keeps changing would take every turn, and other differences would never be found.
+const max_item_streak = 7
+
 pub type Replica {
   pub readonly max_message_size: MessageSize,
   pub readonly store: Store,
@@ -14,11 +18,12 @@ pub type Replica {
   owed: Set<u32>,
 
   estimates: Estimates,
+  item_streak: Int,
 }
 
 pub fn Replica.new(max_message_size: MessageSize, take store: Store) -> Replica {
   estimates = Estimates.new(store.slot_count())
-  Replica { max_message_size, store, owed: Set(), estimates }
+  Replica { max_message_size, store, owed: Set(), estimates, item_streak: 0 }
 }
 
 // Whether there's no difference to follow up.
@@ -125,8 +130,16 @@ fn Replica.hear_items(edit self, items: [Item], edit adopted: List<Item>) -> Boo
 // needs them, a list of versions if the suspects fit in one, and otherwise a summary that splits
 // them into parts.
 pub fn Replica.next_repair(edit self, salt: u16) -> Message? {
-  if not @owed.is_empty() { return @send_owed() }
+  if not @owed.is_empty() {
+    if @item_streak < max_item_streak {
+      @item_streak += 1
+      return @send_owed()
+    }
 
+    if @estimates.is_clear() { @suspect(all_keys) }
+  }
+
+  @item_streak = 0
   (start, end) = try @estimates.next_search(@entry_capacity())
 
   // It's now a neighbor's move. If this message is lost, a broader one follows.

@@ -125,3 +125,14 @@ test "news that was published while a node was cut off reaches the others later"
   expect network.run_until_agreed(5m) is not none
   expect network.nodes[3].get(5) == item(5, 1, "b")
 }
+
+test "an item that never stops changing doesn't keep a newcomer from the others" {
+  var network = quiet_network(:room, 2, many_items(200), each(1, 2, 3))
+  network.restart(1, many_items(199))
+  for count in 0..400 {
+    network.publish(0, 0, "{count}")
+    network.run_for(250ms)
+  }
+
+  expect network.nodes[1].get(1990) == item(1990, 1)
+}
