@@ -20,6 +20,7 @@ pub type Replica {
   estimates: Estimates,
   item_streak: Int,
 }
+  claim every method { @store.is_as_new_as(old @store) }
 
 pub fn Replica.new(max_message_size: MessageSize, take store: Store) -> Replica {
   estimates = Estimates.new(store.slot_count())
@@ -111,6 +112,8 @@ fn is_needed(ours: Entry, theirs: Entry?) -> Bool {
 fn Replica.hear_items(edit self, items: [Item], edit adopted: List<Item>) -> Bool {
   var differs = false
   for item in items {
+    invariant @store.is_as_new_as(old @store)
+
     if @store.get(item.key) == item {
       // Someone else has just said what this node would have.
       if @owed.has(item.key) { @owed.retain(key => key != item.key) }

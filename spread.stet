@@ -46,12 +46,19 @@ OutOfVersions is Shown {
 }
 
 pub type Node { replica: Replica, timer: Timer }
+  // No item is ever lost, and no version ever decreases.
+  claim every method { @replica.store.is_as_new_as(old @replica.store) }
+
+  // The limits stay as they were given, and the Timer keeps the interval within them.
+  claim every method { @timer.config == old @timer.config }
 
 // Reads the bytes that another node made with `message.encode()`.
 pub fn decode(bytes: [u8]) -> Message fails Malformed { messages.decode(bytes) }
 
 // Starts a node that holds nothing.
 pub fn Node.new(config: Config, now: Duration, entropy: u64) -> Node {
+  claim result.timer.config == config and result.interval() == config.shortest_interval
+
   start(config, Store.new(), now, entropy)
 }
 
@@ -59,6 +66,10 @@ pub fn Node.new(config: Config, now: Duration, entropy: u64) -> Node {
 // they're only sent to a neighbor that turns out to need them.
 pub fn Node.restore(config: Config, saved: [Item], now: Duration, entropy: u64) -> Node
     fails TooLarge {
+  claim if succeeds {
+    result.timer.config == config and result.interval() == config.shortest_interval
+  }
+
   var held = Store.new()
   for item in saved {
     check_size(config, item.key, item.value)
@@ -80,7 +91,11 @@ pub fn Node.get(self, key: u32) -> read Item? { @replica.store.get(key) }
 pub fn Node.items(self) -> [Item] { @replica.store.items }
 
 // Returns the length of the current interval.
-pub fn Node.interval(self) -> Duration { @timer.interval }
+pub fn Node.interval(self) -> Duration {
+  claim @timer.config.shortest_interval <= result <= @timer.config.longest_interval
+
+  @timer.interval
+}
 
 // Whether the node neither knows of a difference from its neighbors, nor suspects one.
 pub fn Node.is_settled(self) -> Bool { @replica.is_settled() }

@@ -62,6 +62,7 @@ pub fn Store.merge(edit self, item: Item) -> Bool {
   claim result == ((old self).get(item.key) is not some(held) or item.supersedes(held))
   claim if result { @get(item.key) == item } else { identical(self, old self) }
   claim every other: u32 { other == item.key or @get(other) == (old self).get(other) }
+  claim @is_as_new_as(old self)
 
   if @find(item.key) is some(at) {
     if not item.supersedes(@items[at]) { return false }
@@ -74,6 +75,13 @@ pub fn Store.merge(edit self, item: Item) -> Bool {
   }
 
   true
+}
+
+// Whether each item of an earlier store is still here, at the same version or a later one.
+pub spec fn Store.is_as_new_as(self, earlier: Store) -> Bool {
+  every key: u32 {
+    if earlier.get(key) is some(was) { @get(key) is some(held) and held.version >= was.version }
+  }
 }
 
 // The keys are divided into slots, so that a node can also suspect the keys that it lacks. An
