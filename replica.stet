@@ -46,11 +46,17 @@ pub fn Replica.adopt(edit self, item: Item) -> Bool {
 // Learns from a neighbor's message, and returns whether it showed a difference. Items that were
 // news are added to `adopted`.
 pub fn Replica.hear(edit self, message: Message, edit adopted: List<Item>) -> Bool {
+  claim result == is_mismatch(old @store, message)
+
   match message {
     :routine(routine) => @hear_hash(all_keys, routine.salt, routine.hash)
     :summary(summary) => {
       var differs = false
-      for part in summary.parts {
+      for at, part in summary.parts {
+        invariant identical(@store, old @store)
+        invariant differs
+          == any seen in summary.parts[..at] { @store.hash(seen.span, summary.salt) != seen.hash }
+
         if @hear_hash(part.span, summary.salt, part.hash) { differs = true }
       }
 
@@ -74,6 +80,9 @@ fn Replica.hear_hash(edit self, span: Span, salt: u16, hash: u32) -> Bool {
 }
 
 fn Replica.hear_versions(edit self, list: VersionList) -> Bool {
+  claim result == not is_exact(list, @store)
+  claim identical(@store, old @store)
+
   ours = @entries(list.span, list.salt)
   theirs = Map.of(list.entries, entry => (entry.key, entry))
   for entry in ours {
@@ -110,9 +119,13 @@ fn is_needed(ours: Entry, theirs: Entry?) -> Bool {
 }
 
 fn Replica.hear_items(edit self, items: [Item], edit adopted: List<Item>) -> Bool {
+  claim result == any item in items { (old @store).get(item.key) != item }
+
   var differs = false
-  for item in items {
+  for at, item in items {
     invariant @store.is_as_new_as(old @store)
+    invariant differs or identical(@store, old @store)
+    invariant differs == any seen in items[..at] { (old @store).get(seen.key) != seen }
 
     if @store.get(item.key) == item {
       // Someone else has just said what this node would have.
@@ -133,6 +146,11 @@ fn Replica.hear_items(edit self, items: [Item], edit adopted: List<Item>) -> Boo
 // needs them, a list of versions if the suspects fit in one, and otherwise a summary that splits
 // them into parts.
 pub fn Replica.next_repair(edit self, salt: u16) -> Message? {
+  claim (result is none) == (old self).is_settled()
+  claim result is not some(:routine(_))
+  claim identical(@store, old @store)
+  claim if result is none { @is_settled() }
+
   if not @owed.is_empty() {
     if @item_streak < max_item_streak {
       @item_streak += 1
@@ -200,11 +218,35 @@ fn Replica.entry_capacity(self) -> u16 {
 
 fn Replica.entries(self, span: Span, salt: u16) -> List<Entry> {
   (start, end) = @store.positions(span)
-  var entries = List<Entry>()
-  for at in start..end {
-    item = @store.items[at]
-    entries.push(Entry { key: item.key, version: item.version, tag: @store.tag(at, salt) })
-  }
+  List.filled_by(end - start, offset => {
+    at = start + offset
+    Entry {
+      key: @store.items[at].key,
+      version: @store.items[at].version,
+      tag: @store.tag(at, salt),
+    }
+  })
+}
 
-  entries
+// Whether a message says anything that isn't also true of this store.
+pub spec fn is_mismatch(held: Store, message: Message) -> Bool {
+  match message {
+    :routine(routine) => held.hash(all_keys, routine.salt) != routine.hash
+    :summary(summary) => any part in summary.parts {
+      held.hash(part.span, summary.salt) != part.hash
+    }
+    :versions(list) => not is_exact(list, held)
+    :items(items) => any item in items { held.get(item.key) != item }
+  }
+}
+
+// Whether a list has just the items that the store has in its span.
+spec fn is_exact(list: VersionList, held: Store) -> Bool {
+  (start, end) = held.positions(list.span)
+  list.entries.size == end - start and every offset, entry in list.entries {
+    at = start + offset
+    entry.key == held.items[at].key
+      and entry.version == held.items[at].version
+      and entry.tag == held.tag(at, list.salt)
+  }
 }

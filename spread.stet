@@ -11,8 +11,8 @@ pub module
 import random
 import ./config as configs
 import ./messages
-import ./replica { Replica }
-import ./store { Store }
+import ./replica { Replica, is_mismatch }
+import ./store { Store, all_keys }
 import ./timer { Timer }
 
 pub type Config = configs.Config
@@ -106,6 +106,18 @@ pub fn Node.next_poll(self) -> Duration { @timer.next_event() }
 // Gives an item a new value, and returns its version, which is 1 more than the one that was held.
 pub fn Node.publish(edit self, key: u32, value: [u8], now: Duration, entropy: u64) -> u32
     fails OutOfVersions | TooLarge {
+  spec held_version = (old self).get(key)?.version else 0
+  claim fails == (is_too_large(value, @timer.config) or held_version == 0xffff_ffff)
+  claim if succeeds {
+    result == held_version + 1
+      and @get(key) is some(item)
+      and item.version == result
+      and item.value == value
+      and @timer.has_been_reset(old @timer, now)
+  } else {
+    identical(self, old self)
+  }
+
   check_size(@timer.config, key, value)
   version = (@get(key)?.version else 0).checked_add(1) else fail OutOfVersions { key }
   _ = @offer(Item { key, version, value }, now, entropy)
@@ -115,6 +127,17 @@ pub fn Node.publish(edit self, key: u32, value: [u8], now: Duration, entropy: u6
 // Spreads an item whose version you chose. Returns false, and does nothing, if the node already
 // holds that item or a newer one.
 pub fn Node.offer(edit self, item: Item, now: Duration, entropy: u64) -> Bool fails TooLarge {
+  claim fails == is_too_large(item.value, @timer.config)
+  claim if succeeds {
+    result == ((old self).get(item.key) is not some(held) or item.supersedes(held))
+  }
+
+  claim if succeeds and result {
+    @get(item.key) == item and not @is_settled() and @timer.has_been_reset(old @timer, now)
+  } else {
+    identical(self, old self)
+  }
+
   check_size(@timer.config, item.key, item.value)
   if not @replica.adopt(item) { return false }
 
@@ -127,6 +150,33 @@ pub fn Node.offer(edit self, item: Item, now: Duration, entropy: u64) -> Bool fa
 // Takes in a neighbor's message, and returns the items that were news, for you to apply and save.
 pub fn Node.hear(edit self, message: Message, now: Duration, entropy: u64) -> List<Item>
     fails TooLarge {
+  spec was = old @timer
+  spec shortest = was.config.shortest_interval
+  spec differs = is_mismatch(old @replica.store, message)
+
+  // Only an item that's too large is refused, and then nothing changes.
+  claim fails
+    == (message is :items(items) and any item in items { is_too_large(item.value, was.config) })
+  claim if fails { identical(self, old self) }
+
+  // A mismatch returns the interval to the shortest, and nothing else shortens it.
+  claim if succeeds and differs { @interval() == shortest } else { @interval() >= was.interval }
+
+  // So a node that has heard a mismatch never sleeps on for long.
+  claim if succeeds and differs and now >= was.start { @next_poll() <= now + shortest }
+
+  // The count starts again with each interval, and goes up for a matching routine summary alone.
+  spec begins = was.is_finished(now) or (differs and was.interval > shortest)
+  spec counts =
+    message is :routine(_) and not differs and (begins or now - was.start < was.interval)
+  claim if succeeds {
+    @timer.matches
+      == min((if begins { 0 } else { was.matches }) + Int(counts), was.config.redundancy)
+  }
+
+  claim if succeeds and begins { @timer.start == now and @timer.turn is not none }
+  claim if not begins { @timer.start == was.start and @timer.turn == was.turn }
+
   // The node couldn't pass such an item on.
   if message is :items(items) {
     for item in items { check_size(@timer.config, item.key, item.value) }
@@ -145,6 +195,37 @@ pub fn Node.hear(edit self, message: Message, now: Duration, entropy: u64) -> Li
 
 // Lets time pass, and returns the message to broadcast now, if there is one.
 pub fn Node.poll(edit self, now: Duration, entropy: u64) -> Message? {
+  spec was = old @timer
+  spec is_turn = was.turn is some(turn) and now - was.start >= turn
+
+  // A node only speaks at its turn. With no difference to follow up, that's a routine summary,
+  // which is skipped exactly when enough matching ones were heard.
+  claim if not is_turn {
+    result is none
+  } else if not (old self).is_settled() {
+    result is some(repair) and repair is not :routine(_)
+  } else if was.matches >= was.config.redundancy {
+    result is none
+  } else {
+    result is some(:routine(routine))
+      and routine.hash == @replica.store.hash(all_keys, routine.salt)
+  }
+
+  // An interval has one turn, and keeps its count until its time is up. A settled node's next one
+  // is twice as long.
+  claim if now - was.start < was.interval {
+    @timer.start == was.start
+      and @interval() == was.interval
+      and @timer.matches == was.matches
+      and @timer.turn == if is_turn { none } else { was.turn }
+  } else if @is_settled() {
+    @timer.has_just_begun(min(was.interval * 2, was.config.longest_interval), now)
+  } else {
+    @timer.has_just_begun(was.interval, now)
+  }
+
+  claim identical(@replica.store, old @replica.store)
+
   var rng = random.new(entropy)
   message = if @timer.take_turn(now) { @speak(u16.wrap(rng.next())) } else { none }
   @timer.advance(now, rng.next(), is_busy: not @is_settled())
@@ -159,4 +240,8 @@ fn Node.speak(edit self, salt: u16) -> Message? {
 fn check_size(config: Config, key: u32, value: [u8]) {
   limit = messages.max_value_size(config.max_message_size)
   if value.size > limit { fail TooLarge { key, size: value.size, limit } }
+}
+
+spec fn is_too_large(value: [u8], config: Config) -> Bool {
+  value.size + 11 > config.max_message_size
 }

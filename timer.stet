@@ -74,6 +74,20 @@ pub fn Timer.reset(edit self, now: Duration, random: u64) {
   if @interval > @config.shortest_interval { self = Timer.new(@config, now, random) }
 }
 
+// Whether the turn has been taken and the interval's time is up.
+pub spec fn Timer.is_finished(self, now: Duration) -> Bool {
+  @turn is none and now - @start >= @interval
+}
+
 pub spec fn Timer.has_just_begun(self, interval: Duration, now: Duration) -> Bool {
   @interval == interval and @start == now and @matches == 0 and @turn is not none
+}
+
+// Whether this is what a reset at `now` should make of an earlier timer.
+pub spec fn Timer.has_been_reset(self, was: Timer, now: Duration) -> Bool {
+  if was.is_finished(now) or was.interval > was.config.shortest_interval {
+    @has_just_begun(was.config.shortest_interval, now)
+  } else {
+    self == was
+  }
 }
