@@ -20,9 +20,14 @@ pub type Replica {
   estimates: Estimates,
   item_streak: Int,
 }
+  claim @estimates.odds.size == @store.slot_count()
+  claim every key in @owed { @store.get(key) is not none }
+  claim all_fit(@store.items, @max_message_size)
   claim every method { @store.is_as_new_as(old @store) }
 
 pub fn Replica.new(max_message_size: MessageSize, take store: Store) -> Replica {
+  proved require all_fit(store.items, max_message_size)
+
   estimates = Estimates.new(store.slot_count())
   Replica { max_message_size, store, owed: Set(), estimates, item_streak: 0 }
 }
@@ -32,7 +37,7 @@ pub fn Replica.is_settled(self) -> Bool { @owed.is_empty() and @estimates.is_cle
 
 // Keeps an item if it's news, and says whether it was. News is passed on.
 pub fn Replica.adopt(edit self, item: Item) -> Bool {
-  require item.value.size <= messages.max_value_size(@max_message_size)
+  proved require item.value.size <= messages.max_value_size(@max_message_size)
 
   if not @store.merge(item) { return false }
 
@@ -46,6 +51,7 @@ pub fn Replica.adopt(edit self, item: Item) -> Bool {
 // Learns from a neighbor's message, and returns whether it showed a difference. Items that were
 // news are added to `adopted`.
 pub fn Replica.hear(edit self, message: Message, edit adopted: List<Item>) -> Bool {
+  proved require if message is :items(items) { all_fit(items, @max_message_size) }
   claim result == is_mismatch(old @store, message)
 
   match message {
@@ -119,6 +125,7 @@ fn is_needed(ours: Entry, theirs: Entry?) -> Bool {
 }
 
 fn Replica.hear_items(edit self, items: [Item], edit adopted: List<Item>) -> Bool {
+  proved require all_fit(items, @max_message_size)
   claim result == any item in items { (old @store).get(item.key) != item }
 
   var differs = false
@@ -147,7 +154,10 @@ fn Replica.hear_items(edit self, items: [Item], edit adopted: List<Item>) -> Boo
 // them into parts.
 pub fn Replica.next_repair(edit self, salt: u16) -> Message? {
   claim (result is none) == (old self).is_settled()
-  claim result is not some(:routine(_))
+  claim if result is some(message) {
+    message is not :routine(_) and message.size() <= @max_message_size
+  }
+
   claim identical(@store, old @store)
   claim if result is none { @is_settled() }
 
@@ -181,8 +191,16 @@ pub fn Replica.routine_summary(self, salt: u16) -> Routine {
 
 // Takes items from the front of the queue until the message is full.
 fn Replica.send_owed(edit self) -> Message {
+  claim result is :items(_) and result.size() <= @max_message_size
+
   var items = List<Item>(), room = @max_message_size - messages.items_header_size
   for key in @owed {
+    invariant room >= 0
+      and messages.items_header_size
+          + items.sum(item => messages.item_header_size + item.value.size)
+          + room
+        == @max_message_size
+
     item = @store.get(key) else panic("only an item that's held is owed")
     size = messages.item_header_size + item.value.size
     if size > room { break }
@@ -197,14 +215,26 @@ fn Replica.send_owed(edit self) -> Message {
 
 // Splits some slots as evenly as it can, into as many parts as fit in a message.
 fn Replica.summarize(self, start: Size, end: Size, salt: u16) -> Summary {
+  require start < end <= @store.slot_count()
+  claim result.parts.size <= @part_capacity()
+
+  count = min(@part_capacity(), end - start)
   var parts = List<Part>(), at = start
-  for parts_left in reverse 1..=min(@part_capacity(), end - start) {
-    next = at + (end - at) / parts_left
+  for done in 0..count {
+    invariant parts.size == done and start <= at and count - done <= end - at
+    invariant if done > 0 {
+      at >= 1 and parts[done - 1].span.last == @store.span_of(at - 1, at).last
+    }
+
+    invariant every i in 1..done { Int(parts[i].span.first) == Int(parts[i - 1].span.last) + 1 }
+
+    next = at + (end - at) / (count - done)
     span = @store.span_of(at, next)
     parts.push(Part { span, hash: @store.hash(span, salt) })
     at = next
   }
 
+  // allow(slow-guard): the guard only reads one message's parts.
   Summary { salt, parts }
 }
 
@@ -249,4 +279,9 @@ spec fn is_exact(list: VersionList, held: Store) -> Bool {
       and entry.version == held.items[at].version
       and entry.tag == held.tag(at, list.salt)
   }
+}
+
+// Whether each of these items would fit in a message by itself.
+pub spec fn all_fit(items: [Item], size: MessageSize) -> Bool {
+  every item in items { item.value.size <= messages.max_value_size(size) }
 }

@@ -8,10 +8,12 @@
 
 pub module
 
+must not panic
+
 import random
 import ./config as configs
 import ./messages
-import ./replica { Replica, is_mismatch }
+import ./replica { Replica, all_fit, is_mismatch }
 import ./store { Store, all_keys }
 import ./timer { Timer }
 
@@ -46,6 +48,8 @@ OutOfVersions is Shown {
 }
 
 pub type Node { replica: Replica, timer: Timer }
+  claim @replica.max_message_size == @timer.config.max_message_size
+
   // No item is ever lost, and no version ever decreases.
   claim every method { @replica.store.is_as_new_as(old @replica.store) }
 
@@ -72,6 +76,8 @@ pub fn Node.restore(config: Config, saved: [Item], now: Duration, entropy: u64) 
 
   var held = Store.new()
   for item in saved {
+    invariant all_fit(held.items, config.max_message_size)
+
     check_size(config, item.key, item.value)
     _ = held.merge(item)
   }
@@ -80,6 +86,8 @@ pub fn Node.restore(config: Config, saved: [Item], now: Duration, entropy: u64) 
 }
 
 fn start(config: Config, take held: Store, now: Duration, entropy: u64) -> Node {
+  proved require all_fit(held.items, config.max_message_size)
+
   var rng = random.new(entropy)
   timer = Timer.new(config, now, rng.next())
   Node { replica: Replica.new(config.max_message_size, held), timer }
@@ -224,6 +232,7 @@ pub fn Node.poll(edit self, now: Duration, entropy: u64) -> Message? {
     @timer.has_just_begun(was.interval, now)
   }
 
+  claim if result is some(sent) { sent.size() <= was.config.max_message_size }
   claim identical(@replica.store, old @replica.store)
 
   var rng = random.new(entropy)
