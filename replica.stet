@@ -53,6 +53,7 @@ pub fn Replica.adopt(edit self, item: Item) -> Bool {
 pub fn Replica.hear(edit self, message: Message, edit adopted: List<Item>) -> Bool {
   proved require if message is :items(items) { all_fit(items, @max_message_size) }
   claim result == is_mismatch(old @store, message)
+  claim if not result and (old self).is_settled() { @is_settled() }
 
   match message {
     :routine(routine) => @hear_hash(all_keys, routine.salt, routine.hash)
@@ -60,6 +61,7 @@ pub fn Replica.hear(edit self, message: Message, edit adopted: List<Item>) -> Bo
       var differs = false
       for at, part in summary.parts {
         invariant identical(@store, old @store)
+        invariant differs or not (old self).is_settled() or @is_settled()
         invariant differs
           == any seen in summary.parts[..at] { @store.hash(seen.span, summary.salt) != seen.hash }
 
@@ -87,6 +89,7 @@ fn Replica.hear_hash(edit self, span: Span, salt: u16, hash: u32) -> Bool {
 
 fn Replica.hear_versions(edit self, list: VersionList) -> Bool {
   claim result == not is_exact(list, @store)
+  claim if not result and (old self).is_settled() { @is_settled() }
   claim identical(@store, old @store)
 
   ours = @entries(list.span, list.salt)
@@ -127,11 +130,15 @@ fn is_needed(ours: Entry, theirs: Entry?) -> Bool {
 fn Replica.hear_items(edit self, items: [Item], edit adopted: List<Item>) -> Bool {
   proved require all_fit(items, @max_message_size)
   claim result == any item in items { (old @store).get(item.key) != item }
+  claim @store.has_caught_up_with(items) and @store.only_gained(items, old @store)
+  claim if not result and (old self).is_settled() { @is_settled() }
 
   var differs = false
   for at, item in items {
     invariant @store.is_as_new_as(old @store)
+    invariant @store.has_caught_up_with(items[..at]) and @store.only_gained(items, old @store)
     invariant differs or identical(@store, old @store)
+    invariant differs or not (old self).is_settled() or @is_settled()
     invariant differs == any seen in items[..at] { (old @store).get(seen.key) != seen }
 
     if @store.get(item.key) == item {

@@ -61,7 +61,7 @@ pub fn decode(bytes: [u8]) -> Message fails Malformed { messages.decode(bytes) }
 
 // Starts a node that holds nothing.
 pub fn Node.new(config: Config, now: Duration, entropy: u64) -> Node {
-  claim result.timer.config == config and result.interval() == config.shortest_interval
+  claim result.has_just_started(config, now)
 
   start(config, Store.new(), now, entropy)
 }
@@ -70,13 +70,14 @@ pub fn Node.new(config: Config, now: Duration, entropy: u64) -> Node {
 // they're only sent to a neighbor that turns out to need them.
 pub fn Node.restore(config: Config, saved: [Item], now: Duration, entropy: u64) -> Node
     fails TooLarge {
+  claim fails == any item in saved { is_too_large(item.value, config) }
   claim if succeeds {
-    result.timer.config == config and result.interval() == config.shortest_interval
+    result.has_just_started(config, now) and result.replica.store.has_caught_up_with(saved)
   }
 
   var held = Store.new()
-  for item in saved {
-    invariant all_fit(held.items, config.max_message_size)
+  for at, item in saved {
+    invariant all_fit(held.items, config.max_message_size) and held.has_caught_up_with(saved[..at])
 
     check_size(config, item.key, item.value)
     _ = held.merge(item)
@@ -167,6 +168,17 @@ pub fn Node.hear(edit self, message: Message, now: Duration, entropy: u64) -> Li
     == (message is :items(items) and any item in items { is_too_large(item.value, was.config) })
   claim if fails { identical(self, old self) }
 
+  // News is never ignored, and the node holds nothing that it wasn't given.
+  claim if succeeds and message is :items(items) {
+    @replica.store.has_caught_up_with(items)
+      and @replica.store.only_gained(items, old @replica.store)
+  } else {
+    identical(@replica.store, old @replica.store)
+  }
+
+  // Neighbors that agree with a settled node never set it talking.
+  claim if not differs and (old self).is_settled() { @is_settled() }
+
   // A mismatch returns the interval to the shortest, and nothing else shortens it.
   claim if succeeds and differs { @interval() == shortest } else { @interval() >= was.interval }
 
@@ -232,6 +244,7 @@ pub fn Node.poll(edit self, now: Duration, entropy: u64) -> Message? {
     @timer.has_just_begun(was.interval, now)
   }
 
+  claim if (old self).is_settled() { @is_settled() }
   claim if result is some(sent) { sent.size() <= was.config.max_message_size }
   claim identical(@replica.store, old @replica.store)
 
@@ -253,4 +266,8 @@ fn check_size(config: Config, key: u32, value: [u8]) {
 
 spec fn is_too_large(value: [u8], config: Config) -> Bool {
   value.size + 11 > config.max_message_size
+}
+
+spec fn Node.has_just_started(self, config: Config, now: Duration) -> Bool {
+  @timer.config == config and @timer.has_just_begun(config.shortest_interval, now) and @is_settled()
 }

@@ -55,7 +55,15 @@ pub fn Store.find(self, key: u32) -> Size? {
   if at < @items.size and @items[at].key == key { at } else { none }
 }
 
-pub fn Store.get(self, key: u32) -> read Item? { @items[try @find(key)] }
+pub fn Store.get(self, key: u32) -> read Item? {
+  claim if result is some(item) {
+    item.key == key and @items.has(item)
+  } else {
+    every item in @items { item.key != key }
+  }
+
+  @items[try @find(key)]
+}
 
 // Keeps the item if its key is new or it supersedes the one that's held, and says whether it did.
 pub fn Store.merge(edit self, item: Item) -> Bool {
@@ -81,6 +89,20 @@ pub fn Store.merge(edit self, item: Item) -> Bool {
 pub spec fn Store.is_as_new_as(self, earlier: Store) -> Bool {
   every key: u32 {
     if earlier.get(key) is some(was) { @get(key) is some(held) and held.version >= was.version }
+  }
+}
+
+// Whether every item is either as it was in an earlier store, or one of those that have arrived.
+pub spec fn Store.only_gained(self, arrived: [Item], earlier: Store) -> Bool {
+  every key: u32 {
+    @get(key) == earlier.get(key) or any item in arrived { @get(key) == item }
+  }
+}
+
+// Whether the store has each of these items, at its version or a later one.
+pub spec fn Store.has_caught_up_with(self, arrived: [Item]) -> Bool {
+  every item in arrived {
+    @get(item.key) is some(held) and held.version >= item.version
   }
 }
 
