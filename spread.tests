@@ -222,3 +222,68 @@ test "nor does it repeat the later steps of that search" {
   _ = second.overhear(first.next_turn() else panic("it has a suspicion"))
   expect second.is_settled()
 }
+
+// With only a few keys and versions, steps often concern the same item.
+type Few = u8 where it < 4
+
+type Step =
+  | publish(Few, Few)
+  | hear_items(List<(Few, Few, Few)>)
+  | hear_anything(Message)
+  | wait(u16)
+
+type Steps = List<Step> where it.size <= 60
+
+// Keeps the newest of each item, as plainly as it can, and returns those that were news.
+fn model_hear(edit model: Map<u32, Item>, items: [Item]) -> List<Item> {
+  var news = List<Item>()
+  for each in items {
+    if model.get(each.key) is some(held)
+        and (each.version, each.value) <= (held.version, held.value) {
+      continue
+    }
+
+    model[each.key] = each
+    news.push(each)
+  }
+
+  news
+}
+
+test "whatever a node hears, it reports just the news, and goes quiet once it's left alone" (
+  steps: Steps,
+) {
+  var node = Node.new(limits, 0s, 0), model = Map<u32, Item>(), now = 0s
+  for at, step in steps {
+    match step {
+      :publish(key, value) => {
+        version = Int(model.get(key)?.version else 0) + 1
+        if version <= 0xffff_ffff {
+          expect node.publish(key, "{value}", now, u64(at)) == version
+          model[key] = item(key, u32(version), "{value}")
+        }
+      }
+      :hear_items(drawn) => {
+        items = drawn.map(((key, version, value)) => item(key, version, "{value}"))
+        expect node.hear(:items(items), now, u64(at)) == model_hear(edit model, items)
+      }
+      :hear_anything(message) => {
+        items = if message is :items(carried) { copy carried } else { List<Item>() }
+        if items.any(each => each.value.size > 89) {
+          expect node.hear(message, now, u64(at)) fails TooLarge { .. }
+        } else {
+          expect node.hear(message, now, u64(at)) == model_hear(edit model, items)
+        }
+      }
+      :wait(ms) => {
+        now += Int(ms) * 1ms
+        if node.poll(now, u64(at)) is some(message) { expect decode(message.encode()) == message }
+      }
+    }
+
+    expect node.items() == model.values().sorted_by(each => each.key)
+  }
+
+  for _ in 0..20 + 4 * model.size { _ = node.next_turn() }
+  expect node.is_settled() and node.interval() == 8s
+}
