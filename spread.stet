@@ -75,9 +75,12 @@ pub fn Node.restore(config: Config, saved: [Item], now: Duration, entropy: u64) 
     result.has_just_started(config, now) and result.replica.store.has_caught_up_with(saved)
   }
 
+  // In order of key, each item goes at the end of the store, and none has to be moved.
+  ordered = saved.sorted_by(item => item.key)
   var held = Store.new()
-  for at, item in saved {
-    invariant all_fit(held.items, config.max_message_size) and held.has_caught_up_with(saved[..at])
+  for at, item in ordered {
+    invariant all_fit(held.items, config.max_message_size)
+      and held.has_caught_up_with(ordered[..at])
 
     check_size(config, item.key, item.value)
     _ = held.merge(item)
