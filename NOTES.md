@@ -12,3 +12,14 @@
 4. A routine summary is skipped exactly when the required number of matching ones was heard in that interval.
 5. Nodes that can reach each other end up with the newest of every item, even if messages are lost, and then go quiet.
 6. Nothing that a node overhears can crash it, and it never sends more than my radio can carry.
+
+## Other rules
+- A mismatch at the shortest interval lets that interval run on, as in RFC 6206. The interval doesn't grow while the node has a difference to follow up.
+- Only routine summaries count toward skipping one. Matching lists, split summaries and items don't.
+- A late `poll` takes the one turn that was due, and the next interval begins at that call. A summary that's heard after an interval's time is up, while its turn is still untaken, counts for no interval.
+- If the clock goes back, nothing is due until it catches up, or the interval is reset.
+- A node passes news on once, unless it first hears another node send the same item.
+- Items that neighbors need go out in the order they were asked for, as many as fit in a message. After seven such messages in a row, one turn goes to looking for other differences.
+- A message with one item that's too large is refused whole.
+- Versions don't wrap around. `publish` fails with `OutOfVersions` at 2^32 - 1.
+- Items can't be deleted. Publish an empty value instead.
