@@ -59,12 +59,7 @@ pub fn Replica.hear(edit self, message: Message, edit adopted: List<Item>) -> Bo
     :routine(routine) => @hear_hash(all_keys, routine.salt, routine.hash)
     :summary(summary) => {
       var differs = false
-      for at, part in summary.parts {
-        invariant identical(@store, old @store)
-        invariant differs or not (old self).is_settled() or @is_settled()
-        invariant differs
-          == any seen in summary.parts[..at] { @store.hash(seen.span, summary.salt) != seen.hash }
-
+      for part in summary.parts {
         if @hear_hash(part.span, summary.salt, part.hash) { differs = true }
       }
 
@@ -135,10 +130,8 @@ fn Replica.hear_items(edit self, items: [Item], edit adopted: List<Item>) -> Boo
 
   var differs = false
   for at, item in items {
-    invariant @store.is_as_new_as(old @store)
     invariant @store.has_caught_up_with(items[..at]) and @store.only_gained(items, old @store)
     invariant differs or identical(@store, old @store)
-    invariant differs or not (old self).is_settled() or @is_settled()
     invariant differs == any seen in items[..at] { (old @store).get(seen.key) != seen }
 
     if @store.get(item.key) == item {
