@@ -287,3 +287,9 @@ test "whatever a node hears, it reports just the news, and goes quiet once it's 
   for _ in 0..20 + 4 * model.size { _ = node.next_turn() }
   expect node.is_settled() and node.interval() == 8s
 }
+
+expect "{TooLarge { key: 7, size: 90, limit: 89 }}"
+  == "item 7 has 90 bytes, but max_message_size only leaves room for 89"
+
+expect "{OutOfVersions { key: 7 }}" == "item 7 has no versions left"
+expect "{Malformed {}}" == "the bytes aren't a valid message"
