@@ -7,6 +7,13 @@
 //     2  summary    salt 2, first key 4, [last key 4, hash 4]
 //     3  versions   salt 2, first key 4, last key 4, [key 4, version 4, tag 2]
 //     4  items      [key 4, version 4, size 2, value]
+//
+// The hashes are part of the format too, and tests/wire.tests fixes their values.
+//
+// - An item's fingerprint is the SipHash-1-3, with a key of zeros, of its version and its key, each
+//   as 4 little-endian bytes, followed by its value.
+// - Its salted hash is SplitMix64's output for the state `fingerprint + salt * 0x9e3779b97f4a7c15`.
+// - A tag is the low 16 bits of that. A span's hash is the low 32 bits of the sum over its items.
 
 import cursor { Cursor }
 import ./config { MessageSize }
