@@ -7,9 +7,9 @@ fn item(key: u32, version: u32, value: Str) -> Item {
 }
 
 // Polls up to the node's next turn, and returns what it said there.
-fn Node.next_turn(edit self) -> Message? {
+fn Node.next_turn(edit self, entropy: u64 = 2) -> Message? {
   if @timer.turn is none { expect @poll(@next_poll(), 1) is none }
-  @poll(@next_poll(), 2)
+  @poll(@next_poll(), entropy)
 }
 
 // Returns a node that's at the start of its longest interval, with nothing to follow up.
@@ -221,6 +221,41 @@ test "nor does it repeat the later steps of that search" {
   var second = copy first
   _ = second.overhear(first.next_turn() else panic("it has a suspicion"))
   expect second.is_settled()
+}
+
+test "each message that has hashes in it gets a new salt, from the entropy" {
+  kind = each("routine", "summary", "versions")
+  var node = quiet_node(many_items(if kind == "summary" { 200 } else { 5 })), salts = Set<u16>()
+  for entropy in 0..100 {
+    if kind != "routine" { _ = node.overhear(routine_of([])) }
+    (sent, salt) = match node.next_turn(u64(entropy)) {
+      some(:routine(routine)) => ("routine", routine.salt)
+      some(:summary(summary)) => ("summary", summary.salt)
+      some(:versions(list)) => ("versions", list.salt)
+      else => panic("nobody has agreed with it, or asked for an item")
+    }
+
+    expect sent == kind
+    _ = salts.add(salt)
+  }
+
+  // A few could repeat by chance. They differ in both their bytes.
+  expect salts.size >= 98
+  expect Set.of(salts.map(salt => salt >> 8)).size >= 64
+  expect Set.of(salts.map(salt => salt & 0xff)).size >= 64
+}
+
+test "a difference whose hashes collide with one salt is repaired with another" {
+  // These were found by a search.
+  winner = item(1, 1, "66931")
+  loser = item(1, 1, "51326")
+  ours = quiet_node([winner])
+  theirs = quiet_node([loser])
+  expect ours.replica.routine_summary(0) == theirs.replica.routine_summary(0)
+  expect ours.replica.store.tag(0, 0) == theirs.replica.store.tag(0, 0)
+
+  expect dialogue(ours, theirs) is [:routine(_), :versions(_), _]
+  expect dialogue(ours, theirs).last() == :items([winner])
 }
 
 // With only a few keys and versions, steps often concern the same item.
