@@ -76,6 +76,46 @@ test "a mismatch of any kind returns the interval to the shortest" {
   expect node.interval() == 1s and now + 500ms <= node.next_poll() < now + 1s
 }
 
+// The calls that can begin an interval.
+type Cause = start | restore | poll | hear_match | hear_mismatch | offer | publish
+
+// Returns a node in which the cause has just begun an interval, at the given time.
+fn after(cause: Cause, before: Node, now: Duration, entropy: u64) -> Node {
+  var node = copy before
+  match cause {
+    :start => node = Node.new(node.timer.config, now, entropy)
+    :restore => node = Node.restore(node.timer.config, [item(1, 1, "a")], now, entropy)
+    :poll => _ = node.poll(now, entropy)
+    :hear_match => _ = node.hear(routine_of([]), now, entropy)
+    :hear_mismatch => _ = node.hear(routine_of([item(1, 1, "a")]), now, entropy)
+    :offer => _ = node.offer(item(1, 1, "a"), now, entropy)
+    :publish => _ = node.publish(1, "a", now, entropy)
+  }
+
+  node
+}
+
+test "neighbors that begin an interval together spread their turns over its second half" {
+  cause = each(Cause.all)
+
+  // With no longer interval to cut short, news begins one only because the last has run out.
+  var before = quiet_node([], Config { ..limits, longest_interval: each(1s, 8s) })
+  _ = before.next_turn()
+  now = before.next_poll()
+
+  // Even entropy that's only a counter has to do.
+  var turns = Set<Int>(), tenths = List.filled(10, 0)
+  for entropy in 0..200 {
+    node = after(cause, before, now, u64(entropy))
+    turn = node.next_poll() - now
+    _ = turns.add(turn.micros())
+    tenths[turn * 10 / node.interval()] += 1
+  }
+
+  expect turns.size >= 198
+  expect tenths[..5].sum() == 0 and tenths[5..].all(count => count >= 20)
+}
+
 test "what's published is sent at once, with the next version" {
   var node = quiet_node([item(1, 4, "a")])
   now = node.timer.start
