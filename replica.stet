@@ -4,7 +4,7 @@
 import ./config { MessageSize }
 import ./estimates { Estimates }
 import ./messages { Entry, Message, Part, Routine, Summary, VersionList }
-import ./store { Item, Span, Store, all_keys }
+import ./store { Item, Span, Store, all_keys, hash_of, tag_of, within }
 
 // After this many messages of items in a row, a turn goes to searching. Otherwise an item that
 // keeps changing would take every turn, and other differences would never be found.
@@ -52,7 +52,7 @@ pub fn Replica.adopt(edit self, item: Item) -> Bool {
 // news are added to `adopted`.
 pub fn Replica.hear(edit self, message: Message, edit adopted: List<Item>) -> Bool {
   proved require if message is :items(items) { all_fit(items, @max_message_size) }
-  claim result == is_mismatch(old @store, message)
+  claim result == is_mismatch(old @store.items, message)
   claim if not result and (old self).is_settled() { @is_settled() }
 
   match message {
@@ -83,7 +83,7 @@ fn Replica.hear_hash(edit self, span: Span, salt: u16, hash: u32) -> Bool {
 }
 
 fn Replica.hear_versions(edit self, list: VersionList) -> Bool {
-  claim result == not is_exact(list, @store)
+  claim result == not are_listed(within(@store.items, list.span), list.entries, list.salt)
   claim if not result and (old self).is_settled() { @is_settled() }
   claim identical(@store, old @store)
 
@@ -186,6 +186,8 @@ pub fn Replica.next_repair(edit self, salt: u16) -> Message? {
 }
 
 pub fn Replica.routine_summary(self, salt: u16) -> Routine {
+  claim result.salt == salt and result.hash == hash_of(@store.items, salt)
+
   Routine { salt, hash: @store.hash(all_keys, salt) }
 }
 
@@ -247,6 +249,8 @@ fn Replica.entry_capacity(self) -> u16 {
 }
 
 fn Replica.entries(self, span: Span, salt: u16) -> List<Entry> {
+  claim are_listed(within(@store.items, span), result, salt)
+
   (start, end) = @store.positions(span)
   List.filled_by(end - start, offset => {
     at = start + offset
@@ -258,26 +262,24 @@ fn Replica.entries(self, span: Span, salt: u16) -> List<Entry> {
   })
 }
 
-// Whether a message says anything that isn't also true of this store.
-pub spec fn is_mismatch(held: Store, message: Message) -> Bool {
+// Whether a message says anything that isn't also true of these items.
+pub spec fn is_mismatch(held: [Item], message: Message) -> Bool {
   match message {
-    :routine(routine) => held.hash(all_keys, routine.salt) != routine.hash
+    :routine(routine) => hash_of(held, routine.salt) != routine.hash
     :summary(summary) => any part in summary.parts {
-      held.hash(part.span, summary.salt) != part.hash
+      hash_of(within(held, part.span), summary.salt) != part.hash
     }
-    :versions(list) => not is_exact(list, held)
-    :items(items) => any item in items { held.get(item.key) != item }
+    :versions(list) => not are_listed(within(held, list.span), list.entries, list.salt)
+    :items(items) => any item in items { not held.has(item) }
   }
 }
 
-// Whether a list has just the items that the store has in its span.
-spec fn is_exact(list: VersionList, held: Store) -> Bool {
-  (start, end) = held.positions(list.span)
-  list.entries.size == end - start and every offset, entry in list.entries {
-    at = start + offset
-    entry.key == held.items[at].key
-      and entry.version == held.items[at].version
-      and entry.tag == held.tag(at, list.salt)
+// Whether there's an entry for each of these items, and no other.
+spec fn are_listed(items: [Item], entries: [Entry], salt: u16) -> Bool {
+  entries.size == items.size and every at, entry in entries {
+    entry.key == items[at].key
+      and entry.version == items[at].version
+      and entry.tag == tag_of(items[at], salt)
   }
 }
 

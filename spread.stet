@@ -14,7 +14,7 @@ import random
 import ./config as configs
 import ./messages
 import ./replica { Replica, all_fit, is_mismatch }
-import ./store { Store, all_keys }
+import ./store { Store, hash_of }
 import ./timer { Timer }
 
 pub type Config = configs.Config
@@ -164,7 +164,7 @@ pub fn Node.hear(edit self, message: Message, now: Duration, entropy: u64) -> Li
     fails TooLarge {
   spec was = old @timer
   spec shortest = was.config.shortest_interval
-  spec differs = is_mismatch(old @replica.store, message)
+  spec differs = is_mismatch((old self).items(), message)
 
   // Only an item that's too large is refused, and then nothing changes.
   claim fails
@@ -230,8 +230,7 @@ pub fn Node.poll(edit self, now: Duration, entropy: u64) -> Message? {
   } else if was.matches >= was.config.redundancy {
     result is none
   } else {
-    result is some(:routine(routine))
-      and routine.hash == @replica.store.hash(all_keys, routine.salt)
+    result is some(:routine(routine)) and routine.hash == hash_of(@items(), routine.salt)
   }
 
   // An interval has one turn, and keeps its count until its time is up. A settled node's next one

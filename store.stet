@@ -25,6 +25,7 @@ pub type Store { pub readonly items: List<Item>, fingerprints: List<u64> }
     every j in 0..i { @items[j].key < @items[i].key }
   }
   claim @fingerprints.size == @items.size
+  claim every i, item in @items { @fingerprints[i] == fingerprint(item) }
 
 pub fn Store.new() -> Store { Store { items: [], fingerprints: [] } }
 
@@ -40,8 +41,22 @@ pub fn Store.position(self, key: u32) -> Size {
 pub fn Store.positions(self, span: Span) -> (Size, Size) {
   claim result.0 <= result.1 <= @items.size
   claim every i, item in @items { (result.0 <= i < result.1) == span.has(item.key) }
+  claim @items[result.0..result.1] == within(@items, span) by {
+    run_is_within(@items, span, result.0, result.1)
+  }
 
   (@position(span.first), @items.partition_point(item => item.key <= span.last))
+}
+
+proof fn run_is_within(items: [Item], span: Span, start: Int, end: Int) {
+  require 0 <= start <= end <= items.size
+  require every i, item in items { (start <= i < end) == span.has(item.key) }
+  claim items[start..end] == within(items, span)
+
+  if items.size > 0 {
+    last = items.size - 1
+    run_is_within(items[..last], span, min(start, last), min(end, last))
+  }
 }
 
 pub fn Store.find(self, key: u32) -> Size? {
@@ -140,15 +155,32 @@ pub fn Store.slots_within(self, span: Span) -> (Size, Size) {
 // Hashes the items in a span. Each message has a salt of its own, so two hashes that collide by
 // chance won't hide a difference for long.
 pub fn Store.hash(self, span: Span, salt: u16) -> u32 {
+  claim result == hash_of(within(@items, span), salt)
+
   (start, end) = @positions(span)
   var sum: u32 = 0
-  for each in @fingerprints[start..end] { sum = sum +% salted(each, salt) }
+  for at, each in @fingerprints[start..end] {
+    invariant sum == hash_of(@items[start..start + at], salt)
+
+    sum = sum +% salted(each, salt)
+  }
+
   sum
 }
+
+pub spec fn within(items: [Item], span: Span) -> [Item] { items.filter(item => span.has(item.key)) }
+
+// The hash and the tag that the format gives, which depend on nothing but the items and the salt.
+pub spec fn hash_of(items: [Item], salt: u16) -> Int {
+  items.sum(item => Int(salted(fingerprint(item), salt))) % 0x1_0000_0000
+}
+
+pub spec fn tag_of(item: Item, salt: u16) -> Int { Int(salted(fingerprint(item), salt)) % 0x1_0000 }
 
 // A short hash of the item at a position, which tells apart two values that share a version.
 pub fn Store.tag(self, at: Size, salt: u16) -> u16 {
   require at < @items.size
+  claim result == tag_of(@items[at], salt)
 
   u16.wrap(salted(@fingerprints[at], salt))
 }
