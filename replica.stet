@@ -53,6 +53,7 @@ pub fn Replica.adopt(edit self, item: Item) -> Bool {
 pub fn Replica.hear(edit self, message: Message, edit adopted: List<Item>) -> Bool {
   proved require if message is :items(items) { all_fit(items, @max_message_size) }
   claim result == is_mismatch(old @store.items, message)
+  claim if not result { identical(@store, old @store) }
   claim if not result and (old self).is_settled() { @is_settled() }
 
   match message {
@@ -125,6 +126,7 @@ fn is_needed(ours: Entry, theirs: Entry?) -> Bool {
 fn Replica.hear_items(edit self, items: [Item], edit adopted: List<Item>) -> Bool {
   proved require all_fit(items, @max_message_size)
   claim result == any item in items { (old @store).get(item.key) != item }
+  claim if not result { identical(@store, old @store) }
   claim @store.has_caught_up_with(items) and @store.only_gained(items, old @store)
   claim if not result and (old self).is_settled() { @is_settled() }
 
@@ -155,7 +157,9 @@ fn Replica.hear_items(edit self, items: [Item], edit adopted: List<Item>) -> Boo
 pub fn Replica.next_repair(edit self, salt: u16) -> Message? {
   claim (result is none) == (old self).is_settled()
   claim if result is some(message) {
-    message is not :routine(_) and message.size() <= @max_message_size
+    message is not :routine(_)
+      and message.size() <= @max_message_size
+      and not is_mismatch(@store.items, message)
   }
 
   claim identical(@store, old @store)
@@ -194,6 +198,7 @@ pub fn Replica.routine_summary(self, salt: u16) -> Routine {
 // Takes items from the front of the queue until the message is full.
 fn Replica.send_owed(edit self) -> Message {
   claim result is :items(_) and result.size() <= @max_message_size
+  claim not is_mismatch(@store.items, result)
 
   var items = List<Item>(), room = @max_message_size - messages.items_header_size
   for key in @owed {
@@ -218,7 +223,8 @@ fn Replica.send_owed(edit self) -> Message {
 // Splits some slots as evenly as it can, into as many parts as fit in a message.
 fn Replica.summarize(self, start: Size, end: Size, salt: u16) -> Summary {
   require start < end <= @store.slot_count()
-  claim result.parts.size <= @part_capacity()
+  claim result.parts.size <= @part_capacity() and result.salt == salt
+  claim every part in result.parts { part.hash == hash_of(within(@store.items, part.span), salt) }
 
   count = min(@part_capacity(), end - start)
   var parts = List<Part>(), at = start

@@ -179,7 +179,8 @@ pub fn Node.hear(edit self, message: Message, now: Duration, entropy: u64) -> Li
     identical(@replica.store, old @replica.store)
   }
 
-  // Neighbors that agree with a settled node never set it talking.
+  // A message that matches changes no item, and never sets a settled node talking.
+  claim if not differs { succeeds and identical(@replica.store, old @replica.store) }
   claim if not differs and (old self).is_settled() { @is_settled() }
 
   // A mismatch returns the interval to the shortest, and nothing else shortens it.
@@ -248,6 +249,9 @@ pub fn Node.poll(edit self, now: Duration, entropy: u64) -> Message? {
 
   claim if (old self).is_settled() { @is_settled() }
   claim if result is some(sent) { sent.size() <= was.config.max_message_size }
+
+  // Whatever a node says is true of its items.
+  claim if result is some(sent) { not is_mismatch(@items(), sent) }
   claim identical(@replica.store, old @replica.store)
 
   var rng = random.new(entropy)
