@@ -1,7 +1,6 @@
-// Rules about several calls, each as a function that makes them. They use only what a caller can,
-// and nothing imports this file.
+// Rules about several calls. This file is only here for its proofs, and nothing imports it.
 
-import ./spread { Node }
+import ./spread { Item, Node }
 
 // Nodes that hold the same items match, however each came by them. Whatever one says, the other
 // accepts, and is neither changed nor woken by.
@@ -20,4 +19,11 @@ pub fn equals_match(
 
   message = speaker.poll(spoken_at, entropies.0) else return
   _ = listener.hear(message, heard_at, entropies.1)
+}
+
+// Two different items with one key never leave nodes stuck, each keeping its own, or swapping them
+// forever.
+pub proof fn one_item_wins(ours: Item, theirs: Item) {
+  require ours.key == theirs.key and ours != theirs
+  claim ours.supersedes(theirs) != theirs.supersedes(ours)
 }

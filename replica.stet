@@ -4,7 +4,7 @@
 import ./config { MessageSize }
 import ./estimates { Estimates }
 import ./messages { Entry, Message, Part, Routine, Summary, VersionList }
-import ./store { Item, Span, Store, all_keys, hash_of, tag_of, within }
+import ./store { Item, Span, Store, all_keys, hash_of, news_in, tag_of, within }
 
 // After this many messages of items in a row, a turn goes to searching. Otherwise an item that
 // keeps changing would take every turn, and other differences would never be found.
@@ -53,6 +53,8 @@ pub fn Replica.adopt(edit self, item: Item) -> Bool {
 pub fn Replica.hear(edit self, message: Message, edit adopted: List<Item>) -> Bool {
   proved require if message is :items(items) { all_fit(items, @max_message_size) }
   claim result == is_mismatch(old @store.items, message)
+  claim adopted
+    == old adopted + if message is :items(items) { news_in(items, old @store.items) } else { [] }
   claim if not result { identical(@store, old @store) }
   claim if not result and (old self).is_settled() { @is_settled() }
 
@@ -127,12 +129,16 @@ fn Replica.hear_items(edit self, items: [Item], edit adopted: List<Item>) -> Boo
   proved require all_fit(items, @max_message_size)
   claim result == any item in items { (old @store).get(item.key) != item }
   claim if not result { identical(@store, old @store) }
+  claim adopted == old adopted + news_in(items, old @store.items)
+  claim @store.only_gained(adopted, old @store)
   claim @store.has_caught_up_with(items) and @store.only_gained(items, old @store)
   claim if not result and (old self).is_settled() { @is_settled() }
 
   var differs = false
   for at, item in items {
-    invariant @store.has_caught_up_with(items[..at]) and @store.only_gained(items, old @store)
+    invariant @store.has_caught_up_with(items[..at]) and @store.only_gained(items[..at], old @store)
+    invariant @store.is_as_new_as(old @store) and @store.only_gained(adopted, old @store)
+    invariant adopted == old adopted + news_in(items[..at], old @store.items)
     invariant differs or identical(@store, old @store)
     invariant differs == any seen in items[..at] { (old @store).get(seen.key) != seen }
 

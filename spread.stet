@@ -14,7 +14,7 @@ import random
 import ./config as configs
 import ./messages
 import ./replica { Replica, all_fit, is_mismatch }
-import ./store { Store, hash_of }
+import ./store { Store, hash_of, is_news, news_in }
 import ./timer { Timer }
 
 pub type Config = configs.Config
@@ -140,9 +140,7 @@ pub fn Node.publish(edit self, key: u32, value: [u8], now: Duration, entropy: u6
 // holds that item or a newer one.
 pub fn Node.offer(edit self, item: Item, now: Duration, entropy: u64) -> Bool fails TooLarge {
   claim fails == is_too_large(item.value, @timer.config)
-  claim if succeeds {
-    result == ((old self).get(item.key) is not some(held) or item.supersedes(held))
-  }
+  claim if succeeds { result == is_news(item, (old self).items()) }
 
   claim if succeeds and result {
     @get(item.key) == item and not @is_settled() and @timer.has_been_reset(old @timer, now)
@@ -171,7 +169,16 @@ pub fn Node.hear(edit self, message: Message, now: Duration, entropy: u64) -> Li
     == (message is :items(items) and any item in items { is_too_large(item.value, was.config) })
   claim if fails { identical(self, old self) }
 
-  // News is never ignored, and the node holds nothing that it wasn't given.
+  // The caller is told of all the news, and of nothing else.
+  claim if succeeds {
+    result == if message is :items(items) { news_in(items, (old self).items()) } else { [] }
+  }
+
+  // So a caller that saves what's returned never misses a change.
+  claim if succeeds { @replica.store.only_gained(result, old @replica.store) }
+
+  // News is never ignored, even if it only wins a tie, and the node holds nothing that it wasn't
+  // given.
   claim if succeeds and message is :items(items) {
     @replica.store.has_caught_up_with(items)
       and @replica.store.only_gained(items, old @replica.store)

@@ -8,7 +8,34 @@ pub data Item { key: u32, version: u32, value: List<u8> } where value.size <= 0x
 // Whether this item should replace another with the same key. Two nodes may publish the same
 // version at once, so a tie goes to the value that sorts later.
 pub fn Item.supersedes(self, other: Item) -> Bool {
+  claim result == is_newer(self, other)
+
   @version > other.version or (@version == other.version and @value > other.value)
+}
+
+// The claims use this, so that a slip in `supersedes` can't change them too.
+pub spec fn is_newer(item: Item, other: Item) -> Bool {
+  if item.version == other.version {
+    item.value > other.value
+  } else {
+    item.version > other.version
+  }
+}
+
+// Whether an item is newer than each of the known ones that has its key.
+pub spec fn is_news(item: Item, known: [Item]) -> Bool {
+  every other in known { other.key != item.key or is_newer(item, other) }
+}
+
+// The items that were news when their turn came, in the order that they arrived.
+pub spec fn news_in(arrived: [Item], held: [Item]) -> [Item] {
+  last = arrived.last() else return []
+  before = arrived[..arrived.size - 1]
+  if is_news(last, held) and is_news(last, before) {
+    news_in(before, held) + [last]
+  } else {
+    news_in(before, held)
+  }
 }
 
 // The keys from first to last, including both.
@@ -82,7 +109,7 @@ pub fn Store.get(self, key: u32) -> read Item? {
 
 // Keeps the item if its key is new or it supersedes the one that's held, and says whether it did.
 pub fn Store.merge(edit self, item: Item) -> Bool {
-  claim result == ((old self).get(item.key) is not some(held) or item.supersedes(held))
+  claim result == is_news(item, old @items)
   claim if result { @get(item.key) == item } else { identical(self, old self) }
   claim every other: u32 { other == item.key or @get(other) == (old self).get(other) }
   claim @is_as_new_as(old self)
@@ -100,10 +127,13 @@ pub fn Store.merge(edit self, item: Item) -> Bool {
   true
 }
 
-// Whether each item of an earlier store is still here, at the same version or a later one.
+// Whether each item of an earlier store is still here, at the same version or a later one, and
+// hasn't given way to a value that loses a tie with it.
 pub spec fn Store.is_as_new_as(self, earlier: Store) -> Bool {
   every key: u32 {
-    if earlier.get(key) is some(was) { @get(key) is some(held) and held.version >= was.version }
+    if earlier.get(key) is some(was) {
+      @get(key) is some(held) and held.version >= was.version and not is_newer(was, held)
+    }
   }
 }
 
@@ -114,10 +144,10 @@ pub spec fn Store.only_gained(self, arrived: [Item], earlier: Store) -> Bool {
   }
 }
 
-// Whether the store has each of these items, at its version or a later one.
+// Whether the store has each of these items, or a newer one with its key.
 pub spec fn Store.has_caught_up_with(self, arrived: [Item]) -> Bool {
   every item in arrived {
-    @get(item.key) is some(held) and held.version >= item.version
+    @get(item.key) is some(held) and held.version >= item.version and not is_newer(item, held)
   }
 }
 
