@@ -61,7 +61,7 @@ pub fn decode(bytes: [u8]) -> Message fails Malformed { messages.decode(bytes) }
 
 // Starts a node that holds nothing.
 pub fn Node.new(config: Config, now: Duration, entropy: u64) -> Node {
-  claim result.has_just_started(config, now)
+  claim result.has_just_started(config, now) and result.items().is_empty()
 
   start(config, Store.new(), now, entropy)
 }
@@ -72,7 +72,9 @@ pub fn Node.restore(config: Config, saved: [Item], now: Duration, entropy: u64) 
     fails TooLarge {
   claim fails == any item in saved { is_too_large(item.value, config) }
   claim if succeeds {
-    result.has_just_started(config, now) and result.replica.store.has_caught_up_with(saved)
+    result.has_just_started(config, now)
+      and result.replica.store.has_caught_up_with(saved)
+      and every item in result.items() { saved.has(item) }
   }
 
   // In order of key, each item goes at the end of the store, and none has to be moved.
@@ -81,6 +83,7 @@ pub fn Node.restore(config: Config, saved: [Item], now: Duration, entropy: u64) 
   for at, item in ordered {
     invariant all_fit(held.items, config.max_message_size)
       and held.has_caught_up_with(ordered[..at])
+    invariant every kept in held.items { ordered.has(kept) }
 
     check_size(config, item.key, item.value)
     _ = held.merge(item)
@@ -97,10 +100,22 @@ fn start(config: Config, take held: Store, now: Duration, entropy: u64) -> Node 
   Node { replica: Replica.new(config.max_message_size, held), timer }
 }
 
-pub fn Node.get(self, key: u32) -> read Item? { @replica.store.get(key) }
+pub fn Node.get(self, key: u32) -> read Item? {
+  claim if result is some(item) {
+    item.key == key and @items().has(item)
+  } else {
+    every item in @items() { item.key != key }
+  }
+
+  @replica.store.get(key)
+}
 
 // Returns all the items, in order of key.
-pub fn Node.items(self) -> [Item] { @replica.store.items }
+pub fn Node.items(self) -> [Item] {
+  claim result == @replica.store.items
+
+  @replica.store.items
+}
 
 // Returns the length of the current interval.
 pub fn Node.interval(self) -> Duration {
@@ -125,10 +140,13 @@ pub fn Node.publish(edit self, key: u32, value: [u8], now: Duration, entropy: u6
       and @get(key) is some(item)
       and item.version == result
       and item.value == value
+      and not @is_settled()
       and @timer.has_been_reset(old @timer, now)
   } else {
     identical(self, old self)
   }
+
+  claim every other: u32 { other == key or @get(other) == (old self).get(other) }
 
   check_size(@timer.config, key, value)
   version = (@get(key)?.version else 0).checked_add(1) else fail OutOfVersions { key }
@@ -147,6 +165,8 @@ pub fn Node.offer(edit self, item: Item, now: Duration, entropy: u64) -> Bool fa
   } else {
     identical(self, old self)
   }
+
+  claim every other: u32 { other == item.key or @get(other) == (old self).get(other) }
 
   check_size(@timer.config, item.key, item.value)
   if not @replica.adopt(item) { return false }
