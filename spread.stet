@@ -119,6 +119,7 @@ pub fn Node.items(self) -> [Item] {
 
 // Returns the length of the current interval.
 pub fn Node.interval(self) -> Duration {
+  claim result == @timer.interval
   claim @timer.config.shortest_interval <= result <= @timer.config.longest_interval
 
   @timer.interval
@@ -213,6 +214,17 @@ pub fn Node.hear(edit self, message: Message, now: Duration, entropy: u64) -> Li
   // A mismatch returns the interval to the shortest, and nothing else shortens it.
   claim if succeeds and differs { @interval() == shortest } else { @interval() >= was.interval }
 
+  // Any other message leaves the interval to run on, or if it's over, to grow as a poll would have
+  // it.
+  claim if not differs {
+    @interval()
+      == if was.is_finished(now) and (old self).is_settled() {
+        min(was.interval * 2, was.config.longest_interval)
+      } else {
+        was.interval
+      }
+  }
+
   // So a node that has heard a mismatch never sleeps on for long.
   claim if succeeds and differs and now >= was.start { @next_poll() <= now + shortest }
 
@@ -274,6 +286,15 @@ pub fn Node.poll(edit self, now: Duration, entropy: u64) -> Message? {
     @timer.has_just_begun(was.interval, now)
   }
 
+  // A node that sleeps until next_poll() misses nothing, and doesn't wake for nothing. Only an
+  // interval of 1 µs has its turn at its very start.
+  claim if now < (old self).next_poll() { result is none and identical(self, old self) }
+  claim if (old self).next_poll() <= now < end_of_time {
+    is_turn or @timer.has_just_begun(@interval(), now)
+  }
+
+  claim if now < end_of_time and @interval() > 1us { @next_poll() > now }
+
   claim if (old self).is_settled() { @is_settled() }
   claim if result is some(sent) { sent.size() <= was.config.max_message_size }
 
@@ -296,6 +317,9 @@ fn check_size(config: Config, key: u32, value: [u8]) {
   limit = messages.max_value_size(config.max_message_size)
   if value.size > limit { fail TooLarge { key, size: value.size, limit } }
 }
+
+// A Duration stops growing here, after about 36,000 years.
+const end_of_time = (1 << 60) * 1us
 
 spec fn is_too_large(value: [u8], config: Config) -> Bool {
   value.size + 11 > config.max_message_size
