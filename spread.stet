@@ -111,15 +111,10 @@ pub fn Node.get(self, key: u32) -> read Item? {
 }
 
 // Returns all the items, in order of key.
-pub fn Node.items(self) -> [Item] {
-  claim result == @replica.store.items
-
-  @replica.store.items
-}
+pub fn Node.items(self) -> [Item] { @replica.store.items }
 
 // Returns the length of the current interval.
 pub fn Node.interval(self) -> Duration {
-  claim result == @timer.interval
   claim @timer.config.shortest_interval <= result <= @timer.config.longest_interval
 
   @timer.interval
