@@ -4,7 +4,7 @@
 import ./config { MessageSize }
 import ./estimates { Estimates }
 import ./messages { Entry, Message, Part, Routine, Summary, VersionList }
-import ./store { Item, Span, Store, all_keys, hash_of, news_in, tag_of, within }
+import ./store { Item, Span, Store, all_keys, hash_of, is_newer, news_in, tag_of, within }
 
 // After this many messages of items in a row, a turn goes to searching. Otherwise an item that
 // keeps changing would take every turn, and other differences would never be found.
@@ -15,7 +15,7 @@ pub type Replica {
   pub readonly store: Store,
 
   // The keys of the items that a neighbor may be waiting for, with the longest wait first.
-  owed: Set<u32>,
+  pub readonly owed: Set<u32>,
 
   estimates: Estimates,
   item_streak: Int,
@@ -57,6 +57,11 @@ pub fn Replica.hear(edit self, message: Message, edit adopted: List<Item>) -> Bo
     == old adopted + if message is :items(items) { news_in(items, old @store.items) } else { [] }
   claim if not result { identical(@store, old @store) }
   claim if not result and (old self).is_settled() { @is_settled() }
+  claim every item in @store.items {
+    if (old @owed).has(item.key) or shows_need(message, item) {
+      @owed.has(item.key) or carries(message, item)
+    }
+  }
 
   match message {
     :routine(routine) => @hear_hash(all_keys, routine.salt, routine.hash)
@@ -89,11 +94,33 @@ fn Replica.hear_versions(edit self, list: VersionList) -> Bool {
   claim result == not are_listed(within(@store.items, list.span), list.entries, list.salt)
   claim if not result and (old self).is_settled() { @is_settled() }
   claim identical(@store, old @store)
+  claim @owed.has_all(old @owed)
+  claim every item in @store.items {
+    if is_behind(list, item) { @owed.has(item.key) }
+  }
 
   ours = @entries(list.span, list.salt)
   theirs = Map.of(list.entries, entry => (entry.key, entry))
-  for entry in ours {
+  spec held_here = within(@store.items, list.span)
+  for at, entry in ours {
+    invariant every item in held_here[..at] {
+      if is_behind(list, item) { @owed.has(item.key) }
+    }
+
+    prove if theirs.get(entry.key) is some(listed) {
+      list.entries.has(listed) and listed.key == entry.key
+    }
+
+    prove if is_behind(list, held_here[at]) { is_needed(entry, theirs.get(entry.key)) }
     if is_needed(entry, theirs.get(entry.key)) { _ = @owed.add(entry.key) }
+  }
+
+  prove every item in @store.items {
+    if is_behind(list, item) { held_here.has(item) }
+  }
+
+  prove every item in @store.items {
+    if is_behind(list, item) { @owed.has(item.key) }
   }
 
   // The list has told every neighbor as much as this node's own would. All that's left to suspect
@@ -109,11 +136,16 @@ fn Replica.hear_versions(edit self, list: VersionList) -> Bool {
 }
 
 fn Replica.suspect(edit self, span: Span) {
+  claim identical(@owed, old @owed) and identical(@store, old @store)
+
   (start, end) = @store.slots_touching(span)
   @estimates.suspect(start, end)
 }
 
 fn Replica.clear_suspicion(edit self, span: Span) {
+  claim identical(@owed, old @owed) and identical(@store, old @store)
+  claim if (old self).is_settled() { @is_settled() }
+
   (start, end) = @store.slots_within(span)
   @estimates.clear(start, end)
 }
@@ -133,9 +165,20 @@ fn Replica.hear_items(edit self, items: [Item], edit adopted: List<Item>) -> Boo
   claim @store.only_gained(adopted, old @store)
   claim @store.has_caught_up_with(items) and @store.only_gained(items, old @store)
   claim if not result and (old self).is_settled() { @is_settled() }
+  claim every key: u32 {
+    if (old @owed).has(key) or any item in items { item.key == key } {
+      @owed.has(key) or any item in items { @store.get(key) == item }
+    }
+  }
 
   var differs = false
   for at, item in items {
+    invariant every key: u32 {
+      if (old @owed).has(key) or any seen in items[..at] { seen.key == key } {
+        @owed.has(key) or any seen in items[..at] { @store.get(key) == seen }
+      }
+    }
+
     invariant @store.has_caught_up_with(items[..at]) and @store.only_gained(items[..at], old @store)
     invariant @store.is_as_new_as(old @store) and @store.only_gained(adopted, old @store)
     invariant adopted == old adopted + news_in(items[..at], old @store.items)
@@ -170,6 +213,11 @@ pub fn Replica.next_repair(edit self, salt: u16) -> Message? {
 
   claim identical(@store, old @store)
   claim if result is none { @is_settled() }
+  claim every item in @store.items {
+    if (old @owed).has(item.key) {
+      @owed.has(item.key) or (result is some(sent) and carries(sent, item))
+    }
+  }
 
   if not @owed.is_empty() {
     if @item_streak < max_item_streak {
@@ -205,6 +253,9 @@ pub fn Replica.routine_summary(self, salt: u16) -> Routine {
 fn Replica.send_owed(edit self) -> Message {
   claim result is :items(_) and result.size() <= @max_message_size
   claim not is_mismatch(@store.items, result)
+  claim every item in @store.items {
+    if (old @owed).has(item.key) { @owed.has(item.key) or carries(result, item) }
+  }
 
   var items = List<Item>(), room = @max_message_size - messages.items_header_size
   for key in @owed {
@@ -293,6 +344,29 @@ spec fn are_listed(items: [Item], entries: [Entry], salt: u16) -> Bool {
       and entry.version == items[at].version
       and entry.tag == tag_of(items[at], salt)
   }
+}
+
+// Whether a message shows that its sender may not have this item, or a newer one.
+pub spec fn shows_need(message: Message, item: Item) -> Bool {
+  match message {
+    :routine(_) | :summary(_) => false
+    :versions(list) => is_behind(list, item)
+    :items(items) => any theirs in items { theirs.key == item.key and is_newer(item, theirs) }
+  }
+}
+
+// Whether a list leaves an item out, has an older version of it, or has another value.
+spec fn is_behind(list: VersionList, item: Item) -> Bool {
+  list.span.has(item.key) and every entry in list.entries {
+    if entry.key == item.key {
+      entry.version < item.version
+        or (entry.version == item.version and entry.tag != tag_of(item, list.salt))
+    }
+  }
+}
+
+pub spec fn carries(message: Message, item: Item) -> Bool {
+  message is :items(items) and items.has(item)
 }
 
 // Whether each of these items would fit in a message by itself.

@@ -13,7 +13,7 @@ must not panic
 import random
 import ./config as configs
 import ./messages
-import ./replica { Replica, all_fit, is_mismatch }
+import ./replica { Replica, all_fit, carries, is_mismatch, shows_need }
 import ./store { Store, hash_of, is_news, news_in }
 import ./timer { Timer }
 
@@ -143,6 +143,7 @@ pub fn Node.publish(edit self, key: u32, value: [u8], now: Duration, entropy: u6
   }
 
   claim every other: u32 { other == key or @get(other) == (old self).get(other) }
+  claim if succeeds { @owes(key) and @replica.owed.has_all(old @replica.owed) }
 
   check_size(@timer.config, key, value)
   version = (@get(key)?.version else 0).checked_add(1) else fail OutOfVersions { key }
@@ -163,6 +164,7 @@ pub fn Node.offer(edit self, item: Item, now: Duration, entropy: u64) -> Bool fa
   }
 
   claim every other: u32 { other == item.key or @get(other) == (old self).get(other) }
+  claim if succeeds and result { @owes(item.key) and @replica.owed.has_all(old @replica.owed) }
 
   check_size(@timer.config, item.key, item.value)
   if not @replica.adopt(item) { return false }
@@ -200,6 +202,13 @@ pub fn Node.hear(edit self, message: Message, now: Duration, entropy: u64) -> Li
       and @replica.store.only_gained(items, old @replica.store)
   } else {
     identical(@replica.store, old @replica.store)
+  }
+
+  // An item that a neighbor needs is queued, and stays so until someone is heard to send it.
+  claim every item in @items() {
+    if succeeds and ((old self).owes(item.key) or shows_need(message, item)) {
+      @owes(item.key) or carries(message, item)
+    }
   }
 
   // A message that matches changes no item, and never sets a settled node talking.
@@ -293,6 +302,13 @@ pub fn Node.poll(edit self, now: Duration, entropy: u64) -> Message? {
   claim if (old self).is_settled() { @is_settled() }
   claim if result is some(sent) { sent.size() <= was.config.max_message_size }
 
+  // An item leaves the queue only by being sent.
+  claim every item in @items() {
+    if (old self).owes(item.key) {
+      @owes(item.key) or (result is some(sent) and carries(sent, item))
+    }
+  }
+
   // Whatever a node says is true of its items.
   claim if result is some(sent) { not is_mismatch(@items(), sent) }
   claim identical(@replica.store, old @replica.store)
@@ -319,6 +335,8 @@ const end_of_time = (1 << 60) * 1us
 spec fn is_too_large(value: [u8], config: Config) -> Bool {
   value.size + 11 > config.max_message_size
 }
+
+spec fn Node.owes(self, key: u32) -> Bool { @replica.owed.has(key) }
 
 spec fn Node.has_just_started(self, config: Config, now: Duration) -> Bool {
   @timer.config == config and @timer.has_just_begun(config.shortest_interval, now) and @is_settled()
