@@ -185,6 +185,64 @@ test "items that don't fit in one message wait their turn, at the shortest inter
   }
 }
 
+// Publishes a value of each size, under the keys 9, 8, 7 and so on, which is against their order.
+fn node_with_queue(sizes: [Int]) -> Node {
+  var node = quiet_node([])
+  for at, size in sizes {
+    _ = node.publish(u32(9 - at), "x".repeat(size), node.timer.start, 0)
+  }
+
+  node
+}
+
+fn Node.next_keys(edit self) -> List<u32> {
+  some(:items(items)) = @next_turn() else panic("it didn't send items")
+  items.map(each => each.key)
+}
+
+test "a message is filled to its last byte, and what it carried isn't sent again" {
+  var node = node_with_queue([1, 1, 1, 1, 1, 1, 1, 1, 1, 0])
+  expect node.next_keys() == [9, 8, 7, 6, 5, 4, 3, 2, 1]
+  expect node.next_keys() == [0]
+  expect node.is_settled()
+}
+
+test "a small item doesn't jump ahead of one that didn't fit" {
+  var node = node_with_queue([50, 50, 1])
+  expect node.next_keys() == [9]
+  expect node.next_keys() == [8, 7]
+}
+
+test "an item that another node sends leaves the queue, and the rest keep their order" {
+  var node = node_with_queue([0, 0, 0, 0, 0])
+  _ = node.overhear(:items([item(8, 1, "")]))
+  expect node.next_keys() == [9, 7, 6, 5]
+}
+
+test "an item that's asked for again, or changes, keeps its place in the queue" {
+  var node = node_with_queue([0, 0, 0])
+  _ = node.overhear(:items([item(9, each(0, 2), "")]))
+  expect node.next_keys() == [9, 8, 7]
+}
+
+test "after seven messages of items in a row, one turn goes to a search" {
+  var node = quiet_node([]), kinds = ""
+  for key in 0..16 {
+    _ = node.publish(u32(key), "x".repeat(89), node.timer.start, 0)
+  }
+
+  for _ in 0..19 {
+    kinds.add(match node.next_turn() {
+      some(:items(_)) => "i"
+      some(:summary(_)) | some(:versions(_)) => "s"
+      some(:routine(_)) => "r"
+      none => "-"
+    })
+  }
+
+  expect kinds == "iiiiiiisiiiiiiisiir"
+}
+
 test "a value that's too large for a message is refused, wherever it comes from" {
   before = quiet_node([])
   var node = copy before
