@@ -57,6 +57,7 @@ pub fn Replica.hear(edit self, message: Message, edit adopted: List<Item>) -> Bo
     == old adopted + if message is :items(items) { news_in(items, old @store.items) } else { [] }
   claim if not result { identical(@store, old @store) }
   claim if not result and (old self).is_settled() { @is_settled() }
+  claim if result and message is not :items(_) { not @is_settled() }
   claim every item in @store.items {
     if (old @owed).has(item.key) or shows_need(message, item) {
       @owed.has(item.key) or carries(message, item)
@@ -67,8 +68,16 @@ pub fn Replica.hear(edit self, message: Message, edit adopted: List<Item>) -> Bo
     :routine(routine) => @hear_hash(all_keys, routine.salt, routine.hash)
     :summary(summary) => {
       var differs = false
-      for part in summary.parts {
-        if @hear_hash(part.span, summary.salt, part.hash) { differs = true }
+      spec var suspected: u32 = 0
+      for at, part in summary.parts {
+        invariant if differs {
+          at > 0 and suspected <= summary.parts[at - 1].span.last and @suspects(suspected)
+        }
+
+        if @hear_hash(part.span, summary.salt, part.hash) {
+          differs = true
+          spec suspected = part.span.first
+        }
       }
 
       differs
@@ -79,6 +88,11 @@ pub fn Replica.hear(edit self, message: Message, edit adopted: List<Item>) -> Bo
 }
 
 fn Replica.hear_hash(edit self, span: Span, salt: u16, hash: u32) -> Bool {
+  claim if result { @suspects(span.first) }
+  claim every key: u32 {
+    if (old self).suspects(key) and not span.has(key) { @suspects(key) }
+  }
+
   if @store.hash(span, salt) != hash {
     @suspect(span)
     return true
@@ -94,6 +108,11 @@ fn Replica.hear_versions(edit self, list: VersionList) -> Bool {
   claim result == not are_listed(within(@store.items, list.span), list.entries, list.salt)
   claim if not result and (old self).is_settled() { @is_settled() }
   claim identical(@store, old @store)
+  claim every entry in list.entries {
+    if is_ahead(entry, @store) { @suspects(entry.key) }
+  }
+
+  claim if result { not @is_settled() } by { lists_agree(@store, list) }
   claim @owed.has_all(old @owed)
   claim every item in @store.items {
     if is_behind(list, item) { @owed.has(item.key) }
@@ -126,7 +145,11 @@ fn Replica.hear_versions(edit self, list: VersionList) -> Bool {
   // The list has told every neighbor as much as this node's own would. All that's left to suspect
   // is what the sender has and this node needs, and listing those slots asks for it.
   @clear_suspicion(list.span)
-  for entry in list.entries {
+  for at, entry in list.entries {
+    invariant every done in list.entries[..at] {
+      if is_ahead(done, @store) { @suspects(done.key) }
+    }
+
     if @store.get(entry.key) is not some(held) or held.version < entry.version {
       @suspect(Span { first: entry.key, last: entry.key })
     }
@@ -137,6 +160,9 @@ fn Replica.hear_versions(edit self, list: VersionList) -> Bool {
 
 fn Replica.suspect(edit self, span: Span) {
   claim identical(@owed, old @owed) and identical(@store, old @store)
+  claim every key: u32 {
+    if (old self).suspects(key) or span.has(key) { @suspects(key) }
+  }
 
   (start, end) = @store.slots_touching(span)
   @estimates.suspect(start, end)
@@ -145,6 +171,9 @@ fn Replica.suspect(edit self, span: Span) {
 fn Replica.clear_suspicion(edit self, span: Span) {
   claim identical(@owed, old @owed) and identical(@store, old @store)
   claim if (old self).is_settled() { @is_settled() }
+  claim every key: u32 {
+    if not span.has(key) { @suspects(key) == (old self).suspects(key) }
+  }
 
   (start, end) = @store.slots_within(span)
   @estimates.clear(start, end)
@@ -363,6 +392,50 @@ spec fn is_behind(list: VersionList, item: Item) -> Bool {
         or (entry.version == item.version and entry.tag != tag_of(item, list.salt))
     }
   }
+}
+
+// Whether an entry is of a key that the store lacks, or of a later version.
+spec fn is_ahead(entry: Entry, held: Store) -> Bool {
+  every item in held.items { item.key != entry.key or item.version < entry.version }
+}
+
+// If neither side of a list needs anything from the other, it matches.
+proof fn lists_agree(held: Store, list: VersionList) {
+  spec items = within(held.items, list.span)
+  claim if (every item in held.items { not is_behind(list, item) })
+      and (every entry in list.entries { not is_ahead(entry, held) }) {
+    are_listed(items, list.entries, list.salt)
+  }
+
+  if (every item in held.items { not is_behind(list, item) })
+      and (every entry in list.entries { not is_ahead(entry, held) }) {
+    ours = items.map(item => item.key)
+    theirs = list.entries.map(entry => entry.key)
+    prove every i in 0..list.entries.size {
+      every j in 0..i { list.entries[j].key < list.entries[i].key }
+    }
+
+    (start, end) = held.positions(list.span)
+    prove items == held.items[start..end]
+    prove every item in items {
+      any entry in list.entries { entry.key == item.key }
+    }
+
+    prove every entry in list.entries {
+      any item in items { entry.key == item.key }
+    }
+
+    same_members_sorted(ours, theirs, (a, b) => a < b)
+    prove items.size == list.entries.size
+    prove every at, item in items { list.entries[at].key == item.key }
+    prove every at, item in items {
+      not is_behind(list, item) and not is_ahead(list.entries[at], held)
+    }
+  }
+}
+
+spec fn Replica.suspects(self, key: u32) -> Bool {
+  @estimates.odds[@store.slot_of(key)] is not none
 }
 
 pub spec fn carries(message: Message, item: Item) -> Bool {

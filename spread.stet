@@ -204,6 +204,9 @@ pub fn Node.hear(edit self, message: Message, now: Duration, entropy: u64) -> Li
     identical(@replica.store, old @replica.store)
   }
 
+  // A summary or a list that doesn't match is always followed up.
+  claim if differs and message is not :items(_) { not @is_settled() }
+
   // An item that a neighbor needs is queued, and stays so until someone is heard to send it.
   claim every item in @items() {
     if succeeds and ((old self).owes(item.key) or shows_need(message, item)) {
