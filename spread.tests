@@ -162,14 +162,7 @@ test "a stale item is answered with the newer one, however many neighbors agree"
 
 test "a version list is answered with the items that are stale, tied or missing in it" {
   var node = quiet_node([item(1, 2, "a"), item(2, 2, "b"), item(3, 2, "c"), item(4, 2, "d")])
-  other = quiet_node([item(1, 1, "a"), item(2, 2, "b"), item(3, 2, "x")])
-  entries = List.filled_by(3, at => Entry {
-    key: other.items()[at].key,
-    version: other.items()[at].version,
-    tag: other.replica.store.tag(at, 9),
-  })
-
-  _ = node.overhear(:versions(VersionList { salt: 9, span: all_keys, entries }))
+  _ = node.overhear(list_of([item(1, 1, "a"), item(2, 2, "b"), item(3, 2, "x")]))
   expect node.next_turn() == :items([item(1, 2, "a"), item(3, 2, "c"), item(4, 2, "d")])
 }
 
@@ -319,6 +312,82 @@ test "nor does it repeat the later steps of that search" {
   var second = copy first
   _ = second.overhear(first.next_turn() else panic("it has a suspicion"))
   expect second.is_settled()
+}
+
+// Returns the list that a node with these items would send for a span.
+fn list_of(items: [Item], span: Span = all_keys) -> Message {
+  held = quiet_node(items).replica.store
+  (start, end) = held.positions(span)
+  entries = List.filled_by(end - start, at => Entry {
+    key: held.items[start + at].key,
+    version: held.items[start + at].version,
+    tag: held.tag(start + at, 9),
+  })
+
+  :versions(VersionList { salt: 9, span, entries })
+}
+
+// Returns the first and last keys that the node's next message asks about.
+fn Node.next_search(edit self) -> (u32, u32) {
+  match @next_turn() {
+    some(:versions(list)) => (list.span.first, list.span.last)
+    some(:summary(summary)) => {
+      (summary.parts[0].span.first, summary.parts[summary.parts.size - 1].span.last)
+    }
+    else => panic("it didn't search")
+  }
+}
+
+// Returns a node with many_items(1000), which has heard that a neighbor has these as well.
+fn node_that_wants(news: [Item]) -> Node {
+  var node = quiet_node(many_items(1000))
+  for each in news {
+    _ = node.overhear(list_of([each], Span { first: each.key, last: each.key }))
+  }
+
+  node
+}
+
+test "a node that's behind a list asks for just what it needs, and doesn't send its stale item" {
+  var node = quiet_node(many_items(8))
+  _ = node.overhear(list_of(many_items(8) + [item(30, 2, "b")]))
+  expect node.next_search() == (21, 30)
+}
+
+test "a node that's ahead of a list sends the item, and has nothing more to ask" {
+  var node = quiet_node(many_items(8) + [item(30, 2, "b")])
+  _ = node.overhear(list_of(many_items(8)))
+  expect node.next_keys() == [30]
+  expect node.is_settled()
+}
+
+test "a request that nobody answers is followed by broader ones, and then by routine summaries" {
+  var node = node_that_wants([item(500, 2, "b")])
+
+  // These cover 1, 11 and 121 items, since a summary has 11 parts.
+  for last in [500, 600, 1700] { expect node.next_search() == (491, u32(last)) }
+  expect node.next_turn() is some(:routine(_))
+}
+
+test "items that are close together are asked for in one list" {
+  var node = node_that_wants([item(500, 2, "b"), item(570, 2, "b"), item(580, 2, "b")])
+  expect node.next_search() == (491, 570)
+  expect node.next_search() == (571, 580)
+}
+
+test "an item that has arrived isn't asked for, and the others still are" {
+  var node = node_that_wants([item(500, 2, "b"), item(7000, 2, "b")])
+  _ = node.overhear(:items([item(500, 2, "b")]))
+  expect node.next_keys() == [500]
+  expect node.next_search() == (6991, 7000)
+}
+
+test "a new key, on either side of a suspect, doesn't move the suspicion" {
+  var node = node_that_wants([item(7000, 2, "b")])
+  key: u32 = each(505, 7005)
+  _ = node.overhear(:items([item(key, 1, "b")]))
+  expect node.next_keys() == [key]
+  expect node.next_search() == (6991, 7000)
 }
 
 test "each message that has hashes in it gets a new salt, from the entropy" {
