@@ -66,6 +66,50 @@ test "whatever nodes start with, they end up with the newest of it all, and go q
   expect_quiet(network)
 }
 
+type Event =
+  | publish(u8, Drawn)
+  | restart(u8)
+  | restart_with(u8, Holding)
+  | set_loss(Few)
+  | wait(u16)
+
+type Events = List<Event> where it.size <= 30
+type NodeCount = Int where 2 <= it <= 7
+
+// The test above starts its nodes together. Here they're out of step, and stopped in mid-repair.
+test "after any publishing, restarts and outages, nodes end up with the newest that survived" (
+  events: Events,
+  node_count: NodeCount,
+  shape: Few,
+  redundancy: Few,
+  radio: Few,
+  seed: u64,
+) {
+  config = Config { ..limits, redundancy: 1 + redundancy, max_message_size: [31, 46, 1500][radio] }
+  saved = List.filled(node_count, many_items(30))
+  var network = Network.new(config, [Layout.room, :line, :grid(2)][shape], saved, seed)
+  for event in events {
+    match event {
+      :publish(at, drawn) => network.publish(at % node_count, drawn.item().key, drawn.item().value)
+      :restart(at) => network.restart(at % node_count, copy network.nodes[at % node_count].items())
+      :restart_with(at, holding) =>
+        network.restart(at % node_count, holding.map(drawn => drawn.item()))
+      :set_loss(level) => network.loss = [0.0, 0.5, 1.0][level]
+      :wait(ms) => network.run_for(Int(ms) * 1ms)
+    }
+  }
+
+  newest = newest_of(network.nodes.flat_map(node => copy node.items()))
+
+  // A link that lost nothing could keep a node suppressed for good. See NOTES.md.
+  network.loss = 0.2
+  expect network.run_until_agreed(24h) is not none
+  expect network.nodes[0].items() == newest
+
+  network.run_for(10m)
+  expect_quiet(network)
+}
+
 test "two large sets with few keys in common are merged, even by the smallest messages" {
   var rng = random.new(each(0..4))
   saved = List.filled_by(2, _ => List.filled_by(150, _ => item(rng.below(1000), 1)))
