@@ -1,6 +1,7 @@
 # Notes
 
 ## Open questions
+- **Which gives way when rules 4 and 5 conflict?** A node that hears enough matching summaries before every turn never speaks. If that's so at both ends of the only link between two groups, and the news itself was lost there, the groups go on disagreeing until a summary is missed, or something new is published. It takes at least `redundancy` agreeing neighbors at each end, which can't hear each other and are out of step with it. A line of four with `redundancy: 1` and no loss still disagreed after a simulated year. SPEC.md says "exactly when", so we keep rule 4. Letting a node speak after some number of skips in a row would mend it, at the cost of more traffic in a crowd.
 - **Is a turn that's spent on a difference a skipped routine summary?** We say no. A node sends at most one message in an interval. While it knows of a difference, or suspects one, that message is about the difference, however many matching summaries it has heard. The rule for skipping covers all its other turns.
 - **What if two nodes give an item the same version and different values?** SPEC.md doesn't say, and they would disagree forever. We let the value whose bytes sort later win everywhere.
 - **Are "enough neighbors" different neighbors?** Messages don't name their sender, so we count summaries, as Trickle does. A caller shouldn't pass a node its own broadcasts.

@@ -62,6 +62,7 @@ An item has a 32-bit key, a 32-bit version and a value in bytes. Nodes don't hav
 | `max_message_size` | `100` | What the radio can send, from 31 to 65,535 bytes. A value has to be 11 bytes smaller, or it's refused with `TooLarge`. |
 
 - **Give every node the same Config.** A node refuses an item that it couldn't pass on, and would disagree about it forever.
+- **Set `redundancy` with your thinnest link in mind.** A node that always hears enough agreeing neighbors never speaks, so two such nodes may not notice that they differ. Where one link joins two groups, make it more than the number of other neighbors that one end has. NOTES.md has the details.
 - **Messages have no checksum or signature.** Use a link that drops damaged packets, and authenticates them if strangers can transmit. Anyone whom a node hears can add or replace items.
 - **Save what you publish, too.** A publisher that forgets its items starts again at version 1, and loses to the network's copy. It can wait to catch up, or `offer` items with a time as their version.
 - **Most calls take time in proportion to the items held.** Hearing a routine summary took 2 µs with 1,000 items and 0.3 ms with 100,000, on a server's core.

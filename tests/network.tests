@@ -180,3 +180,20 @@ test "an item that never stops changing doesn't keep a newcomer from the others"
 
   expect network.nodes[1].get(1990) == item(1990, 1)
 }
+
+// This is the first open question in NOTES.md. The two in the middle disagree, but each is half an
+// interval out of step with its outer neighbor, and so always hears that one before its own turn.
+test "nodes that are always suppressed don't find a difference, until redundancy is raised" {
+  redundancy = each(1, 2)
+  var network = Network.new(Config { ..limits, redundancy }, :line, [[], [], [], []], 1)
+  network.loss = 1.0
+  network.restart(3, [item(1, 1)])
+  network.run_for(32s)
+  network.restart(1, [])
+  network.restart(2, [item(1, 1)])
+
+  // The radio comes back as those two begin their first interval of the longest kind.
+  network.run_for(1s + 2s + 4s + 8s + 16s + 32s)
+  network.loss = 0.0
+  expect (network.run_until_agreed(24h) is none) == (redundancy == 1)
+}
