@@ -25,6 +25,13 @@ test "the turn can fall anywhere in the second half" {
   expect Timer.new(limits, 7s, 500_000).next_event() == 7.5s
 }
 
+test "so can that of a very long interval, or a very short one" {
+  long = Config { shortest_interval: 24h * 1000, longest_interval: 24h * 1000 }
+  expect Timer.new(long, 0s, u64((24h * 499).micros())).next_event() == 24h * 999
+  short = Config { shortest_interval: 1us, longest_interval: 1us }
+  expect Timer.new(short, 7s, each(0, 0xffff_ffff_ffff_ffff)).next_event() == 7s
+}
+
 test "there's one turn in an interval" {
   var timer = Timer.new(limits, 0s, 0)
   expect not timer.take_turn(499ms)

@@ -118,6 +118,16 @@ test "two large sets with few keys in common are merged, even by the smallest me
   expect network.nodes[0].items() == newest_of(saved[0] + saved[1])
 }
 
+test "the largest radio carries the largest value, and the longest summaries and lists" {
+  large = item(5, 1, "x".repeat(65_524))
+  items = many_items(each(6551, 10_000))
+  config = Config { ..limits, max_message_size: 65_535 }
+  var network = Network.new(config, :room, [items + [large], items], 1)
+  expect network.run_until_agreed(1m) is not none
+  expect network.nodes[1].get(5) == large
+  expect network.traffic.bytes > 2 * 65_000 and network.traffic.messages() <= 6
+}
+
 test "a crowd that agrees sends no more than a few nodes would" {
   var network = quiet_network(:room, each(3, 40), many_items(5), 1)
   network.run_for(64s * 50)
