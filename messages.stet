@@ -67,6 +67,7 @@ fn are_in_order(entries: [Entry], span: Span) -> Bool {
 // Returns the bytes to broadcast.
 pub fn Message.encode(self) -> List<u8> {
   claim result.size == @size()
+  claim result == @bytes()
 
   var out = List<u8>()
   match self {
@@ -79,7 +80,9 @@ pub fn Message.encode(self) -> List<u8> {
       out.push(2)
       out.put_be16(summary.salt)
       out.put_be32(summary.parts[0].span.first)
-      for part in summary.parts {
+      for at, part in summary.parts {
+        invariant out == [2] + summary_header(summary) + summary.parts[..at].flat_map(part_bytes)
+
         out.put_be32(part.span.last)
         out.put_be32(part.hash)
       }
@@ -89,7 +92,9 @@ pub fn Message.encode(self) -> List<u8> {
       out.put_be16(list.salt)
       out.put_be32(list.span.first)
       out.put_be32(list.span.last)
-      for entry in list.entries {
+      for at, entry in list.entries {
+        invariant out == [3] + list_header(list) + list.entries[..at].flat_map(entry_bytes)
+
         out.put_be32(entry.key)
         out.put_be32(entry.version)
         out.put_be16(entry.tag)
@@ -97,7 +102,9 @@ pub fn Message.encode(self) -> List<u8> {
     }
     :items(items) => {
       out.push(4)
-      for item in items {
+      for at, item in items {
+        invariant out == [4] + items[..at].flat_map(item_bytes)
+
         out.put_be32(item.key)
         out.put_be32(item.version)
         out.put_be16(u16(item.value.size))
@@ -121,6 +128,10 @@ pub spec fn Message.size(self) -> Int {
 
 // Reads a message that was overheard.
 pub fn decode(bytes: [u8]) -> Message fails Malformed {
+  claim every message: Message {
+    if bytes == message.bytes() { succeeds and result == message }
+  }
+
   var input = cursor.new(bytes)
   message = read_message(edit input) catch _ { fail Malformed {} }
   if not input.is_at_end() { fail Malformed {} }
@@ -128,6 +139,12 @@ pub fn decode(bytes: [u8]) -> Message fails Malformed {
 }
 
 fn read_message(edit input: Cursor) -> Message {
+  claim every message: Message {
+    if old input.rest == message.bytes() {
+      succeeds and result == message and input.rest.is_empty()
+    }
+  }
+
   match input.u8() {
     1 => :routine(Routine { salt: input.be16(), hash: input.be32() })
     2 => :summary(read_summary(edit input))
@@ -138,43 +155,182 @@ fn read_message(edit input: Cursor) -> Message {
 }
 
 fn read_summary(edit input: Cursor) -> Summary {
+  claim every sent: Summary {
+    if old input.rest == summary_bytes(sent) { succeeds and result == sent and input.is_at_end() }
+  }
+
   salt = input.be16()
   var first = Int(input.be32()), parts = List<Part>()
   while not input.is_at_end() {
-    span = checked_span(first, input.be32())
-    parts.push(Part { span, hash: input.be32() })
-    first = Int(span.last) + 1
+    invariant every sent: Summary {
+      if old input.rest == summary_bytes(sent) {
+        salt == sent.salt
+          and has_read(parts, sent.parts, input.rest, part_bytes)
+          and (parts.size == sent.parts.size or first == sent.parts[parts.size].span.first)
+      }
+    }
+
+    prove every sent: Summary {
+      if old input.rest == summary_bytes(sent) {
+        parts.size < sent.parts.size
+          and input.rest
+            == part_bytes(sent.parts[parts.size])
+              + sent.parts[parts.size + 1..].flat_map(part_bytes)
+      }
+    }
+
+    part = read_part(edit input, first)
+    parts.push(part)
+    first = Int(part.span.last) + 1
   }
 
   if not are_consecutive(parts) { fail Malformed {} }
   Summary { salt, parts }
 }
 
+fn read_part(edit input: Cursor, first: Int) -> Part {
+  claim every sent: Part {
+    if (old input.rest).starts_with(part_bytes(sent)) and first == sent.span.first {
+      succeeds and result == sent and old input.rest == part_bytes(sent) + input.rest
+    }
+  }
+
+  span = checked_span(first, input.be32())
+  Part { span, hash: input.be32() }
+}
+
 fn read_versions(edit input: Cursor) -> VersionList {
+  claim every sent: VersionList {
+    if old input.rest == list_bytes(sent) { succeeds and result == sent and input.is_at_end() }
+  }
+
   salt = input.be16()
   span = checked_span(input.be32(), input.be32())
   var entries = List<Entry>()
   while not input.is_at_end() {
-    entries.push(Entry { key: input.be32(), version: input.be32(), tag: input.be16() })
+    invariant every sent: VersionList {
+      if old input.rest == list_bytes(sent) {
+        salt == sent.salt
+          and span == sent.span
+          and has_read(entries, sent.entries, input.rest, entry_bytes)
+      }
+    }
+
+    prove every sent: VersionList {
+      if old input.rest == list_bytes(sent) {
+        entries.size < sent.entries.size
+          and input.rest
+            == entry_bytes(sent.entries[entries.size])
+              + sent.entries[entries.size + 1..].flat_map(entry_bytes)
+      }
+    }
+
+    entries.push(read_entry(edit input))
   }
 
   if not are_in_order(entries, span) { fail Malformed {} }
   VersionList { salt, span, entries }
 }
 
+fn read_entry(edit input: Cursor) -> Entry {
+  claim every sent: Entry {
+    if (old input.rest).starts_with(entry_bytes(sent)) {
+      succeeds and result == sent and old input.rest == entry_bytes(sent) + input.rest
+    }
+  }
+
+  Entry { key: input.be32(), version: input.be32(), tag: input.be16() }
+}
+
 fn read_items(edit input: Cursor) -> List<Item> {
+  claim every sent: List<Item> {
+    if old input.rest == sent.flat_map(item_bytes) {
+      succeeds and result == sent and input.is_at_end()
+    }
+  }
+
   var items = List<Item>()
   while not input.is_at_end() {
-    key = input.be32()
-    version = input.be32()
-    size = input.be16()
-    items.push(Item { key, version, value: input.bytes(size) })
+    invariant every sent: List<Item> {
+      if old input.rest == sent.flat_map(item_bytes) {
+        has_read(items, sent, input.rest, item_bytes)
+      }
+    }
+
+    prove every sent: List<Item> {
+      if old input.rest == sent.flat_map(item_bytes) {
+        items.size < sent.size
+          and input.rest
+            == item_bytes(sent[items.size]) + sent[items.size + 1..].flat_map(item_bytes)
+      }
+    }
+
+    items.push(read_item(edit input))
   }
 
   items
 }
 
+fn read_item(edit input: Cursor) -> Item {
+  claim every sent: Item {
+    if (old input.rest).starts_with(item_bytes(sent)) {
+      succeeds and result == sent and old input.rest == item_bytes(sent) + input.rest
+    }
+  }
+
+  key = input.be32()
+  version = input.be32()
+  size = input.be16()
+  Item { key, version, value: input.bytes(size) }
+}
+
 fn checked_span(first: Int, last: u32) -> Span {
   if not (0 <= first <= last) { fail Malformed {} }
   Span { first: u32(first), last }
+}
+
+// The format at the top of this file, as the claims see it.
+pub spec fn Message.bytes(self) -> List<u8> {
+  match self {
+    :routine(routine) => [1] + be16(routine.salt) + be32(routine.hash)
+    :summary(summary) => [2] + summary_bytes(summary)
+    :versions(list) => [3] + list_bytes(list)
+    :items(items) => [4] + items.flat_map(item_bytes)
+  }
+}
+
+spec fn summary_header(summary: Summary) -> List<u8> {
+  be16(summary.salt) + be32(summary.parts[0].span.first)
+}
+
+spec fn list_header(list: VersionList) -> List<u8> {
+  be16(list.salt) + be32(list.span.first) + be32(list.span.last)
+}
+
+spec fn part_bytes(part: Part) -> List<u8> { be32(part.span.last) + be32(part.hash) }
+
+spec fn entry_bytes(entry: Entry) -> List<u8> {
+  be32(entry.key) + be32(entry.version) + be16(entry.tag)
+}
+
+spec fn item_bytes(item: Item) -> List<u8> {
+  be32(item.key) + be32(item.version) + be16(item.value.size) + item.value
+}
+
+spec fn be16(number: Int) -> List<u8> { big_endian_bytes(number, 2) }
+spec fn be32(number: Int) -> List<u8> { big_endian_bytes(number, 4) }
+
+spec fn summary_bytes(summary: Summary) -> List<u8> {
+  summary_header(summary) + summary.parts.flat_map(part_bytes)
+}
+
+spec fn list_bytes(list: VersionList) -> List<u8> {
+  list_header(list) + list.entries.flat_map(entry_bytes)
+}
+
+// Whether a reader has found the first of the records that were sent, and has the others left.
+spec fn has_read<T: Exact>(found: [T], sent: [T], rest: [u8], bytes_of: fn(T) -> List<u8>) -> Bool {
+  found.size <= sent.size
+    and identical(found, sent[..found.size])
+    and rest == sent[found.size..].flat_map(bytes_of)
 }

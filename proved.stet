@@ -1,6 +1,9 @@
 // Rules about several calls. This file is only here for its proofs, and nothing imports it.
 
-import ./spread { Item, Node }
+import ./spread { Item, Message, Node }
+
+// A message reads back as it was written.
+pub proof fn reads_back(message: Message) { claim spread.decode(message.encode()) == message }
 
 // Nodes that hold the same items match, however each came by them. Whatever one says, the other
 // accepts, and is neither changed nor woken by.
@@ -18,7 +21,7 @@ pub fn equals_match(
   claim if (old listener).is_settled() { listener.is_settled() }
 
   message = speaker.poll(spoken_at, entropies.0) else return
-  _ = listener.hear(message, heard_at, entropies.1)
+  _ = listener.hear(spread.decode(message.encode()), heard_at, entropies.1)
 }
 
 // Two different items with one key never leave nodes stuck, each keeping its own, or swapping them
