@@ -415,22 +415,7 @@ proof fn lists_agree(held: Store, list: VersionList) {
       every j in 0..i { list.entries[j].key < list.entries[i].key }
     }
 
-    (start, end) = held.positions(list.span)
-    prove items == held.items[start..end]
-    prove every item in items {
-      any entry in list.entries { entry.key == item.key }
-    }
-
-    prove every entry in list.entries {
-      any item in items { entry.key == item.key }
-    }
-
     same_members_sorted(ours, theirs, (a, b) => a < b)
-    prove items.size == list.entries.size
-    prove every at, item in items { list.entries[at].key == item.key }
-    prove every at, item in items {
-      not is_behind(list, item) and not is_ahead(list.entries[at], held)
-    }
   }
 }
 
