@@ -3,8 +3,9 @@
 
 import ./config { MessageSize }
 import ./estimates { Estimates }
+import ./meaning { are_listed, carries, is_ahead, is_behind, is_mismatch, lists_agree, shows_need }
 import ./messages { Entry, Message, Part, Routine, Summary, VersionList }
-import ./store { Item, Span, Store, all_keys, hash_of, is_newer, news_in, tag_of, within }
+import ./store { Item, Span, Store, all_keys, hash_of, news_in, within }
 
 // After this many messages of items in a row, a turn goes to searching. Otherwise an item that
 // keeps changing would take every turn, and other differences would never be found.
@@ -354,77 +355,8 @@ fn Replica.entries(self, span: Span, salt: u16) -> List<Entry> {
   })
 }
 
-// Whether a message says anything that isn't also true of these items.
-pub spec fn is_mismatch(held: [Item], message: Message) -> Bool {
-  match message {
-    :routine(routine) => hash_of(held, routine.salt) != routine.hash
-    :summary(summary) => any part in summary.parts {
-      hash_of(within(held, part.span), summary.salt) != part.hash
-    }
-    :versions(list) => not are_listed(within(held, list.span), list.entries, list.salt)
-    :items(items) => any item in items { not held.has(item) }
-  }
-}
-
-// Whether there's an entry for each of these items, and no other.
-spec fn are_listed(items: [Item], entries: [Entry], salt: u16) -> Bool {
-  entries.size == items.size and every at, entry in entries {
-    entry.key == items[at].key
-      and entry.version == items[at].version
-      and entry.tag == tag_of(items[at], salt)
-  }
-}
-
-// Whether a message shows that its sender may not have this item, or a newer one.
-pub spec fn shows_need(message: Message, item: Item) -> Bool {
-  match message {
-    :routine(_) | :summary(_) => false
-    :versions(list) => is_behind(list, item)
-    :items(items) => any theirs in items { theirs.key == item.key and is_newer(item, theirs) }
-  }
-}
-
-// Whether a list leaves an item out, has an older version of it, or has another value.
-spec fn is_behind(list: VersionList, item: Item) -> Bool {
-  list.span.has(item.key) and every entry in list.entries {
-    if entry.key == item.key {
-      entry.version < item.version
-        or (entry.version == item.version and entry.tag != tag_of(item, list.salt))
-    }
-  }
-}
-
-// Whether an entry is of a key that the store lacks, or of a later version.
-spec fn is_ahead(entry: Entry, held: Store) -> Bool {
-  every item in held.items { item.key != entry.key or item.version < entry.version }
-}
-
-// If neither side of a list needs anything from the other, it matches.
-proof fn lists_agree(held: Store, list: VersionList) {
-  spec items = within(held.items, list.span)
-  claim if (every item in held.items { not is_behind(list, item) })
-      and (every entry in list.entries { not is_ahead(entry, held) }) {
-    are_listed(items, list.entries, list.salt)
-  }
-
-  if (every item in held.items { not is_behind(list, item) })
-      and (every entry in list.entries { not is_ahead(entry, held) }) {
-    ours = items.map(item => item.key)
-    theirs = list.entries.map(entry => entry.key)
-    prove every i in 0..list.entries.size {
-      every j in 0..i { list.entries[j].key < list.entries[i].key }
-    }
-
-    same_members_sorted(ours, theirs, (a, b) => a < b)
-  }
-}
-
 spec fn Replica.suspects(self, key: u32) -> Bool {
   @estimates.odds[@store.slot_of(key)] is not none
-}
-
-pub spec fn carries(message: Message, item: Item) -> Bool {
-  message is :items(items) and items.has(item)
 }
 
 // Whether each of these items would fit in a message by itself.

@@ -12,8 +12,9 @@ must not panic
 
 import random
 import ./config as configs
+import ./meaning { carries, is_mismatch, shows_need }
 import ./messages
-import ./replica { Replica, all_fit, carries, is_mismatch, shows_need }
+import ./replica { Replica, all_fit }
 import ./store { Store, hash_of, is_news, news_in }
 import ./timer { Timer }
 
@@ -204,7 +205,7 @@ pub fn Node.hear(edit self, message: Message, now: Duration, entropy: u64) -> Li
     identical(@replica.store, old @replica.store)
   }
 
-  // A summary or a list that doesn't match is always followed up.
+  // A summary or a list that doesn't match always leaves something to follow up.
   claim if differs and message is not :items(_) { not @is_settled() }
 
   // An item that a neighbor needs is queued, and stays so until someone is heard to send it.
