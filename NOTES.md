@@ -13,6 +13,7 @@
 4. A routine summary is skipped exactly when the required number of matching ones was heard in that interval.
 5. Nodes that can reach each other end up with the newest of every item, even if messages are lost, and then go quiet.
 6. Nothing that a node overhears can crash it, and it never sends more than my radio can carry.
+7. The bytes on the air, with their hashes, stay as messages.stet describes them, so that a newer node matches an older one.
 
 ## Other rules
 - A mismatch at the shortest interval lets that interval run on, as in RFC 6206. The interval doesn't grow while the node has a difference to follow up.
@@ -21,6 +22,6 @@
 - If the clock goes back, nothing is due until it catches up, or the interval is reset.
 - A node passes news on once, unless it first hears another node send the same item.
 - Items that neighbors need go out in the order they were asked for, as many as fit in a message. After seven such messages in a row, one turn goes to looking for other differences.
-- A message with one item that's too large is refused whole.
+- A message with one item that's too large is refused whole, and doesn't count as a mismatch.
 - Versions don't wrap around. `publish` fails with `OutOfVersions` at 2^32 - 1.
 - Items can't be deleted. Publish an empty value instead.

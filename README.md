@@ -68,16 +68,33 @@ An item has a 32-bit key, a 32-bit version and a value in bytes. Nodes don't hav
 - **Most calls take time in proportion to the items held.** Hearing a routine summary took 2 µs with 1,000 items and 0.3 ms with 100,000, on a server's core.
 
 ## What's proved
-- No call loses an item or lowers its version. After a node accepts a message, it holds each item in it at that version or a later one, and nothing else has changed among its items.
-- The interval is always within the Config's limits. When a poll finds that it has run out, a settled node's doubles, up to the longest.
-- A mismatch in any kind of message returns the interval to the shortest, as does publishing. After a mismatch, the next poll is due within that time, unless the clock has gone back.
-- A node speaks at most once in an interval. At a settled node's turn, the routine summary is skipped exactly when the required number of matching ones was heard in that interval. Messages that match never unsettle a node.
+**Items**
+- No call loses an item, lowers its version, or replaces it with a value that loses a tie. Of two different items with one key, exactly one wins: the later version, or else the value whose bytes sort later.
+- After a node accepts a message, it holds each item in it or one that beats it, and nothing else has changed among its items. `restore` keeps just the newest of what was saved, and `publish` and `offer` change only their own key.
+- `hear` returns just the news, in the order that it came, and no item changes without being returned.
+
+**Timing**
+- The interval is always within the Config's limits. When it has run out, a settled node's doubles, up to the longest, and a busy node's doesn't grow.
+- A mismatch in any message that's accepted returns the interval to the shortest, as does publishing. After a mismatch, the next poll is due within that time, unless the clock has gone back.
+- A node speaks at most once in an interval. At a settled node's turn, the routine summary is skipped exactly when the required number of matching ones was heard in that interval.
+- A poll before `next_poll()` does nothing, and one at or after it takes the turn or begins an interval, until a Duration runs out after 36,000 years.
+
+**Messages**
+- Nodes that hold the same items match, however they came by them. Whatever one sends, the other decodes and accepts, and it neither shortens its interval nor stops being settled.
+- A summary or a list that doesn't match leaves a node unsettled, and an unsettled node always uses its turn.
+- An item is queued when it's published, or when a list or an older item shows that a neighbor needs it. It stays queued until this node sends it, or hears another do so.
+- Every message reads back as it was written.
 - No call panics, whatever bytes are decoded or heard, and no message that a node sends is larger than `max_message_size`. A call that's refused changes nothing.
 
-In those, a summary or a list "matches" if its hashes equal the node's own. Building a Config, an Item or a message by hand is checked at run time, and panics if a field is out of range.
+**Where the proofs stop**
+- A summary or a list "matches" if it has the hashes of the node's items. The proofs would hold for any hash function, so they don't say that different items mismatch.
+- They're about one call or one exchange, and don't say that a queued item's turn comes, or that a search ends.
+- Building a Config, an Item or a message by hand is checked at run time, and panics if a field is out of range.
 
 ## What's only tested
-- That equal items have equal hashes, and different items different ones. A summary's hash has 32 bits, and a list has 16 for each value. Both are salted anew for each message, so a chance collision only delays a repair.
-- That nodes end up with the newest of every item and then go quiet, in simulated rooms, lines and grids, with lost messages, restarts and ties.
+- The hashes' exact values, against packets from a separate implementation, and that different items have different ones. A summary's hash has 32 bits, and a list has 16 for each value. Both are salted anew for each message, so a chance collision only delays a repair. They're made from a 64-bit fingerprint of each item, which isn't salted, so two values whose fingerprints collided wouldn't be told apart by them.
+- That salts come from your entropy, and so do turns, which spread evenly over the second half of an interval.
+- That nodes end up with the newest of every item and then go quiet, in simulated rooms, lines and grids, with lost messages, outages, restarts and ties. One test shows a network where they don't, because `redundancy` is too low for it.
+- That news is passed on, that queued items go out in order and fill their messages, and that every eighth turn in a run of them goes to a search.
 - The estimates, the choice of message, and how few messages a repair takes. One stale item in 2,000 takes at most 10 between two nodes, if none is lost.
-- That `hear` returns just the news, and that a message reads back as it was written.
+- That bytes which aren't a message are refused.
