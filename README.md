@@ -74,7 +74,7 @@ An item has a 32-bit key, a 32-bit version and a value in bytes. Nodes don't hav
 - `hear` returns just the news, in the order that it came, and no item changes without being returned.
 
 **Timing**
-- The interval is always within the Config's limits. When it has run out, a settled node's doubles, up to the longest, and a busy node's doesn't grow.
+- The interval is always within the Config's limits. When it runs out with no reset, a settled node's doubles, up to the longest, and an unsettled node's doesn't grow.
 - A mismatch in any message that's accepted returns the interval to the shortest, as does publishing. After a mismatch, the next poll is due within that time, unless the clock has gone back.
 - A node speaks at most once in an interval. At a settled node's turn, the routine summary is skipped exactly when the required number of matching ones was heard in that interval.
 - A poll before `next_poll()` does nothing, and one at or after it takes the turn or begins an interval, until a Duration runs out after 36,000 years.
