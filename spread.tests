@@ -369,6 +369,19 @@ test "a request that nobody answers is followed by broader ones, and then by rou
   expect node.next_turn() is some(:routine(_))
 }
 
+test "a routine summary from a neighbor that agrees doesn't call off a search, or a request" {
+  var suspicious = quiet_node(many_items(1000)), wanting = node_that_wants([item(500, 2, "b")])
+  _ = suspicious.overhear(routine_of([]))
+  agreement = routine_of(many_items(1000))
+  for _ in 0..each(1, 2) {
+    _ = suspicious.overhear(agreement)
+    _ = wanting.overhear(agreement)
+  }
+
+  expect suspicious.next_search() == (0, 0xffff_ffff)
+  expect wanting.next_search() == (491, 500)
+}
+
 test "items that are close together are asked for in one list" {
   var node = node_that_wants([item(500, 2, "b"), item(570, 2, "b"), item(580, 2, "b")])
   expect node.next_search() == (491, 570)
