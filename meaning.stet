@@ -52,6 +52,15 @@ pub spec fn carries(message: Message, item: Item) -> Bool {
   message is :items(items) and items.has(item)
 }
 
+// Whether a message is a step in a search that covers this key.
+pub spec fn searches(message: Message, key: u32) -> Bool {
+  match message {
+    :routine(_) | :items(_) => false
+    :summary(summary) => any part in summary.parts { part.span.has(key) }
+    :versions(list) => list.span.has(key)
+  }
+}
+
 // If neither side of a list needs anything from the other, it matches.
 pub proof fn lists_agree(held: Store, list: VersionList) {
   spec items = within(held.items, list.span)

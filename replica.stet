@@ -355,7 +355,7 @@ fn Replica.entries(self, span: Span, salt: u16) -> List<Entry> {
   })
 }
 
-spec fn Replica.suspects(self, key: u32) -> Bool {
+pub spec fn Replica.suspects(self, key: u32) -> Bool {
   @estimates.odds[@store.slot_of(key)] is not none
 }
 

@@ -12,7 +12,7 @@ must not panic
 
 import random
 import ./config as configs
-import ./meaning { carries, is_mismatch, shows_need }
+import ./meaning { carries, is_mismatch, searches, shows_need }
 import ./messages
 import ./replica { Replica, all_fit }
 import ./store { Store, hash_of, is_news, news_in }
@@ -207,6 +207,14 @@ pub fn Node.hear(edit self, message: Message, now: Duration, entropy: u64) -> Li
 
   // A summary or a list that doesn't match always leaves something to follow up.
   claim if differs and message is not :items(_) { not @is_settled() }
+
+  // A suspicion only gives way to news, or to a neighbor's search of the same keys. Mere agreement
+  // says nothing about the node that differed.
+  claim if not (differs and message is :items(_)) {
+    every key: u32 {
+      if (old @replica).suspects(key) { @replica.suspects(key) or searches(message, key) }
+    }
+  }
 
   // An item that a neighbor needs is queued, and stays so until someone is heard to send it.
   claim every item in @items() {
