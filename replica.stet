@@ -66,7 +66,13 @@ pub fn Replica.hear(edit self, message: Message, edit adopted: List<Item>) -> Bo
   }
 
   match message {
-    :routine(routine) => @hear_hash(all_keys, routine.salt, routine.hash)
+    :routine(routine) => {
+      // One that matches clears no suspicion. Its sender is settled, so it isn't searching, and may
+      // be out of range of the node that differed.
+      differs = @store.hash(all_keys, routine.salt) != routine.hash
+      if differs { @suspect(all_keys) }
+      differs
+    }
     :summary(summary) => {
       var differs = false
       spec var suspected: u32 = 0
@@ -99,8 +105,7 @@ fn Replica.hear_hash(edit self, span: Span, salt: u16, hash: u32) -> Bool {
     return true
   }
 
-  // The difference may be with another neighbor, but that one can answer the sender's hash just as
-  // well as this node's.
+  // The sender is making the search that this node would have, so a crowd only makes it once.
   @clear_suspicion(span)
   false
 }
