@@ -54,6 +54,24 @@ test "a summary counts for the interval that it's heard in, even if the poll is 
   expect node.next_turn() is none
 }
 
+test "summaries of what a node used to hold don't make it skip its new one" {
+  stale = [item(1, 1, "a")]
+  news = item(1, 2, "b")
+  var node = Node.restore(limits, stale, 0s, 0)
+  for _ in 0..2 { _ = node.overhear(routine_of(stale)) }
+  match each("hear", "offer", "publish") {
+    "hear" => _ = node.overhear(:items([news]))
+    "offer" => _ = node.offer(news, 0s, 0)
+    else => _ = node.publish(1, "b", 0s, 0)
+  }
+
+  // Another node passes the news on, which leaves the turn for a routine summary.
+  _ = node.overhear(:items([news]))
+  heard = each(0..3)
+  for _ in 0..heard { _ = node.overhear(routine_of([news])) }
+  expect (node.next_turn() is none) == (heard >= 2)
+}
+
 test "matching items don't count as summaries" {
   var node = quiet_node([item(1, 1, "a")])
   for _ in 0..5 { _ = node.overhear(:items([item(1, 1, "a")])) }
