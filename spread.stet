@@ -54,6 +54,11 @@ pub type Node { replica: Replica, timer: Timer }
   // No item is ever lost, and no version ever decreases.
   claim every method { @replica.store.is_as_new_as(old @replica.store) }
 
+  // A summary only counts while the node holds the items that it matched.
+  claim every method {
+    if @items() != (old self).items() { @timer.matches == 0 }
+  }
+
   // The limits stay as they were given, and the Timer keeps the interval within them.
   claim every method { @timer.config == old @timer.config }
 
