@@ -3,7 +3,9 @@
 
 import ./config { MessageSize }
 import ./estimates { Estimates }
-import ./meaning { are_listed, carries, is_ahead, is_behind, is_mismatch, lists_agree, shows_need }
+import ./meaning {
+  are_listed, carries, is_ahead, is_behind, is_mismatch, lists_agree, searches, shows_need,
+}
 import ./messages { Entry, Message, Part, Routine, Summary, VersionList }
 import ./store { Item, Span, Store, all_keys, hash_of, news_in, within }
 
@@ -56,9 +58,16 @@ pub fn Replica.hear(edit self, message: Message, edit adopted: List<Item>) -> Bo
   claim result == is_mismatch(old @store.items, message)
   claim adopted
     == old adopted + if message is :items(items) { news_in(items, old @store.items) } else { [] }
-  claim if not result { identical(@store, old @store) }
+  claim if not result { adopted == old adopted }
+  claim if adopted == old adopted { identical(@store, old @store) }
   claim if not result and (old self).is_settled() { @is_settled() }
   claim if result and message is not :items(_) { not @is_settled() }
+  claim if not (result and message is :items(_)) {
+    every key: u32 {
+      if (old self).suspects(key) { @suspects(key) or searches(message, key) }
+    }
+  }
+
   claim every item in @store.items {
     if (old @owed).has(item.key) or shows_need(message, item) {
       @owed.has(item.key) or carries(message, item)
@@ -116,6 +125,10 @@ fn Replica.hear_versions(edit self, list: VersionList) -> Bool {
   claim identical(@store, old @store)
   claim every entry in list.entries {
     if is_ahead(entry, @store) { @suspects(entry.key) }
+  }
+
+  claim every key: u32 {
+    if (old self).suspects(key) and not list.span.has(key) { @suspects(key) }
   }
 
   claim if result { not @is_settled() } by { lists_agree(@store, list) }
@@ -195,7 +208,8 @@ fn is_needed(ours: Entry, theirs: Entry?) -> Bool {
 fn Replica.hear_items(edit self, items: [Item], edit adopted: List<Item>) -> Bool {
   proved require all_fit(items, @max_message_size)
   claim result == any item in items { (old @store).get(item.key) != item }
-  claim if not result { identical(@store, old @store) }
+  claim if not result { adopted == old adopted }
+  claim if adopted == old adopted { identical(@store, old @store) }
   claim adopted == old adopted + news_in(items, old @store.items)
   claim @store.only_gained(adopted, old @store)
   claim @store.has_caught_up_with(items) and @store.only_gained(items, old @store)
@@ -217,7 +231,8 @@ fn Replica.hear_items(edit self, items: [Item], edit adopted: List<Item>) -> Boo
     invariant @store.has_caught_up_with(items[..at]) and @store.only_gained(items[..at], old @store)
     invariant @store.is_as_new_as(old @store) and @store.only_gained(adopted, old @store)
     invariant adopted == old adopted + news_in(items[..at], old @store.items)
-    invariant differs or identical(@store, old @store)
+    invariant differs or adopted == old adopted
+    invariant adopted.size > (old adopted).size or identical(@store, old @store)
     invariant differs == any seen in items[..at] { (old @store).get(seen.key) != seen }
 
     if @store.get(item.key) == item {

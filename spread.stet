@@ -178,6 +178,7 @@ pub fn Node.offer(edit self, item: Item, now: Duration, entropy: u64) -> Bool fa
   var rng = random.new(entropy)
   @timer.advance(now, rng.next(), is_busy: true)
   @timer.reset(now, rng.next())
+  @timer.forget_matches()
   true
 }
 
@@ -249,13 +250,16 @@ pub fn Node.hear(edit self, message: Message, now: Duration, entropy: u64) -> Li
   // So a node that has heard a mismatch never sleeps on for long.
   claim if succeeds and differs and now >= was.start { @next_poll() <= now + shortest }
 
-  // The count starts again with each interval, and goes up for a matching routine summary alone.
+  // The count starts again with each interval and with news, and goes up for a matching routine
+  // summary alone.
   spec begins = was.is_finished(now) or (differs and was.interval > shortest)
   spec counts =
     message is :routine(_) and not differs and (begins or now - was.start < was.interval)
   claim if succeeds {
-    @timer.matches
-      == min((if begins { 0 } else { was.matches }) + Int(counts), was.config.redundancy)
+    @timer.matches == min(
+      (if begins or not result.is_empty() { 0 } else { was.matches }) + Int(counts),
+      was.config.redundancy,
+    )
   }
 
   claim if succeeds and begins { @timer.start == now and @timer.turn is not none }
@@ -270,6 +274,7 @@ pub fn Node.hear(edit self, message: Message, now: Duration, entropy: u64) -> Li
   @timer.advance(now, rng.next(), is_busy: not @is_settled())
   if @replica.hear(message, edit adopted) {
     @timer.reset(now, rng.next())
+    if not adopted.is_empty() { @timer.forget_matches() }
   } else if message is :routine(_) {
     @timer.count_match(now)
   }

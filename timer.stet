@@ -55,6 +55,9 @@ pub fn Timer.count_match(edit self, now: Duration) {
   if not @has_run_out(now) and not @has_heard_enough() { @matches += 1 }
 }
 
+// Starts the count again, for a node whose own summary has changed.
+pub fn Timer.forget_matches(edit self) { @matches = 0 }
+
 // Begins the next interval if this one is over. It's twice as long, unless the node is busy.
 //
 // An interval waits for its turn to be taken, and the next one begins at `now`. So a node that
@@ -83,11 +86,11 @@ pub spec fn Timer.has_just_begun(self, interval: Duration, now: Duration) -> Boo
   @interval == interval and @start == now and @matches == 0 and @turn is not none
 }
 
-// Whether this is what a reset at `now` should make of an earlier timer.
+// Whether this is what news at `now` should make of an earlier timer.
 pub spec fn Timer.has_been_reset(self, was: Timer, now: Duration) -> Bool {
   if was.is_finished(now) or was.interval > was.config.shortest_interval {
     @has_just_begun(was.config.shortest_interval, now)
   } else {
-    self == was
+    self == Timer { ..was, matches: 0 }
   }
 }
