@@ -134,6 +134,16 @@ test "neighbors that begin an interval together spread their turns over its seco
   expect tenths[..5].sum() == 0 and tenths[5..].all(count => count >= 20)
 }
 
+test "a mismatch or news is followed up within the shortest interval, even if the clock went back" {
+  var before = Node.new(limits, 1000h, 0)
+
+  // These leave it before its turn, after its turn, and in a longer interval.
+  for _ in 0..each(0, 1, 2) { _ = before.poll(before.next_poll(), 0) }
+  var node = after(each(Cause.hear_mismatch, :offer, :publish), before, 5s, 0)
+  expect 5.5s <= node.next_poll() < 6s
+  expect node.poll(node.next_poll(), 0) is not none
+}
+
 test "what's published is sent at once, with the next version" {
   var node = quiet_node([item(1, 4, "a")])
   now = node.timer.start
