@@ -149,6 +149,7 @@ pub fn Node.publish(edit self, key: u32, value: [u8], now: Duration, entropy: u6
   }
 
   claim every other: u32 { other == key or @get(other) == (old self).get(other) }
+  claim if succeeds { @next_poll() <= now + @timer.config.shortest_interval }
   claim if succeeds { @owes(key) and @replica.owed.has_all(old @replica.owed) }
 
   check_size(@timer.config, key, value)
@@ -170,6 +171,7 @@ pub fn Node.offer(edit self, item: Item, now: Duration, entropy: u64) -> Bool fa
   }
 
   claim every other: u32 { other == item.key or @get(other) == (old self).get(other) }
+  claim if succeeds and result { @next_poll() <= now + @timer.config.shortest_interval }
   claim if succeeds and result { @owes(item.key) and @replica.owed.has_all(old @replica.owed) }
 
   check_size(@timer.config, item.key, item.value)
@@ -247,8 +249,8 @@ pub fn Node.hear(edit self, message: Message, now: Duration, entropy: u64) -> Li
       }
   }
 
-  // So a node that has heard a mismatch never sleeps on for long.
-  claim if succeeds and differs and now >= was.start { @next_poll() <= now + shortest }
+  // So a node that has heard a mismatch never sleeps on for long, whatever the clock has done.
+  claim if succeeds and differs { @next_poll() <= now + shortest }
 
   // The count starts again with each interval and with news, and goes up for a matching routine
   // summary alone.
