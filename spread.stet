@@ -254,7 +254,7 @@ pub fn Node.hear(edit self, message: Message, now: Duration, entropy: u64) -> Li
 
   // The count starts again with each interval and with news, and goes up for a matching routine
   // summary alone.
-  spec begins = was.is_finished(now) or (differs and was.interval > shortest)
+  spec begins = was.is_finished(now) or (differs and (was.interval > shortest or now < was.start))
   spec counts =
     message is :routine(_) and not differs and (begins or now - was.start < was.interval)
   claim if succeeds {

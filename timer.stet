@@ -70,11 +70,14 @@ pub fn Timer.advance(edit self, now: Duration, random: u64, is_busy: Bool) {
 }
 
 // Returns to the shortest interval. If it's there already, the interval runs on, or else a stream
-// of mismatches could put off the turn forever.
+// of mismatches could put off the turn forever. But one that hasn't begun, because the clock has
+// gone back, isn't waited for.
 pub fn Timer.reset(edit self, now: Duration, random: u64) {
   claim @interval == @config.shortest_interval
 
-  if @interval > @config.shortest_interval { self = Timer.new(@config, now, random) }
+  if @interval > @config.shortest_interval or now < @start {
+    self = Timer.new(@config, now, random)
+  }
 }
 
 // Whether the turn has been taken and the interval's time is up.
@@ -88,7 +91,7 @@ pub spec fn Timer.has_just_begun(self, interval: Duration, now: Duration) -> Boo
 
 // Whether this is what news at `now` should make of an earlier timer.
 pub spec fn Timer.has_been_reset(self, was: Timer, now: Duration) -> Bool {
-  if was.is_finished(now) or was.interval > was.config.shortest_interval {
+  if was.is_finished(now) or was.interval > was.config.shortest_interval or now < was.start {
     @has_just_begun(was.config.shortest_interval, now)
   } else {
     self == Timer { ..was, matches: 0 }
