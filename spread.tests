@@ -240,6 +240,16 @@ test "an item that another node sends leaves the queue, and the rest keep their 
   expect node.next_keys() == [9, 7, 6, 5]
 }
 
+// Going through the queue once for each item would take more steps than a test is allowed.
+test "a node keeps up while a neighbor sends the whole of a long queue" {
+  items = many_items(200_000)
+  var node = Node.restore(Config { ..limits, max_message_size: 65_535 }, items, 0s, 0)
+  _ = node.overhear(list_of([]))
+  expect not node.is_settled()
+  for sent in items.chunks(5957) { _ = node.overhear(:items(copy sent)) }
+  expect node.is_settled()
+}
+
 test "an item that's asked for again, or changes, keeps its place in the queue" {
   var node = node_with_queue([0, 0, 0])
   _ = node.overhear(:items([item(9, each(0, 2), "")]))
