@@ -441,6 +441,33 @@ test "a new key, on either side of a suspect, doesn't move the suspicion" {
   expect node.next_search() == (6991, 7000)
 }
 
+// Work in proportion to both the message and the items held would take more steps than a test is
+// allowed. New keys are left out, since each of those does move the items after it.
+test "a node that holds and owes many items keeps up with full messages of every kind" {
+  items = many_items(200_000)
+  var node = Node.restore(Config { ..limits, max_message_size: 65_535 }, items, 0s, 0)
+  _ = node.overhear(list_of([]))
+  kind = each("summary", "versions", "items")
+  version: u32 = if kind == "summary" { 0 } else { each(0, 1, 2) }
+  for ours in items.chunks(5957) {
+    theirs = ours.map(each => Item { ..each, version })
+    span = Span { first: ours[0].key, last: ours[ours.size - 1].key }
+    _ = node.overhear(match kind {
+      "summary" => :summary(Summary {
+        salt: 0,
+        parts: ours.map(each => Part {
+          span: Span { first: each.key, last: each.key + 9 },
+          hash: 0,
+        }),
+      })
+      "versions" => list_of(theirs, span)
+      else => :items(theirs)
+    })
+  }
+
+  expect node.is_settled() == (kind == "items" and version == 1)
+}
+
 test "each message that has hashes in it gets a new salt, from the entropy" {
   kind = each("routine", "summary", "versions")
   var node = quiet_node(many_items(if kind == "summary" { 200 } else { 5 })), salts = Set<u16>()
