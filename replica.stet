@@ -220,11 +220,14 @@ fn Replica.hear_items(edit self, items: [Item], edit adopted: List<Item>) -> Boo
     }
   }
 
+  // Someone else has just said what this node would have.
+  @stop_owing(items.filter(item => @store.get(item.key) == item))
+
   var differs = false
   for at, item in items {
     invariant every key: u32 {
       if (old @owed).has(key) or any seen in items[..at] { seen.key == key } {
-        @owed.has(key) or any seen in items[..at] { @store.get(key) == seen }
+        @owed.has(key) or any sent in items { @store.get(key) == sent }
       }
     }
 
@@ -235,11 +238,7 @@ fn Replica.hear_items(edit self, items: [Item], edit adopted: List<Item>) -> Boo
     invariant adopted.size > (old adopted).size or identical(@store, old @store)
     invariant differs == any seen in items[..at] { (old @store).get(seen.key) != seen }
 
-    if @store.get(item.key) == item {
-      // Someone else has just said what this node would have.
-      if @owed.has(item.key) { @owed.retain(key => key != item.key) }
-      continue
-    }
+    if @store.get(item.key) == item { continue }
 
     differs = true
     if @adopt(item) { adopted.push(item) } else { _ = @owed.add(item.key) }
@@ -322,9 +321,19 @@ fn Replica.send_owed(edit self) -> Message {
     items.push(item)
   }
 
-  sent = Set.of(items.map(item => item.key))
-  @owed.retain(key => not sent.has(key))
+  @stop_owing(items)
   :items(items)
+}
+
+// This goes through the whole queue, so call it once for a message and not for each item.
+fn Replica.stop_owing(edit self, sent: [Item]) {
+  claim identical(self, Replica { ..old self, owed: @owed })
+  claim every key: u32 {
+    @owed.has(key) == ((old @owed).has(key) and every item in sent { item.key != key })
+  }
+
+  keys = Set.of(sent.map(item => item.key))
+  @owed.retain(key => not keys.has(key))
 }
 
 // Splits some slots as evenly as it can, into as many parts as fit in a message.

@@ -180,6 +180,12 @@ test "news isn't passed on once another node has done that" {
   expect node.is_settled()
 }
 
+test "news that comes twice in one message is still passed on" {
+  var node = quiet_node([])
+  expect node.overhear(:items([item(1, 2, "b"), item(1, 2, "b")])) == [item(1, 2, "b")]
+  expect node.next_keys() == [1]
+}
+
 test "a stale item is answered with the newer one, however many neighbors agree" {
   items = [item(1, 2, "b")]
   var node = quiet_node(items)
