@@ -301,6 +301,9 @@ pub fn Node.poll(edit self, now: Duration, entropy: u64) -> Message? {
     result is some(:routine(routine)) and routine.hash == hash_of(@items(), routine.salt)
   }
 
+  // No Config silences a node that nobody has agreed with.
+  claim if is_turn and was.matches == 0 { result is not none }
+
   // An interval has one turn, and keeps its count until its time is up. A settled node's next one
   // is twice as long.
   claim if now - was.start < was.interval {
