@@ -63,7 +63,11 @@ pub type Node { replica: Replica, timer: Timer }
   claim every method { @timer.config == old @timer.config }
 
 // Reads the bytes that another node made with `message.encode()`.
-pub fn decode(bytes: [u8]) -> Message fails Malformed { messages.decode(bytes) }
+pub fn decode(bytes: [u8]) -> Message fails Malformed {
+  claim terminates
+
+  messages.decode(bytes)
+}
 
 // Starts a node that holds nothing.
 pub fn Node.new(config: Config, now: Duration, entropy: u64) -> Node {
@@ -190,6 +194,8 @@ pub fn Node.hear(edit self, message: Message, now: Duration, entropy: u64) -> Li
   spec was = old @timer
   spec shortest = was.config.shortest_interval
   spec differs = is_mismatch((old self).items(), message)
+
+  claim terminates
 
   // Only an item that's too large is refused, and then nothing changes.
   claim fails
