@@ -3,8 +3,9 @@
 import random { Rng }
 import spread { Config, Item, Message, Node }
 
-// Who can hear whom. A grid has the given number of columns.
-pub type Layout = room | line | grid(Int)
+// Who can hear whom. A grid has the given number of columns. Rooms have the given number of nodes,
+// and the only link between two is from the last node of one to the first of the next.
+pub type Layout = room | line | grid(Int) | rooms(Int)
 
 // What has been broadcast.
 pub data Traffic {
@@ -91,6 +92,7 @@ fn Layout.links(self, a: Size, b: Size) -> Bool {
     :room => a != b
     :line => (a - b).abs() == 1
     :grid(columns) => (a / columns - b / columns).abs() + (a % columns - b % columns).abs() == 1
+    :rooms(size) => a != b and (a / size == b / size or (a - b).abs() == 1)
   }
 }
 

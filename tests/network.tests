@@ -207,3 +207,16 @@ test "nodes that are always suppressed don't find a difference, until redundancy
   network.loss = 0.0
   expect (network.run_until_agreed(24h) is none) == (redundancy == 1)
 }
+
+// The same, with the default redundancy, and with outer neighbors that hear each other.
+test "nor do two rooms of three, if the nodes that link them are out of step with the rest" {
+  redundancy = each(2, 3)
+  saved = List.filled_by(6, at => if at < 3 { List<Item>() } else { [item(1, 1)] })
+  var network = Network.new(Config { ..limits, redundancy }, :rooms(3), saved, 1)
+  network.loss = 1.0
+  network.run_for(32s)
+  for at in 2..=3 { network.restart(at, saved[at]) }
+  network.run_for(1s + 2s + 4s + 8s + 16s + 32s)
+  network.loss = 0.0
+  expect (network.run_until_agreed(24h) is none) == (redundancy == 2)
+}
