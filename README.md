@@ -61,11 +61,11 @@ An item has a 32-bit key, a 32-bit version and a value in bytes. Nodes don't hav
 | `redundancy` | `2` | How many matching summaries make a node skip its own. |
 | `max_message_size` | `100` | What the radio can send, from 31 to 65,535 bytes. A value has to be 11 bytes smaller, or it's refused with `TooLarge`. |
 
-- **Give every node the same Config.** A node refuses an item that it couldn't pass on, and would disagree about it forever.
-- **Set `redundancy` with your thinnest link in mind.** A node that always hears enough agreeing neighbors never speaks, so two such nodes may not notice that they differ. Where one link joins two groups, make it more than the number of other neighbors that one end has. NOTES.md has the details.
+- **Give every node the same Config.** A node refuses an item that it couldn't pass on, along with the rest of that message. It and its neighbor would then talk at the shortest interval forever.
+- **Set `redundancy` with your thinnest link in mind.** A node that always hears enough agreeing neighbors never speaks, so two such nodes may not notice that they differ, and even with no loss, news can take hours to leave a crowd. Where one link joins two groups, make it more than the number of other neighbors that one end has. NOTES.md has the details.
 - **Messages have no checksum or signature.** Use a link that drops damaged packets, and authenticates them if strangers can transmit. Anyone whom a node hears can add or replace items.
 - **Save what you publish, too.** A publisher that forgets its items starts again at version 1, and loses to the network's copy. It can wait to catch up, or `offer` items with a time as their version.
-- **Most calls take time in proportion to the items held.** Hearing a routine summary took 2 µs with 1,000 items and 0.3 ms with 100,000, on a server's core.
+- **Most calls take time in proportion to the items held.** Hearing a routine summary took 2 µs with 1,000 items and 0.3 ms with 100,000, on a server's core. A message can take such time again for each key that's new to the node. With 100,000 items, one that was full of new keys took 2 ms at the default size, and 1.1 s at the largest.
 
 ## What's proved
 **Items**
@@ -75,16 +75,16 @@ An item has a 32-bit key, a 32-bit version and a value in bytes. Nodes don't hav
 
 **Timing**
 - The interval is always within the Config's limits. When it runs out with no reset, a settled node's doubles, up to the longest, and an unsettled node's doesn't grow.
-- A mismatch in any message that's accepted returns the interval to the shortest, as does publishing. After a mismatch, the next poll is due within that time, unless the clock has gone back.
-- A node speaks at most once in an interval. At a settled node's turn, the routine summary is skipped exactly when the required number of matching ones was heard in that interval.
+- A mismatch in any message that's accepted returns the interval to the shortest, as does publishing. After either, the next poll is due within that time, even if the clock has gone back.
+- A node speaks at most once in an interval. At a settled node's turn, the routine summary is skipped exactly when the required number of matching ones was heard in that interval. Those from before its items last changed don't count, and a node that has heard none always speaks.
 - A poll before `next_poll()` does nothing, and one at or after it takes the turn or begins an interval, until a Duration runs out after 36,000 years.
 
 **Messages**
 - Nodes that hold the same items match, however they came by them. Whatever one sends, the other decodes and accepts, and it neither shortens its interval nor stops being settled.
-- A summary or a list that doesn't match leaves a node unsettled, and an unsettled node always uses its turn.
+- A summary or a list that doesn't match leaves a node unsettled, and a node that's still unsettled at its turn always uses it. Of the messages that it hears meanwhile, only a neighbor's search of the same keys, or items that differ from its own, can clear a suspicion.
 - An item is queued when it's published, or when a list or an older item shows that a neighbor needs it. It stays queued until this node sends it, or hears another do so.
 - Every message reads back as it was written.
-- No call panics, whatever bytes are decoded or heard, and no message that a node sends is larger than `max_message_size`. A call that's refused changes nothing.
+- No call panics, and `decode` and `hear` always finish, whatever they're given. No message that a node sends is larger than `max_message_size`. A call that's refused changes nothing.
 
 **Where the proofs stop**
 - A summary or a list "matches" if it has the hashes of the node's items. The proofs would hold for any hash function, so they don't say that different items mismatch.
@@ -92,9 +92,10 @@ An item has a 32-bit key, a 32-bit version and a value in bytes. Nodes don't hav
 - Building a Config, an Item or a message by hand is checked at run time, and panics if a field is out of range.
 
 ## What's only tested
-- The hashes' exact values, against packets from a separate implementation, and that different items have different ones. A summary's hash has 32 bits, and a list has 16 for each value. Both are salted anew for each message, so a chance collision only delays a repair. They're made from a 64-bit fingerprint of each item, which isn't salted, so two values whose fingerprints collided wouldn't be told apart by them.
+- The hashes' exact values, against packets from a separate implementation, and that different items have different ones. A summary's hash has 32 bits, and a list has 16 for each value. Both are salted anew for each message, so a chance collision only delays a repair. They're made from a 64-bit fingerprint of each item, which isn't salted, so two values whose fingerprints collided wouldn't be told apart by them. Someone who chooses both values can find such a pair in seconds.
 - That salts come from your entropy, and so do turns, which spread evenly over the second half of an interval.
-- That nodes end up with the newest of every item and then go quiet, in simulated rooms, lines and grids, with lost messages, outages, restarts and ties. One test shows a network where they don't, because `redundancy` is too low for it.
+- That nodes end up with the newest of every item and then go quiet, in simulated rooms, lines and grids, with lost messages, outages, restarts and ties. Two tests show networks where they don't, because `redundancy` is too low for them.
 - That news is passed on, that queued items go out in order and fill their messages, and that every eighth turn in a run of them goes to a search.
 - The estimates, the choice of message, and how few messages a repair takes. One stale item in 2,000 takes at most 10 between two nodes, if none is lost.
+- That a node with 200,000 items keeps up with the largest messages about keys that it holds.
 - That bytes which aren't a message are refused.
