@@ -222,8 +222,8 @@ pub fn Node.hear(edit self, message: Message, now: Duration, entropy: u64) -> Li
   // A summary or a list that doesn't match always leaves something to follow up.
   claim if differs and message is not :items(_) { not @is_settled() }
 
-  // A suspicion only gives way to news, or to a neighbor's search of the same keys. Mere agreement
-  // says nothing about the node that differed.
+  // A suspicion only gives way to items that differ, or to a neighbor's search of the same keys.
+  // Mere agreement says nothing about the node that differed.
   claim if not (differs and message is :items(_)) {
     every key: u32 {
       if (old @replica).suspects(key) { @replica.suspects(key) or searches(message, key) }
