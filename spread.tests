@@ -180,6 +180,27 @@ test "news isn't passed on once another node has done that" {
   expect node.is_settled()
 }
 
+test "news is passed on, though another node has sent it and enough neighbors agree" {
+  news = item(1, 2, "b")
+  var node = quiet_node([item(1, 1, "a")], Config {})
+  for _ in 0..2 { _ = node.overhear(:items([news])) }
+  for _ in 0..2 { _ = node.overhear(routine_of([news])) }
+  expect node.next_turn() == :items([news])
+  expect node.next_turn() is some(:routine(_))
+}
+
+test "what's published or offered is sent, though another node sends it first" {
+  news = item(1, 1, "a")
+  var node = quiet_node([], Config {})
+  match each("publish", "offer") {
+    "publish" => _ = node.publish(1, "a", node.timer.start, 0)
+    else => _ = node.offer(news, node.timer.start, 0)
+  }
+
+  _ = node.overhear(:items([news]))
+  expect node.next_turn() == :items([news])
+}
+
 test "news that comes twice in one message is still passed on" {
   var node = quiet_node([])
   expect node.overhear(:items([item(1, 2, "b"), item(1, 2, "b")])) == [item(1, 2, "b")]

@@ -144,6 +144,24 @@ test "news crosses a sleepy line of nodes at one hop for each shortest interval"
   expect network.nodes[11].get(70) == item(70, 2, "b")
 }
 
+// Returns a network with the default Config and 200 items of 8 bytes, after three quiet hours.
+fn quiet_crowd(layout: Layout, node_count: Size, seed: u64) -> Network {
+  items = List.filled_by(200, at => item(at * 10, 1, "8 bytes."))
+  var network = Network.new(Config {}, layout, List.filled(node_count, items), seed)
+  network.run_for(3h)
+  expect_quiet(network)
+  network.traffic = Traffic {}
+  network
+}
+
+test "news crosses the one link between two rooms of ten within three seconds" {
+  seed = each(0..300)
+  var network = quiet_crowd(:rooms(10), 20, u64(seed))
+  network.publish(seed % 9, 70, "b")
+  network.run_for(3s)
+  expect network.nodes.all(node => node.get(70) == item(70, 2, "b"))
+}
+
 test "nodes that publish the same version at once agree on one value" {
   var network = quiet_network(:line, 5, many_items(20), each(1, 2, 3))
   network.publish(0, 70, "left")
