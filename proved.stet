@@ -24,6 +24,47 @@ pub fn equals_match(
   _ = listener.hear(spread.decode(message.encode()), heard_at, entropies.1)
 }
 
+// The calls that edit a node.
+pub type Call = hear(Message) | offer(Item) | publish(u32, List<u8>) | poll
+
+// A node that takes in news isn't settled until it has itself sent that item or a newer one,
+// whatever calls follow, at whatever times. This returns whether that held.
+pub fn news_is_passed_on(
+  edit node: Node,
+  first: (Call, Duration, u64),
+  later: [(Call, Duration, u64)],
+  key: u32,
+) -> Bool {
+  claim result
+
+  before = copy node.get(key)
+  _ = make_call(edit node, first)
+  news = copy node.get(key) else return true
+  if before == news { return true }
+
+  for call in later {
+    if make_call(edit node, call) is some(:items(sent))
+        and sent.any(item => item.key == key and not news.supersedes(item)) {
+      return true
+    }
+  }
+
+  not node.is_settled()
+}
+
+// Returns what the node sends, if anything. The caller carries on after a call that's refused.
+fn make_call(edit node: Node, call: (Call, Duration, u64)) -> Message? {
+  (kind, now, entropy) = call
+  match kind {
+    :hear(message) => _ = node.hear(message, now, entropy) catch _ {}
+    :offer(item) => _ = node.offer(item, now, entropy) catch _ {}
+    :publish(key, value) => _ = node.publish(key, value, now, entropy) catch _ {}
+    :poll => return node.poll(now, entropy)
+  }
+
+  none
+}
+
 // Two different items with one key never leave nodes stuck, each keeping its own, or swapping them
 // forever.
 pub proof fn one_item_wins(ours: Item, theirs: Item) {

@@ -595,6 +595,85 @@ test "whatever a node hears, it reports just the news, and goes quiet once it's 
   expect node.is_settled() and node.interval() == 8s
 }
 
+// What may happen to a node's queue. An item is drawn as its key, its version and its value.
+type QueueStep =
+  | publish(Few, Few)
+  | offer(Few, Few, Few)
+  | hear_items(Map<Few, (Few, Few)>)
+  | hear_held(Few)
+  | hear_empty_list
+  | hear_agreement
+  | turn
+
+type QueueSteps = List<QueueStep> where it.size <= 60
+
+// The rules for what a node has to send, as plainly as they can be put.
+type ModelQueue {
+  held: Map<u32, Item> = Map(),
+  waiting: List<u32> = [],
+  unsent_news: Set<u32> = Set(),
+}
+
+fn ModelQueue.offer(edit self, offered: Item) -> Bool {
+  if model_hear(edit @held, [offered]).is_empty() { return false }
+  @waiting.push_unique(offered.key)
+  _ = @unsent_news.add(offered.key)
+  true
+}
+
+fn ModelQueue.hear(edit self, heard: Item) {
+  if @offer(heard) { return }
+  if @held[heard.key] != heard {
+    @waiting.push_unique(heard.key)
+  } else if not @unsent_news.has(heard.key) {
+    @waiting.retain(key => key != heard.key)
+  }
+}
+
+test "a node sends all its news itself, once, and what's asked for unless another node does" (
+  steps: QueueSteps,
+) {
+  var node = quiet_node([]), model = ModelQueue {}, streak = 0
+  for step in steps + [:turn] {
+    match step {
+      :publish(key, value) => {
+        version = node.publish(key, "{value}", node.timer.start, 0)
+        expect model.offer(item(key, version, "{value}"))
+      }
+      :offer(key, version, value) => {
+        offered = item(key, version, "{value}")
+        expect node.offer(offered, node.timer.start, 0) == model.offer(offered)
+      }
+      :hear_items(drawn) => {
+        items = drawn.map((key, (version, value)) => item(key, version, "{value}"))
+        _ = node.overhear(:items(items))
+        for each in items { model.hear(each) }
+      }
+      :hear_held(key) => if node.get(key) is some(held) {
+        model.hear(held)
+        _ = node.overhear(:items([held]))
+      }
+      :hear_empty_list => {
+        _ = node.overhear(list_of([]))
+        for key in model.held.keys().sorted() { model.waiting.push_unique(key) }
+      }
+      :hear_agreement => _ = node.overhear(routine_of(node.items()))
+      :turn => if model.waiting.is_empty() or streak == 7 {
+        expect node.next_turn() is not some(:items(_))
+        streak = 0
+      } else {
+        // With so few keys, the whole queue fits in one message.
+        expect node.next_turn() == :items(model.waiting.map(key => model.held[key]))
+        model.waiting.clear()
+        model.unsent_news.clear()
+        streak += 1
+      }
+    }
+
+    expect node.is_settled() == model.waiting.is_empty()
+  }
+}
+
 expect "{TooLarge { key: 7, size: 90, limit: 89 }}"
   == "item 7 has 90 bytes, but max_message_size only leaves room for 89"
 

@@ -87,7 +87,7 @@ fn Network.next_to_wake(self) -> Size {
   @nodes.find_min_by(node => node.next_poll()) else panic("the network has no nodes")
 }
 
-fn Layout.links(self, a: Size, b: Size) -> Bool {
+pub fn Layout.links(self, a: Size, b: Size) -> Bool {
   match self {
     :room => a != b
     :line => (a - b).abs() == 1

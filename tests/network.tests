@@ -162,6 +162,52 @@ test "news crosses the one link between two rooms of ten within three seconds" {
   expect network.nodes.all(node => node.get(70) == item(70, 2, "b"))
 }
 
+type Width = Int where 1 <= it <= 8
+type Depth = Int where 1 <= it <= 4
+
+test "in a quiet network that loses nothing, news takes at most a shortest interval for each hop" (
+  width: Width,
+  depth: Depth,
+  shape: Few,
+  redundancy: Few,
+  publisher: u8,
+  change: Drawn,
+  wait_ms: u16,
+  seed: u64,
+) {
+  count = width * depth
+  config = Config { ..limits, redundancy: 1 + redundancy }
+  layout = [Layout.rooms(width), :line, :grid(width)][shape]
+  var network = Network.new(config, layout, List.filled(count, many_items(30)), seed)
+
+  // Restarting them one at a time puts the nodes out of step.
+  for at in 0..count {
+    network.run_for(Int(wait_ms) * 1ms)
+    network.restart(at, many_items(30))
+  }
+
+  network.run_for(5m)
+  expect_quiet(network)
+
+  source = publisher % count
+  key = change.item().key
+  network.traffic = Traffic {}
+  network.publish(source, key, change.item().value)
+  news = copy network.nodes[source].get(key)
+  var reached: List<Int> = [source]
+  while reached.size < count {
+    network.run_for(config.shortest_interval)
+    reached = List
+      .filled_by(count, at => at)
+      .filter(at => reached.any(near => near == at or layout.links(near, at)))
+    expect reached.all(at => network.nodes[at].get(key) == news)
+  }
+
+  network.run_for(5m)
+  expect_quiet(network)
+  expect network.traffic.items == count
+}
+
 test "nodes that publish the same version at once agree on one value" {
   var network = quiet_network(:line, 5, many_items(20), each(1, 2, 3))
   network.publish(0, 70, "left")
