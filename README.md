@@ -1,5 +1,5 @@
 # spread
-Spreads versioned settings through a broadcast network of battery-powered nodes. While neighbors agree, a node sends at most one 7-byte summary in each of its lengthening intervals, and none if enough neighbors have said the same. On a mismatch it speeds up, estimates which items differ, and narrows them down by split summaries, then a list of versions, then the items themselves. It's built on Trickle timers (RFC 6206) and the ideas of the DIP protocol, with a message format of its own.
+Spreads versioned settings through a broadcast network of battery-powered nodes. While neighbors agree, a node sends at most one 7-byte summary in each of its lengthening intervals, and none if enough neighbors have said the same. On a mismatch it speeds up, estimates which items differ, and narrows them down by split summaries, then a list of versions, then the items themselves. Every node passes each change on once. It's built on Trickle timers (RFC 6206) and the ideas of the DIP protocol, with a message format of its own.
 
 A node has no radio, clock or source of randomness. You pass in what it overhears, the time and random numbers, and broadcast what it returns.
 
@@ -62,7 +62,7 @@ An item has a 32-bit key, a 32-bit version and a value in bytes. Nodes don't hav
 | `max_message_size` | `100` | What the radio can send, from 31 to 65,535 bytes. A value has to be 11 bytes smaller, or it's refused with `TooLarge`. |
 
 - **Give every node the same Config.** A node refuses an item that it couldn't pass on, along with the rest of that message. It and its neighbor would then talk at the shortest interval forever.
-- **Set `redundancy` with your thinnest link in mind.** A node that always hears enough agreeing neighbors never speaks, so two such nodes may not notice that they differ, and even with no loss, news can take hours to leave a crowd. Where one link joins two groups, make it more than the number of other neighbors that one end has. NOTES.md has the details.
+- **Set `redundancy` with your thinnest link in mind.** A node that always hears enough agreeing neighbors never sends a routine summary, so two such nodes may not notice that they differ. That doesn't hold up news, which every node passes on. It matters when the news was lost on the only link between two groups, or they were restored with different items. Skipping can then hide the difference for hours, or for good. So where one link joins two groups, make `redundancy` more than the number of other neighbors that one end of the link has. NOTES.md has the details.
 - **Messages have no checksum or signature.** Use a link that drops damaged packets, and authenticates them if strangers can transmit. Anyone whom a node hears can add or replace items.
 - **Save what you publish, too.** A publisher that forgets its items starts again at version 1, and loses to the network's copy. It can wait to catch up, or `offer` items with a time as their version.
 - **Most calls take time in proportion to the items held.** Hearing a routine summary took 2 µs with 1,000 items and 0.3 ms with 100,000, on a server's core. A message can take such time again for each key that's new to the node. With 100,000 items, one that was full of new keys took 2 ms at the default size, and 1.1 s at the largest.
@@ -82,7 +82,9 @@ An item has a 32-bit key, a 32-bit version and a value in bytes. Nodes don't hav
 **Messages**
 - Nodes that hold the same items match, however they came by them. Whatever one sends, the other decodes and accepts, and it neither shortens its interval nor stops being settled.
 - A summary or a list that doesn't match leaves a node unsettled, and a node that's still unsettled at its turn always uses it. Of the messages that it hears meanwhile, only a neighbor's search of the same keys, or items that differ from its own, can clear a suspicion.
-- An item is queued when it's published, or when a list or an older item shows that a neighbor needs it. It stays queued until this node sends it, or hears another do so.
+- News is queued, whether it was heard, published or offered. Whatever calls follow, the node isn't settled until it has itself sent that item or a newer one.
+- An item is also queued when a list or an older item shows that a neighbor needs it. It stays queued until this node sends it, or hears another do so. Unless it's unsent news, hearing it does take it off the queue, if the message has no other item with that key.
+- An item that a node sends leaves its queue, and hearing others pass it on doesn't put it back.
 - Every message reads back as it was written.
 - No call panics, and `decode` and `hear` always finish, whatever they're given. No message that a node sends is larger than `max_message_size`. A call that's refused changes nothing.
 
@@ -95,7 +97,8 @@ An item has a 32-bit key, a 32-bit version and a value in bytes. Nodes don't hav
 - The hashes' exact values, against packets from a separate implementation, and that different items have different ones. A summary's hash has 32 bits, and a list has 16 for each value. Both are salted anew for each message, so a chance collision only delays a repair. They're made from a 64-bit fingerprint of each item, which isn't salted, so two values whose fingerprints collided wouldn't be told apart by them. Someone who chooses both values can find such a pair in seconds.
 - That salts come from your entropy, and so do turns, which spread evenly over the second half of an interval.
 - That nodes end up with the newest of every item and then go quiet, in simulated rooms, lines and grids, with lost messages, outages, restarts and ties. Two tests show networks where they don't, because `redundancy` is too low for them.
-- That news is passed on, that queued items go out in order and fill their messages, and that every eighth turn in a run of them goes to a search.
+- That in a quiet network that loses nothing, a change takes at most one shortest interval for each hop, and costs one message of items from each node. A room of 30 gives a node its 200 items back in at most 100 such messages.
+- That queued items go out in order and fill their messages, and that every eighth turn in a run of them goes to a search.
 - The estimates, the choice of message, and how few messages a repair takes. One stale item in 2,000 takes at most 10 between two nodes, if none is lost.
 - That a node with 200,000 items keeps up with the largest messages about keys that it holds.
 - That bytes which aren't a message are refused.

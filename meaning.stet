@@ -52,6 +52,13 @@ pub spec fn carries(message: Message, item: Item) -> Bool {
   message is :items(items) and items.has(item)
 }
 
+// Whether a message has this item, and no other with its key. No node sends one key twice.
+pub spec fn carries_only(message: Message, item: Item) -> Bool {
+  message is :items(items)
+    and items.has(item)
+    and every other in items { other.key != item.key or other == item }
+}
+
 // Whether a message is a step in a search that covers this key.
 pub spec fn searches(message: Message, key: u32) -> Bool {
   match message {

@@ -1,6 +1,7 @@
 // Rules about several calls. This file is only here for its proofs, and nothing imports it.
 
 import ./spread { Item, Message, Node }
+import ./store { is_newer }
 
 // A message reads back as it was written.
 pub proof fn reads_back(message: Message) { claim spread.decode(message.encode()) == message }
@@ -43,6 +44,8 @@ pub fn news_is_passed_on(
   if before == news { return true }
 
   for call in later {
+    invariant node.owes_news(key) and node.get(key) is some(held) and not is_newer(news, held)
+
     if make_call(edit node, call) is some(:items(sent))
         and sent.any(item => item.key == key and not news.supersedes(item)) {
       return true

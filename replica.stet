@@ -4,7 +4,8 @@
 import ./config { MessageSize }
 import ./estimates { Estimates }
 import ./meaning {
-  are_listed, carries, is_ahead, is_behind, is_mismatch, lists_agree, searches, shows_need,
+  are_listed, carries, carries_only, is_ahead, is_behind, is_mismatch, lists_agree, searches,
+  shows_need,
 }
 import ./messages { Entry, Message, Part, Routine, Summary, VersionList }
 import ./store { Item, Span, Store, all_keys, hash_of, news_in, within }
@@ -13,18 +14,23 @@ import ./store { Item, Span, Store, all_keys, hash_of, news_in, within }
 // keeps changing would take every turn, and other differences would never be found.
 const max_item_streak = 7
 
+// Why an item is waiting to be sent. News is for all of this node's neighbors, which no other node
+// is sure to reach. An answer is for one that has shown a need, and any node's will do. An item
+// that's both counts as news.
+pub type Reason = news | answer
+
 pub type Replica {
   pub readonly max_message_size: MessageSize,
   pub readonly store: Store,
 
   // The keys of the items that a neighbor may be waiting for, with the longest wait first.
-  pub readonly owed: Set<u32>,
+  pub readonly owed: Map<u32, Reason>,
 
   estimates: Estimates,
   item_streak: Int,
 }
   claim @estimates.odds.size == @store.slot_count()
-  claim every key in @owed { @store.get(key) is not none }
+  claim every key, _ in @owed { @store.get(key) is not none }
   claim all_fit(@store.items, @max_message_size)
   claim every method { @store.is_as_new_as(old @store) }
 
@@ -32,7 +38,7 @@ pub fn Replica.new(max_message_size: MessageSize, take store: Store) -> Replica 
   proved require all_fit(store.items, max_message_size)
 
   estimates = Estimates.new(store.slot_count())
-  Replica { max_message_size, store, owed: Set(), estimates, item_streak: 0 }
+  Replica { max_message_size, store, owed: Map(), estimates, item_streak: 0 }
 }
 
 // Whether there's no difference to follow up.
@@ -47,7 +53,7 @@ pub fn Replica.adopt(edit self, item: Item) -> Bool {
   slot = @store.slot_of(item.key)
   if @store.slot_count() > @estimates.odds.size { @estimates.add_slot(slot) }
   @estimates.clear(slot, slot + 1)
-  _ = @owed.add(item.key)
+  @owed[item.key] = :news
   true
 }
 
@@ -71,6 +77,16 @@ pub fn Replica.hear(edit self, message: Message, edit adopted: List<Item>) -> Bo
   claim every item in @store.items {
     if (old @owed).has(item.key) or shows_need(message, item) {
       @owed.has(item.key) or carries(message, item)
+    }
+  }
+
+  claim every key: u32 {
+    @owes_news(key) == ((old self).owes_news(key) or @store.get(key) != (old @store).get(key))
+  }
+
+  claim every item in old @store.items {
+    if not (old self).owes_news(item.key) and carries_only(message, item) {
+      not @owed.has(item.key)
     }
   }
 
@@ -132,7 +148,8 @@ fn Replica.hear_versions(edit self, list: VersionList) -> Bool {
   }
 
   claim if result { not @is_settled() } by { lists_agree(@store, list) }
-  claim @owed.has_all(old @owed)
+  claim @still_owes(old self)
+  claim every key: u32 { @owes_news(key) == (old self).owes_news(key) }
   claim every item in @store.items {
     if is_behind(list, item) { @owed.has(item.key) }
   }
@@ -150,7 +167,7 @@ fn Replica.hear_versions(edit self, list: VersionList) -> Bool {
     }
 
     prove if is_behind(list, held_here[at]) { is_needed(entry, theirs.get(entry.key)) }
-    if is_needed(entry, theirs.get(entry.key)) { _ = @owed.add(entry.key) }
+    if is_needed(entry, theirs.get(entry.key)) { @owe_answer(entry.key) }
   }
 
   prove every item in @store.items {
@@ -220,8 +237,18 @@ fn Replica.hear_items(edit self, items: [Item], edit adopted: List<Item>) -> Boo
     }
   }
 
-  // Someone else has just said what this node would have.
-  @stop_owing(items.filter(item => @store.get(item.key) == item))
+  claim every key: u32 {
+    @owes_news(key) == ((old self).owes_news(key) or @store.get(key) != (old @store).get(key))
+  }
+
+  claim every item in old @store.items {
+    if not (old self).owes_news(item.key) and carries_only(:items(items), item) {
+      not @owed.has(item.key)
+    }
+  }
+
+  // Someone else has just given the answer that this node would have.
+  @stop_owing(items.filter(item => @store.get(item.key) == item and @owed.get(item.key) == :answer))
 
   var differs = false
   for at, item in items {
@@ -229,6 +256,10 @@ fn Replica.hear_items(edit self, items: [Item], edit adopted: List<Item>) -> Boo
       if (old @owed).has(key) or any seen in items[..at] { seen.key == key } {
         @owed.has(key) or any sent in items { @store.get(key) == sent }
       }
+    }
+
+    invariant every key: u32 {
+      @owes_news(key) == ((old self).owes_news(key) or @store.get(key) != (old @store).get(key))
     }
 
     invariant @store.has_caught_up_with(items[..at]) and @store.only_gained(items[..at], old @store)
@@ -241,7 +272,7 @@ fn Replica.hear_items(edit self, items: [Item], edit adopted: List<Item>) -> Boo
     if @store.get(item.key) == item { continue }
 
     differs = true
-    if @adopt(item) { adopted.push(item) } else { _ = @owed.add(item.key) }
+    if @adopt(item) { adopted.push(item) } else { @owe_answer(item.key) }
   }
 
   differs
@@ -263,9 +294,8 @@ pub fn Replica.next_repair(edit self, salt: u16) -> Message? {
   claim identical(@store, old @store)
   claim if result is none { @is_settled() }
   claim every item in @store.items {
-    if (old @owed).has(item.key) {
-      @owed.has(item.key) or (result is some(sent) and carries(sent, item))
-    }
+    @owed.get(item.key)
+      == if result is some(sent) and carries(sent, item) { none } else { (old @owed).get(item.key) }
   }
 
   if not @owed.is_empty() {
@@ -303,11 +333,11 @@ fn Replica.send_owed(edit self) -> Message {
   claim result is :items(_) and result.size() <= @max_message_size
   claim not is_mismatch(@store.items, result)
   claim every item in @store.items {
-    if (old @owed).has(item.key) { @owed.has(item.key) or carries(result, item) }
+    @owed.get(item.key) == if carries(result, item) { none } else { (old @owed).get(item.key) }
   }
 
   var items = List<Item>(), room = @max_message_size - messages.items_header_size
-  for key in @owed {
+  for key, _ in @owed {
     invariant room >= 0
       and messages.items_header_size
           + items.sum(item => messages.item_header_size + item.value.size)
@@ -325,15 +355,22 @@ fn Replica.send_owed(edit self) -> Message {
   :items(items)
 }
 
+// An item that's already queued keeps its place, and news stays news.
+fn Replica.owe_answer(edit self, key: u32) {
+  proved require @store.get(key) is not none
+
+  if not @owed.has(key) { @owed[key] = :answer }
+}
+
 // This goes through the whole queue, so call it once for a message and not for each item.
 fn Replica.stop_owing(edit self, sent: [Item]) {
   claim identical(self, Replica { ..old self, owed: @owed })
   claim every key: u32 {
-    @owed.has(key) == ((old @owed).has(key) and every item in sent { item.key != key })
+    @owed.get(key) == if any item in sent { item.key == key } { none } else { (old @owed).get(key) }
   }
 
   keys = Set.of(sent.map(item => item.key))
-  @owed.retain(key => not keys.has(key))
+  @owed.retain((key, _) => not keys.has(key))
 }
 
 // Splits some slots as evenly as it can, into as many parts as fit in a message.
@@ -383,6 +420,15 @@ fn Replica.entries(self, span: Span, salt: u16) -> List<Entry> {
     }
   })
 }
+
+// Whether all that was queued earlier still is, and news is still news.
+pub spec fn Replica.still_owes(self, earlier: Replica) -> Bool {
+  every key: u32 {
+    (if earlier.owed.has(key) { @owed.has(key) }) and if earlier.owes_news(key) { @owes_news(key) }
+  }
+}
+
+pub spec fn Replica.owes_news(self, key: u32) -> Bool { @owed.get(key) is some(:news) }
 
 pub spec fn Replica.suspects(self, key: u32) -> Bool {
   @estimates.odds[@store.slot_of(key)] is not none

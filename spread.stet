@@ -12,7 +12,7 @@ must not panic
 
 import random
 import ./config as configs
-import ./meaning { carries, is_mismatch, searches, shows_need }
+import ./meaning { carries, carries_only, is_mismatch, searches, shows_need }
 import ./messages
 import ./replica { Replica, all_fit }
 import ./store { Store, hash_of, is_news, news_in }
@@ -154,7 +154,8 @@ pub fn Node.publish(edit self, key: u32, value: [u8], now: Duration, entropy: u6
 
   claim every other: u32 { other == key or @get(other) == (old self).get(other) }
   claim if succeeds { @next_poll() <= now + @timer.config.shortest_interval }
-  claim if succeeds { @owes(key) and @replica.owed.has_all(old @replica.owed) }
+  claim if succeeds { @owes_news(key) }
+  claim @replica.still_owes(old @replica)
 
   check_size(@timer.config, key, value)
   version = (@get(key)?.version else 0).checked_add(1) else fail OutOfVersions { key }
@@ -176,7 +177,8 @@ pub fn Node.offer(edit self, item: Item, now: Duration, entropy: u64) -> Bool fa
 
   claim every other: u32 { other == item.key or @get(other) == (old self).get(other) }
   claim if succeeds and result { @next_poll() <= now + @timer.config.shortest_interval }
-  claim if succeeds and result { @owes(item.key) and @replica.owed.has_all(old @replica.owed) }
+  claim if succeeds and result { @owes_news(item.key) }
+  claim @replica.still_owes(old @replica)
 
   check_size(@timer.config, item.key, item.value)
   if not @replica.adopt(item) { return false }
@@ -234,6 +236,19 @@ pub fn Node.hear(edit self, message: Message, now: Duration, entropy: u64) -> Li
   claim every item in @items() {
     if succeeds and ((old self).owes(item.key) or shows_need(message, item)) {
       @owes(item.key) or carries(message, item)
+    }
+  }
+
+  // News stays queued as news, whatever is heard, and nothing else becomes news.
+  claim every key: u32 {
+    @owes_news(key) == ((old self).owes_news(key) or @get(key) != (old self).get(key))
+  }
+
+  // Any other item is off the queue once another node has sent it, so a crowd only answers once,
+  // and news isn't sent again.
+  claim every item in (old self).items() {
+    if succeeds and not (old self).owes_news(item.key) and carries_only(message, item) {
+      not @owes(item.key)
     }
   }
 
@@ -335,11 +350,14 @@ pub fn Node.poll(edit self, now: Duration, entropy: u64) -> Message? {
   claim if (old self).is_settled() { @is_settled() }
   claim if result is some(sent) { sent.size() <= was.config.max_message_size }
 
-  // An item leaves the queue only by being sent.
+  // An item leaves the queue exactly when it's sent, and the others stay there for the same reason.
   claim every item in @items() {
-    if (old self).owes(item.key) {
-      @owes(item.key) or (result is some(sent) and carries(sent, item))
-    }
+    @replica.owed.get(item.key)
+      == if result is some(sent) and carries(sent, item) {
+        none
+      } else {
+        (old @replica.owed).get(item.key)
+      }
   }
 
   // Whatever a node says is true of its items.
@@ -370,6 +388,8 @@ spec fn is_too_large(value: [u8], config: Config) -> Bool {
 }
 
 spec fn Node.owes(self, key: u32) -> Bool { @replica.owed.has(key) }
+
+internal spec fn Node.owes_news(self, key: u32) -> Bool { @replica.owes_news(key) }
 
 spec fn Node.has_just_started(self, config: Config, now: Duration) -> Bool {
   @timer.config == config and @timer.has_just_begun(config.shortest_interval, now) and @is_settled()

@@ -65,8 +65,11 @@ test "summaries of what a node used to hold don't make it skip its new one" {
     else => _ = node.publish(1, "b", 0s, 0)
   }
 
-  // Another node passes the news on, which leaves the turn for a routine summary.
-  _ = node.overhear(:items([news]))
+  expect node.timer.matches == 0
+
+  // This interval's turn goes to the news, and the next one's to a routine summary.
+  expect node.next_turn() == :items([news])
+  expect node.poll(node.next_poll(), 0) is none
   heard = each(0..3)
   for _ in 0..heard { _ = node.overhear(routine_of([news])) }
   expect (node.next_turn() is none) == (heard >= 2)
@@ -174,12 +177,6 @@ test "news is reported once, and passed on" {
   expect node.overhear(:items([item(1, 2, "b")])) == []
 }
 
-test "news isn't passed on once another node has done that" {
-  var node = quiet_node([])
-  for _ in 0..2 { _ = node.overhear(:items([item(1, 2, "b")])) }
-  expect node.is_settled()
-}
-
 test "news is passed on, though another node has sent it and enough neighbors agree" {
   news = item(1, 2, "b")
   var node = quiet_node([item(1, 1, "a")], Config {})
@@ -199,6 +196,29 @@ test "what's published or offered is sent, though another node sends it first" {
 
   _ = node.overhear(:items([news]))
   expect node.next_turn() == :items([news])
+}
+
+test "a restored item isn't news, so another node's answer will do" {
+  var node = quiet_node([item(1, 2, "b")], Config {})
+  _ = node.overhear(:items([item(1, 1, "a")]))
+  _ = node.overhear(:items([item(1, 2, "b")]))
+  expect node.is_settled() and node.next_turn() is some(:routine(_))
+}
+
+test "only the newest news goes out, and once it has, another node's answer will do" {
+  stale = item(1, 1, "a")
+  newest = item(1, 3, "c")
+  var node = quiet_node([], Config {})
+  for heard in [item(1, 2, "b"), stale, newest, newest] { _ = node.overhear(:items([heard])) }
+  expect node.next_turn() == :items([newest])
+
+  _ = node.overhear(:items([newest]))
+  expect node.is_settled()
+
+  _ = node.overhear(:items([stale]))
+  expect not node.is_settled()
+  _ = node.overhear(:items([newest]))
+  expect node.is_settled() and node.next_turn() is some(:routine(_))
 }
 
 test "news that comes twice in one message is still passed on" {
@@ -261,8 +281,10 @@ test "a small item doesn't jump ahead of one that didn't fit" {
   expect node.next_keys() == [8, 7]
 }
 
-test "an item that another node sends leaves the queue, and the rest keep their order" {
-  var node = node_with_queue([0, 0, 0, 0, 0])
+test "an answer that another node sends leaves the queue, and the rest keep their order" {
+  keys: List<u32> = [9, 8, 7, 6, 5]
+  var node = quiet_node(keys.map(key => item(key, 1, "")))
+  _ = node.overhear(:items(keys.map(key => item(key, 0, ""))))
   _ = node.overhear(:items([item(8, 1, "")]))
   expect node.next_keys() == [9, 7, 6, 5]
 }
@@ -277,9 +299,9 @@ test "a node keeps up while a neighbor sends the whole of a long queue" {
   expect node.is_settled()
 }
 
-test "an item that's asked for again, or changes, keeps its place in the queue" {
+test "news that's asked for, overheard or changed keeps its place in the queue" {
   var node = node_with_queue([0, 0, 0])
-  _ = node.overhear(:items([item(9, each(0, 2), "")]))
+  _ = node.overhear(:items([item(9, each(0, 1, 2), "")]))
   expect node.next_keys() == [9, 8, 7]
 }
 

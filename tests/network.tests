@@ -162,6 +162,28 @@ test "news crosses the one link between two rooms of ten within three seconds" {
   expect network.nodes.all(node => node.get(70) == item(70, 2, "b"))
 }
 
+test "in a room of 30, a change costs one message of items from each node" {
+  seed = each(0..30)
+  var network = quiet_crowd(:room, 30, u64(seed))
+  network.publish(seed, 70, "b")
+  network.run_for(3h)
+  expect network.nodes.all(node => node.get(70) == item(70, 2, "b"))
+  expect network.traffic.items == 30
+  expect_quiet(network)
+}
+
+// The items fill 40 messages, and the newcomer passes them on in 40 more.
+test "a room of 30 doesn't all answer a node that has lost everything" {
+  seed = each(0..30)
+  var network = quiet_crowd(:room, 30, u64(seed))
+  items = copy network.nodes[seed].items()
+  network.restart(seed, [])
+  network.run_for(3h)
+  expect network.nodes.all(node => node.items() == items)
+  expect network.traffic.items <= 100
+  expect_quiet(network)
+}
+
 type Width = Int where 1 <= it <= 8
 type Depth = Int where 1 <= it <= 4
 
