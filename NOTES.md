@@ -1,25 +1,27 @@
 # Notes
 
 ## Open questions
-- **Which gives way when rules 4 and 5 conflict?** A node that hears enough matching summaries before every turn never speaks. If that's so at both ends of the only link between two groups, and the news itself was lost there, the groups go on disagreeing until a summary is missed, or something new is published. It takes at least `redundancy` agreeing neighbors at each end, which are out of step with it. At exactly half an interval, with no loss, it never ends, and tests/network.tests shows that for two rooms of three with the default `redundancy`. SPEC.md says "exactly when", so we keep rule 4. Letting a node speak after some number of skips in a row would mend it, at the cost of more traffic in a crowd.
-- **Should a node get along with a neighbor whose items are too large for it?** We ask for the same Config everywhere, and refuse such a message whole. Otherwise the two never go quiet: one pair sent 106,000 messages in a simulated day, and a small item that was packed with the large one never arrived. `hear` could keep the items that fit, but going quiet would also need a way to match an item that isn't held.
-- **Is a turn that's spent on a difference a skipped routine summary?** We say no. A node sends at most one message in an interval. While it knows of a difference, or suspects one, that message is about the difference, however many matching routine summaries it has heard. The rule for skipping covers all its other turns.
-- **What if two nodes give an item the same version and different values?** SPEC.md doesn't say, and they would disagree forever. We let the value whose bytes sort later win everywhere.
-- **Can someone hostile choose an item's value?** We assume not. Two values with one fingerprint took 7 s to find, and nodes that hold them under one key and version never notice. Salting the fingerprint would mend it, but changes the format (rule 7), and reads every value for each hash.
-- **Are "enough neighbors" different neighbors?** Messages don't name their sender, so we count summaries, as Trickle does. A caller shouldn't pass a node its own broadcasts.
+None.
 
 ## Rules that must always hold
 1. An item's version never decreases, and an item is never lost.
 2. The interval is never shorter or longer than the limits that I set.
 3. A mismatch returns the interval to the shortest.
 4. A routine summary is skipped exactly when the required number of matching ones was heard in that interval.
-5. Nodes that can reach each other end up with the newest of every item, even if messages are lost, and then go quiet. The open questions have the exceptions.
+5. Nodes that can reach each other end up with the newest of every item, even if messages are lost, and then go quiet. But rule 4 comes first, so skipping can hide a difference whose news was lost on the only link between two groups, or that was restored and never was news. It stays hidden for as long as the nodes at both ends hear enough matching summaries before every turn, which can be for good.
 6. Nothing that a node overhears can crash it, and it never sends more than my radio can carry.
 7. The bytes on the air, with their hashes, stay as messages.stet describes them, so that a newer node matches an older one.
 8. A node that takes in news, whether heard, published or offered, isn't settled until it has itself sent that item or a newer one, whatever it overhears.
 9. In a quiet network that loses nothing, one change reaches every node within one shortest interval for each hop. Quiet means that every node is settled, at the longest interval.
 
+## Limits
+- Every node needs the same Config. A node never goes quiet beside one that holds an item too large for it, and may never get the items that are packed with that one.
+- Nobody hostile is assumed to choose values. Someone who does can find two with one fingerprint, and nodes that hold those under one key and version never notice.
+
 ## Other rules
+- If two items have the same key and version, the value whose bytes sort later wins everywhere.
+- A turn that's spent on a difference isn't a skipped summary. A node sends at most one message in an interval. While it knows of a difference, or suspects one, that message is about the difference, however many matching summaries it has heard. Rule 4 covers all its other turns.
+- Summaries are counted, and not their senders, since messages don't name one. A caller shouldn't pass a node its own broadcasts.
 - A mismatch at the shortest interval lets that interval run on, as in RFC 6206. The interval doesn't grow while the node has a difference to follow up.
 - Only routine summaries count toward skipping one. Matching lists, split summaries and items don't. A summary counts if it matches when it's heard, and stops counting if the node's items change.
 - A node drops a suspicion when a neighbor sends a matching list or split summary for those keys, since that one is already searching. A matching routine summary leaves it.

@@ -277,7 +277,7 @@ test "an item that never stops changing doesn't keep a newcomer from the others"
   expect network.nodes[1].get(1990) == item(1990, 1)
 }
 
-// This is the first open question in NOTES.md. The two in the middle disagree, but each is half an
+// This is the limit of rule 5 in NOTES.md. The two in the middle disagree, but each is half an
 // interval out of step with its outer neighbor, and so always hears that one before its own turn.
 test "nodes that are always suppressed don't find a difference, until redundancy is raised" {
   redundancy = each(1, 2)
