@@ -12,10 +12,11 @@ None.
 6. Nothing that a node overhears can crash it, and it never sends more than my radio can carry.
 7. The bytes on the air, with their hashes, stay as messages.stet describes them, so that a newer node matches an older one.
 8. A node that takes in news, whether heard, published or offered, isn't settled until it has itself sent that item or a newer one, whatever it overhears.
-9. In a quiet network that loses nothing, one change reaches every node within one shortest interval for each hop. Quiet means that every node is settled, at the longest interval.
+9. In a quiet network that loses nothing, one change reaches every node within one shortest interval for each hop. Quiet means that every node is settled, at the longest interval. This takes a longest interval of more than twice the shortest (see Limits).
 
 ## Limits
 - Every node needs the same Config. A node never goes quiet beside one that holds an item too large for it, and may never get the items that are packed with that one.
+- A hop can take longer than rule 9 says if the longest interval is at most twice the shortest. A node is then quiet straight after its seventh message of items in a row, and its next turn still goes to a search. If the two are equal, news that comes after a node's turn also waits for the next interval's, up to one and a half intervals.
 - Nobody hostile is assumed to choose values. Someone who does can find two with one fingerprint, and nodes that hold those under one key and version never notice.
 
 ## Other rules

@@ -97,7 +97,7 @@ An item has a 32-bit key, a 32-bit version and a value in bytes. Nodes don't hav
 - The hashes' exact values, against packets from a separate implementation, and that different items have different ones. A summary's hash has 32 bits, and a list has 16 for each value. Both are salted anew for each message, so a chance collision only delays a repair. They're made from a 64-bit fingerprint of each item, which isn't salted, so two values whose fingerprints collided wouldn't be told apart by them. Someone who chooses both values can find such a pair in seconds.
 - That salts come from your entropy, and so do turns, which spread evenly over the second half of an interval.
 - That nodes end up with the newest of every item and then go quiet, in simulated rooms, lines and grids, with lost messages, outages, restarts and ties. Two tests show networks where they don't, because `redundancy` is too low for them.
-- That in a quiet network that loses nothing, a change takes at most one shortest interval for each hop, and costs one message of items from each node. A room of 30 gives a node its 200 items back in at most 100 such messages.
+- That in a quiet network that loses nothing, a change takes at most one shortest interval for each hop, and costs one message of items from each node. A hop can take longer if `longest_interval` is at most twice `shortest_interval`, as NOTES.md explains. A room of 30 gives a node its 200 items back in at most 100 such messages.
 - That queued items go out in order and fill their messages, and that every eighth turn in a run of them goes to a search.
 - The estimates, the choice of message, and how few messages a repair takes. One stale item in 2,000 takes at most 10 between two nodes, if none is lost.
 - That a node with 200,000 items keeps up with the largest messages about keys that it holds.

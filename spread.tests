@@ -323,6 +323,43 @@ test "after seven messages of items in a row, one turn goes to a search" {
   expect kinds == "iiiiiiisiiiiiiisiir"
 }
 
+// This and the next test show the limits of rule 9 in NOTES.md.
+test "a search only delays a quiet node's news if its interval can't more than double" {
+  longest_interval = each(1s, 2s, 2s + 1us, 1h)
+  var node = quiet_node([], Config { longest_interval })
+  for key in 0..7 {
+    _ = node.publish(u32(key), "x".repeat(89), node.timer.start, 0)
+  }
+
+  for key in 0..7 { expect node.next_keys() == [u32(key)] }
+  while node.interval() < longest_interval { _ = node.poll(node.next_poll(), 0) }
+  expect node.is_settled()
+
+  _ = node.publish(7, "a", node.timer.start, 0)
+  if longest_interval <= 2s { expect node.next_search() == (0, 0xffff_ffff) }
+  expect node.next_keys() == [7]
+}
+
+test "news just after a quiet node's turn only waits longer if the intervals are all one length" {
+  longest_interval = each(1s, 1s + 1us, 1h)
+  var node = quiet_node([], Config { longest_interval }), waits = List<Duration>()
+  for round in 0..100 {
+    while node.interval() < longest_interval or node.timer.turn is none {
+      _ = node.poll(node.next_poll(), u64(2 * round))
+    }
+
+    now = node.next_poll()
+    expect node.poll(now, 0) is some(:routine(_))
+    _ = node.publish(1, "a", now, u64(2 * round + 1))
+    if node.timer.turn is none { _ = node.poll(node.next_poll(), u64(2 * round + 1)) }
+    waits.push(node.next_poll() - now)
+    expect node.next_keys() == [1]
+  }
+
+  expect waits.all(wait => wait < 1.5s)
+  expect waits.any(wait => wait > 1s) == (longest_interval == 1s)
+}
+
 test "a value that's too large for a message is refused, wherever it comes from" {
   before = quiet_node([])
   var node = copy before
