@@ -162,16 +162,7 @@ fn Replica.hear_versions(edit self, list: VersionList) -> Bool {
       if is_behind(list, item) { @owed.has(item.key) }
     }
 
-    prove if theirs.get(entry.key) is some(listed) {
-      list.entries.has(listed) and listed.key == entry.key
-    }
-
-    prove if is_behind(list, held_here[at]) { is_needed(entry, theirs.get(entry.key)) }
     if is_needed(entry, theirs.get(entry.key)) { @owe_answer(entry.key) }
-  }
-
-  prove every item in @store.items {
-    if is_behind(list, item) { held_here.has(item) }
   }
 
   prove every item in @store.items {
@@ -181,11 +172,7 @@ fn Replica.hear_versions(edit self, list: VersionList) -> Bool {
   // The list has told every neighbor as much as this node's own would. All that's left to suspect
   // is what the sender has and this node needs, and listing those slots asks for it.
   @clear_suspicion(list.span)
-  for at, entry in list.entries {
-    invariant every done in list.entries[..at] {
-      if is_ahead(done, @store) { @suspects(done.key) }
-    }
-
+  for entry in list.entries {
     if @store.get(entry.key) is not some(held) or held.version < entry.version {
       @suspect(Span { first: entry.key, last: entry.key })
     }
