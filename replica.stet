@@ -68,6 +68,7 @@ pub fn Replica.hear(edit self, message: Message, edit adopted: List<Item>) -> Bo
   claim if adopted == old adopted { identical(@store, old @store) }
   claim if not result and (old self).is_settled() { @is_settled() }
   claim if result and message is not :items(_) { not @is_settled() }
+  claim if message is :items(items) { @store.has_caught_up_with(items) }
   claim if not (result and message is :items(_)) {
     every key: u32 {
       if (old self).suspects(key) { @suspects(key) or searches(message, key) }
@@ -104,6 +105,11 @@ pub fn Replica.hear(edit self, message: Message, edit adopted: List<Item>) -> Bo
       for at, part in summary.parts {
         invariant if differs {
           at > 0 and suspected <= summary.parts[at - 1].span.last and @suspects(suspected)
+        }
+
+        // The prover can find this by itself, but only by a long search.
+        invariant differs == any done in summary.parts[..at] {
+          hash_of(within(@store.items, done.span), summary.salt) != done.hash
         }
 
         if @hear_hash(part.span, summary.salt, part.hash) {
