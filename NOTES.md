@@ -11,17 +11,21 @@ None.
 5. Nodes that can reach each other end up with the newest of every item, even if messages are lost, and then go quiet. But rule 4 comes first, so skipping can hide a difference whose news was lost on the only link between two groups, or that was restored and never was news. It stays hidden for as long as the nodes at both ends hear enough matching summaries before every turn, which can be for good.
 6. Nothing that a node overhears can crash it, and it never sends more than my radio can carry.
 7. The bytes on the air, with their hashes, stay as messages.stet describes them, so that a newer node matches an older one.
-8. A node that takes in news, whether heard, published or offered, isn't settled until it has itself sent that item or a newer one, whatever it overhears.
-9. In a quiet network that loses nothing, one change reaches every node within one shortest interval for each hop. Quiet means that every node is settled, at the longest interval. This takes a longest interval of more than twice the shortest (see Limits).
+8. A node that takes in news, whether heard, published or offered, isn't settled until it has itself sent that item or a newer one, whatever it overhears. For a large value, it sends a notice in place of the item.
+9. In a quiet network that loses nothing, one change to a small value reaches every node within one shortest interval for each hop. Quiet means that every node is settled, at the longest interval. This takes a longest interval of more than twice the shortest (see Limits).
+10. A node never holds or reports part of a value, or a blend of two, however pieces are lost, repeated or interleaved.
+11. Whatever it overhears, a node keeps at most four unfinished values, each within my limit.
+12. Large values reach every node that small ones would, despite loss, and the network then goes quiet.
 
 ## Limits
 - Every node needs the same Config. A node never goes quiet beside one that holds an item too large for it, and may never get the items that are packed with that one.
 - A hop can take longer than rule 9 says if the longest interval is at most twice the shortest. A node is then quiet straight after its seventh message of items in a row, and its next turn still goes to a search. If the two are equal, news that comes after a node's turn also waits for the next interval's, up to one and a half intervals.
-- Nobody hostile is assumed to choose values. Someone who does can find two with one fingerprint, and nodes that hold those under one key and version never notice.
+- Nobody hostile is assumed to choose values. Someone who does can find two with one fingerprint, and nodes that hold those under one key and version never notice. If they're large and of one size, their pieces could be joined.
+- Small items never wait behind pieces. So a node that has small items to send at every turn sends no pieces, and asks for none, until that stops.
 
 ## Other rules
 - If two items have the same key and version, the value whose bytes sort later wins everywhere.
-- A turn that's spent on a difference isn't a skipped summary. A node sends at most one message in an interval. While it knows of a difference, or suspects one, that message is about the difference, however many matching summaries it has heard. Rule 4 covers all its other turns.
+- A turn that's spent on a difference isn't a skipped summary. A node sends at most one message in an interval. While it knows of a difference, or suspects one, that message is about the difference, however many matching summaries it has heard. The exception is a node that's only waiting for pieces, which isn't settled but has nothing to say. Rule 4 covers its turns, and all others.
 - Summaries are counted, and not their senders, since messages don't name one. A caller shouldn't pass a node its own broadcasts.
 - A mismatch at the shortest interval lets that interval run on, as in RFC 6206. The interval doesn't grow while the node has a difference to follow up.
 - Only routine summaries count toward skipping one. Matching lists, split summaries and items don't. A summary counts if it matches when it's heard, and stops counting if the node's items change.
@@ -30,7 +34,13 @@ None.
 - If the clock goes back, nothing is due until it catches up, or there's a mismatch or news. Those are followed by a poll within the shortest interval.
 - A node passes news on once, so news costs a message from every node. If a newer item with that key arrives first, only the newer one goes out. Restored items aren't news.
 - An item that's queued only because a neighbor needs it leaves the queue when another node is heard to send it. One that's also unsent news waits for this node.
-- News and the items that neighbors need go out in the order they were first queued, as many as fit in a message. After seven such messages in a row, one turn goes to looking for other differences.
-- A message with one item that's too large is refused whole, and doesn't count as a mismatch.
+- News and the items that neighbors need go out in the order they were first queued, as many as fit in a message. After seven messages of items, notices, requests or pieces in a row, one turn goes to looking for other differences.
+- A message with one item that's too large is refused whole, and doesn't count as a mismatch. A request is never refused. The limit may be less than what fits in a message.
 - Versions don't wrap around. `publish` fails with `OutOfVersions` at 2^32 - 1.
 - Items can't be deleted. Publish an empty value instead.
+- A node asks for pieces again after two turns without one. A neighbor's request for any piece that it lacks counts as its own. It gives up after six requests with no piece or notice of that value since.
+- A fifth unfinished value takes the place of one that was given up, or else of one whose key has a later version on its way. Of those, the one with the fewest bytes in goes. If there's none, the node turns the new one away, and searches for it once it's done with the others.
+- A notice doesn't say which value wins a tie, so a node fetches one that ties with its own. If that one loses, the node answers it as it would a stale item.
+- A piece, a notice or a request for an earlier version is answered as a stale item is.
+- A notice of news keeps its item's place in the queue. Pieces, and notices that are only answers, wait for all small items and news. They go out a value at a time, in the order that each value was first needed, and take turns with the node's own requests.
+- If the pieces of a value don't add up to its fingerprint, the node drops them and asks again.
