@@ -12,6 +12,7 @@ pub spec fn is_mismatch(held: [Item], message: Message) -> Bool {
     }
     :versions(list) => not are_listed(within(held, list.span), list.entries, list.salt)
     :items(items) => any item in items { not held.has(item) }
+    :notice(_) | :request(_) | :piece(_) => false
   }
 }
 
@@ -27,7 +28,7 @@ pub spec fn are_listed(items: [Item], entries: [Entry], salt: u16) -> Bool {
 // Whether a message shows that its sender may not have this item, or a newer one.
 pub spec fn shows_need(message: Message, item: Item) -> Bool {
   match message {
-    :routine(_) | :summary(_) => false
+    :routine(_) | :summary(_) | :notice(_) | :request(_) | :piece(_) => false
     :versions(list) => is_behind(list, item)
     :items(items) => any theirs in items { theirs.key == item.key and is_newer(item, theirs) }
   }
@@ -62,7 +63,7 @@ pub spec fn carries_only(message: Message, item: Item) -> Bool {
 // Whether a message is a step in a search that covers this key.
 pub spec fn searches(message: Message, key: u32) -> Bool {
   match message {
-    :routine(_) | :items(_) => false
+    :routine(_) | :items(_) | :notice(_) | :request(_) | :piece(_) => false
     :summary(summary) => any part in summary.parts { part.span.has(key) }
     :versions(list) => list.span.has(key)
   }

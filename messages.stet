@@ -7,6 +7,14 @@
 //     2  summary    salt 2, first key 4, [last key 4, hash 4]
 //     3  versions   salt 2, first key 4, last key 4, [key 4, version 4, tag 2]
 //     4  items      [key 4, version 4, size 2, value]
+//     5  notice     label 18
+//     6  request    label 18, [start 2, end 2]
+//     7  piece      label 18, start 2, [byte 1]
+//
+// The last three are about a large value, which is one that doesn't fit in a message of items. Its
+// label is its item's key 4, version 4, size 2 and fingerprint 8. A start or an end counts bytes
+// from the beginning of the value, and a range stops short of its end. A request has at least one
+// range. Each range and each piece has at least one byte, and lies inside the value.
 //
 // The hashes are part of the format too, and tests/wire.tests fixes their values.
 //
@@ -17,9 +25,17 @@
 
 import cursor { Cursor }
 import ./config { MessageSize }
-import ./store { Item, Span }
+import ./ranges { Range }
+import ./store { Item, Label, Span }
 
-pub type Message = routine(Routine) | summary(Summary) | versions(VersionList) | items(List<Item>)
+pub type Message =
+  | routine(Routine)
+  | summary(Summary)
+  | versions(VersionList)
+  | items(List<Item>)
+  | notice(Label)
+  | request(Request)
+  | piece(Piece)
 
 // The routine summary, which is one hash of everything that the sender holds.
 pub data Routine { salt: u16, hash: u32 }
@@ -33,6 +49,15 @@ pub data VersionList { salt: u16, span: Span, entries: List<Entry> }
   where are_in_order(entries, span)
 
 pub data Entry { key: u32, version: u32, tag: u16 }
+
+// Some of the bytes of a large value that the sender lacks.
+pub data Request { label: Label, ranges: List<Range> } where are_inside(ranges, label)
+
+// Some of the bytes of a large value that the sender holds.
+pub data Piece { label: Label, start: u16, bytes: List<u8> }
+  where 0 < bytes.size <= Int(label.size) - start
+
+pub fn Piece.range(self) -> Range { Range { start: @start, end: u16(@start + @bytes.size) } }
 
 // The bytes weren't written by Message.encode, or were damaged on the way.
 pub data Malformed {}
@@ -48,6 +73,10 @@ pub const versions_header_size = 11
 pub const entry_size = 10
 pub const items_header_size = 1
 pub const item_header_size = 10
+pub const notice_size = 19
+pub const request_header_size = 19
+pub const range_size = 4
+pub const piece_header_size = 21
 
 // The largest value that fits in a message by itself.
 pub fn max_value_size(message_size: MessageSize) -> Int {
@@ -62,6 +91,10 @@ fn are_consecutive(parts: [Part]) -> Bool {
 fn are_in_order(entries: [Entry], span: Span) -> Bool {
   (entries.all(entry => span.has(entry.key)))
     and every i in 1..entries.size { entries[i - 1].key < entries[i].key }
+}
+
+fn are_inside(ranges: [Range], label: Label) -> Bool {
+  ranges.size > 0 and ranges.all(range => range.end <= label.size)
 }
 
 // Returns the bytes to broadcast.
@@ -111,9 +144,34 @@ pub fn Message.encode(self) -> List<u8> {
         out.extend(item.value)
       }
     }
+    :notice(label) => {
+      out.push(5)
+      put_label(edit out, label)
+    }
+    :request(request) => {
+      out.push(6)
+      put_label(edit out, request.label)
+      for range in request.ranges {
+        out.put_be16(range.start)
+        out.put_be16(range.end)
+      }
+    }
+    :piece(piece) => {
+      out.push(7)
+      put_label(edit out, piece.label)
+      out.put_be16(piece.start)
+      out.extend(piece.bytes)
+    }
   }
 
   out
+}
+
+fn put_label(edit out: List<u8>, label: Label) {
+  out.put_be32(label.key)
+  out.put_be32(label.version)
+  out.put_be16(label.size)
+  out.put_be64(label.fingerprint)
 }
 
 // The number of bytes that a message takes on the air.
@@ -123,6 +181,9 @@ pub spec fn Message.size(self) -> Int {
     :summary(summary) => summary_header_size + summary.parts.size * part_size
     :versions(list) => versions_header_size + list.entries.size * entry_size
     :items(items) => items_header_size + items.sum(item => item_header_size + item.value.size)
+    :notice(_) => notice_size
+    :request(request) => request_header_size + request.ranges.size * range_size
+    :piece(piece) => piece_header_size + piece.bytes.size
   }
 }
 
@@ -150,6 +211,9 @@ fn read_message(edit input: Cursor) -> Message {
     2 => :summary(read_summary(edit input))
     3 => :versions(read_versions(edit input))
     4 => :items(read_items(edit input))
+    5 => :notice(read_label(edit input))
+    6 => :request(read_request(edit input))
+    7 => :piece(read_piece(edit input))
     else => fail Malformed {}
   }
 }
@@ -284,6 +348,38 @@ fn read_item(edit input: Cursor) -> Item {
   Item { key, version, value: input.bytes(size) }
 }
 
+fn read_label(edit input: Cursor) -> Label {
+  key = input.be32()
+  version = input.be32()
+  size = input.be16()
+  if size == 0 { fail Malformed {} }
+  Label { key, version, size, fingerprint: input.be64() }
+}
+
+fn read_request(edit input: Cursor) -> Request {
+  label = read_label(edit input)
+  var ranges = List<Range>()
+  while not input.is_at_end() { ranges.push(read_range(edit input)) }
+
+  if not are_inside(ranges, label) { fail Malformed {} }
+  Request { label, ranges }
+}
+
+fn read_range(edit input: Cursor) -> Range {
+  start = input.be16()
+  end = input.be16()
+  if start >= end { fail Malformed {} }
+  Range { start, end }
+}
+
+fn read_piece(edit input: Cursor) -> Piece {
+  label = read_label(edit input)
+  start = input.be16()
+  bytes = input.bytes(input.remaining())
+  if not (0 < bytes.size <= Int(label.size) - start) { fail Malformed {} }
+  Piece { label, start, bytes }
+}
+
 fn checked_span(first: Int, last: u32) -> Span {
   if not (0 <= first <= last) { fail Malformed {} }
   Span { first: u32(first), last }
@@ -296,6 +392,9 @@ pub spec fn Message.bytes(self) -> List<u8> {
     :summary(summary) => [2] + summary_bytes(summary)
     :versions(list) => [3] + list_bytes(list)
     :items(items) => [4] + items.flat_map(item_bytes)
+    :notice(label) => [5] + label_bytes(label)
+    :request(request) => [6] + request_bytes(request)
+    :piece(piece) => [7] + piece_bytes(piece)
   }
 }
 
@@ -315,6 +414,20 @@ spec fn entry_bytes(entry: Entry) -> List<u8> {
 
 spec fn item_bytes(item: Item) -> List<u8> {
   be32(item.key) + be32(item.version) + be16(item.value.size) + item.value
+}
+
+spec fn label_bytes(label: Label) -> List<u8> {
+  be32(label.key) + be32(label.version) + be16(label.size) + big_endian_bytes(label.fingerprint, 8)
+}
+
+spec fn range_bytes(range: Range) -> List<u8> { be16(range.start) + be16(range.end) }
+
+spec fn request_bytes(request: Request) -> List<u8> {
+  label_bytes(request.label) + request.ranges.flat_map(range_bytes)
+}
+
+spec fn piece_bytes(piece: Piece) -> List<u8> {
+  label_bytes(piece.label) + be16(piece.start) + piece.bytes
 }
 
 spec fn be16(number: Int) -> List<u8> { big_endian_bytes(number, 2) }

@@ -44,10 +44,25 @@ test "the format of items" {
   )
 }
 
+const sample = Label { key: 9, version: 2, size: 1000, fingerprint: 0xa1a2_a3a4_a5a6_a7a8 }
+const sample_hex = "00000009 00000002 03e8 a1a2a3a4a5a6a7a8"
+
+test "a notice's format" { expect_format(:notice(sample), "05 {sample_hex}") }
+
+test "a request's format" {
+  ranges: List<Range> = [Range { start: 0, end: 79 }, Range { start: 158, end: 1000 }]
+  expect_format(:request(Request { label: sample, ranges }), "06 {sample_hex} 0000 004f 009e 03e8")
+}
+
+test "a piece's format" {
+  piece = Piece { label: sample, start: 998, bytes: [0xaa, 0xbb] }
+  expect_format(:piece(piece), "07 {sample_hex} 03e6 aabb")
+}
+
 test "what isn't a message is refused" {
   hex = each(
     "",
-    "05",  // There's no such kind.
+    "08",  // There's no such kind.
     "01 0102 aabbcc",  // It's cut short.
     "01 0102 aabbccdd 00",  // It has a byte too many.
     "02 0007 00000003",  // It has no parts.
@@ -57,6 +72,15 @@ test "what isn't a message is refused" {
     "03 0007 00000003 00000009 0000000a 00000001 00aa",  // The key is outside the span.
     "03 0007 00000003 00000009 00000004 00000001 00aa 00000004 00000002 00bb",  // A key repeats.
     "04 00000009 00000002 0003 aabb",  // The value is cut short.
+    "05",  // It has no label.
+    "05 {sample_hex} 00",  // It has a byte too many.
+    "05 00000009 00000002 0000 a1a2a3a4a5a6a7a8",  // The value has no bytes to send.
+    "06 {sample_hex}",  // It asks for nothing.
+    "06 {sample_hex} 0005 0005",  // The range is empty.
+    "06 {sample_hex} 0000 03e9",  // The range runs past the value's end.
+    "07 {sample_hex} 0000",  // The piece is empty.
+    "07 {sample_hex} 03e7 aabb",  // The piece runs past the value's end.
+    "07 {sample_hex} ffff aabb",  // It begins past the end.
   )
 
   expect decode(bytes_of(hex)) fails Malformed {}
@@ -66,7 +90,7 @@ test "a message reads back as it was written" (message: Message) {
   expect decode(message.encode()) == message
 }
 
-type Kind = u8 where 1 <= it <= 4
+type Kind = u8 where 1 <= it <= 7
 
 test "bytes are either refused, or are exactly one message's" (kind: Kind, rest: List<u8>) {
   bytes = concat([[kind], rest])

@@ -122,6 +122,7 @@ pub fn Replica.hear(edit self, message: Message, edit adopted: List<Item>) -> Bo
     }
     :versions(list) => @hear_versions(list)
     :items(items) => @hear_items(items, edit adopted)
+    :notice(_) | :request(_) | :piece(_) => false
   }
 }
 

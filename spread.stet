@@ -14,6 +14,7 @@ import random
 import ./config as configs
 import ./meaning { carries, carries_only, is_mismatch, searches, shows_need }
 import ./messages
+import ./ranges
 import ./replica { Replica, all_fit }
 import ./store { Store, hash_of, is_news, news_in }
 import ./timer { Timer }
@@ -31,6 +32,10 @@ pub type Part = messages.Part
 pub type VersionList = messages.VersionList
 pub type Entry = messages.Entry
 pub type Span = store.Span
+pub type Label = store.Label
+pub type Request = messages.Request
+pub type Piece = messages.Piece
+pub type Range = ranges.Range
 
 // An item's value wouldn't fit in a message of the Config's max_message_size.
 pub data TooLarge { key: u32, size: Int, limit: Int }

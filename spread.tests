@@ -305,22 +305,31 @@ test "news that's asked for, overheard or changed keeps its place in the queue" 
   expect node.next_keys() == [9, 8, 7]
 }
 
-test "after seven messages of items in a row, one turn goes to a search" {
-  var node = quiet_node([]), kinds = ""
-  for key in 0..16 {
-    _ = node.publish(u32(key), "x".repeat(89), node.timer.start, 0)
-  }
-
-  for _ in 0..19 {
-    kinds.add(match node.next_turn() {
+// Returns a letter for what the node says at each of its next turns.
+fn Node.next_kinds(edit self, turns: Size) -> Text {
+  var kinds = ""
+  for _ in 0..turns {
+    kinds.add(match @next_turn() {
       some(:items(_)) => "i"
+      some(:notice(_)) => "n"
+      some(:request(_)) => "?"
+      some(:piece(_)) => "p"
       some(:summary(_)) | some(:versions(_)) => "s"
       some(:routine(_)) => "r"
       none => "-"
     })
   }
 
-  expect kinds == "iiiiiiisiiiiiiisiir"
+  kinds
+}
+
+test "after seven messages of items in a row, one turn goes to a search" {
+  var node = quiet_node([])
+  for key in 0..16 {
+    _ = node.publish(u32(key), "x".repeat(89), node.timer.start, 0)
+  }
+
+  expect node.next_kinds(19) == "iiiiiiisiiiiiiisiir"
 }
 
 // This and the next test show the limits of rule 9 in NOTES.md.

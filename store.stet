@@ -38,6 +38,10 @@ pub spec fn news_in(arrived: [Item], held: [Item]) -> [Item] {
   }
 }
 
+// What stands for an item whose value is too large to send at once. The fingerprint tells apart
+// values that share a key, a version and a size.
+pub data Label { key: u32, version: u32, size: u16, fingerprint: u64 } where size > 0
+
 // The keys from first to last, including both.
 pub data Span { first: u32, last: u32 } where first <= last
 

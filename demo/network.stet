@@ -13,6 +13,9 @@ pub data Traffic {
   summaries: Int = 0,
   lists: Int = 0,
   items: Int = 0,
+  notices: Int = 0,
+  requests: Int = 0,
+  pieces: Int = 0,
   bytes: Int = 0,
 }
 
@@ -96,7 +99,9 @@ pub fn Layout.links(self, a: Size, b: Size) -> Bool {
   }
 }
 
-pub fn Traffic.messages(self) -> Int { @routines + @summaries + @lists + @items }
+pub fn Traffic.messages(self) -> Int {
+  @routines + @summaries + @lists + @items + @notices + @requests + @pieces
+}
 
 fn Traffic.count(edit self, message: Message, size: Size) {
   @bytes += size
@@ -105,5 +110,8 @@ fn Traffic.count(edit self, message: Message, size: Size) {
     :summary(_) => @summaries += 1
     :versions(_) => @lists += 1
     :items(_) => @items += 1
+    :notice(_) => @notices += 1
+    :request(_) => @requests += 1
+    :piece(_) => @pieces += 1
   }
 }
