@@ -12,7 +12,8 @@ pub spec fn is_mismatch(held: [Item], message: Message) -> Bool {
     }
     :versions(list) => not are_listed(within(held, list.span), list.entries, list.salt)
     :items(items) => any item in items { not held.has(item) }
-    :notice(_) | :request(_) | :piece(_) => false
+    :notice(label) => not any item in held { label.names(item) }
+    :request(_) | :piece(_) => false
   }
 }
 
@@ -49,8 +50,10 @@ pub spec fn is_ahead(entry: Entry, held: Store) -> Bool {
   every item in held.items { item.key != entry.key or item.version < entry.version }
 }
 
+// Whether a message has this item, or the notice that takes its place.
 pub spec fn carries(message: Message, item: Item) -> Bool {
-  message is :items(items) and items.has(item)
+  (message is :items(items) and items.has(item))
+    or (message is :notice(label) and label.names(item))
 }
 
 // Whether a message has this item, and no other with its key. No node sends one key twice.

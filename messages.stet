@@ -79,7 +79,7 @@ pub const range_size = 4
 pub const piece_header_size = 21
 
 // The largest value that fits in a message by itself.
-pub fn max_value_size(message_size: MessageSize) -> Int {
+pub fn max_small_size(message_size: MessageSize) -> Int {
   message_size - items_header_size - item_header_size
 }
 

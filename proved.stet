@@ -46,10 +46,20 @@ pub fn news_is_passed_on(
   for call in later {
     invariant node.owes_news(key) and node.get(key) is some(held) and not is_newer(news, held)
 
-    if make_call(edit node, call) is some(:items(sent))
-        and sent.any(item => item.key == key and not news.supersedes(item)) {
-      return true
+    is_sent = match make_call(edit node, call) {
+      some(:items(sent)) => sent.any(item => item.key == key and not news.supersedes(item))
+      some(:notice(label)) => {
+        // A notice takes the place of an item that's at least as new.
+        prove if label.key == key {
+          node.get(key) is some(held) and label.names(held) and not is_newer(news, held)
+        }
+
+        label.key == key
+      }
+      else => false
     }
+
+    if is_sent { return true }
   }
 
   not node.is_settled()

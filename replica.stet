@@ -1,14 +1,14 @@
 // A node's items, and what it knows of how its neighbors' differ. This decides what the node says,
 // and the timer decides when.
 
-import ./config { MessageSize }
+import ./config { Config }
 import ./estimates { Estimates }
 import ./meaning {
   are_listed, carries, carries_only, is_ahead, is_behind, is_mismatch, lists_agree, searches,
   shows_need,
 }
 import ./messages { Entry, Message, Part, Routine, Summary, VersionList }
-import ./store { Item, Span, Store, all_keys, hash_of, news_in, within }
+import ./store { Item, Label, Span, Store, all_keys, hash_of, news_in, within }
 
 // After this many messages of items in a row, a turn goes to searching. Otherwise an item that
 // keeps changing would take every turn, and other differences would never be found.
@@ -20,7 +20,7 @@ const max_item_streak = 7
 pub type Reason = news | answer
 
 pub type Replica {
-  pub readonly max_message_size: MessageSize,
+  pub readonly config: Config,
   pub readonly store: Store,
 
   // The keys of the items that a neighbor may be waiting for, with the longest wait first.
@@ -31,14 +31,14 @@ pub type Replica {
 }
   claim @estimates.odds.size == @store.slot_count()
   claim every key, _ in @owed { @store.get(key) is not none }
-  claim all_fit(@store.items, @max_message_size)
+  claim all_fit(@store.items, @config)
   claim every method { @store.is_as_new_as(old @store) }
 
-pub fn Replica.new(max_message_size: MessageSize, take store: Store) -> Replica {
-  proved require all_fit(store.items, max_message_size)
+pub fn Replica.new(config: Config, take store: Store) -> Replica {
+  proved require all_fit(store.items, config)
 
   estimates = Estimates.new(store.slot_count())
-  Replica { max_message_size, store, owed: Map(), estimates, item_streak: 0 }
+  Replica { config, store, owed: Map(), estimates, item_streak: 0 }
 }
 
 // Whether there's no difference to follow up.
@@ -46,7 +46,7 @@ pub fn Replica.is_settled(self) -> Bool { @owed.is_empty() and @estimates.is_cle
 
 // Keeps an item if it's news, and says whether it was. News is passed on.
 pub fn Replica.adopt(edit self, item: Item) -> Bool {
-  proved require item.value.size <= messages.max_value_size(@max_message_size)
+  proved require not is_too_large(item.value.size, @config)
 
   if not @store.merge(item) { return false }
 
@@ -60,7 +60,7 @@ pub fn Replica.adopt(edit self, item: Item) -> Bool {
 // Learns from a neighbor's message, and returns whether it showed a difference. Items that were
 // news are added to `adopted`.
 pub fn Replica.hear(edit self, message: Message, edit adopted: List<Item>) -> Bool {
-  proved require if message is :items(items) { all_fit(items, @max_message_size) }
+  proved require if message is :items(items) { all_fit(items, @config) }
   claim result == is_mismatch(old @store.items, message)
   claim adopted
     == old adopted + if message is :items(items) { news_in(items, old @store.items) } else { [] }
@@ -122,7 +122,8 @@ pub fn Replica.hear(edit self, message: Message, edit adopted: List<Item>) -> Bo
     }
     :versions(list) => @hear_versions(list)
     :items(items) => @hear_items(items, edit adopted)
-    :notice(_) | :request(_) | :piece(_) => false
+    :notice(label) => @hear_notice(label)
+    :request(_) | :piece(_) => false
   }
 }
 
@@ -217,7 +218,7 @@ fn is_needed(ours: Entry, theirs: Entry?) -> Bool {
 }
 
 fn Replica.hear_items(edit self, items: [Item], edit adopted: List<Item>) -> Bool {
-  proved require all_fit(items, @max_message_size)
+  proved require all_fit(items, @config)
   claim result == any item in items { (old @store).get(item.key) != item }
   claim if not result { adopted == old adopted }
   claim if adopted == old adopted { identical(@store, old @store) }
@@ -242,7 +243,8 @@ fn Replica.hear_items(edit self, items: [Item], edit adopted: List<Item>) -> Boo
   }
 
   // Someone else has just given the answer that this node would have.
-  @stop_owing(items.filter(item => @store.get(item.key) == item and @owed.get(item.key) == :answer))
+  answered = items.filter(item => @store.get(item.key) == item and @owed.get(item.key) == :answer)
+  @stop_owing(answered.map(item => item.key))
 
   var differs = false
   for at, item in items {
@@ -272,6 +274,17 @@ fn Replica.hear_items(edit self, items: [Item], edit adopted: List<Item>) -> Boo
   differs
 }
 
+fn Replica.hear_notice(edit self, label: Label) -> Bool {
+  standing = @store.standing(label)
+  match standing {
+    :stale => @owe_answer(label.key)
+    :held => if @owed.get(label.key) == :answer { @stop_owing([label.key]) }
+    :wanted => @suspect(Span { first: label.key, last: label.key })
+  }
+
+  standing != :held
+}
+
 // Returns the next message about a difference, or none if there's none to follow up.
 //
 // The more that's known, the more exact the message is. It's the items themselves if a neighbor
@@ -281,7 +294,7 @@ pub fn Replica.next_repair(edit self, salt: u16) -> Message? {
   claim (result is none) == (old self).is_settled()
   claim if result is some(message) {
     message is not :routine(_)
-      and message.size() <= @max_message_size
+      and message.size() <= @config.max_message_size
       and not is_mismatch(@store.items, message)
   }
 
@@ -295,7 +308,8 @@ pub fn Replica.next_repair(edit self, salt: u16) -> Message? {
   if not @owed.is_empty() {
     if @item_streak < max_item_streak {
       @item_streak += 1
-      return @send_owed()
+      key = @owed.key_at(0)
+      return if @is_large(key) { @send_notice(key) } else { @send_items() }
     }
 
     if @estimates.is_clear() { @suspect(all_keys) }
@@ -322,22 +336,23 @@ pub fn Replica.routine_summary(self, salt: u16) -> Routine {
   Routine { salt, hash: @store.hash(all_keys, salt) }
 }
 
-// Takes items from the front of the queue until the message is full.
-fn Replica.send_owed(edit self) -> Message {
-  claim result is :items(_) and result.size() <= @max_message_size
+// Takes small items from the front of the queue until the message is full.
+fn Replica.send_items(edit self) -> Message {
+  claim result is :items(_) and result.size() <= @config.max_message_size
   claim not is_mismatch(@store.items, result)
   claim every item in @store.items {
     @owed.get(item.key) == if carries(result, item) { none } else { (old @owed).get(item.key) }
   }
 
-  var items = List<Item>(), room = @max_message_size - messages.items_header_size
+  var items = List<Item>(), room = @config.max_message_size - messages.items_header_size
   for key, _ in @owed {
     invariant room >= 0
       and messages.items_header_size
           + items.sum(item => messages.item_header_size + item.value.size)
           + room
-        == @max_message_size
+        == @config.max_message_size
 
+    if @is_large(key) { continue }
     item = @store.get(key) else panic("only an item that's held is owed")
     size = messages.item_header_size + item.value.size
     if size > room { break }
@@ -345,8 +360,22 @@ fn Replica.send_owed(edit self) -> Message {
     items.push(item)
   }
 
-  @stop_owing(items)
+  @stop_owing(items.map(item => item.key))
   :items(items)
+}
+
+fn Replica.send_notice(edit self, key: u32) -> Message {
+  proved require @is_large(key)
+
+  at = @store.find(key) else panic("a large item is held")
+  @stop_owing([key])
+  :notice(@store.label(at))
+}
+
+// Whether the node holds an item with this key that doesn't fit in a message.
+fn Replica.is_large(self, key: u32) -> Bool {
+  @store.get(key) is some(item)
+    and item.value.size > messages.max_small_size(@config.max_message_size)
 }
 
 // An item that's already queued keeps its place, and news stays news.
@@ -357,13 +386,13 @@ fn Replica.owe_answer(edit self, key: u32) {
 }
 
 // This goes through the whole queue, so call it once for a message and not for each item.
-fn Replica.stop_owing(edit self, sent: [Item]) {
+fn Replica.stop_owing(edit self, sent: [u32]) {
   claim identical(self, Replica { ..old self, owed: @owed })
   claim every key: u32 {
-    @owed.get(key) == if any item in sent { item.key == key } { none } else { (old @owed).get(key) }
+    @owed.get(key) == if sent.has(key) { none } else { (old @owed).get(key) }
   }
 
-  keys = Set.of(sent.map(item => item.key))
+  keys = Set.of(sent)
   @owed.retain((key, _) => not keys.has(key))
 }
 
@@ -394,11 +423,11 @@ fn Replica.summarize(self, start: Size, end: Size, salt: u16) -> Summary {
 }
 
 fn Replica.part_capacity(self) -> u16 {
-  u16((@max_message_size - messages.summary_header_size) / messages.part_size)
+  u16((@config.max_message_size - messages.summary_header_size) / messages.part_size)
 }
 
 fn Replica.entry_capacity(self) -> u16 {
-  u16((@max_message_size - messages.versions_header_size) / messages.entry_size)
+  u16((@config.max_message_size - messages.versions_header_size) / messages.entry_size)
 }
 
 fn Replica.entries(self, span: Span, salt: u16) -> List<Entry> {
@@ -428,7 +457,15 @@ pub spec fn Replica.suspects(self, key: u32) -> Bool {
   @estimates.odds[@store.slot_of(key)] is not none
 }
 
-// Whether each of these items would fit in a message by itself.
-pub spec fn all_fit(items: [Item], size: MessageSize) -> Bool {
-  every item in items { item.value.size <= messages.max_value_size(size) }
+// Whether each of these items is within the Config's limit.
+pub spec fn all_fit(items: [Item], config: Config) -> Bool {
+  every item in items { not is_too_large(item.value.size, config) }
+}
+
+pub spec fn is_too_large(size: Int, config: Config) -> Bool {
+  if config.max_value_size is some(limit) {
+    size > limit
+  } else {
+    size + 11 > config.max_message_size
+  }
 }

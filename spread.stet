@@ -15,12 +15,13 @@ import ./config as configs
 import ./meaning { carries, carries_only, is_mismatch, searches, shows_need }
 import ./messages
 import ./ranges
-import ./replica { Replica, all_fit }
+import ./replica { Replica, all_fit, is_too_large }
 import ./store { Store, hash_of, is_news, news_in }
 import ./timer { Timer }
 
 pub type Config = configs.Config
 pub type MessageSize = configs.MessageSize
+pub type ValueSize = configs.ValueSize
 pub type Item = store.Item
 pub type Message = messages.Message
 pub type Malformed = messages.Malformed
@@ -37,12 +38,12 @@ pub type Request = messages.Request
 pub type Piece = messages.Piece
 pub type Range = ranges.Range
 
-// An item's value wouldn't fit in a message of the Config's max_message_size.
+// An item's value is over the Config's max_value_size, or if that's unset, won't fit in a message.
 pub data TooLarge { key: u32, size: Int, limit: Int }
 
 TooLarge is Shown {
   fn text(self) -> Text {
-    "item {@key} has {@size} bytes, but max_message_size only leaves room for {@limit}"
+    "item {@key} has {@size} bytes, but the Config only leaves room for {@limit}"
   }
 }
 
@@ -54,7 +55,7 @@ OutOfVersions is Shown {
 }
 
 pub type Node { replica: Replica, timer: Timer }
-  claim @replica.max_message_size == @timer.config.max_message_size
+  claim @replica.config == @timer.config
 
   // No item is ever lost, and no version ever decreases.
   claim every method { @replica.store.is_as_new_as(old @replica.store) }
@@ -85,7 +86,7 @@ pub fn Node.new(config: Config, now: Duration, entropy: u64) -> Node {
 // they're only sent to a neighbor that turns out to need them.
 pub fn Node.restore(config: Config, saved: [Item], now: Duration, entropy: u64) -> Node
     fails TooLarge {
-  claim fails == any item in saved { is_too_large(item.value, config) }
+  claim fails == any item in saved { is_too_large(item.value.size, config) }
   claim if succeeds {
     result.has_just_started(config, now)
       and result.replica.store.has_caught_up_with(saved)
@@ -96,11 +97,10 @@ pub fn Node.restore(config: Config, saved: [Item], now: Duration, entropy: u64) 
   ordered = saved.sorted_by(item => item.key)
   var held = Store.new()
   for at, item in ordered {
-    invariant all_fit(held.items, config.max_message_size)
-      and held.has_caught_up_with(ordered[..at])
+    invariant all_fit(held.items, config) and held.has_caught_up_with(ordered[..at])
     invariant every kept in held.items { ordered.has(kept) }
 
-    check_size(config, item.key, item.value)
+    check_size(config, item.key, item.value.size)
     _ = held.merge(item)
   }
 
@@ -108,11 +108,11 @@ pub fn Node.restore(config: Config, saved: [Item], now: Duration, entropy: u64) 
 }
 
 fn start(config: Config, take held: Store, now: Duration, entropy: u64) -> Node {
-  proved require all_fit(held.items, config.max_message_size)
+  proved require all_fit(held.items, config)
 
   var rng = random.new(entropy)
   timer = Timer.new(config, now, rng.next())
-  Node { replica: Replica.new(config.max_message_size, held), timer }
+  Node { replica: Replica.new(config, held), timer }
 }
 
 pub fn Node.get(self, key: u32) -> read Item? {
@@ -145,7 +145,7 @@ pub fn Node.next_poll(self) -> Duration { @timer.next_event() }
 pub fn Node.publish(edit self, key: u32, value: [u8], now: Duration, entropy: u64) -> u32
     fails OutOfVersions | TooLarge {
   spec held_version = (old self).get(key)?.version else 0
-  claim fails == (is_too_large(value, @timer.config) or held_version == 0xffff_ffff)
+  claim fails == (is_too_large(value.size, @timer.config) or held_version == 0xffff_ffff)
   claim if succeeds {
     result == held_version + 1
       and @get(key) is some(item)
@@ -162,7 +162,7 @@ pub fn Node.publish(edit self, key: u32, value: [u8], now: Duration, entropy: u6
   claim if succeeds { @owes_news(key) }
   claim @replica.still_owes(old @replica)
 
-  check_size(@timer.config, key, value)
+  check_size(@timer.config, key, value.size)
   version = (@get(key)?.version else 0).checked_add(1) else fail OutOfVersions { key }
   _ = @offer(Item { key, version, value }, now, entropy)
   version
@@ -171,7 +171,7 @@ pub fn Node.publish(edit self, key: u32, value: [u8], now: Duration, entropy: u6
 // Spreads an item whose version you chose. Returns false, and does nothing, if the node already
 // holds that item or a newer one.
 pub fn Node.offer(edit self, item: Item, now: Duration, entropy: u64) -> Bool fails TooLarge {
-  claim fails == is_too_large(item.value, @timer.config)
+  claim fails == is_too_large(item.value.size, @timer.config)
   claim if succeeds { result == is_news(item, (old self).items()) }
 
   claim if succeeds and result {
@@ -185,7 +185,7 @@ pub fn Node.offer(edit self, item: Item, now: Duration, entropy: u64) -> Bool fa
   claim if succeeds and result { @owes_news(item.key) }
   claim @replica.still_owes(old @replica)
 
-  check_size(@timer.config, item.key, item.value)
+  check_size(@timer.config, item.key, item.value.size)
   if not @replica.adopt(item) { return false }
 
   var rng = random.new(entropy)
@@ -204,9 +204,14 @@ pub fn Node.hear(edit self, message: Message, now: Duration, entropy: u64) -> Li
 
   claim terminates
 
-  // Only an item that's too large is refused, and then nothing changes.
-  claim fails
-    == (message is :items(items) and any item in items { is_too_large(item.value, was.config) })
+  // Only a value that's too large is refused, or a notice or a piece of one. Then nothing changes.
+  claim fails == match message {
+    :items(items) => any item in items { is_too_large(item.value.size, was.config) }
+    :notice(label) => is_too_large(label.size, was.config)
+    :piece(piece) => is_too_large(piece.label.size, was.config)
+    else => false
+  }
+
   claim if fails { identical(self, old self) }
 
   // The caller is told of all the news, and of nothing else.
@@ -293,9 +298,11 @@ pub fn Node.hear(edit self, message: Message, now: Duration, entropy: u64) -> Li
   claim if succeeds and begins { @timer.start == now and @timer.turn is not none }
   claim if not begins { @timer.start == was.start and @timer.turn == was.turn }
 
-  // The node couldn't pass such an item on.
-  if message is :items(items) {
-    for item in items { check_size(@timer.config, item.key, item.value) }
+  match message {
+    :items(items) => for item in items { check_size(@timer.config, item.key, item.value.size) }
+    :notice(label) => check_size(@timer.config, label.key, label.size)
+    :piece(piece) => check_size(@timer.config, piece.label.key, piece.label.size)
+    :routine(_) | :summary(_) | :versions(_) | :request(_) => {}
   }
 
   var rng = random.new(entropy), adopted = List<Item>()
@@ -380,17 +387,13 @@ fn Node.speak(edit self, salt: u16) -> Message? {
   if @timer.has_heard_enough() { none } else { :routine(@replica.routine_summary(salt)) }
 }
 
-fn check_size(config: Config, key: u32, value: [u8]) {
-  limit = messages.max_value_size(config.max_message_size)
-  if value.size > limit { fail TooLarge { key, size: value.size, limit } }
+fn check_size(config: Config, key: u32, size: Size) {
+  limit: Int = config.max_value_size else messages.max_small_size(config.max_message_size)
+  if size > limit { fail TooLarge { key, size, limit } }
 }
 
 // A Duration stops growing here, after about 36,000 years.
 const end_of_time = (1 << 60) * 1us
-
-spec fn is_too_large(value: [u8], config: Config) -> Bool {
-  value.size + 11 > config.max_message_size
-}
 
 spec fn Node.owes(self, key: u32) -> Bool { @replica.owed.has(key) }
 

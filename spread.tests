@@ -644,7 +644,13 @@ test "whatever a node hears, it reports just the news, and goes quiet once it's 
       }
       :hear_anything(message) => {
         items = if message is :items(carried) { copy carried } else { List<Item>() }
-        if items.any(each => each.value.size > 89) {
+        label: Label? = match message {
+          :notice(named) => named
+          :piece(piece) => piece.label
+          else => none
+        }
+
+        if items.any(each => each.value.size > 89) or (label is some(named) and named.size > 89) {
           expect node.hear(message, now, u64(at)) fails TooLarge { .. }
         } else {
           expect node.hear(message, now, u64(at)) == model_hear(edit model, items)
@@ -743,7 +749,99 @@ test "a node sends all its news itself, once, and what's asked for unless anothe
 }
 
 expect "{TooLarge { key: 7, size: 90, limit: 89 }}"
-  == "item 7 has 90 bytes, but max_message_size only leaves room for 89"
+  == "item 7 has 90 bytes, but the Config only leaves room for 89"
 
 expect "{OutOfVersions { key: 7 }}" == "item 7 has no versions left"
 expect "{Malformed {}}" == "the bytes aren't a valid message"
+
+// The rest of the tests are about large values. With this Config, a full piece has 79 bytes.
+const roomy = Config { ..limits, max_value_size: 4096 }
+
+// No two pieces of the value are alike, so one that's out of place will show.
+fn large(key: u32, version: u32, size: u16 = 1000, seed: u64 = 0) -> Item {
+  var rng = random.new(seed)
+  Item { key, version, value: List.filled_by(size, _ => u8.wrap(rng.next())) }
+}
+
+fn label_of(held: Item) -> Label {
+  var holder = Store.new()
+  _ = holder.merge(held)
+  holder.label(0)
+}
+
+test "a value is refused exactly when it's over the limit, wherever it comes from" {
+  max_value_size: ValueSize? = each(none, 0, 10, 89, 90, 4096)
+  limit = max_value_size else 89
+  size = limit + each(0, 1)
+  config = Config { ..limits, max_value_size }
+  before = quiet_node([], config)
+  var node = copy before
+  given = large(7, 1, u16(size))
+  source = each("publish", "offer", "restore", "items", "notice", "piece")
+  {
+    match source {
+      "publish" => _ = node.publish(7, given.value, 1h, 0)
+      "offer" => _ = node.offer(given, 1h, 0)
+      "restore" => node = Node.restore(config, [given], 1h, 0)
+      "notice" if size > 0 => _ = node.hear(:notice(label_of(given)), 1h, 0)
+      "piece" if size > 0 => {
+        _ = node.hear(
+          :piece(Piece { label: label_of(given), start: 0, bytes: given.value[..1] }),
+          1h,
+          0,
+        )
+      }
+      else => _ = node.hear(:items([given]), 1h, 0)
+    }
+  } catch TooLarge(refusal) {
+    expect size > limit and refusal == TooLarge { key: 7, size, limit } and node == before
+    return
+  }
+
+  expect size == limit
+}
+
+test "a value that fits in a message goes out as an item, and a larger one as a notice" {
+  var node = quiet_node([item(7, 1, "old")], roomy)
+  _ = node.publish(7, "x".repeat(89), node.timer.start, 0)
+  expect node.next_turn()?.encode() == concat([[4, 0, 0, 0, 7, 0, 0, 0, 2, 0, 89], "x".repeat(89)])
+  _ = node.publish(7, "x".repeat(90), node.timer.start, 0)
+  expect node.next_turn() == :notice(label_of(item(7, 3, "x".repeat(90))))
+  expect node.next_kinds(3) == "rrr"
+}
+
+test "a node sends its own notice of news, whatever it overhears" {
+  news = large(7, 2)
+  var node = quiet_node([], roomy)
+  _ = node.offer(news, node.timer.start, 0)
+  for _ in 0..3 { _ = node.overhear(:notice(label_of(news))) }
+  expect not node.is_settled()
+  expect node.next_turn() == :notice(label_of(news))
+  expect node.is_settled()
+}
+
+test "a neighbor that's behind is sent a notice, unless another node sends one" {
+  held = large(7, 2)
+  var node = quiet_node([held], roomy)
+  _ = node.overhear(each(list_of([]), :items([item(7, 1, "old")]), :notice(label_of(large(7, 1)))))
+  expect node.interval() == 1s
+  if each(false, true) {
+    _ = node.overhear(:notice(label_of(held)))
+  } else {
+    expect node.next_turn() == :notice(label_of(held))
+  }
+
+  expect node.is_settled()
+}
+
+test "a notice of news keeps its place in the queue, and small items share a message around it" {
+  var node = quiet_node([], roomy)
+  for news in [large(1, 1), item(2, 1, "a"), large(3, 1), item(4, 1, "a")] {
+    _ = node.offer(news, node.timer.start, 0)
+  }
+
+  expect node.next_kinds(1) == "n"
+  expect node.next_keys() == [2, 4]
+  _ = node.publish(2, "b", node.timer.start, 0)
+  expect node.next_kinds(3) == "nir"
+}

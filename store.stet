@@ -42,6 +42,13 @@ pub spec fn news_in(arrived: [Item], held: [Item]) -> [Item] {
 // values that share a key, a version and a size.
 pub data Label { key: u32, version: u32, size: u16, fingerprint: u64 } where size > 0
 
+pub spec fn Label.names(self, item: Item) -> Bool {
+  @key == item.key
+    and @version == item.version
+    and @size == item.value.size
+    and @fingerprint == fingerprint(item)
+}
+
 // The keys from first to last, including both.
 pub data Span { first: u32, last: u32 } where first <= last
 
@@ -109,6 +116,24 @@ pub fn Store.get(self, key: u32) -> read Item? {
   }
 
   @items[try @find(key)]
+}
+
+pub fn Store.label(self, at: Size) -> Label {
+  require at < @items.size and @items[at].value.size > 0
+
+  item = @items[at]
+  size = u16(item.value.size)
+  Label { key: item.key, version: item.version, size, fingerprint: @fingerprints[at] }
+}
+
+// How a label's item compares with the one that's held. One that ties is wanted, since only its
+// bytes can say whether it wins.
+pub type Standing = stale | held | wanted
+
+pub fn Store.standing(self, label: Label) -> Standing {
+  at = @find(label.key) else return :wanted
+  if label.version < @items[at].version { return :stale }
+  if @items[at].value.size == label.size and @label(at) == label { :held } else { :wanted }
 }
 
 // Keeps the item if its key is new or it supersedes the one that's held, and says whether it did.
