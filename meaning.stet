@@ -1,7 +1,7 @@
 // What a message says about a node's items, in the terms that the claims use. None of this runs.
 
 import ./messages { Entry, Message, VersionList }
-import ./store { Item, Store, hash_of, is_newer, tag_of, within }
+import ./store { Item, Label, Store, hash_of, is_newer, tag_of, within }
 
 // Whether a message says anything that isn't also true of these items.
 pub spec fn is_mismatch(held: [Item], message: Message) -> Bool {
@@ -13,8 +13,16 @@ pub spec fn is_mismatch(held: [Item], message: Message) -> Bool {
     :versions(list) => not are_listed(within(held, list.span), list.entries, list.salt)
     :items(items) => any item in items { not held.has(item) }
     :notice(label) => not any item in held { label.names(item) }
-    :request(_) | :piece(_) => false
+    :piece(piece) => not any item in held { piece.label.names(item) }
+    :request(request) => any item in held {
+      request.label.names(item) or is_stale(request.label, item)
+    }
   }
+}
+
+// Whether a label is of an earlier version of this item.
+pub spec fn is_stale(label: Label, item: Item) -> Bool {
+  label.key == item.key and label.version < item.version
 }
 
 // Whether there's an entry for each of these items, and no other.
@@ -29,9 +37,12 @@ pub spec fn are_listed(items: [Item], entries: [Entry], salt: u16) -> Bool {
 // Whether a message shows that its sender may not have this item, or a newer one.
 pub spec fn shows_need(message: Message, item: Item) -> Bool {
   match message {
-    :routine(_) | :summary(_) | :notice(_) | :request(_) | :piece(_) => false
+    :routine(_) | :summary(_) => false
     :versions(list) => is_behind(list, item)
     :items(items) => any theirs in items { theirs.key == item.key and is_newer(item, theirs) }
+    :notice(label) => is_stale(label, item)
+    :request(request) => is_stale(request.label, item)
+    :piece(piece) => is_stale(piece.label, item)
   }
 }
 

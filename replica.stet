@@ -7,7 +7,9 @@ import ./meaning {
   are_listed, carries, carries_only, is_ahead, is_behind, is_mismatch, lists_agree, searches,
   shows_need,
 }
-import ./messages { Entry, Message, Part, Routine, Summary, VersionList }
+import ./messages { Entry, Message, Part, Piece, Request, Routine, Summary, VersionList }
+import ./outbox { Outbox }
+import ./ranges { Range }
 import ./store { Item, Label, Span, Store, all_keys, hash_of, news_in, within }
 
 // After this many messages of items in a row, a turn goes to searching. Otherwise an item that
@@ -26,6 +28,7 @@ pub type Replica {
   // The keys of the items that a neighbor may be waiting for, with the longest wait first.
   pub readonly owed: Map<u32, Reason>,
 
+  pub readonly outbox: Outbox,
   estimates: Estimates,
   item_streak: Int,
 }
@@ -38,11 +41,13 @@ pub fn Replica.new(config: Config, take store: Store) -> Replica {
   proved require all_fit(store.items, config)
 
   estimates = Estimates.new(store.slot_count())
-  Replica { config, store, owed: Map(), estimates, item_streak: 0 }
+  Replica { config, store, owed: Map(), outbox: Outbox.new(), estimates, item_streak: 0 }
 }
 
 // Whether there's no difference to follow up.
-pub fn Replica.is_settled(self) -> Bool { @owed.is_empty() and @estimates.is_clear() }
+pub fn Replica.is_settled(self) -> Bool { not @owes_anything() and @estimates.is_clear() }
+
+fn Replica.owes_anything(self) -> Bool { not @owed.is_empty() or not @outbox.is_empty() }
 
 // Keeps an item if it's news, and says whether it was. News is passed on.
 pub fn Replica.adopt(edit self, item: Item) -> Bool {
@@ -54,6 +59,7 @@ pub fn Replica.adopt(edit self, item: Item) -> Bool {
   if @store.slot_count() > @estimates.odds.size { @estimates.add_slot(slot) }
   @estimates.clear(slot, slot + 1)
   @owed[item.key] = :news
+  @outbox.forget(item.key)
   true
 }
 
@@ -123,7 +129,8 @@ pub fn Replica.hear(edit self, message: Message, edit adopted: List<Item>) -> Bo
     :versions(list) => @hear_versions(list)
     :items(items) => @hear_items(items, edit adopted)
     :notice(label) => @hear_notice(label)
-    :request(_) | :piece(_) => false
+    :request(request) => @hear_request(request)
+    :piece(piece) => @hear_piece(piece)
   }
 }
 
@@ -285,6 +292,30 @@ fn Replica.hear_notice(edit self, label: Label) -> Bool {
   standing != :held
 }
 
+fn Replica.hear_request(edit self, request: Request) -> Bool {
+  key = request.label.key
+  standing = @store.standing(request.label)
+  match standing {
+    :held if @is_large(key) => @outbox.add(key, request.ranges)
+    :held | :stale => @owe_answer(key)
+    :wanted => {}
+  }
+
+  standing != :wanted
+}
+
+fn Replica.hear_piece(edit self, piece: Piece) -> Bool {
+  key = piece.label.key
+  standing = @store.standing(piece.label)
+  match standing {
+    :stale => @owe_answer(key)
+    :held => @outbox.remove(key, piece.range())
+    :wanted => @suspect(Span { first: key, last: key })
+  }
+
+  standing != :held
+}
+
 // Returns the next message about a difference, or none if there's none to follow up.
 //
 // The more that's known, the more exact the message is. It's the items themselves if a neighbor
@@ -305,11 +336,10 @@ pub fn Replica.next_repair(edit self, salt: u16) -> Message? {
       == if result is some(sent) and carries(sent, item) { none } else { (old @owed).get(item.key) }
   }
 
-  if not @owed.is_empty() {
+  if @owes_anything() {
     if @item_streak < max_item_streak {
       @item_streak += 1
-      key = @owed.key_at(0)
-      return if @is_large(key) { @send_notice(key) } else { @send_items() }
+      return @send_next()
     }
 
     if @estimates.is_clear() { @suspect(all_keys) }
@@ -334,6 +364,50 @@ pub fn Replica.routine_summary(self, salt: u16) -> Routine {
   claim result.salt == salt and result.hash == hash_of(@store.items, salt)
 
   Routine { salt, hash: @store.hash(all_keys, salt) }
+}
+
+// Small items and news go first. A notice that's only an answer doesn't, or a neighbor that went on
+// listing the values that it lacks would never be sent their pieces.
+fn Replica.send_next(edit self) -> Message {
+  proved require @owes_anything()
+
+  for key, reason in @owed {
+    if not @is_large(key) { return @send_items() }
+    if reason == :news { return @send_notice(key) }
+  }
+
+  @send_large()
+}
+
+// Large values are served one at a time, in the order that they were first needed.
+fn Replica.send_large(edit self) -> Message {
+  proved require @owes_anything() and every key, _ in @owed { @is_large(key) }
+
+  for key, _ in @owed {
+    if not @outbox.queues.has(key) { @outbox.add(key, []) }
+  }
+
+  for key, _ in @outbox.queues {
+    if @outbox.next_range(key) is some(range) { return @send_piece(key, range) }
+    if @owed.has(key) { return @send_notice(key) }
+  }
+
+  panic("all that's owed has a place in the outbox")
+}
+
+// Sends as much of a range as fits in a message.
+fn Replica.send_piece(edit self, key: u32, range: Range) -> Message {
+  proved require @store.get(key) is some(item) and range.end <= item.value.size
+
+  at = @store.find(key) else panic("only a value that's held is queued")
+  end = min(
+    Int(range.end),
+    Int(range.start) + @config.max_message_size - messages.piece_header_size,
+  )
+  bytes = @store.items[at].value[range.start..end]
+  piece = Piece { label: @store.label(at), start: range.start, bytes }
+  @outbox.remove(key, piece.range())
+  :piece(piece)
 }
 
 // Takes small items from the front of the queue until the message is full.

@@ -449,7 +449,7 @@ test "nor does it repeat the later steps of that search" {
 
 // Returns the list that a node with these items would send for a span.
 fn list_of(items: [Item], span: Span = all_keys) -> Message {
-  held = quiet_node(items).replica.store
+  held = quiet_node(items, roomy).replica.store
   (start, end) = held.positions(span)
   entries = List.filled_by(end - start, at => Entry {
     key: held.items[start + at].key,
@@ -844,4 +844,93 @@ test "a notice of news keeps its place in the queue, and small items share a mes
   expect node.next_keys() == [2, 4]
   _ = node.publish(2, "b", node.timer.start, 0)
   expect node.next_kinds(3) == "nir"
+}
+
+fn pieces_of(whole: Item) -> List<Message> {
+  label = label_of(whole)
+  List.filled_by(whole.value.size.ceil_div(79), at => {
+    Message.piece(Piece {
+      label,
+      start: u16(at * 79),
+      bytes: whole.value[at * 79..].first_items(79),
+    })
+  })
+}
+
+fn request_for(whole: Item, wanted: [(u16, u16)]) -> Message {
+  :request(Request {
+    label: label_of(whole),
+    ranges: wanted.map(((start, end)) => Range { start, end }),
+  })
+}
+
+test "a node sends just the pieces that were asked for, once, unless another node does" {
+  held = large(7, 2)
+  pieces = pieces_of(held)
+  var node = quiet_node([held], roomy)
+  _ = node.overhear(request_for(held, [(79, 316), (948, 1000)]))
+  _ = node.overhear(request_for(held, [(237, 395)]))
+  _ = node.overhear(pieces[2])
+  for at in [1, 3, 4, 12] {
+    expect not node.is_settled() and node.next_turn() == pieces[at]
+  }
+
+  expect node.is_settled()
+}
+
+test "pieces count toward the search after seven, and small items and news go before them" {
+  held = large(7, 2)
+  var node = quiet_node([held, item(9, 1, "a")], roomy)
+  _ = node.overhear(request_for(held, [(0, 1000)]))
+  expect node.next_kinds(10) == "pppppppspp"
+  _ = node.overhear(:items([item(9, 0, "a")]))
+  _ = node.offer(large(8, 1), node.timer.start, 0)
+  expect node.next_kinds(8) == "inpppspr"
+}
+
+test "large values are served in the order that they were first needed, even after a loss" {
+  first = large(9, 1, 100)
+  second = large(8, 1, 100)
+  third = large(7, 1, 100)
+  var node = quiet_node([first, second, third], roomy)
+  for held in [first, second] { _ = node.overhear(request_for(held, [(0, 100)])) }
+  _ = node.overhear(list_of([first, second]))
+  for piece in pieces_of(first) + pieces_of(second)[..1] { expect node.next_turn() == piece }
+  _ = node.overhear(request_for(first, [(0, 79)]))
+  expect node.next_turn() == pieces_of(first)[0]
+  expect node.next_turn() == pieces_of(second)[1]
+  expect node.next_turn() == :notice(label_of(third))
+}
+
+test "a value that has been replaced is no longer sent, even if it's asked for again" {
+  held = large(7, 2)
+  var node = quiet_node([held], roomy)
+  _ = node.overhear(request_for(held, [(0, 1000)]))
+  size = each(1, 500)
+  _ = node.publish(7, "x".repeat(size), node.timer.start, 0)
+  for _ in 0..2 {
+    expect node.next_kinds(2) == if size == 1 { "ir" } else { "nr" }
+    _ = node.overhear(request_for(held, [(0, 1000)]))
+  }
+}
+
+test "a request for pieces of a small value is answered with the item" {
+  var node = quiet_node([item(7, 1, "old")])
+  _ = node.overhear(request_for(item(7, 1, "old"), [(0, 1)]))
+  expect node.next_kinds(2) == "ir"
+}
+
+test "which notices, pieces and requests are mismatches" {
+  held = large(7, 2)
+  named = each(held, large(7, 1), large(7, 3), large(8, 2), large(7, 2, 999), large(7, 2, seed: 1))
+  (message, differs) = each(
+    (Message.notice(label_of(named)), named != held),
+    (pieces_of(named)[0], named != held),
+    (request_for(named, [(0, 79)]), named == held or named.version == 1),
+  )
+
+  var node = quiet_node([held], roomy)
+  expect node.overhear(message) == []
+  expect node.interval() == if differs { 1s } else { 8s }
+  expect node.is_settled() == not differs
 }

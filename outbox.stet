@@ -1,0 +1,26 @@
+// The bytes of a node's large values that its neighbors have asked for.
+
+import ./ranges { Range, Ranges }
+
+// A value keeps its place after its last piece has gone. So pieces that were lost go out before the
+// next value's, and a neighbor doesn't give up on a value that it has nearly finished.
+pub type Outbox { pub readonly queues: Map<u32, Ranges> }
+
+pub fn Outbox.new() -> Outbox { Outbox { queues: Map() } }
+
+pub fn Outbox.is_empty(self) -> Bool { @queues.all((_, queue) => queue.is_empty()) }
+
+pub fn Outbox.add(edit self, key: u32, ranges: [Range]) {
+  @queues.get_or_insert(key, Ranges.new()).add_all(ranges)
+}
+
+pub fn Outbox.remove(edit self, key: u32, range: Range) {
+  if edit @queues.get(key) is some(queue) { queue.remove(range) }
+}
+
+// Drops a value that has been replaced, along with its place.
+pub fn Outbox.forget(edit self, key: u32) {
+  if @queues.has(key) { @queues.retain((other, _) => other != key) }
+}
+
+pub fn Outbox.next_range(self, key: u32) -> Range? { (try @queues.get(key)).runs.first() }
