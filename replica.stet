@@ -3,6 +3,7 @@
 
 import ./config { Config }
 import ./estimates { Estimates }
+import ./inbox { Inbox }
 import ./meaning {
   are_listed, carries, carries_only, is_ahead, is_behind, is_mismatch, lists_agree, searches,
   shows_need,
@@ -28,6 +29,7 @@ pub type Replica {
   // The keys of the items that a neighbor may be waiting for, with the longest wait first.
   pub readonly owed: Map<u32, Reason>,
 
+  pub readonly inbox: Inbox,
   pub readonly outbox: Outbox,
   estimates: Estimates,
   item_streak: Int,
@@ -41,7 +43,15 @@ pub fn Replica.new(config: Config, take store: Store) -> Replica {
   proved require all_fit(store.items, config)
 
   estimates = Estimates.new(store.slot_count())
-  Replica { config, store, owed: Map(), outbox: Outbox.new(), estimates, item_streak: 0 }
+  Replica {
+    config,
+    store,
+    owed: Map(),
+    inbox: Inbox.new(),
+    outbox: Outbox.new(),
+    estimates,
+    item_streak: 0,
+  }
 }
 
 // Whether there's no difference to follow up.
@@ -59,6 +69,7 @@ pub fn Replica.adopt(edit self, item: Item) -> Bool {
   if @store.slot_count() > @estimates.odds.size { @estimates.add_slot(slot) }
   @estimates.clear(slot, slot + 1)
   @owed[item.key] = :news
+  @inbox.keep_wanted(@store)
   @outbox.forget(item.key)
   true
 }
@@ -130,7 +141,7 @@ pub fn Replica.hear(edit self, message: Message, edit adopted: List<Item>) -> Bo
     :items(items) => @hear_items(items, edit adopted)
     :notice(label) => @hear_notice(label)
     :request(request) => @hear_request(request)
-    :piece(piece) => @hear_piece(piece)
+    :piece(piece) => @hear_piece(piece, edit adopted)
   }
 }
 
@@ -304,13 +315,17 @@ fn Replica.hear_request(edit self, request: Request) -> Bool {
   standing != :wanted
 }
 
-fn Replica.hear_piece(edit self, piece: Piece) -> Bool {
+fn Replica.hear_piece(edit self, piece: Piece, edit adopted: List<Item>) -> Bool {
   key = piece.label.key
   standing = @store.standing(piece.label)
   match standing {
     :stale => @owe_answer(key)
     :held => @outbox.remove(key, piece.range())
-    :wanted => @suspect(Span { first: key, last: key })
+    :wanted => if @inbox.hear_piece(piece) is some(item) {
+      if @adopt(item) { adopted.push(item) } else { @owe_answer(key) }
+    } else {
+      @suspect(Span { first: key, last: key })
+    }
   }
 
   standing != :held

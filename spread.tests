@@ -934,3 +934,69 @@ test "which notices, pieces and requests are mismatches" {
   expect node.interval() == if differs { 1s } else { 8s }
   expect node.is_settled() == not differs
 }
+
+// Returns all the news that the messages bring.
+fn Node.overhear_all(edit self, heard: [Message]) -> List<Item> {
+  heard.flat_map(message => @overhear(message))
+}
+
+test "a node holds what it had until the last piece is in, and that one returns the news" {
+  before = item(7, 1, "old")
+  news = large(7, 2, each(90, 158, 1000, 4096))
+  pieces = pieces_of(news)
+  var node = quiet_node([before], roomy)
+  for piece in pieces[1..] {
+    expect node.overhear(piece) == [] and node.items() == [before]
+  }
+
+  expect node.overhear(pieces[0]) == [news] and node.items() == [news]
+  expect node.overhear_all(pieces) == []
+  expect node.next_turn() == :notice(label_of(news))
+}
+
+test "pieces may come in reverse order, and each twice" {
+  news = each(item(7, 2, "a".repeat(1000)), large(7, 2))
+  var node = quiet_node([], roomy)
+  expect node.overhear_all(pieces_of(news).reversed().flat_map(piece => [piece, piece])) == [news]
+}
+
+test "a value with a damaged piece isn't held, and can still arrive" {
+  news = large(7, 2)
+  damaged = Message.piece(Piece { label: label_of(news), start: 0, bytes: List.filled(79, 0) })
+  var node = quiet_node([], roomy)
+  expect node.overhear_all([damaged] + pieces_of(news)[1..]) == [] and node.items() == []
+  expect node.overhear_all(pieces_of(news)) == [news]
+}
+
+test "a value that loses a tie is answered with the one that wins" {
+  winner = item(7, 2, "b".repeat(each(1, 1000)))
+  var node = quiet_node([winner], roomy)
+  expect node.overhear_all(pieces_of(item(7, 2, "a".repeat(1000)))) == []
+  expect node.next_turn()
+    == if winner.value.size == 1 { :items([winner]) } else { :notice(label_of(winner)) }
+}
+
+test "a node drops its pieces once it holds that value or a later version, and not before" {
+  var node = quiet_node([], roomy)
+  _ = node.overhear_all(pieces_of(large(7, 2))[..5])
+  (offered, left) =
+    each((large(7, 2), 0), (item(7, 3, "x"), 0), (item(7, 2, ""), 1), (item(8, 3, "x"), 1))
+  _ = node.offer(offered, node.timer.start, 0)
+  expect node.replica.inbox.values.size == left
+}
+
+// Three of the values share a key and a version, and two of those a size.
+test "however pieces are mixed, each value is news just when all of its own are in" (
+  heard: List<(Few, Few)>,
+) {
+  values = [large(7, 2, 150, 1), large(7, 2, 150, 2), large(7, 2, 200, 3), large(7, 3, 300, 4)]
+  var node = quiet_node([], roomy), model = Map<u32, Item>(), seen = List.filled(4, Set<Int>())
+  for (which, drawn) in heard {
+    pieces = pieces_of(values[which])
+    at = drawn % pieces.size
+    _ = seen[which].add(at)
+    arrived: List<Item> = if seen[which].size == pieces.size { [values[which]] } else { [] }
+    expect node.overhear(pieces[at]) == model_hear(edit model, arrived)
+    expect node.items() == model.values()
+  }
+}

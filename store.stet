@@ -245,7 +245,7 @@ pub fn Store.tag(self, at: Size, salt: u16) -> u16 {
 }
 
 // Every node has to get the same answer, so SipHash's key isn't a secret here.
-fn fingerprint(item: Item) -> u64 {
+pub fn fingerprint(item: Item) -> u64 {
   siphash.siphash13([0; 16], (u64(item.key) << 32) | u64(item.version), item.value)
 }
 
