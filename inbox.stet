@@ -1,22 +1,35 @@
 // The large values that a node has only part of. Nothing here is held, shown or summarized.
 
-import ./messages { Piece }
+import ./messages { Piece, Request }
 import ./ranges { Range, Ranges }
 import ./store { Item, Label, Store }
 
 const max_unfinished = 4
+
+// A node gives up on a value after this many requests that bring no answer.
+const max_requests = 6
+
+// How many turns a node lets pass after a request or a piece, before it asks again. One wouldn't
+// do, since a holder spends some of its turns on searches.
+const pause = 2
 
 // The bytes of `value` that are still missing mean nothing.
 pub type Unfinished {
   pub readonly label: Label,
   pub readonly value: List<u8>,
   pub readonly missing: Ranges,
+  requests_left: u8 = max_requests,
+  turns_to_wait: u8 = 0,
 }
 
 fn Unfinished.new(label: Label) -> Unfinished {
   missing = Ranges.of(Range { start: 0, end: label.size })
   Unfinished { label, value: List.filled(label.size, 0), missing }
 }
+
+fn Unfinished.is_due(self) -> Bool { @requests_left > 0 and @turns_to_wait == 0 }
+
+fn Unfinished.is_given_up(self) -> Bool { @requests_left == 0 and @turns_to_wait == 0 }
 
 // Returns the item, if this piece completes it.
 fn Unfinished.add(edit self, piece: Piece) -> Item? {
@@ -25,6 +38,7 @@ fn Unfinished.add(edit self, piece: Piece) -> Item? {
   range = piece.range()
   @value[range.start..range.end].copy_from(piece.bytes)
   @missing.remove(range)
+  @turns_to_wait = pause
   if not @missing.is_empty() { return none }
 
   // If a piece was damaged, there's no telling which, so all of them have to come again.
@@ -37,9 +51,17 @@ pub type Inbox { pub readonly values: List<Unfinished> }
 
 pub fn Inbox.new() -> Inbox { Inbox { values: [] } }
 
+// Whether the node is neither asking for pieces nor waiting for them.
+pub fn Inbox.is_idle(self) -> Bool { @values.all(each => each.is_given_up()) }
+
+pub fn Inbox.has_request_due(self) -> Bool { @values.any(each => each.is_due()) }
+
 // Notes that a neighbor holds a value, and returns where that's kept, or none if there's no room.
 pub fn Inbox.hear_holder(edit self, label: Label) -> Size? {
-  if @values.find_where(each => each.label == label) is some(at) { return at }
+  if @values.find_where(each => each.label == label) is some(at) {
+    @values[at].requests_left = max_requests
+    return at
+  }
 
   if @values.size == max_unfinished { return none }
 
@@ -53,6 +75,39 @@ pub fn Inbox.hear_piece(edit self, piece: Piece) -> Item? {
   item = try @values[at].add(piece)
   _ = @values.remove(at)
   item
+}
+
+// A neighbor's request for anything that this node lacks counts as its own, so a crowd asks once.
+// Several between two turns count as one.
+pub fn Inbox.hear_request(edit self, request: Request) {
+  at = @values.find_where(each => each.label == request.label) else return
+  edit ours = @values[at]
+  if ours.requests_left > 0
+      and ours.turns_to_wait < pause
+      and request.ranges.any(range => ours.missing.overlaps(range)) {
+    ours.requests_left -= 1
+    ours.turns_to_wait = pause
+  }
+}
+
+// Asks for the value that has gone unanswered the fewest times, or of those, the latest version.
+pub fn Inbox.next_request(edit self, max_ranges: Size) -> Request {
+  proved require @has_request_due() and max_ranges > 0
+
+  at = @values.find_max_by(each => (each.is_due(), each.requests_left, each.label.version))
+    else panic("a request is due")
+  edit asked = @values[at]
+  asked.requests_left -= 1
+
+  // The turn that the request goes out in isn't part of the pause.
+  asked.turns_to_wait = pause + 1
+  Request { label: asked.label, ranges: asked.missing.runs.first_items(max_ranges) }
+}
+
+pub fn Inbox.end_turn(edit self) {
+  for edit each in @values {
+    if each.turns_to_wait > 0 { each.turns_to_wait -= 1 }
+  }
 }
 
 // Drops the values that the store now has, or has a later version of.

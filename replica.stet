@@ -14,7 +14,8 @@ import ./ranges { Range }
 import ./store { Item, Label, Span, Store, all_keys, hash_of, news_in, within }
 
 // After this many messages of items in a row, a turn goes to searching. Otherwise an item that
-// keeps changing would take every turn, and other differences would never be found.
+// keeps changing would take every turn, and other differences would never be found. Notices,
+// requests and pieces count too.
 const max_item_streak = 7
 
 // Why an item is waiting to be sent. News is for all of this node's neighbors, which no other node
@@ -55,7 +56,9 @@ pub fn Replica.new(config: Config, take store: Store) -> Replica {
 }
 
 // Whether there's no difference to follow up.
-pub fn Replica.is_settled(self) -> Bool { not @owes_anything() and @estimates.is_clear() }
+pub fn Replica.is_settled(self) -> Bool {
+  not @owes_anything() and @estimates.is_clear() and @inbox.is_idle()
+}
 
 fn Replica.owes_anything(self) -> Bool { not @owed.is_empty() or not @outbox.is_empty() }
 
@@ -297,7 +300,7 @@ fn Replica.hear_notice(edit self, label: Label) -> Bool {
   match standing {
     :stale => @owe_answer(label.key)
     :held => if @owed.get(label.key) == :answer { @stop_owing([label.key]) }
-    :wanted => @suspect(Span { first: label.key, last: label.key })
+    :wanted => _ = @inbox.hear_holder(label)
   }
 
   standing != :held
@@ -309,7 +312,7 @@ fn Replica.hear_request(edit self, request: Request) -> Bool {
   match standing {
     :held if @is_large(key) => @outbox.add(key, request.ranges)
     :held | :stale => @owe_answer(key)
-    :wanted => {}
+    :wanted => @inbox.hear_request(request)
   }
 
   standing != :wanted
@@ -323,8 +326,6 @@ fn Replica.hear_piece(edit self, piece: Piece, edit adopted: List<Item>) -> Bool
     :held => @outbox.remove(key, piece.range())
     :wanted => if @inbox.hear_piece(piece) is some(item) {
       if @adopt(item) { adopted.push(item) } else { @owe_answer(key) }
-    } else {
-      @suspect(Span { first: key, last: key })
     }
   }
 
@@ -351,7 +352,7 @@ pub fn Replica.next_repair(edit self, salt: u16) -> Message? {
       == if result is some(sent) and carries(sent, item) { none } else { (old @owed).get(item.key) }
   }
 
-  if @owes_anything() {
+  if @owes_anything() or @inbox.has_request_due() {
     if @item_streak < max_item_streak {
       @item_streak += 1
       return @send_next()
@@ -375,6 +376,9 @@ pub fn Replica.next_repair(edit self, salt: u16) -> Message? {
   }
 }
 
+// Call this after each turn, whatever was sent in it.
+pub fn Replica.end_turn(edit self) { @inbox.end_turn() }
+
 pub fn Replica.routine_summary(self, salt: u16) -> Routine {
   claim result.salt == salt and result.hash == hash_of(@store.items, salt)
 
@@ -384,11 +388,16 @@ pub fn Replica.routine_summary(self, salt: u16) -> Routine {
 // Small items and news go first. A notice that's only an answer doesn't, or a neighbor that went on
 // listing the values that it lacks would never be sent their pieces.
 fn Replica.send_next(edit self) -> Message {
-  proved require @owes_anything()
+  proved require @owes_anything() or @inbox.has_request_due()
 
   for key, reason in @owed {
     if not @is_large(key) { return @send_items() }
     if reason == :news { return @send_notice(key) }
+  }
+
+  // Asking and serving take turns, so that neither can hold up the other.
+  if @inbox.has_request_due() and (@item_streak % 2 == 1 or not @owes_anything()) {
+    return :request(@inbox.next_request(@range_capacity()))
   }
 
   @send_large()
@@ -517,6 +526,10 @@ fn Replica.part_capacity(self) -> u16 {
 
 fn Replica.entry_capacity(self) -> u16 {
   u16((@config.max_message_size - messages.versions_header_size) / messages.entry_size)
+}
+
+fn Replica.range_capacity(self) -> u16 {
+  u16((@config.max_message_size - messages.request_header_size) / messages.range_size)
 }
 
 fn Replica.entries(self, span: Span, salt: u16) -> List<Entry> {

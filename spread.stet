@@ -383,7 +383,9 @@ pub fn Node.poll(edit self, now: Duration, entropy: u64) -> Message? {
 }
 
 fn Node.speak(edit self, salt: u16) -> Message? {
-  if @replica.next_repair(salt) is some(repair) { return repair }
+  repair = @replica.next_repair(salt)
+  @replica.end_turn()
+  if repair is not none { return repair }
   if @timer.has_heard_enough() { none } else { :routine(@replica.routine_summary(salt)) }
 }
 

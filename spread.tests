@@ -665,7 +665,9 @@ test "whatever a node hears, it reports just the news, and goes quiet once it's 
     expect node.items() == model.values().sorted_by(each => each.key)
   }
 
-  for _ in 0..20 + 4 * model.size { _ = node.next_turn() }
+  // A notice or a piece may add six requests, and the pauses around them.
+  fetches = steps.count(step => step is :hear_anything(:notice(_) | :piece(_)))
+  for _ in 0..20 + 4 * model.size + 20 * min(fetches, 4) { _ = node.next_turn() }
   expect node.is_settled() and node.interval() == 8s
 }
 
@@ -999,4 +1001,85 @@ test "however pieces are mixed, each value is news just when all of its own are 
     expect node.overhear(pieces[at]) == model_hear(edit model, arrived)
     expect node.items() == model.values()
   }
+}
+
+test "a node asks for just the pieces that it lacks, once they stop coming" {
+  news = large(7, 2)
+  var node = quiet_node([], roomy)
+  _ = node.overhear(:notice(label_of(news)))
+  expect node.next_turn() == request_for(news, [(0, 1000)])
+  for at in [0, 1, 3, 12] {
+    _ = node.overhear(pieces_of(news)[at])
+    expect node.next_kinds(2) == "rr"
+  }
+
+  expect node.next_turn() == request_for(news, [(158, 237), (316, 948)])
+}
+
+test "a request has as many of the gaps as fit in a message" {
+  (max_message_size, count) = each((31, 3), (100, 20), (200, 26))
+  var node = quiet_node([], Config { ..roomy, max_message_size })
+  for pair in pieces_of(large(7, 2, 4096)).chunks(2) { _ = node.overhear(pair[0]) }
+  expect node.next_kinds(2) == "rr"
+  expect node.next_turn() is some(:request(request)) and request.ranges.size == count
+}
+
+test "a node that's waiting for pieces skips its summary by the usual rule" {
+  var node = quiet_node([], roomy)
+  _ = node.overhear(pieces_of(large(7, 2))[0])
+  heard = each(0..4)
+  for _ in 0..heard { _ = node.overhear(routine_of([])) }
+  expect node.next_kinds(1) == if heard >= 2 { "-" } else { "r" }
+  expect not node.is_settled()
+}
+
+test "a node doesn't ask for what a neighbor has just asked for" {
+  news = large(7, 2)
+  var node = quiet_node([], roomy)
+  _ = node.overhear(pieces_of(news)[0])
+  expect node.next_kinds(2) == "rr"
+  (end, kinds) = each((79, "?rr"), (158, "rr?"), (1000, "rr?"))
+  for _ in 0..each(1, 10) { _ = node.overhear(request_for(news, [(0, u16(end))])) }
+  expect node.next_kinds(3) == kinds
+}
+
+test "a node gives up after six requests, and asks again only when it hears a holder" {
+  news = large(7, 2)
+  var node = quiet_node([], roomy)
+  _ = node.overhear(pieces_of(news)[0])
+  expect node.next_kinds(25) == "rr" + "?rr".repeat(6) + "rrrrr"
+  _ = node.overhear(request_for(news, [(0, 1000)]))
+  expect node.is_settled() and node.interval() == 8s
+
+  (holder, wait) = each((Message.notice(label_of(news)), 0), (pieces_of(news)[0], 2))
+  _ = node.overhear(holder)
+  _ = node.next_kinds(wait)
+  expect node.next_turn() == request_for(news, [(79, 1000)])
+}
+
+test "a later version is asked for at once, while an earlier one is coming in or going out" {
+  earlier = large(7, 2)
+  later = large(7, 3)
+  var node = quiet_node([], roomy)
+  if each(false, true) {
+    node = quiet_node([earlier], roomy)
+    _ = node.overhear(request_for(earlier, [(0, 1000)]))
+  }
+
+  _ = node.overhear_all([:notice(label_of(earlier)), :notice(label_of(later))])
+  expect node.next_turn() == request_for(later, [(0, 1000)])
+  expect node.overhear_all(pieces_of(later)) == [later]
+  expect node.next_kinds(5) == "nrrrr"
+}
+
+test "a node that always has something to ask for still sends pieces, and searches" {
+  held = large(7, 2)
+  var node = quiet_node([held], roomy), kinds = ""
+  _ = node.overhear(request_for(held, [(0, 1000)]))
+  for version in 0..10 {
+    _ = node.overhear(:notice(label_of(large(8, u32(version)))))
+    kinds.add(node.next_kinds(1))
+  }
+
+  expect kinds == "?p?p?p?s?p"
 }
