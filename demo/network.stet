@@ -66,9 +66,9 @@ pub fn Network.run_for(edit self, span: Duration) {
 pub fn Network.run_until_agreed(edit self, limit: Duration) -> Duration? {
   start = @now
   while not @nodes.all(node => node.items() == @nodes[0].items()) {
-    // Only a message with items in it can change the answer.
-    sent = @traffic.items
-    while @traffic.items == sent {
+    // Only items or a piece can change the answer.
+    sent = @traffic.items + @traffic.pieces
+    while @traffic.items + @traffic.pieces == sent {
       @step()
       if @now - start > limit { return none }
     }

@@ -1,0 +1,203 @@
+// Values that are larger than one message, in whole networks that pass each other bytes.
+
+import random
+import spread { Config, Item, Piece }
+import ../demo/network { Layout, Network, Traffic }
+
+const roomy = Config { max_value_size: 4096 }
+const before = item(7, 1, "old")
+
+fn item(key: Int, version: u32, value: [u8]) -> Item { Item { key: u32(key), version, value } }
+
+// No two pieces of it are alike, so one that's out of place will show.
+fn schedule(size: Size, seed: Int = 0) -> List<u8> {
+  var rng = random.new(u64(seed))
+  List.filled_by(size, _ => u8.wrap(rng.next()))
+}
+
+// Every node holds just the old item. With an odd seed, their intervals are out of step.
+fn quiet_network(layout: Layout, node_count: Size, seed: Int, config: Config = roomy) -> Network {
+  var network = Network.new(config, layout, List.filled(node_count, [before]), u64(seed))
+  if seed % 2 == 1 {
+    for at in 0..node_count {
+      network.run_for(network.rng.below(600_000) * 1ms)
+      network.restart(at, [before])
+    }
+  }
+
+  expect_to_go_quiet(edit network)
+  network.traffic = Traffic {}
+  network
+}
+
+fn expect_to_go_quiet(edit network: Network) {
+  network.run_for(3h)
+  for node in network.nodes {
+    expect node.is_settled() and node.interval() == network.config.longest_interval
+  }
+}
+
+fn all_hold(network: Network, items: [Item]) -> Bool {
+  network.nodes.all(node => node.items() == items)
+}
+
+// Two nodes, with a record of the pieces that they send and the news that they return.
+type Pair {
+  network: Network,
+  lost_piece: Int? = none,
+  pieces: List<Piece> = [],
+  news: List<Item> = [],
+}
+
+fn Pair.next_poll(self) -> Duration {
+  min(@network.nodes[0].next_poll(), @network.nodes[1].next_poll())
+}
+
+fn Pair.step(edit self) {
+  now = @next_poll()
+  @network.now = now
+  sender = if @network.nodes[0].next_poll() == now { 0 } else { 1 }
+  message = @network.nodes[sender].poll(now, @network.rng.next()) else return
+  if message is :piece(piece) {
+    @pieces.push(piece)
+    if @lost_piece == @pieces.size { return }
+  }
+
+  @news += @network.nodes[1 - sender].hear(
+    spread.decode(message.encode()),
+    now,
+    @network.rng.next(),
+  )
+}
+
+fn Pair.run_for(edit self, span: Duration) {
+  end = @network.now + span
+  while @next_poll() <= end { @step() }
+  @network.now = end
+}
+
+// The first node has published 4,096 bytes, and has just sent the fifth piece.
+fn after_five_pieces(seed: Int) -> Pair {
+  var pair = Pair { network: quiet_network(:room, 2, seed) }
+  pair.network.publish(0, 7, schedule(4096))
+  while pair.pieces.size < 5 { pair.step() }
+  pair
+}
+
+test "the smallest and the largest of large values reach a neighbor whole, at any message size" {
+  max_message_size: spread.MessageSize = each(31, 32, 100, 1500, 65_534, 65_535)
+  value = schedule(each(max_message_size - 10, 65_535))
+  var network = quiet_network(:room, 2, 0, Config { max_message_size, max_value_size: 65_535 })
+  network.publish(0, 7, value)
+  network.run_for(3h)
+  expect all_hold(network, [item(7, 2, value)])
+  expect network.traffic.pieces == value.size.ceil_div(max_message_size - 21)
+  expect_to_go_quiet(edit network)
+}
+
+test "a neighbor reads the old value until one message returns the new one, within 30 s" {
+  var pair = Pair { network: quiet_network(:room, 2, each(0..50)), lost_piece: each(none, 3) }
+  start = pair.network.now
+  pair.network.publish(0, 7, schedule(1000))
+  while pair.news.is_empty() {
+    expect pair.network.nodes[1].items() == [before]
+    pair.step()
+    expect pair.network.now - start <= 30s
+  }
+
+  pair.run_for(3h)
+  expect pair.news == [item(7, 2, schedule(1000))]
+  expect pair.pieces.size == if pair.lost_piece is none { 13 } else { 14 }
+}
+
+test "a large value that was restored still reaches a neighbor" {
+  saved = item(7, 2, schedule(1000))
+  var pair = Pair { network: quiet_network(:room, 2, each(0..50)) }
+  pair.network.restart(0, [saved])
+  pair.run_for(30s)
+  expect pair.news == [saved]
+}
+
+test "two values that are published at once are never blended, and the same one wins everywhere" {
+  loser = item(7, 2, "a".repeat(1000))
+  winner = item(7, 2, "b".repeat(1000))
+  var network = quiet_network(:line, 5, each(0..50))
+  end = network.now + 10m
+  network.publish(0, 7, loser.value)
+  network.publish(4, 7, winner.value)
+  while network.now < end {
+    network.step()
+    for node in network.nodes {
+      expect [before, loser, winner].any(each => node.items() == [each])
+    }
+  }
+
+  expect all_hold(network, [winner])
+  expect_to_go_quiet(edit network)
+}
+
+test "a room of 30 has 1,000 bytes within a minute, for at most 200 messages and 6,000 bytes" {
+  seed = each(0..30)
+  var network = quiet_network(:room, 30, seed)
+  network.publish(seed % 30, 7, schedule(1000))
+  network.run_for(1m)
+  expect all_hold(network, [item(7, 2, schedule(1000))])
+  network.run_for(2h - 1m)
+  expect network.traffic.messages() <= 200 and network.traffic.bytes <= 6000
+}
+
+test "1,000 bytes cross the one link between two rooms of ten within two minutes" {
+  seed = each(0..50)
+  var network = quiet_network(:rooms(10), 20, seed)
+  network.publish(seed % 9, 7, schedule(1000))
+  network.run_for(2m)
+  expect all_hold(network, [item(7, 2, schedule(1000))])
+}
+
+test "4,096 bytes cross a lossy grid within an hour, and it goes quiet" {
+  var network = quiet_network(:grid(6), 36, each(0..10))
+  network.loss = 0.2
+  network.publish(0, 7, schedule(4096))
+  network.run_for(1h)
+  expect all_hold(network, [item(7, 2, schedule(4096))])
+  expect_to_go_quiet(edit network)
+}
+
+test "a node goes quiet while the holder is out of range, and carries on when it's back" {
+  var pair = after_five_pieces(each(0..50))
+  var alone = pair.network.nodes.map(node => Network { ..pair.network, nodes: [node] })
+  for edit network in alone { expect_to_go_quiet(edit network) }
+  expect alone[1].traffic.messages() <= 60 and all_hold(alone[1], [before])
+
+  // The two minutes begin with the first message that either hears.
+  pair.network.nodes = alone.map(network => network.nodes[0])
+  while pair.network.nodes.all(node => node.is_settled()) { pair.step() }
+  pair.run_for(2m)
+  expect pair.news == [item(7, 2, schedule(4096))]
+  expect not pair.pieces[5..].any(piece => pair.pieces[..5].has(piece))
+}
+
+test "a small item overtakes a large value that's on its way" {
+  var pair = after_five_pieces(each(0..50))
+  pair.network.publish(0, 8, "off")
+  pair.run_for(3s)
+  expect pair.news == [item(8, 1, "off")]
+  pair.run_for(2m)
+  expect pair.news == [item(8, 1, "off"), item(7, 2, schedule(4096))]
+}
+
+test "a later version calls off a large value that's on its way" {
+  var pair = after_five_pieces(each(0..50))
+  pair.network.publish(0, 7, "x")
+  pair.run_for(3h)
+  expect pair.pieces.size == 5 and pair.news == [item(7, 3, "x")]
+}
+
+test "a crowd asks no more often than one node would, when nobody answers" {
+  var network = quiet_network(:room, 30, each(0..10))
+  network.publish(0, 7, schedule(1000))
+  while network.traffic.notices == 0 { network.step() }
+  _ = network.nodes.remove(0)
+  expect_to_go_quiet(edit network)
+  expect network.traffic.requests == 6
+}
