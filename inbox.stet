@@ -31,6 +31,8 @@ fn Unfinished.is_due(self) -> Bool { @requests_left > 0 and @turns_to_wait == 0 
 
 fn Unfinished.is_given_up(self) -> Bool { @requests_left == 0 and @turns_to_wait == 0 }
 
+fn Unfinished.bytes_in(self) -> Int { @label.size - @missing.runs.sum(run => Int(run.size())) }
+
 // Returns the item, if this piece completes it.
 fn Unfinished.add(edit self, piece: Piece) -> Item? {
   proved require piece.label == @label
@@ -47,12 +49,19 @@ fn Unfinished.add(edit self, piece: Piece) -> Item? {
   if store.fingerprint(item) == @label.fingerprint { item } else { none }
 }
 
-pub type Inbox { pub readonly values: List<Unfinished> }
+pub type Inbox {
+  pub readonly values: List<Unfinished>,
+
+  // Whether there was no room for a value, and the node has yet to search for it.
+  has_turned_away: Bool = false,
+}
 
 pub fn Inbox.new() -> Inbox { Inbox { values: [] } }
 
-// Whether the node is neither asking for pieces nor waiting for them.
-pub fn Inbox.is_idle(self) -> Bool { @values.all(each => each.is_given_up()) }
+// Whether the node is asking for pieces or waiting for them.
+pub fn Inbox.is_fetching(self) -> Bool { @values.any(each => not each.is_given_up()) }
+
+pub fn Inbox.is_idle(self) -> Bool { not @is_fetching() and not @has_turned_away }
 
 pub fn Inbox.has_request_due(self) -> Bool { @values.any(each => each.is_due()) }
 
@@ -63,10 +72,37 @@ pub fn Inbox.hear_holder(edit self, label: Label) -> Size? {
     return at
   }
 
-  if @values.size == max_unfinished { return none }
+  if @values.size == max_unfinished {
+    spare = @find_spare(label) else {
+      @has_turned_away = true
+      return none
+    }
+
+    _ = @values.remove(spare)
+  }
 
   @values.push(Unfinished.new(label))
   @values.size - 1
+}
+
+// Returns the value that should make way for a new one. Those that are still on their way stay, or
+// five values could keep pushing each other out. But one key's versions mustn't fill the inbox.
+fn Inbox.find_spare(self, new: Label) -> Size? {
+  labels = @values.map(each => each.label) + [new]
+  @find_emptiest(each => each.is_given_up()) else @find_emptiest(each => {
+    labels.any(other => other.key == each.label.key and other.version > each.label.version)
+  })
+}
+
+fn Inbox.find_emptiest(self, may_go: fn(Unfinished) -> Bool) -> Size? {
+  at = try @values.find_min_by(each => (not may_go(each), each.bytes_in()))
+  if may_go(@values[at]) { at } else { none }
+}
+
+// Returns true once, when it's time to look for the values that were turned away. Routine summaries
+// wouldn't do for that, since a crowd may skip the ones that would show the difference.
+pub fn Inbox.take_search(edit self) -> Bool {
+  not @is_fetching() and replace(edit @has_turned_away, false)
 }
 
 // Keeps a piece if there's room, and returns the item if that completes it.

@@ -362,6 +362,7 @@ pub fn Replica.next_repair(edit self, salt: u16) -> Message? {
   }
 
   @item_streak = 0
+  if @inbox.take_search() { @suspect(all_keys) }
   (start, end) = try @estimates.next_search(@entry_capacity())
 
   // It's now a neighbor's move. If this message is lost, a broader one follows.

@@ -1083,3 +1083,36 @@ test "a node that always has something to ask for still sends pieces, and search
 
   expect kinds == "?p?p?p?s?p"
 }
+
+fn Node.unfinished(self) -> List<(u32, u32)> {
+  @replica.inbox.values.map(each => (each.label.key, each.label.version))
+}
+
+test "a fifth value is turned away, and searched for once the other four are in" {
+  values = List.filled_by(5, key => large(u32(key), 1))
+  var node = quiet_node([], roomy)
+  _ = node.overhear_all(values.map(each => pieces_of(each)[0]))
+  expect node.unfinished() == [(0, 1), (1, 1), (2, 1), (3, 1)]
+  expect node.overhear_all(values[..4].flat_map(each => copy pieces_of(each)[1..])) == values[..4]
+  expect node.next_kinds(4) == "nnnn" and not node.is_settled()
+  expect node.next_kinds(2) == "sr"
+}
+
+test "values that were given up make way for new ones, beginning with the emptiest" {
+  var node = quiet_node([], roomy)
+  for key, count in [3, 1, 4, 2] {
+    _ = node.overhear_all(pieces_of(large(u32(key), 1))[..count])
+  }
+
+  _ = node.next_kinds(40)
+  for key in 4..6 { _ = node.overhear(:notice(label_of(large(u32(key), 1)))) }
+  expect node.unfinished() == [(0, 1), (2, 1), (4, 1), (5, 1)]
+}
+
+test "an earlier version makes way for a later one, and one key's versions don't keep others out" {
+  var node = quiet_node([], roomy)
+  for version in 1..=5 { _ = node.overhear(:notice(label_of(large(7, u32(version))))) }
+  for key in 1..=3 { _ = node.overhear(:notice(label_of(large(u32(key), 1)))) }
+  for version in [6, 5] { _ = node.overhear(:notice(label_of(large(7, u32(version))))) }
+  expect node.unfinished() == [(1, 1), (2, 1), (3, 1), (7, 6)]
+}

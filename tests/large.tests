@@ -1,7 +1,7 @@
 // Values that are larger than one message, in whole networks that pass each other bytes.
 
 import random
-import spread { Config, Item, Piece }
+import spread { Config, Item, Label, Piece }
 import ../demo/network { Layout, Network, Traffic }
 
 const roomy = Config { max_value_size: 4096 }
@@ -200,4 +200,22 @@ test "a crowd asks no more often than one node would, when nobody answers" {
   _ = network.nodes.remove(0)
   expect_to_go_quiet(edit network)
   expect network.traffic.requests == 6
+}
+
+test "ten large values can spread at once, even after 10,000 others were abandoned" {
+  var network = quiet_network(:room, 10, each(0..6))
+  for other in 0..each(0, 10_000) {
+    label = Label { key: u32(other), version: 9, size: 1000, fingerprint: network.rng.next() }
+    piece = Piece { label, start: 0, bytes: schedule(79) }
+    for edit node in network.nodes {
+      _ = node.hear(:piece(piece), network.now, network.rng.next())
+    }
+  }
+
+  expect_to_go_quiet(edit network)
+  values = List.filled_by(10, at => item(10 + at, 1, schedule(1000, at)))
+  for at, each in values { network.publish(at, each.key, each.value) }
+  network.run_for(10m)
+  expect all_hold(network, [before] + values)
+  expect_to_go_quiet(edit network)
 }
