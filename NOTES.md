@@ -44,3 +44,4 @@ None.
 - A piece, a notice or a request for an earlier version is answered as a stale item is.
 - A notice of news keeps its item's place in the queue. Pieces, and notices that are only answers, wait for all small items and news. They go out a value at a time, in the order that each value was first needed, and take turns with the node's own requests.
 - If the pieces of a value don't add up to its fingerprint, the node drops them and asks again.
+- While a node is sending or fetching pieces, it doesn't follow a search with a broader one, so that the search moves on to other differences.

@@ -365,8 +365,14 @@ pub fn Replica.next_repair(edit self, salt: u16) -> Message? {
   if @inbox.take_search() { @suspect(all_keys) }
   (start, end) = try @estimates.next_search(@entry_capacity())
 
-  // It's now a neighbor's move. If this message is lost, a broader one follows.
-  @estimates.fade(start, end, @part_capacity())
+  // It's now a neighbor's move. If this message is lost, a broader one follows. But while pieces
+  // are on their way, that would keep leading back to their value, and hide other differences.
+  if @inbox.is_fetching() or not @outbox.is_empty() {
+    @estimates.clear(start, end)
+  } else {
+    @estimates.fade(start, end, @part_capacity())
+  }
+
   if end - start <= @entry_capacity() {
     span = @store.span_of(start, end)
 

@@ -219,3 +219,86 @@ test "ten large values can spread at once, even after 10,000 others were abandon
   expect all_hold(network, [before] + values)
   expect_to_go_quiet(edit network)
 }
+
+test "a small item whose news was lost is found long before large values have finished" {
+  items = List.filled_by(each(5, 200, 2000), key => item(key, 1, "a"))
+  config = Config { max_value_size: 65_535 }
+  var network = Network.new(config, :room, [items, items], u64(each(0..10)))
+  for key in 0..each(1, 2) {
+    network.publish(0, u32(key * items.size / 2), schedule(65_535))
+  }
+
+  network.run_for(100s)
+
+  small = u32(each(1, items.size - 1))
+  network.loss = 1.0
+  network.publish(0, small, "off")
+  while network.traffic.items == 0 { network.step() }
+  network.loss = 0.0
+  network.run_for(90s)
+  expect network.nodes[1].get(small) == item(small, 2, "off")
+  expect network.nodes[1].get(0) == items[0]
+}
+
+test "a large value that never stops changing doesn't keep another from a neighbor" {
+  saved = item(8, 1, schedule(4096))
+  var network = quiet_network(:room, 2, each(0..10))
+  network.restart(0, [saved])
+  period = each(3s, 10s)
+  for count in 0..10m / period {
+    network.publish(0, 7, schedule(1000, count))
+    network.run_for(period)
+  }
+
+  expect network.nodes[1].get(8) == saved
+}
+
+test "values that were turned away still cross the one link between two rooms" {
+  var network = quiet_network(:rooms(10), 20, each(0..20))
+  values = List.filled_by(20, at => item(10 + at, 1, schedule(300, at)))
+  for at, each in values { network.publish(at, each.key, each.value) }
+  network.run_for(5m)
+  expect all_hold(network, [before] + values)
+}
+
+// There are more keys than a node has room for at once, and versions often tie.
+type Few = u8 where it < 3
+type Key = u8 where it < 6
+type Event = publish(u8, Key, Few, u8) | restart(u8) | wipe(u8) | set_loss(Few) | wait(u16)
+type Events = List<Event> where it.size <= 30
+type NodeCount = Int where 2 <= it <= 7
+
+test "after any publishing, restarts and outages, all have the newest values, and never a blend" (
+  events: Events,
+  node_count: NodeCount,
+  shape: Few,
+  radio: Few,
+  seed: u16,
+) {
+  config = Config { ..roomy, longest_interval: 5m, max_message_size: [31, 100, 300][radio] }
+  var network = quiet_network([Layout.room, :line, :grid(2)][shape], node_count, seed, config)
+  var published: List<Item> = [before]
+  for event in events {
+    match event {
+      :publish(at, key, size, content) => {
+        value = schedule([3, 90, 400][size], content)
+        version =
+          network.nodes[at % node_count].publish(key, value, network.now, network.rng.next())
+        published.push(item(key, version, value))
+      }
+      :restart(at) => network.restart(at % node_count, copy network.nodes[at % node_count].items())
+      :wipe(at) => network.restart(at % node_count, [])
+      :set_loss(level) => network.loss = [0.0, 0.5, 1.0][level]
+      :wait(ms) => network.run_for(Int(ms) * 1ms)
+    }
+
+    for node in network.nodes { expect node.items().all(held => published.has(held)) }
+  }
+
+  survivors = network.nodes.flat_map(node => copy node.items())
+  in_order = survivors.sorted_by(each => (each.key, each.version, each.value))
+  network.loss = 0.3
+  expect network.run_until_agreed(24h) is not none
+  expect all_hold(network, Map.of(in_order, each => (each.key, each)).values())
+  expect_to_go_quiet(edit network)
+}
