@@ -88,10 +88,14 @@ pub fn Inbox.hear_holder(edit self, label: Label) -> Size? {
 // Returns the value that should make way for a new one. Those that are still on their way stay, or
 // five values could keep pushing each other out. But one key's versions mustn't fill the inbox.
 fn Inbox.find_spare(self, new: Label) -> Size? {
-  labels = @values.map(each => each.label) + [new]
-  @find_emptiest(each => each.is_given_up()) else @find_emptiest(each => {
-    labels.any(other => other.key == each.label.key and other.version > each.label.version)
-  })
+  @find_emptiest(each => each.is_given_up())
+    else @find_emptiest(each => is_later(new, each.label) or @has_later(each.label))
+}
+
+fn Inbox.has_later(self, label: Label) -> Bool { @values.any(each => is_later(each.label, label)) }
+
+fn is_later(label: Label, other: Label) -> Bool {
+  label.key == other.key and label.version > other.version
 }
 
 fn Inbox.find_emptiest(self, may_go: fn(Unfinished) -> Bool) -> Size? {
@@ -126,12 +130,13 @@ pub fn Inbox.hear_request(edit self, request: Request) {
   }
 }
 
-// Asks for the value that has gone unanswered the fewest times, or of those, the latest version.
+// A key's latest version goes first, and then the value that has gone unanswered the fewest times.
 pub fn Inbox.next_request(edit self, max_ranges: Size) -> Request {
   proved require @has_request_due() and max_ranges > 0
 
-  at = @values.find_max_by(each => (each.is_due(), each.requests_left, each.label.version))
-    else panic("a request is due")
+  at = @values.find_min_by(
+    each => (not each.is_due(), @has_later(each.label), -Int(each.requests_left))
+  ) else panic("a request is due")
   edit asked = @values[at]
   asked.requests_left -= 1
 

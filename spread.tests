@@ -1116,3 +1116,9 @@ test "an earlier version makes way for a later one, and one key's versions don't
   for version in [6, 5] { _ = node.overhear(:notice(label_of(large(7, u32(version))))) }
   expect node.unfinished() == [(1, 1), (2, 1), (3, 1), (7, 6)]
 }
+
+test "a new version of one key doesn't take the turn of a request that was due before it" {
+  var node = quiet_node([], roomy)
+  _ = node.overhear_all([:notice(label_of(large(8, 1))), :notice(label_of(large(7, 50)))])
+  expect node.next_turn() == request_for(large(8, 1), [(0, 1000)])
+}
