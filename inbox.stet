@@ -1,7 +1,7 @@
 // The large values that a node has only part of. Nothing here is held, shown or summarized.
 
 import ./messages { Piece, Request }
-import ./ranges { Range, Ranges }
+import ./ranges { Range, Ranges, end_by }
 import ./store { Item, Label, Store }
 
 const max_unfinished = 4
@@ -21,6 +21,8 @@ pub type Unfinished {
   requests_left: u8 = max_requests,
   turns_to_wait: u8 = 0,
 }
+  claim @value.size == @label.size
+  claim @missing.runs.size > 0 and end_by(@missing.runs, @label.size)
 
 fn Unfinished.new(label: Label) -> Unfinished {
   missing = Ranges.of(Range { start: 0, end: label.size })
@@ -31,11 +33,13 @@ fn Unfinished.is_due(self) -> Bool { @requests_left > 0 and @turns_to_wait == 0 
 
 fn Unfinished.is_given_up(self) -> Bool { @requests_left == 0 and @turns_to_wait == 0 }
 
-fn Unfinished.bytes_in(self) -> Int { @label.size - @missing.runs.sum(run => Int(run.size())) }
+fn Unfinished.bytes_in(self) -> i128 { @label.size - @missing.runs.sum(run => i128(run.size())) }
 
 // Returns the item, if this piece completes it.
 fn Unfinished.add(edit self, piece: Piece) -> Item? {
   proved require piece.label == @label
+  claim @label == old @label and not @is_given_up()
+  claim if result is some(item) { @label.names(item) }
 
   range = piece.range()
   @value[range.start..range.end].copy_from(piece.bytes)
@@ -55,6 +59,7 @@ pub type Inbox {
   // Whether there was no room for a value, and the node has yet to search for it.
   has_turned_away: Bool = false,
 }
+  claim @values.size <= 4
 
 pub fn Inbox.new() -> Inbox { Inbox { values: [] } }
 
@@ -67,6 +72,10 @@ pub fn Inbox.has_request_due(self) -> Bool { @values.any(each => each.is_due()) 
 
 // Notes that a neighbor holds a value, and returns where that's kept, or none if there's no room.
 pub fn Inbox.hear_holder(edit self, label: Label) -> Size? {
+  claim if result is some(at) { at < @values.size and @values[at].label == label }
+  claim every each in @values { each.label == label or (old self).has(each.label) }
+  claim not @is_idle()
+
   if @values.find_where(each => each.label == label) is some(at) {
     @values[at].requests_left = max_requests
     return at
@@ -111,6 +120,9 @@ pub fn Inbox.take_search(edit self) -> Bool {
 
 // Keeps a piece if there's room, and returns the item if that completes it.
 pub fn Inbox.hear_piece(edit self, piece: Piece) -> Item? {
+  claim if result is some(item) { piece.label.names(item) } else { not @is_idle() }
+  claim every each in @values { each.label == piece.label or (old self).has(each.label) }
+
   at = try @hear_holder(piece.label)
   item = try @values[at].add(piece)
   _ = @values.remove(at)
@@ -120,6 +132,9 @@ pub fn Inbox.hear_piece(edit self, piece: Piece) -> Item? {
 // A neighbor's request for anything that this node lacks counts as its own, so a crowd asks once.
 // Several between two turns count as one.
 pub fn Inbox.hear_request(edit self, request: Request) {
+  claim every each in @values { (old self).has(each.label) }
+  claim if (old self).is_idle() { @is_idle() }
+
   at = @values.find_where(each => each.label == request.label) else return
   edit ours = @values[at]
   if ours.requests_left > 0
@@ -133,6 +148,8 @@ pub fn Inbox.hear_request(edit self, request: Request) {
 // A key's latest version goes first, and then the value that has gone unanswered the fewest times.
 pub fn Inbox.next_request(edit self, max_ranges: Size) -> Request {
   proved require @has_request_due() and max_ranges > 0
+  claim (old self).has(result.label) and result.ranges.size <= max_ranges
+  claim every each in @values { (old self).has(each.label) }
 
   at = @values.find_min_by(
     each => (not each.is_due(), @has_later(each.label), -Int(each.requests_left))
@@ -142,10 +159,15 @@ pub fn Inbox.next_request(edit self, max_ranges: Size) -> Request {
 
   // The turn that the request goes out in isn't part of the pause.
   asked.turns_to_wait = pause + 1
+
+  // allow(slow-guard): the guard only reads one message's ranges.
   Request { label: asked.label, ranges: asked.missing.runs.first_items(max_ranges) }
 }
 
 pub fn Inbox.end_turn(edit self) {
+  claim every each in @values { (old self).has(each.label) }
+  claim if (old self).is_idle() { @is_idle() }
+
   for edit each in @values {
     if each.turns_to_wait > 0 { each.turns_to_wait -= 1 }
   }
@@ -153,5 +175,11 @@ pub fn Inbox.end_turn(edit self) {
 
 // Drops the values that the store now has, or has a later version of.
 pub fn Inbox.keep_wanted(edit self, held: Store) {
+  claim every each in @values { (old @values).has(each) and held.wants(each.label) }
+
   @values.retain(each => held.standing(each.label) == :wanted)
+}
+
+pub spec fn Inbox.has(self, label: Label) -> Bool {
+  any each in @values { each.label == label }
 }

@@ -1,7 +1,7 @@
 // What a message says about a node's items, in the terms that the claims use. None of this runs.
 
 import ./messages { Entry, Message, VersionList }
-import ./store { Item, Label, Store, hash_of, is_newer, tag_of, within }
+import ./store { Item, Store, hash_of, is_newer, is_news, news_in, tag_of, within }
 
 // Whether a message says anything that isn't also true of these items.
 pub spec fn is_mismatch(held: [Item], message: Message) -> Bool {
@@ -15,14 +15,19 @@ pub spec fn is_mismatch(held: [Item], message: Message) -> Bool {
     :notice(label) => not any item in held { label.names(item) }
     :piece(piece) => not any item in held { piece.label.names(item) }
     :request(request) => any item in held {
-      request.label.names(item) or is_stale(request.label, item)
+      request.label.names(item) or request.label.is_before(item)
     }
   }
 }
 
-// Whether a label is of an earlier version of this item.
-pub spec fn is_stale(label: Label, item: Item) -> Bool {
-  label.key == item.key and label.version < item.version
+// Whether this can be the news that a message brings to a node with these items.
+pub spec fn is_news_of(news: [Item], message: Message, held: [Item]) -> Bool {
+  match message {
+    :items(items) => news == news_in(items, held)
+    :piece(piece) => news.size <= 1
+      and every item in news { piece.label.names(item) and is_news(item, held) }
+    else => news.size == 0
+  }
 }
 
 // Whether there's an entry for each of these items, and no other.
@@ -40,9 +45,9 @@ pub spec fn shows_need(message: Message, item: Item) -> Bool {
     :routine(_) | :summary(_) => false
     :versions(list) => is_behind(list, item)
     :items(items) => any theirs in items { theirs.key == item.key and is_newer(item, theirs) }
-    :notice(label) => is_stale(label, item)
-    :request(request) => is_stale(request.label, item)
-    :piece(piece) => is_stale(piece.label, item)
+    :notice(label) => label.is_before(item)
+    :request(request) => request.label.is_before(item)
+    :piece(piece) => piece.label.is_before(item)
   }
 }
 

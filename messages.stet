@@ -151,7 +151,10 @@ pub fn Message.encode(self) -> List<u8> {
     :request(request) => {
       out.push(6)
       put_label(edit out, request.label)
-      for range in request.ranges {
+      for at, range in request.ranges {
+        invariant out
+          == [6] + label_bytes(request.label) + request.ranges[..at].flat_map(range_bytes)
+
         out.put_be16(range.start)
         out.put_be16(range.end)
       }
@@ -168,6 +171,8 @@ pub fn Message.encode(self) -> List<u8> {
 }
 
 fn put_label(edit out: List<u8>, label: Label) {
+  claim out == old out + label_bytes(label)
+
   out.put_be32(label.key)
   out.put_be32(label.version)
   out.put_be16(label.size)
@@ -349,6 +354,12 @@ fn read_item(edit input: Cursor) -> Item {
 }
 
 fn read_label(edit input: Cursor) -> Label {
+  claim every sent: Label {
+    if (old input.rest).starts_with(label_bytes(sent)) {
+      succeeds and result == sent and old input.rest == label_bytes(sent) + input.rest
+    }
+  }
+
   key = input.be32()
   version = input.be32()
   size = input.be16()
@@ -357,15 +368,42 @@ fn read_label(edit input: Cursor) -> Label {
 }
 
 fn read_request(edit input: Cursor) -> Request {
+  claim every sent: Request {
+    if old input.rest == request_bytes(sent) { succeeds and result == sent and input.is_at_end() }
+  }
+
   label = read_label(edit input)
   var ranges = List<Range>()
-  while not input.is_at_end() { ranges.push(read_range(edit input)) }
+  while not input.is_at_end() {
+    invariant every sent: Request {
+      if old input.rest == request_bytes(sent) {
+        label == sent.label and has_read(ranges, sent.ranges, input.rest, range_bytes)
+      }
+    }
+
+    prove every sent: Request {
+      if old input.rest == request_bytes(sent) {
+        ranges.size < sent.ranges.size
+          and input.rest
+            == range_bytes(sent.ranges[ranges.size])
+              + sent.ranges[ranges.size + 1..].flat_map(range_bytes)
+      }
+    }
+
+    ranges.push(read_range(edit input))
+  }
 
   if not are_inside(ranges, label) { fail Malformed {} }
   Request { label, ranges }
 }
 
 fn read_range(edit input: Cursor) -> Range {
+  claim every sent: Range {
+    if (old input.rest).starts_with(range_bytes(sent)) {
+      succeeds and result == sent and old input.rest == range_bytes(sent) + input.rest
+    }
+  }
+
   start = input.be16()
   end = input.be16()
   if start >= end { fail Malformed {} }
@@ -373,6 +411,10 @@ fn read_range(edit input: Cursor) -> Range {
 }
 
 fn read_piece(edit input: Cursor) -> Piece {
+  claim every sent: Piece {
+    if old input.rest == piece_bytes(sent) { succeeds and result == sent and input.is_at_end() }
+  }
+
   label = read_label(edit input)
   start = input.be16()
   bytes = input.bytes(input.remaining())

@@ -1,6 +1,7 @@
 // The bytes of a node's large values that its neighbors have asked for.
 
-import ./ranges { Range, Ranges }
+import ./ranges { Range, Ranges, end_by }
+import ./store { Store }
 
 // A value keeps its place after its last piece has gone. So pieces that were lost go out before the
 // next value's, and a neighbor doesn't give up on a value that it has nearly finished.
@@ -24,3 +25,10 @@ pub fn Outbox.forget(edit self, key: u32) {
 }
 
 pub fn Outbox.next_range(self, key: u32) -> Range? { (try @queues.get(key)).runs.first() }
+
+// Whether all that's queued is part of a value that's held.
+pub spec fn Outbox.is_within(self, held: Store) -> Bool {
+  every key, queue in @queues {
+    held.get(key) is some(item) and end_by(queue.runs, item.value.size)
+  }
+}

@@ -22,6 +22,10 @@ pub fn Ranges.overlaps(self, range: Range) -> Bool {
 
 // The ranges may overlap, and be in any order.
 pub fn Ranges.add_all(edit self, ranges: [Range]) {
+  claim every size: Int {
+    if end_by(old @runs, size) and end_by(ranges, size) { end_by(@runs, size) }
+  }
+
   var joined = List<Range>()
   for range in (@runs + ranges).sorted_by(each => each.start) {
     if joined.last() is some(last) and range.start <= last.end {
@@ -35,6 +39,10 @@ pub fn Ranges.add_all(edit self, ranges: [Range]) {
 }
 
 pub fn Ranges.remove(edit self, range: Range) {
+  claim every size: Int {
+    if end_by(old @runs, size) { end_by(@runs, size) }
+  }
+
   var kept = List<Range>()
   for run in @runs {
     if run.start < range.start { kept.push(Range { ..run, end: min(run.end, range.start) }) }
@@ -42,4 +50,8 @@ pub fn Ranges.remove(edit self, range: Range) {
   }
 
   @runs = kept
+}
+
+pub spec fn end_by(ranges: [Range], size: Int) -> Bool {
+  every range in ranges { range.end <= size }
 }

@@ -5,8 +5,8 @@ import ./config { Config }
 import ./estimates { Estimates }
 import ./inbox { Inbox }
 import ./meaning {
-  are_listed, carries, carries_only, is_ahead, is_behind, is_mismatch, lists_agree, searches,
-  shows_need,
+  is_news_of, are_listed, carries, carries_only, is_ahead, is_behind, is_mismatch, lists_agree,
+  searches, shows_need,
 }
 import ./messages { Entry, Message, Part, Piece, Request, Routine, Summary, VersionList }
 import ./outbox { Outbox }
@@ -38,6 +38,10 @@ pub type Replica {
   claim @estimates.odds.size == @store.slot_count()
   claim every key, _ in @owed { @store.get(key) is not none }
   claim all_fit(@store.items, @config)
+  claim every each in @inbox.values {
+    @store.wants(each.label) and not is_too_large(each.label.size, @config)
+  }
+  claim @outbox.is_within(@store)
   claim every method { @store.is_as_new_as(old @store) }
 
 pub fn Replica.new(config: Config, take store: Store) -> Replica {
@@ -80,16 +84,17 @@ pub fn Replica.adopt(edit self, item: Item) -> Bool {
 // Learns from a neighbor's message, and returns whether it showed a difference. Items that were
 // news are added to `adopted`.
 pub fn Replica.hear(edit self, message: Message, edit adopted: List<Item>) -> Bool {
-  proved require if message is :items(items) { all_fit(items, @config) }
+  proved require not is_refused(message, @config)
+  proved require adopted.is_empty()
   claim result == is_mismatch(old @store.items, message)
-  claim adopted
-    == old adopted + if message is :items(items) { news_in(items, old @store.items) } else { [] }
+  claim is_news_of(adopted, message, old @store.items)
+  claim if message is :piece(_) { @store.has_just_added(adopted, old @store) }
   claim if not result { adopted == old adopted }
   claim if adopted == old adopted { identical(@store, old @store) }
   claim if not result and (old self).is_settled() { @is_settled() }
   claim if result and message is not :items(_) { not @is_settled() }
   claim if message is :items(items) { @store.has_caught_up_with(items) }
-  claim if not (result and message is :items(_)) {
+  claim if not (result and message is :items(_)) and adopted.is_empty() {
     every key: u32 {
       if (old self).suspects(key) { @suspects(key) or searches(message, key) }
     }
@@ -130,6 +135,11 @@ pub fn Replica.hear(edit self, message: Message, edit adopted: List<Item>) -> Bo
         // The prover can find this by itself, but only by a long search.
         invariant differs == any done in summary.parts[..at] {
           hash_of(within(@store.items, done.span), summary.salt) != done.hash
+        }
+
+        // The same goes for this.
+        invariant every key: u32 {
+          if (old self).suspects(key) { @suspects(key) or searches(message, key) }
         }
 
         if @hear_hash(part.span, summary.salt, part.hash) {
@@ -296,6 +306,8 @@ fn Replica.hear_items(edit self, items: [Item], edit adopted: List<Item>) -> Boo
 }
 
 fn Replica.hear_notice(edit self, label: Label) -> Bool {
+  proved require not is_too_large(label.size, @config)
+
   standing = @store.standing(label)
   match standing {
     :stale => @owe_answer(label.key)
@@ -319,6 +331,8 @@ fn Replica.hear_request(edit self, request: Request) -> Bool {
 }
 
 fn Replica.hear_piece(edit self, piece: Piece, edit adopted: List<Item>) -> Bool {
+  proved require not is_too_large(piece.label.size, @config)
+
   key = piece.label.key
   standing = @store.standing(piece.label)
   match standing {
@@ -332,13 +346,13 @@ fn Replica.hear_piece(edit self, piece: Piece, edit adopted: List<Item>) -> Bool
   standing != :held
 }
 
-// Returns the next message about a difference, or none if there's none to follow up.
+// Returns the next message about a difference, or none if there's nothing to say of any.
 //
-// The more that's known, the more exact the message is. It's the items themselves if a neighbor
-// needs them, a list of versions if the suspects fit in one, and otherwise a summary that splits
-// them into parts.
+// The more that's known, the more exact the message is. It's the items themselves, or a step in
+// moving a large one, if either side needs them. It's a list of versions if the suspects fit in
+// one, and otherwise a summary that splits them into parts.
 pub fn Replica.next_repair(edit self, salt: u16) -> Message? {
-  claim (result is none) == (old self).is_settled()
+  claim (result is none) == ((old self).is_settled() or (old self).is_only_waiting())
   claim if result is some(message) {
     message is not :routine(_)
       and message.size() <= @config.max_message_size
@@ -346,7 +360,7 @@ pub fn Replica.next_repair(edit self, salt: u16) -> Message? {
   }
 
   claim identical(@store, old @store)
-  claim if result is none { @is_settled() }
+  claim if (old self).is_settled() { @is_settled() }
   claim every item in @store.items {
     @owed.get(item.key)
       == if result is some(sent) and carries(sent, item) { none } else { (old @owed).get(item.key) }
@@ -560,6 +574,15 @@ pub spec fn Replica.still_owes(self, earlier: Replica) -> Bool {
   }
 }
 
+// Whether pieces are expected, and there's nothing to send, ask for or search for meanwhile.
+pub spec fn Replica.is_only_waiting(self) -> Bool {
+  @inbox.is_fetching()
+    and not @inbox.has_request_due()
+    and @owed.is_empty()
+    and @outbox.is_empty()
+    and @estimates.is_clear()
+}
+
 pub spec fn Replica.owes_news(self, key: u32) -> Bool { @owed.get(key) is some(:news) }
 
 pub spec fn Replica.suspects(self, key: u32) -> Bool {
@@ -569,6 +592,16 @@ pub spec fn Replica.suspects(self, key: u32) -> Bool {
 // Whether each of these items is within the Config's limit.
 pub spec fn all_fit(items: [Item], config: Config) -> Bool {
   every item in items { not is_too_large(item.value.size, config) }
+}
+
+// Whether a message has a value that's over the Config's limit, or a notice or a piece of one.
+pub spec fn is_refused(message: Message, config: Config) -> Bool {
+  match message {
+    :items(items) => not all_fit(items, config)
+    :notice(label) => is_too_large(label.size, config)
+    :piece(piece) => is_too_large(piece.label.size, config)
+    :routine(_) | :summary(_) | :versions(_) | :request(_) => false
+  }
 }
 
 pub spec fn is_too_large(size: Int, config: Config) -> Bool {

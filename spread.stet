@@ -12,11 +12,11 @@ must not panic
 
 import random
 import ./config as configs
-import ./meaning { carries, carries_only, is_mismatch, searches, shows_need }
+import ./meaning { carries, carries_only, is_mismatch, is_news_of, searches, shows_need }
 import ./messages
 import ./ranges
-import ./replica { Replica, all_fit, is_too_large }
-import ./store { Store, hash_of, is_news, news_in }
+import ./replica { Replica, all_fit, is_refused, is_too_large }
+import ./store { Store, hash_of, is_news }
 import ./timer { Timer }
 
 pub type Config = configs.Config
@@ -205,19 +205,11 @@ pub fn Node.hear(edit self, message: Message, now: Duration, entropy: u64) -> Li
   claim terminates
 
   // Only a value that's too large is refused, or a notice or a piece of one. Then nothing changes.
-  claim fails == match message {
-    :items(items) => any item in items { is_too_large(item.value.size, was.config) }
-    :notice(label) => is_too_large(label.size, was.config)
-    :piece(piece) => is_too_large(piece.label.size, was.config)
-    else => false
-  }
-
+  claim fails == is_refused(message, was.config)
   claim if fails { identical(self, old self) }
 
   // The caller is told of all the news, and of nothing else.
-  claim if succeeds {
-    result == if message is :items(items) { news_in(items, (old self).items()) } else { [] }
-  }
+  claim if succeeds { is_news_of(result, message, (old self).items()) }
 
   // So a caller that saves what's returned never misses a change.
   claim if succeeds { @replica.store.only_gained(result, old @replica.store) }
@@ -227,16 +219,18 @@ pub fn Node.hear(edit self, message: Message, now: Duration, entropy: u64) -> Li
   claim if succeeds and message is :items(items) {
     @replica.store.has_caught_up_with(items)
       and @replica.store.only_gained(items, old @replica.store)
+  } else if succeeds and not result.is_empty() {
+    @replica.store.has_just_added(result, old @replica.store)
   } else {
     identical(@replica.store, old @replica.store)
   }
 
-  // A summary or a list that doesn't match always leaves something to follow up.
-  claim if differs and message is not :items(_) { not @is_settled() }
+  // Any other kind of message that doesn't match always leaves something to follow up.
+  claim if succeeds and differs and message is not :items(_) { not @is_settled() }
 
-  // A suspicion only gives way to items that differ, or to a neighbor's search of the same keys.
-  // Mere agreement says nothing about the node that differed.
-  claim if not (differs and message is :items(_)) {
+  // A suspicion only gives way to items that differ, to news, or to a neighbor's search of the same
+  // keys. Mere agreement says nothing about the node that differed.
+  claim if not (differs and message is :items(_)) and (fails or result.is_empty()) {
     every key: u32 {
       if (old @replica).suspects(key) { @replica.suspects(key) or searches(message, key) }
     }
@@ -322,11 +316,11 @@ pub fn Node.poll(edit self, now: Duration, entropy: u64) -> Message? {
   spec was = old @timer
   spec is_turn = was.turn is some(turn) and now - was.start >= turn
 
-  // A node only speaks at its turn. With no difference to follow up, that's a routine summary,
-  // which is skipped exactly when enough matching ones were heard.
+  // A node only speaks at its turn. With no difference to follow up, or only pieces to wait for,
+  // that's a routine summary, which is skipped exactly when enough matching ones were heard.
   claim if not is_turn {
     result is none
-  } else if not (old self).is_settled() {
+  } else if not (old self).is_settled() and not (old @replica).is_only_waiting() {
     result is some(repair) and repair is not :routine(_)
   } else if was.matches >= was.config.redundancy {
     result is none

@@ -49,6 +49,11 @@ pub spec fn Label.names(self, item: Item) -> Bool {
     and @fingerprint == fingerprint(item)
 }
 
+// Whether a label is of an earlier version of this item.
+pub spec fn Label.is_before(self, item: Item) -> Bool {
+  @key == item.key and @version < item.version
+}
+
 // The keys from first to last, including both.
 pub data Span { first: u32, last: u32 } where first <= last
 
@@ -120,6 +125,7 @@ pub fn Store.get(self, key: u32) -> read Item? {
 
 pub fn Store.label(self, at: Size) -> Label {
   require at < @items.size and @items[at].value.size > 0
+  claim result.names(@items[at])
 
   item = @items[at]
   size = u16(item.value.size)
@@ -131,9 +137,17 @@ pub fn Store.label(self, at: Size) -> Label {
 pub type Standing = stale | held | wanted
 
 pub fn Store.standing(self, label: Label) -> Standing {
+  claim (result == :stale) == any item in @items { label.is_before(item) }
+  claim (result == :held) == any item in @items { label.names(item) }
+  claim (result == :wanted) == @wants(label)
+
   at = @find(label.key) else return :wanted
   if label.version < @items[at].version { return :stale }
   if @items[at].value.size == label.size and @label(at) == label { :held } else { :wanted }
+}
+
+pub spec fn Store.wants(self, label: Label) -> Bool {
+  every item in @items { not label.names(item) and not label.is_before(item) }
 }
 
 // Keeps the item if its key is new or it supersedes the one that's held, and says whether it did.
@@ -171,6 +185,11 @@ pub spec fn Store.only_gained(self, arrived: [Item], earlier: Store) -> Bool {
   every key: u32 {
     @get(key) == earlier.get(key) or any item in arrived { @get(key) == item }
   }
+}
+
+// Whether the store has these items, and is otherwise as it was earlier.
+pub spec fn Store.has_just_added(self, added: [Item], earlier: Store) -> Bool {
+  @only_gained(added, earlier) and every item in added { @get(item.key) == item }
 }
 
 // Whether the store has each of these items, or a newer one with its key.
