@@ -1,7 +1,7 @@
 // The large values that a node has only part of. Nothing here is held, shown or summarized.
 
 import ./messages { Piece, Request }
-import ./ranges { Range, Ranges, end_by }
+import ./ranges { Range, Ranges, covers, end_by }
 import ./store { Item, Label, Store }
 
 const max_unfinished = 4
@@ -40,6 +40,11 @@ fn Unfinished.add(edit self, piece: Piece) -> Item? {
   proved require piece.label == @label
   claim @label == old @label and not @is_given_up()
   claim if result is some(item) { @label.names(item) }
+  claim every whole: Item {
+    if (old self).is_true_to(whole) and piece.is_true_to(whole) {
+      @is_true_to(whole) and if result is some(item) and @label.names(whole) { item == whole }
+    }
+  }
 
   range = piece.range()
   @value[range.start..range.end].copy_from(piece.bytes)
@@ -74,7 +79,7 @@ pub fn Inbox.has_request_due(self) -> Bool { @values.any(each => each.is_due()) 
 pub fn Inbox.hear_holder(edit self, label: Label) -> Size? {
   claim if result is some(at) { at < @values.size and @values[at].label == label }
   claim every each in @values { each.label == label or (old self).has(each.label) }
-  claim not @is_idle()
+  claim not @is_idle() and @stays_true(old self)
 
   if @values.find_where(each => each.label == label) is some(at) {
     @values[at].requests_left = max_requests
@@ -122,6 +127,11 @@ pub fn Inbox.take_search(edit self) -> Bool {
 pub fn Inbox.hear_piece(edit self, piece: Piece) -> Item? {
   claim if result is some(item) { piece.label.names(item) } else { not @is_idle() }
   claim every each in @values { each.label == piece.label or (old self).has(each.label) }
+  claim every whole: Item {
+    if (old self).is_true_to(whole) and piece.is_true_to(whole) {
+      @is_true_to(whole) and if result is some(item) and piece.label.names(whole) { item == whole }
+    }
+  }
 
   at = try @hear_holder(piece.label)
   item = try @values[at].add(piece)
@@ -132,6 +142,7 @@ pub fn Inbox.hear_piece(edit self, piece: Piece) -> Item? {
 // A neighbor's request for anything that this node lacks counts as its own, so a crowd asks once.
 // Several between two turns count as one.
 pub fn Inbox.hear_request(edit self, request: Request) {
+  claim @stays_true(old self)
   claim every each in @values { (old self).has(each.label) }
   claim if (old self).is_idle() { @is_idle() }
 
@@ -149,6 +160,7 @@ pub fn Inbox.hear_request(edit self, request: Request) {
 pub fn Inbox.next_request(edit self, max_ranges: Size) -> Request {
   proved require @has_request_due() and max_ranges > 0
   claim (old self).has(result.label) and result.ranges.size <= max_ranges
+  claim (old self).lacks(result) and @stays_true(old self)
   claim every each in @values { (old self).has(each.label) }
 
   at = @values.find_min_by(
@@ -165,6 +177,7 @@ pub fn Inbox.next_request(edit self, max_ranges: Size) -> Request {
 }
 
 pub fn Inbox.end_turn(edit self) {
+  claim @stays_true(old self)
   claim every each in @values { (old self).has(each.label) }
   claim if (old self).is_idle() { @is_idle() }
 
@@ -182,4 +195,28 @@ pub fn Inbox.keep_wanted(edit self, held: Store) {
 
 pub spec fn Inbox.has(self, label: Label) -> Bool {
   any each in @values { each.label == label }
+}
+
+// Whether every byte that's in is this item's, if the value has this item's label.
+pub spec fn Unfinished.is_true_to(self, whole: Item) -> Bool {
+  if @label.names(whole) {
+    every at in 0..@value.size { covers(@missing.runs, at) or @value[at] == whole.value[at] }
+  }
+}
+
+pub spec fn Inbox.is_true_to(self, whole: Item) -> Bool {
+  every each in @values { each.is_true_to(whole) }
+}
+
+pub spec fn Inbox.stays_true(self, earlier: Inbox) -> Bool {
+  every whole: Item {
+    if earlier.is_true_to(whole) { @is_true_to(whole) }
+  }
+}
+
+// Whether all that a request asks for is missing.
+pub spec fn Inbox.lacks(self, request: Request) -> Bool {
+  any each in @values {
+    each.label == request.label and every range in request.ranges { each.missing.runs.has(range) }
+  }
 }

@@ -1,6 +1,7 @@
 // What a message says about a node's items, in the terms that the claims use. None of this runs.
 
 import ./messages { Entry, Message, VersionList }
+import ./ranges { covers }
 import ./store { Item, Store, hash_of, is_newer, is_news, news_in, tag_of, within }
 
 // Whether a message says anything that isn't also true of these items.
@@ -74,9 +75,20 @@ pub spec fn carries(message: Message, item: Item) -> Bool {
 
 // Whether a message has this item, and no other with its key. No node sends one key twice.
 pub spec fn carries_only(message: Message, item: Item) -> Bool {
-  message is :items(items)
-    and items.has(item)
-    and every other in items { other.key != item.key or other == item }
+  carries(message, item)
+    and if message is :items(items) {
+      every other in items { other.key != item.key or other == item }
+    }
+}
+
+pub spec fn asks_for_byte(message: Message, item: Item, at: Int) -> Bool {
+  message is :request(request) and request.label.names(item) and covers(request.ranges, at)
+}
+
+pub spec fn carries_byte(message: Message, item: Item, at: Int) -> Bool {
+  message is :piece(piece)
+    and piece.label.names(item)
+    and piece.start <= at < piece.start + piece.bytes.size
 }
 
 // Whether a message is a step in a search that covers this key.

@@ -59,6 +59,11 @@ pub data Piece { label: Label, start: u16, bytes: List<u8> }
 
 pub fn Piece.range(self) -> Range { Range { start: @start, end: u16(@start + @bytes.size) } }
 
+// Whether a piece has this item's bytes, if it has this item's label.
+pub spec fn Piece.is_true_to(self, whole: Item) -> Bool {
+  if @label.names(whole) { @bytes == whole.value[@start..@start + @bytes.size] }
+}
+
 // The bytes weren't written by Message.encode, or were damaged on the way.
 pub data Malformed {}
 

@@ -1,6 +1,6 @@
 // The bytes of a node's large values that its neighbors have asked for.
 
-import ./ranges { Range, Ranges, end_by }
+import ./ranges { Range, Ranges, covers, end_by }
 import ./store { Store }
 
 // A value keeps its place after its last piece has gone. So pieces that were lost go out before the
@@ -10,6 +10,11 @@ pub type Outbox { pub readonly queues: Map<u32, Ranges> }
 pub fn Outbox.new() -> Outbox { Outbox { queues: Map() } }
 
 pub fn Outbox.is_empty(self) -> Bool { @queues.all((_, queue) => queue.is_empty()) }
+
+// Gives a value the last place, unless it has one.
+pub fn Outbox.reserve(edit self, key: u32) {
+  if not @queues.has(key) { @queues[key] = Ranges.new() }
+}
 
 pub fn Outbox.add(edit self, key: u32, ranges: [Range]) {
   @queues.get_or_insert(key, Ranges.new()).add_all(ranges)
@@ -31,4 +36,9 @@ pub spec fn Outbox.is_within(self, held: Store) -> Bool {
   every key, queue in @queues {
     held.get(key) is some(item) and end_by(queue.runs, item.value.size)
   }
+}
+
+// Whether this byte of a value is waiting to be sent.
+pub spec fn Outbox.has(self, key: u32, at: Int) -> Bool {
+  @queues.get(key) is some(queue) and covers(queue.runs, at)
 }

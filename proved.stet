@@ -1,6 +1,6 @@
 // Rules about several calls. This file is only here for its proofs, and nothing imports it.
 
-import ./spread { Item, Message, Node }
+import ./spread { Config, Item, Message, Node, Piece }
 import ./store { is_newer }
 
 // A message reads back as it was written.
@@ -63,6 +63,34 @@ pub fn news_is_passed_on(
   }
 
   not node.is_settled()
+}
+
+// A node never makes part of a value, or a blend, out of an item's pieces. That holds whatever
+// calls it has had since it started, so long as no other value's piece has had this item's label.
+pub fn pieces_are_never_blended(
+  config: Config,
+  saved: [Item],
+  started: (Duration, u64),
+  calls: [(Call, Duration, u64)],
+  last: (Piece, Duration, u64),
+  whole: Item,
+) -> List<Item> {
+  spec are_true = last.0.is_true_to(whole) and every call in calls {
+    if call.0 is :hear(:piece(piece)) { piece.is_true_to(whole) }
+  }
+
+  claim if succeeds and are_true and last.0.label.names(whole) {
+    every item in result { item == whole }
+  }
+
+  var node = Node.restore(config, saved, started.0, started.1)
+  for call in calls {
+    invariant if are_true { node.is_true_to(whole) }
+
+    _ = make_call(edit node, call)
+  }
+
+  node.hear(:piece(last.0), last.1, last.2)
 }
 
 // Returns what the node sends, if anything. The caller carries on after a call that's refused.

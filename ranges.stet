@@ -22,12 +22,20 @@ pub fn Ranges.overlaps(self, range: Range) -> Bool {
 
 // The ranges may overlap, and be in any order.
 pub fn Ranges.add_all(edit self, ranges: [Range]) {
+  claim every at: Int {
+    covers(@runs, at) == (covers(old @runs, at) or covers(ranges, at))
+  }
+
   claim every size: Int {
     if end_by(old @runs, size) and end_by(ranges, size) { end_by(@runs, size) }
   }
 
+  ordered = (@runs + ranges).sorted_by(each => each.start)
   var joined = List<Range>()
-  for range in (@runs + ranges).sorted_by(each => each.start) {
+  for done, range in ordered {
+    invariant every at: Int { covers(joined, at) == covers(ordered[..done], at) }
+    invariant if joined.last() is some(last) { done > 0 and last.start <= ordered[done - 1].start }
+
     if joined.last() is some(last) and range.start <= last.end {
       joined[joined.size - 1] = Range { start: last.start, end: max(last.end, range.end) }
     } else {
@@ -39,17 +47,31 @@ pub fn Ranges.add_all(edit self, ranges: [Range]) {
 }
 
 pub fn Ranges.remove(edit self, range: Range) {
+  claim every at: Int {
+    covers(@runs, at) == (covers(old @runs, at) and not range.has(at))
+  }
+
   claim every size: Int {
     if end_by(old @runs, size) { end_by(@runs, size) }
   }
 
   var kept = List<Range>()
-  for run in @runs {
+  for done, run in @runs {
+    invariant every at: Int {
+      covers(kept, at) == (covers(@runs[..done], at) and not range.has(at))
+    }
+
     if run.start < range.start { kept.push(Range { ..run, end: min(run.end, range.start) }) }
     if run.end > range.end { kept.push(Range { ..run, start: max(run.start, range.end) }) }
   }
 
   @runs = kept
+}
+
+pub spec fn Range.has(self, at: Int) -> Bool { @start <= at < @end }
+
+pub spec fn covers(ranges: [Range], at: Int) -> Bool {
+  any range in ranges { range.has(at) }
 }
 
 pub spec fn end_by(ranges: [Range], size: Int) -> Bool {

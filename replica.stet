@@ -5,8 +5,8 @@ import ./config { Config }
 import ./estimates { Estimates }
 import ./inbox { Inbox }
 import ./meaning {
-  is_news_of, are_listed, carries, carries_only, is_ahead, is_behind, is_mismatch, lists_agree,
-  searches, shows_need,
+  are_listed, asks_for_byte, carries, carries_byte, carries_only, is_ahead, is_behind, is_mismatch,
+  is_news_of, lists_agree, searches, shows_need,
 }
 import ./messages { Entry, Message, Part, Piece, Request, Routine, Summary, VersionList }
 import ./outbox { Outbox }
@@ -42,6 +42,9 @@ pub type Replica {
     @store.wants(each.label) and not is_too_large(each.label.size, @config)
   }
   claim @outbox.is_within(@store)
+  claim every key, _ in @outbox.queues {
+    @store.get(key) is some(item) and not is_small(item, @config)
+  }
   claim every method { @store.is_as_new_as(old @store) }
 
 pub fn Replica.new(config: Config, take store: Store) -> Replica {
@@ -69,6 +72,7 @@ fn Replica.owes_anything(self) -> Bool { not @owed.is_empty() or not @outbox.is_
 // Keeps an item if it's news, and says whether it was. News is passed on.
 pub fn Replica.adopt(edit self, item: Item) -> Bool {
   proved require not is_too_large(item.value.size, @config)
+  claim @has_kept_pieces(old self)
 
   if not @store.merge(item) { return false }
 
@@ -89,6 +93,9 @@ pub fn Replica.hear(edit self, message: Message, edit adopted: List<Item>) -> Bo
   claim result == is_mismatch(old @store.items, message)
   claim is_news_of(adopted, message, old @store.items)
   claim if message is :piece(_) { @store.has_just_added(adopted, old @store) }
+  claim @has_joined(message, adopted, old self) and @has_queued(message, old self)
+  claim @store.only_gained(adopted, old @store)
+  claim if message is :items(items) { @store.only_gained(items, old @store) }
   claim if not result { adopted == old adopted }
   claim if adopted == old adopted { identical(@store, old @store) }
   claim if not result and (old self).is_settled() { @is_settled() }
@@ -187,6 +194,7 @@ fn Replica.hear_versions(edit self, list: VersionList) -> Bool {
   }
 
   claim if result { not @is_settled() } by { lists_agree(@store, list) }
+  claim identical(@inbox, old @inbox) and identical(@outbox, old @outbox)
   claim @still_owes(old self)
   claim every key: u32 { @owes_news(key) == (old self).owes_news(key) }
   claim every item in @store.items {
@@ -254,6 +262,7 @@ fn Replica.hear_items(edit self, items: [Item], edit adopted: List<Item>) -> Boo
   claim if not result { adopted == old adopted }
   claim if adopted == old adopted { identical(@store, old @store) }
   claim adopted == old adopted + news_in(items, old @store.items)
+  claim @has_kept_pieces(old self)
   claim @store.only_gained(adopted, old @store)
   claim @store.has_caught_up_with(items) and @store.only_gained(items, old @store)
   claim if not result and (old self).is_settled() { @is_settled() }
@@ -292,6 +301,7 @@ fn Replica.hear_items(edit self, items: [Item], edit adopted: List<Item>) -> Boo
     invariant @store.has_caught_up_with(items[..at]) and @store.only_gained(items[..at], old @store)
     invariant @store.is_as_new_as(old @store) and @store.only_gained(adopted, old @store)
     invariant adopted == old adopted + news_in(items[..at], old @store.items)
+    invariant @has_kept_pieces(old self)
     invariant differs or adopted == old adopted
     invariant adopted.size > (old adopted).size or identical(@store, old @store)
     invariant differs == any seen in items[..at] { (old @store).get(seen.key) != seen }
@@ -319,6 +329,8 @@ fn Replica.hear_notice(edit self, label: Label) -> Bool {
 }
 
 fn Replica.hear_request(edit self, request: Request) -> Bool {
+  claim @has_queued(:request(request), old self)
+
   key = request.label.key
   standing = @store.standing(request.label)
   match standing {
@@ -331,7 +343,8 @@ fn Replica.hear_request(edit self, request: Request) -> Bool {
 }
 
 fn Replica.hear_piece(edit self, piece: Piece, edit adopted: List<Item>) -> Bool {
-  proved require not is_too_large(piece.label.size, @config)
+  proved require not is_too_large(piece.label.size, @config) and adopted.is_empty()
+  claim @has_joined(:piece(piece), adopted, old self) and @has_queued(:piece(piece), old self)
 
   key = piece.label.key
   standing = @store.standing(piece.label)
@@ -353,6 +366,7 @@ fn Replica.hear_piece(edit self, piece: Piece, edit adopted: List<Item>) -> Bool
 // one, and otherwise a summary that splits them into parts.
 pub fn Replica.next_repair(edit self, salt: u16) -> Message? {
   claim (result is none) == ((old self).is_settled() or (old self).is_only_waiting())
+  claim @has_sent(result, old self) and if result is some(sent) { (old self).may_send(sent) }
   claim if result is some(message) {
     message is not :routine(_)
       and message.size() <= @config.max_message_size
@@ -410,6 +424,7 @@ pub fn Replica.routine_summary(self, salt: u16) -> Routine {
 // listing the values that it lacks would never be sent their pieces.
 fn Replica.send_next(edit self) -> Message {
   proved require @owes_anything() or @inbox.has_request_due()
+  claim (old self).may_send(result) and @has_sent(result, old self)
 
   for key, reason in @owed {
     if not @is_large(key) { return @send_items() }
@@ -426,10 +441,15 @@ fn Replica.send_next(edit self) -> Message {
 
 // Large values are served one at a time, in the order that they were first needed.
 fn Replica.send_large(edit self) -> Message {
-  proved require @owes_anything() and every key, _ in @owed { @is_large(key) }
+  proved require @owes_anything()
+    and every key, _ in @owed { @is_large(key) and not @owes_news(key) }
+  claim (old self).may_send(result) and @has_sent(result, old self)
 
   for key, _ in @owed {
-    if not @outbox.queues.has(key) { @outbox.add(key, []) }
+    invariant @has_sent(none, old self) and @owes_anything()
+    invariant every other, _ in @owed { _rest.has(other) or @outbox.queues.has(other) }
+
+    @outbox.reserve(key)
   }
 
   for key, _ in @outbox.queues {
@@ -443,6 +463,13 @@ fn Replica.send_large(edit self) -> Message {
 // Sends as much of a range as fits in a message.
 fn Replica.send_piece(edit self, key: u32, range: Range) -> Message {
   proved require @store.get(key) is some(item) and range.end <= item.value.size
+  claim @has_sent(result, old self)
+  claim result is :piece(piece)
+    and @store.get(key) is some(item)
+    and piece.label.names(item)
+    and piece.is_true_to(item)
+    and piece.start == range.start
+    and piece.bytes.size <= range.size()
 
   at = @store.find(key) else panic("only a value that's held is queued")
   end = min(
@@ -572,6 +599,79 @@ pub spec fn Replica.still_owes(self, earlier: Replica) -> Bool {
   every key: u32 {
     (if earlier.owed.has(key) { @owed.has(key) }) and if earlier.owes_news(key) { @owes_news(key) }
   }
+}
+
+// Whether, if the pieces with an item's label have all been that item's, they still are after this
+// message, and have added up to nothing else.
+pub spec fn Replica.has_joined(self, message: Message, news: [Item], earlier: Replica) -> Bool {
+  every whole: Item {
+    if earlier.inbox.is_true_to(whole) and if message is :piece(piece) { piece.is_true_to(whole) } {
+      @inbox.is_true_to(whole)
+        and if message is :piece(piece) and piece.label.names(whole) {
+          every item in news { item == whole }
+        }
+    }
+  }
+}
+
+// Whether the bytes that are queued are those that were, and those that this message asks for, less
+// any that it carries or replaces.
+pub spec fn Replica.has_queued(self, message: Message, earlier: Replica) -> Bool {
+  every item in @store.items {
+    every at: Int {
+      @outbox.has(item.key, at)
+        == ((earlier.outbox.has(item.key, at)
+            or (asks_for_byte(message, item, at) and not is_small(item, @config)))
+          and not carries_byte(message, item, at)
+          and earlier.store.get(item.key) == item)
+    }
+  }
+}
+
+// Whether no unfinished value has gained a wrong byte, and only replaced values have left the
+// outbox.
+spec fn Replica.has_kept_pieces(self, earlier: Replica) -> Bool {
+  @inbox.stays_true(earlier.inbox) and every key: u32 {
+    every at: Int {
+      @outbox.has(key, at)
+        == (earlier.outbox.has(key, at) and @store.get(key) == earlier.store.get(key))
+    }
+  }
+}
+
+// Only a large value goes by a notice, and a node only asks for what it lacks. A piece has its
+// value's own bytes, all of which were asked for, and no small item or news waits behind it.
+pub spec fn Replica.may_send(self, message: Message) -> Bool {
+  match message {
+    :notice(label) => @store.get(label.key) is some(item) and not is_small(item, @config)
+    :request(request) => @inbox.lacks(request)
+    :piece(piece) => @store.get(piece.label.key) is some(item)
+      and piece.is_true_to(item)
+      and (every at in Int(piece.start)..piece.start + piece.bytes.size {
+        @outbox.has(item.key, at)
+      })
+      and every other in @store.items {
+        if @owed.has(other.key) { not is_small(other, @config) and not @owes_news(other.key) }
+      }
+    else => true
+  }
+}
+
+// Whether just the bytes that were sent have left the outbox, and the inbox has gained none.
+pub spec fn Replica.has_sent(self, sent: Message?, earlier: Replica) -> Bool {
+  @inbox.stays_true(earlier.inbox) and every key: u32 {
+    every at: Int {
+      @outbox.has(key, at)
+        == (earlier.outbox.has(key, at)
+          and not (sent is some(:piece(piece))
+            and piece.label.key == key
+            and piece.start <= at < piece.start + piece.bytes.size))
+    }
+  }
+}
+
+spec fn is_small(item: Item, config: Config) -> Bool {
+  item.value.size + 11 <= config.max_message_size
 }
 
 // Whether pieces are expected, and there's nothing to send, ask for or search for meanwhile.

@@ -60,6 +60,24 @@ pub type Node { replica: Replica, timer: Timer }
   // No item is ever lost, and no version ever decreases.
   claim every method { @replica.store.is_as_new_as(old @replica.store) }
 
+  // It keeps at most four unfinished values. Each is within the limit, and none is one that it
+  // holds, or an earlier version of one.
+  claim @replica.inbox.values.size <= 4 and every each in @replica.inbox.values {
+    not is_too_large(each.label.size, @timer.config) and @replica.store.wants(each.label)
+  }
+
+  // Only a neighbor's message can put bytes in an unfinished value, or queue any to be sent.
+  claim every method except [hear] { @replica.inbox.stays_true(old @replica.inbox) }
+  claim every method except [hear] {
+    every key: u32 {
+      every at: Int {
+        if @owes_byte(key, at) {
+          (old self).owes_byte(key, at) and @get(key) == (old self).get(key)
+        }
+      }
+    }
+  }
+
   // A summary only counts while the node holds the items that it matched.
   claim every method {
     if @items() != (old self).items() { @timer.matches == 0 }
@@ -256,6 +274,10 @@ pub fn Node.hear(edit self, message: Message, now: Duration, entropy: u64) -> Li
     }
   }
 
+  // Pieces are never blended, and are queued only while they're needed.
+  claim if succeeds { @replica.has_joined(message, result, old @replica) }
+  claim if succeeds { @replica.has_queued(message, old @replica) }
+
   // A message that matches changes no item, and never sets a settled node talking.
   claim if not differs { succeeds and identical(@replica.store, old @replica.store) }
   claim if not differs and (old self).is_settled() { @is_settled() }
@@ -366,6 +388,10 @@ pub fn Node.poll(edit self, now: Duration, entropy: u64) -> Message? {
       }
   }
 
+  // Notices, requests and pieces keep to their rules, and a byte leaves the queue when it's sent.
+  claim if result is some(sent) { (old @replica).may_send(sent) }
+  claim @replica.has_sent(result, old @replica)
+
   // Whatever a node says is true of its items.
   claim if result is some(sent) { not is_mismatch(@items(), sent) }
   claim identical(@replica.store, old @replica.store)
@@ -395,6 +421,14 @@ spec fn Node.owes(self, key: u32) -> Bool { @replica.owed.has(key) }
 
 internal spec fn Node.owes_news(self, key: u32) -> Bool { @replica.owes_news(key) }
 
+spec fn Node.owes_byte(self, key: u32, at: Int) -> Bool { @replica.outbox.has(key, at) }
+
+// Whether all the bytes that the node has kept under this item's label are this item's.
+internal spec fn Node.is_true_to(self, whole: Item) -> Bool { @replica.inbox.is_true_to(whole) }
+
 spec fn Node.has_just_started(self, config: Config, now: Duration) -> Bool {
-  @timer.config == config and @timer.has_just_begun(config.shortest_interval, now) and @is_settled()
+  @timer.config == config
+    and @timer.has_just_begun(config.shortest_interval, now)
+    and @is_settled()
+    and @replica.inbox.values.is_empty()
 }
