@@ -40,7 +40,7 @@ None.
 - Items can't be deleted. Publish an empty value instead.
 - A node asks for pieces again after two turns without one. A neighbor's request for any piece that it lacks counts as its own. It gives up after six requests with no piece or notice of that value since.
 - A fifth unfinished value takes the place of one that was given up, or else of one whose key has a later version on its way. Of those, the one with the fewest bytes in goes. If there's none, the node turns the new one away, and searches for it once it's done with the others.
-- A notice doesn't say which value wins a tie, so a node fetches one that ties with its own. If that one loses, the node answers it as it would a stale item.
+- A notice doesn't say which value wins a tie, so a node fetches one that ties with its own. If that one loses, the node answers it as it would a stale item. It remembers the last four losers for each key, and doesn't fetch those again.
 - A piece, a notice or a request for an earlier version is answered as a stale item is.
 - A notice of news keeps its item's place in the queue. Pieces, and notices that are only answers, wait for all small items and news. They go out a value at a time, in the order that each value was first needed, and take turns with the node's own requests.
 - If the pieces of a value don't add up to its fingerprint, the node drops them and asks again.

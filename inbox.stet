@@ -6,6 +6,9 @@ import ./store { Item, Label, Store }
 
 const max_unfinished = 4
 
+// How many values that lost a tie are remembered for each key.
+const max_losers = 4
+
 // A node gives up on a value after this many requests that bring no answer.
 const max_requests = 6
 
@@ -63,6 +66,10 @@ pub type Inbox {
 
   // Whether there was no room for a value, and the node has yet to search for it.
   has_turned_away: Bool = false,
+
+  // Values that were fetched whole, and then lost a tie. Fetching them again could keep their
+  // holders from ever sending anything else.
+  pub readonly losers: Map<u32, List<Label>> = Map(),
 }
   claim @values.size <= 4
 
@@ -184,6 +191,15 @@ pub fn Inbox.end_turn(edit self) {
   for edit each in @values {
     if each.turns_to_wait > 0 { each.turns_to_wait -= 1 }
   }
+}
+
+pub fn Inbox.note_loser(edit self, label: Label) {
+  edit known = @losers.get_or_insert(label.key, [])
+  known = known.last_items(max_losers - 1) + [label]
+}
+
+pub fn Inbox.is_loser(self, label: Label) -> Bool {
+  @losers.get(label.key) is some(known) and known.has(label)
 }
 
 // Drops the values that the store now has, or has a later version of.

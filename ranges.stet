@@ -22,6 +22,7 @@ pub fn Ranges.overlaps(self, range: Range) -> Bool {
 
 // The ranges may overlap, and be in any order.
 pub fn Ranges.add_all(edit self, ranges: [Range]) {
+  claim if not ranges.is_empty() { not @is_empty() }
   claim every at: Int {
     covers(@runs, at) == (covers(old @runs, at) or covers(ranges, at))
   }
@@ -47,6 +48,7 @@ pub fn Ranges.add_all(edit self, ranges: [Range]) {
 }
 
 pub fn Ranges.remove(edit self, range: Range) {
+  claim if (old self).is_empty() { @is_empty() }
   claim every at: Int {
     covers(@runs, at) == (covers(old @runs, at) and not range.has(at))
   }

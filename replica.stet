@@ -41,6 +41,7 @@ pub type Replica {
   claim every each in @inbox.values {
     @store.wants(each.label) and not is_too_large(each.label.size, @config)
   }
+  claim every key, _ in @inbox.losers { @store.get(key) is not none }
   claim @outbox.is_within(@store)
   claim every key, _ in @outbox.queues {
     @store.get(key) is some(item) and not is_small(item, @config)
@@ -107,21 +108,7 @@ pub fn Replica.hear(edit self, message: Message, edit adopted: List<Item>) -> Bo
     }
   }
 
-  claim every item in @store.items {
-    if (old @owed).has(item.key) or shows_need(message, item) {
-      @owed.has(item.key) or carries(message, item)
-    }
-  }
-
-  claim every key: u32 {
-    @owes_news(key) == ((old self).owes_news(key) or @store.get(key) != (old @store).get(key))
-  }
-
-  claim every item in old @store.items {
-    if not (old self).owes_news(item.key) and carries_only(message, item) {
-      not @owed.has(item.key)
-    }
-  }
+  claim @owes_after(message, old self)
 
   match message {
     :routine(routine) => {
@@ -131,38 +118,46 @@ pub fn Replica.hear(edit self, message: Message, edit adopted: List<Item>) -> Bo
       if differs { @suspect(all_keys) }
       differs
     }
-    :summary(summary) => {
-      var differs = false
-      spec var suspected: u32 = 0
-      for at, part in summary.parts {
-        invariant if differs {
-          at > 0 and suspected <= summary.parts[at - 1].span.last and @suspects(suspected)
-        }
-
-        // The prover can find this by itself, but only by a long search.
-        invariant differs == any done in summary.parts[..at] {
-          hash_of(within(@store.items, done.span), summary.salt) != done.hash
-        }
-
-        // The same goes for this.
-        invariant every key: u32 {
-          if (old self).suspects(key) { @suspects(key) or searches(message, key) }
-        }
-
-        if @hear_hash(part.span, summary.salt, part.hash) {
-          differs = true
-          spec suspected = part.span.first
-        }
-      }
-
-      differs
-    }
+    :summary(summary) => @hear_summary(summary)
     :versions(list) => @hear_versions(list)
     :items(items) => @hear_items(items, edit adopted)
     :notice(label) => @hear_notice(label)
     :request(request) => @hear_request(request)
     :piece(piece) => @hear_piece(piece, edit adopted)
   }
+}
+
+fn Replica.hear_summary(edit self, summary: Summary) -> Bool {
+  claim result == is_mismatch(@store.items, :summary(summary))
+  claim if result { not @is_settled() } else if (old self).is_settled() { @is_settled() }
+  claim every key: u32 {
+    if (old self).suspects(key) { @suspects(key) or searches(:summary(summary), key) }
+  }
+
+  var differs = false
+  spec var suspected: u32 = 0
+  for at, part in summary.parts {
+    invariant if differs {
+      at > 0 and suspected <= summary.parts[at - 1].span.last and @suspects(suspected)
+    }
+
+    // The prover can find this by itself, but only by a long search.
+    invariant differs == any done in summary.parts[..at] {
+      hash_of(within(@store.items, done.span), summary.salt) != done.hash
+    }
+
+    // The same goes for this.
+    invariant every key: u32 {
+      if (old self).suspects(key) { @suspects(key) or searches(:summary(summary), key) }
+    }
+
+    if @hear_hash(part.span, summary.salt, part.hash) {
+      differs = true
+      spec suspected = part.span.first
+    }
+  }
+
+  differs
 }
 
 fn Replica.hear_hash(edit self, span: Span, salt: u16, hash: u32) -> Bool {
@@ -317,11 +312,15 @@ fn Replica.hear_items(edit self, items: [Item], edit adopted: List<Item>) -> Boo
 
 fn Replica.hear_notice(edit self, label: Label) -> Bool {
   proved require not is_too_large(label.size, @config)
+  claim result == is_mismatch(old @store.items, :notice(label))
+  claim if result { not @is_settled() } else if (old self).is_settled() { @is_settled() }
+  claim @owes_after(:notice(label), old self)
 
   standing = @store.standing(label)
   match standing {
     :stale => @owe_answer(label.key)
     :held => if @owed.get(label.key) == :answer { @stop_owing([label.key]) }
+    :wanted if @inbox.is_loser(label) => @owe_answer(label.key)
     :wanted => _ = @inbox.hear_holder(label)
   }
 
@@ -329,6 +328,9 @@ fn Replica.hear_notice(edit self, label: Label) -> Bool {
 }
 
 fn Replica.hear_request(edit self, request: Request) -> Bool {
+  claim result == is_mismatch(old @store.items, :request(request))
+  claim if result { not @is_settled() } else if (old self).is_settled() { @is_settled() }
+  claim @owes_after(:request(request), old self)
   claim @has_queued(:request(request), old self)
 
   key = request.label.key
@@ -344,15 +346,27 @@ fn Replica.hear_request(edit self, request: Request) -> Bool {
 
 fn Replica.hear_piece(edit self, piece: Piece, edit adopted: List<Item>) -> Bool {
   proved require not is_too_large(piece.label.size, @config) and adopted.is_empty()
+  claim result == is_mismatch(old @store.items, :piece(piece))
+  claim if result { not @is_settled() } else if (old self).is_settled() { @is_settled() }
+  claim @owes_after(:piece(piece), old self)
   claim @has_joined(:piece(piece), adopted, old self) and @has_queued(:piece(piece), old self)
+  claim if adopted.is_empty() {
+    identical(@store, old @store) and every key: u32 { @suspects(key) == (old self).suspects(key) }
+  }
 
   key = piece.label.key
   standing = @store.standing(piece.label)
   match standing {
     :stale => @owe_answer(key)
     :held => @outbox.remove(key, piece.range())
+    :wanted if @inbox.is_loser(piece.label) => @owe_answer(key)
     :wanted => if @inbox.hear_piece(piece) is some(item) {
-      if @adopt(item) { adopted.push(item) } else { @owe_answer(key) }
+      if @adopt(item) {
+        adopted.push(item)
+      } else {
+        @inbox.note_loser(piece.label)
+        @owe_answer(key)
+      }
     }
   }
 
@@ -425,6 +439,11 @@ pub fn Replica.routine_summary(self, salt: u16) -> Routine {
 fn Replica.send_next(edit self) -> Message {
   proved require @owes_anything() or @inbox.has_request_due()
   claim (old self).may_send(result) and @has_sent(result, old self)
+  claim result is not :routine(_) and result.size() <= @config.max_message_size
+  claim not is_mismatch(@store.items, result)
+  claim every item in @store.items {
+    @owed.get(item.key) == if carries(result, item) { none } else { (old @owed).get(item.key) }
+  }
 
   for key, reason in @owed {
     if not @is_large(key) { return @send_items() }
@@ -599,6 +618,26 @@ pub spec fn Replica.still_owes(self, earlier: Replica) -> Bool {
   every key: u32 {
     (if earlier.owed.has(key) { @owed.has(key) }) and if earlier.owes_news(key) { @owes_news(key) }
   }
+}
+
+// Whether the queue is as this message should leave it. What's needed stays unless the message
+// carries it, news stays in any case, and an answer that it carries goes.
+pub spec fn Replica.owes_after(self, message: Message, earlier: Replica) -> Bool {
+  needs_stay = every item in @store.items {
+    if earlier.owed.has(item.key) or shows_need(message, item) {
+      @owed.has(item.key) or carries(message, item)
+    }
+  }
+
+  news_stays = every key: u32 {
+    @owes_news(key) == (earlier.owes_news(key) or @store.get(key) != earlier.store.get(key))
+  }
+
+  answers_go = every item in earlier.store.items {
+    if not earlier.owes_news(item.key) and carries_only(message, item) { not @owed.has(item.key) }
+  }
+
+  needs_stay and news_stays and answers_go
 }
 
 // Whether, if the pieces with an item's label have all been that item's, they still are after this

@@ -970,12 +970,20 @@ test "a value with a damaged piece isn't held, and can still arrive" {
   expect node.overhear_all(pieces_of(news)) == [news]
 }
 
-test "a value that loses a tie is answered with the one that wins" {
+test "a value that loses a tie is answered with the one that wins, and isn't fetched again" {
   winner = item(7, 2, "b".repeat(each(1, 1000)))
+  loser = item(7, 2, "a".repeat(1000))
+  answer: Message = if winner.value.size == 1 {
+    :items([winner])
+  } else {
+    :notice(label_of(winner))
+  }
+
   var node = quiet_node([winner], roomy)
-  expect node.overhear_all(pieces_of(item(7, 2, "a".repeat(1000)))) == []
-  expect node.next_turn()
-    == if winner.value.size == 1 { :items([winner]) } else { :notice(label_of(winner)) }
+  expect node.overhear_all(pieces_of(loser)) == []
+  expect node.next_turn() == answer
+  _ = node.overhear(each(:notice(label_of(loser)), pieces_of(loser)[0]))
+  expect node.next_turn() == answer and node.is_settled()
 }
 
 test "a node drops its pieces once it holds that value or a later version, and not before" {

@@ -302,3 +302,16 @@ test "after any publishing, restarts and outages, all have the newest values, an
   expect all_hold(network, Map.of(in_order, each => (each.key, each)).values())
   expect_to_go_quiet(edit network)
 }
+
+// If each fetched the loser again whenever it heard of it, the winners' turns might never come.
+test "two ties are settled, though each side sends its losing value first" {
+  var network = quiet_network(:room, 2, each(0..20))
+  for at in 0..2 {
+    network.publish(at, u32(8 + at), "a".repeat(4096))
+    network.publish(at, u32(9 - at), "b".repeat(4096))
+  }
+
+  network.run_for(5m)
+  expect all_hold(network, [before, item(8, 1, "b".repeat(4096)), item(9, 1, "b".repeat(4096))])
+  expect network.traffic.pieces <= 4 * 52
+}
