@@ -1,5 +1,6 @@
 // Rules about several calls. This file is only here for its proofs, and nothing imports it.
 
+import ./meaning { carries }
 import ./spread { Config, Item, Message, Node, Piece }
 import ./store { is_newer }
 
@@ -95,6 +96,13 @@ pub fn pieces_are_never_blended(
 
 // Returns what the node sends, if anything. The caller carries on after a call that's refused.
 fn make_call(edit node: Node, call: (Call, Duration, u64)) -> Message? {
+  claim every key: u32 {
+    if (old node).owes_news(key) {
+      node.owes_news(key)
+        or (result is some(sent) and node.get(key) is some(held) and carries(sent, held))
+    }
+  }
+
   (kind, now, entropy) = call
   match kind {
     :hear(message) => _ = node.hear(message, now, entropy) catch _ {}

@@ -257,6 +257,10 @@ fn Replica.hear_items(edit self, items: [Item], edit adopted: List<Item>) -> Boo
   claim if not result { adopted == old adopted }
   claim if adopted == old adopted { identical(@store, old @store) }
   claim adopted == old adopted + news_in(items, old @store.items)
+  claim if not result {
+    every key: u32 { @suspects(key) == (old self).suspects(key) }
+  }
+
   claim @has_kept_pieces(old self)
   claim @store.only_gained(adopted, old @store)
   claim @store.has_caught_up_with(items) and @store.only_gained(items, old @store)
@@ -297,7 +301,7 @@ fn Replica.hear_items(edit self, items: [Item], edit adopted: List<Item>) -> Boo
     invariant @store.is_as_new_as(old @store) and @store.only_gained(adopted, old @store)
     invariant adopted == old adopted + news_in(items[..at], old @store.items)
     invariant @has_kept_pieces(old self)
-    invariant differs or adopted == old adopted
+    invariant differs or (adopted == old adopted and identical(@estimates, old @estimates))
     invariant adopted.size > (old adopted).size or identical(@store, old @store)
     invariant differs == any seen in items[..at] { (old @store).get(seen.key) != seen }
 
@@ -315,6 +319,7 @@ fn Replica.hear_notice(edit self, label: Label) -> Bool {
   claim result == is_mismatch(old @store.items, :notice(label))
   claim if result { not @is_settled() } else if (old self).is_settled() { @is_settled() }
   claim @owes_after(:notice(label), old self)
+  claim every key: u32 { @suspects(key) == (old self).suspects(key) }
 
   standing = @store.standing(label)
   match standing {
@@ -331,6 +336,7 @@ fn Replica.hear_request(edit self, request: Request) -> Bool {
   claim result == is_mismatch(old @store.items, :request(request))
   claim if result { not @is_settled() } else if (old self).is_settled() { @is_settled() }
   claim @owes_after(:request(request), old self)
+  claim every key: u32 { @suspects(key) == (old self).suspects(key) }
   claim @has_queued(:request(request), old self)
 
   key = request.label.key
