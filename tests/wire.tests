@@ -40,3 +40,34 @@ test "the hash of no items is 0, whatever the salt" {
   expect matches([], each("01 0000 00000000", "01 beef 00000000"))
   expect matches(settings, "02 beef 00000008 01020303 00000000")
 }
+
+// Returns the node's next packet, in hex.
+fn next_packet(edit node: Node) -> Text {
+  loop {
+    if node.poll(node.next_poll(), 0) is some(message) { return codec.hex(message.encode()) }
+  }
+}
+
+test "the packets that move a large value" {
+  config = Config { max_message_size: 31, max_value_size: 100 }
+  value = "every 5 minutes, from 9 to 5"
+  var nodes = List.filled(2, Node.restore(config, settings, 0s, 0))
+  _ = nodes[0].publish(7, value, 0s, 0)
+
+  label = "00000007 00000002 001c ffe9dcb5b127569c"
+  exchange = [
+    (0, "05 {label}"),
+    (1, "06 {label} 0000 001c"),
+    (0, "07 {label} 0000 65766572792035206d69"),
+    (0, "07 {label} 000a 6e757465732c2066726f"),
+    (0, "07 {label} 0014 6d203920746f2035"),
+  ]
+
+  for (sender, hex) in exchange {
+    sent = next_packet(edit nodes[sender])
+    expect sent == hex.replace(" ", "")
+    _ = nodes[1 - sender].hear(spread.decode(codec.from_hex(sent) else panic("bad hex")), 0s, 0)
+  }
+
+  expect nodes[1].get(7) == Item { key: 7, version: 2, value: copy value.bytes }
+}
