@@ -1,5 +1,5 @@
 # spread
-Spreads versioned settings through a broadcast network of battery-powered nodes. While neighbors agree, a node sends at most one 7-byte summary in each of its lengthening intervals, and none if enough neighbors have said the same. On a mismatch it speeds up, estimates which items differ, and narrows them down by split summaries, then a list of versions, then the items themselves. Every node passes each change on once. It's built on Trickle timers (RFC 6206) and the ideas of the DIP protocol, with a message format of its own.
+Spreads versioned settings through a broadcast network of battery-powered nodes. While neighbors agree, a node sends at most one 7-byte summary in each of its lengthening intervals, and none if enough neighbors have said the same. On a mismatch it speeds up, estimates which items differ, and narrows them down by split summaries, then a list of versions, then the items themselves. Every node passes each change on once. A value that's too large for one message travels in pieces, and arrives whole. It's built on Trickle timers (RFC 6206) and the ideas of the DIP protocol, with a message format of its own.
 
 A node has no radio, clock or source of randomness. You pass in what it overhears, the time and random numbers, and broadcast what it returns.
 
@@ -59,13 +59,47 @@ An item has a 32-bit key, a 32-bit version and a value in bytes. Nodes don't hav
 | `shortest_interval` | `1s` | The interval after a mismatch. |
 | `longest_interval` | `1h` | The interval that doubling stops at. |
 | `redundancy` | `2` | How many matching summaries make a node skip its own. |
-| `max_message_size` | `100` | What the radio can send, from 31 to 65,535 bytes. A value has to be 11 bytes smaller, or it's refused with `TooLarge`. |
+| `max_message_size` | `100` | What the radio can send, from 31 to 65,535 bytes. A value fits in one message if it's 11 bytes smaller. |
+| `max_value_size` | `none` | The largest value, from 0 to 65,535 bytes. Left unset, it's what fits in one message. A value over it, or a notice or a piece of one, is refused with `TooLarge`. |
 
-- **Give every node the same Config.** A node refuses an item that it couldn't pass on, along with the rest of that message. It and its neighbor would then talk at the shortest interval forever.
+- **Give every node the same Config.** A node refuses an item that's over its limit, along with the rest of that message. It and its neighbor would then talk at the shortest interval forever.
 - **Set `redundancy` with your thinnest link in mind.** A node that always hears enough agreeing neighbors never sends a routine summary, so two such nodes may not notice that they differ. That doesn't hold up news, which every node passes on. It matters when the news was lost on the only link between two groups, or they were restored with different items. Skipping can then hide the difference for hours, or for good. So where one link joins two groups, make `redundancy` more than the number of other neighbors that one end of the link has. NOTES.md has the details.
 - **Messages have no checksum or signature.** Use a link that drops damaged packets, and authenticates them if strangers can transmit. Anyone whom a node hears can add or replace items.
 - **Save what you publish, too.** A publisher that forgets its items starts again at version 1, and loses to the network's copy. It can wait to catch up, or `offer` items with a time as their version.
 - **Most calls take time in proportion to the items held.** Hearing a routine summary took 2 µs with 1,000 items and 0.3 ms with 100,000, on a server's core. A message can take such time again for each key that's new to the node. With 100,000 items, one that was full of new keys took 2 ms at the default size, and 1.1 s at the largest.
+
+## Large values
+Set `max_value_size`, and publish as usual. This uses `entropy` and `receive` from above.
+
+```stet
+fn main() {
+  config = Config { max_value_size: 4096 }
+  var gateway = Node.new(config, 0s, entropy()), sensor = Node.new(config, 0s, entropy())
+  _ = gateway.publish(7, "06:00 on; 22:00 off\n".repeat(50), 0s, entropy())
+
+  while sensor.get(7) is none {
+    now = min(gateway.next_poll(), sensor.next_poll())
+    if gateway.poll(now, entropy()) is some(message) { receive(edit sensor, message.encode(), now) }
+    if sensor.poll(now, entropy()) is some(message) { receive(edit gateway, message.encode(), now) }
+  }
+}
+```
+That prints all 1,000 bytes, once. The gateway sends a 19-byte notice in place of the item, the sensor asks for the bytes that it lacks, and they come in 13 pieces. Until the last one is in, the sensor holds what it had before. Then `hear` returns the item, and the sensor sends its own notice.
+
+**Time.** A piece carries `max_message_size` less 21 bytes. A node sends one in each shortest interval, and spends every eighth turn on a search. It only passes a value on once it has all of it, so each hop takes the whole time again. Small items go ahead of pieces. These were simulated, with the default intervals and message size:
+
+| Value | Network | Time until all hold it | Most bytes sent in two hours |
+|-|-|-|-|
+| 1,000 bytes | Two nodes | 16 s | 1,700 |
+| 1,000 bytes | A room of 30 | 16 s | 2,400 |
+| 1,000 bytes | Two rooms of ten, with one link | 45 s | 5,400 |
+| 4,096 bytes | Two nodes | 1 minute | 6,200 |
+| 4,096 bytes | A 6 by 6 grid that loses a fifth | 12 minutes | 250,000 |
+| 65,535 bytes | Two nodes | 16 minutes | 95,000 |
+
+With messages of 31 bytes, that last one takes just over two hours.
+
+**Memory.** A node sets aside a value's whole size when it first hears of it, for at most four values at once. So allow four times `max_value_size` beside the items that it holds, and two more copies while `hear` completes one. Each gap in an unfinished value, and each run of bytes that's queued to be sent, takes another 4 bytes. For each key that it holds, a node may also keep a place in that queue, and the labels of four values that lost a tie. Pieces don't survive a restart.
 
 ## What's proved
 **Items**
@@ -73,16 +107,23 @@ An item has a 32-bit key, a 32-bit version and a value in bytes. Nodes don't hav
 - After a node accepts a message, it holds each item in it or one that beats it, and nothing else has changed among its items. `restore` keeps just the newest of what was saved, and `publish` and `offer` change only their own key.
 - `hear` returns just the news, in the order that it came, and no item changes without being returned.
 
+**Large values**
+- Pieces never add up to part of a value, or a blend, however they're lost, repeated or mixed with other calls. That takes for granted that pieces aren't damaged, and that two values with one key, version and size have different fingerprints. Whatever the pieces were, the finished value's fingerprint is checked against theirs before it's held.
+- A node keeps at most four unfinished values, each within the limit. None is a value that it holds, or an earlier version of one, and it asks only for bytes that are missing from them.
+- A value, a notice or a piece is refused as too large exactly when the value is over the limit. A value that fits in a message is never sent by a notice or in pieces.
+- A piece has the bytes of the value that its sender now holds, and only ones that a neighbor asked for. They stay queued until this node sends them, hears another do so, or replaces the value.
+- A node sends no piece while it has a small item or any news queued.
+
 **Timing**
 - The interval is always within the Config's limits. When it runs out with no reset, a settled node's doubles, up to the longest, and an unsettled node's doesn't grow.
 - A mismatch in any message that's accepted returns the interval to the shortest, as does publishing. After either, the next poll is due within that time, even if the clock has gone back.
-- A node speaks at most once in an interval. At a settled node's turn, the routine summary is skipped exactly when the required number of matching ones was heard in that interval. Those from before its items last changed don't count, and a node that has heard none always speaks.
+- A node speaks at most once in an interval. At the turn of a node that's settled, or only waiting for pieces, the routine summary is skipped exactly when the required number of matching ones was heard in that interval. Those from before its items last changed don't count, and a node that has heard none always speaks.
 - A poll before `next_poll()` does nothing, and one at or after it takes the turn or begins an interval, until a Duration runs out after 36,000 years.
 
 **Messages**
 - Nodes that hold the same items match, however they came by them. Whatever one sends, the other decodes and accepts, and it neither shortens its interval nor stops being settled.
-- A summary or a list that doesn't match leaves a node unsettled, and a node that's still unsettled at its turn always uses it. Of the messages that it hears meanwhile, only a neighbor's search of the same keys, or items that differ from its own, can clear a suspicion.
-- News is queued, whether it was heard, published or offered. Whatever calls follow, the node isn't settled until it has itself sent that item or a newer one.
+- A summary or a list that doesn't match leaves a node unsettled, and a node that's still unsettled at its turn always uses it, unless it's only waiting for pieces. Of the messages that it hears meanwhile, only a neighbor's search of the same keys, items that differ from its own, or a piece that completes news, can clear a suspicion.
+- News is queued, whether it was heard, published or offered. Whatever calls follow, the node isn't settled until it has itself sent that item or a newer one. Here and below, a large item is sent by its notice.
 - An item is also queued when a list or an older item shows that a neighbor needs it. It stays queued until this node sends it, or hears another do so. Unless it's unsent news, hearing it does take it off the queue, if the message has no other item with that key.
 - An item that a node sends leaves its queue, and hearing others pass it on doesn't put it back.
 - Every message reads back as it was written.
@@ -90,14 +131,17 @@ An item has a 32-bit key, a 32-bit version and a value in bytes. Nodes don't hav
 
 **Where the proofs stop**
 - A summary or a list "matches" if it has the hashes of the node's items. The proofs would hold for any hash function, so they don't say that different items mismatch.
-- They're about one call or one exchange, and don't say that a queued item's turn comes, or that a search ends.
+- They're about one call or one exchange, and don't say that a queued item's turn comes, that a search ends, or that a large value is ever finished.
 - Building a Config, an Item or a message by hand is checked at run time, and panics if a field is out of range.
 
 ## What's only tested
 - The hashes' exact values, against packets from a separate implementation, and that different items have different ones. A summary's hash has 32 bits, and a list has 16 for each value. Both are salted anew for each message, so a chance collision only delays a repair. They're made from a 64-bit fingerprint of each item, which isn't salted, so two values whose fingerprints collided wouldn't be told apart by them. Someone who chooses both values can find such a pair in seconds.
 - That salts come from your entropy, and so do turns, which spread evenly over the second half of an interval.
 - That nodes end up with the newest of every item and then go quiet, in simulated rooms, lines and grids, with lost messages, outages, restarts and ties. Two tests show networks where they don't, because `redundancy` is too low for them.
-- That in a quiet network that loses nothing, a change takes at most one shortest interval for each hop, and costs one message of items from each node. A hop can take longer if `longest_interval` is at most twice `shortest_interval`, as NOTES.md explains. A room of 30 gives a node its 200 items back in at most 100 such messages.
+- That in a quiet network that loses nothing, a change to a small value takes at most one shortest interval for each hop, and costs one message of items from each node. A hop can take longer if `longest_interval` is at most twice `shortest_interval`, as NOTES.md explains. A room of 30 gives a node its 200 items back in at most 100 such messages.
+- That a node keeps the pieces that it hears, and returns the value when the last one is in.
+- That large values reach every node, which then goes quiet, in the same kinds of network. That includes 20 at once, and after 10,000 were abandoned.
+- When a node asks, gives up and asks again, that a crowd doesn't all ask, and which unfinished value makes way for another.
 - That queued items go out in order and fill their messages, and that every eighth turn in a run of them goes to a search.
 - The estimates, the choice of message, and how few messages a repair takes. One stale item in 2,000 takes at most 10 between two nodes, if none is lost.
 - That a node with 200,000 items keeps up with the largest messages about keys that it holds.
