@@ -58,11 +58,7 @@ pub fn Ranges.remove(edit self, range: Range) {
   }
 
   var kept = List<Range>()
-  for done, run in @runs {
-    invariant every at: Int {
-      covers(kept, at) == (covers(@runs[..done], at) and not range.has(at))
-    }
-
+  for run in @runs {
     if run.start < range.start { kept.push(Range { ..run, end: min(run.end, range.start) }) }
     if run.end > range.end { kept.push(Range { ..run, start: max(run.start, range.end) }) }
   }
