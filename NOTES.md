@@ -1,7 +1,7 @@
 # Notes
 
 ## Open questions
-None.
+- Should pieces get a turn now and then, even while small items are waiting? Today they never do. So a node that has a small item to send at every turn sends no pieces and asks for none, and rule 12 only holds once that stops.
 
 ## Rules that must always hold
 1. An item's version never decreases, and an item is never lost.
@@ -21,7 +21,6 @@ None.
 - Every node needs the same Config. A node never goes quiet beside one that holds an item too large for it, and may never get the items that are packed with that one.
 - A hop can take longer than rule 9 says if the longest interval is at most twice the shortest. A node is then quiet straight after its seventh message of items in a row, and its next turn still goes to a search. If the two are equal, news that comes after a node's turn also waits for the next interval's, up to one and a half intervals.
 - Nobody hostile is assumed to choose values. Someone who does can find two with one fingerprint, and nodes that hold those under one key and version never notice. If they're large and of one size, their pieces could be joined.
-- Small items never wait behind pieces. So a node that has small items to send at every turn sends no pieces, and asks for none, until that stops.
 
 ## Other rules
 - If two items have the same key and version, the value whose bytes sort later wins everywhere.
