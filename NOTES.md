@@ -1,7 +1,7 @@
 # Notes
 
 ## Open questions
-- Should pieces get a turn now and then, even while small items are waiting? Today they never do. So a node that has a small item to send at every turn sends no pieces and asks for none, and rule 12 only holds once that stops.
+- If a quiet node is told to check, and takes in news before its turn, which should go first? Today the check does, as rule 13 asks, and the news waits one more interval. That reads rule 9 as not covering a node that has just checked, since it's no longer quiet.
 
 ## Rules that must always hold
 1. An item's version never decreases, and an item is never lost.
@@ -15,22 +15,25 @@
 9. In a quiet network that loses nothing, one change to a small value reaches every node within one shortest interval for each hop. Quiet means that every node is settled, at the longest interval. This takes a longest interval of more than twice the shortest (see Limits).
 10. A node never holds or reports part of a value, or a blend of two, however pieces are lost, repeated or interleaved.
 11. Whatever it overhears, a node keeps at most four unfinished values, each within my limit.
-12. Large values reach every node that small ones would, despite loss, and the network then goes quiet.
+12. Large values reach every node that small ones would, despite loss, and the network then goes quiet. But small items always go first (see Limits).
+13. Each check is followed by a message from that node that covers all of its items. That's within one shortest interval if the node was quiet, and within ten however busy it is. It isn't settled until then. Several calls before the message count as one, and don't put it off.
+14. A check among nodes that agree wakes no other node, and the one that checked goes quiet again.
 
 ## Limits
 - Every node needs the same Config. A node never goes quiet beside one that holds an item too large for it, and may never get the items that are packed with that one.
 - A hop can take longer than rule 9 says if the longest interval is at most twice the shortest. A node is then quiet straight after its seventh message of items in a row, and its next turn still goes to a search. If the two are equal, news that comes after a node's turn also waits for the next interval's, up to one and a half intervals.
+- A node that has a small item to send at every turn moves no large value until that stops. It sends no pieces, and asks for none.
 - Nobody hostile is assumed to choose values. Someone who does can find two with one fingerprint, and nodes that hold those under one key and version never notice. If they're large and of one size, their pieces could be joined.
 
 ## Other rules
 - If two items have the same key and version, the value whose bytes sort later wins everywhere.
-- A turn that's spent on a difference isn't a skipped summary. A node sends at most one message in an interval. While it knows of a difference, or suspects one, that message is about the difference, however many matching summaries it has heard. The exception is a node that's only waiting for pieces, which isn't settled but has nothing to say. Rule 4 covers its turns, and all others.
+- A turn that's spent on a difference isn't a skipped summary. A node sends at most one message in an interval. While it knows of a difference, or suspects one, that message is about the difference, however many matching summaries it has heard. The exception is a node that's only waiting for pieces, which isn't settled but has nothing to say. Rule 4 covers its turns, and all others that don't go to a check.
 - Summaries are counted, and not their senders, since messages don't name one. A caller shouldn't pass a node its own broadcasts.
 - A mismatch at the shortest interval lets that interval run on, as in RFC 6206. The interval doesn't grow while the node has a difference to follow up.
 - Only routine summaries count toward skipping one. Matching lists, split summaries and items don't. A summary counts if it matches when it's heard, and stops counting if the node's items change.
 - A node drops a suspicion when a neighbor sends a matching list or split summary for those keys, since that one is already searching. A matching routine summary leaves it.
 - A late `poll` takes the one turn that was due, and the next interval begins at that call. A summary that's heard after an interval's time is up, while its turn is still untaken, counts for no interval.
-- If the clock goes back, nothing is due until it catches up, or there's a mismatch or news. Those are followed by a poll within the shortest interval.
+- If the clock goes back, nothing is due until it catches up, or there's a mismatch, news or a check. Those are followed by a poll within the shortest interval.
 - A node passes news on once, so news costs a message from every node. If a newer item with that key arrives first, only the newer one goes out. Restored items aren't news.
 - An item that's queued only because a neighbor needs it leaves the queue when another node is heard to send it. One that's also unsent news waits for this node.
 - News and the items that neighbors need go out in the order they were first queued, as many as fit in a message. After seven messages of items, notices, requests or pieces in a row, one turn goes to looking for other differences.
@@ -44,3 +47,5 @@
 - A notice of news keeps its item's place in the queue. Pieces, and notices that are only answers, wait for all small items and news. They go out a value at a time, in the order that each value was first needed, and take turns with the node's own requests.
 - If the pieces of a value don't add up to its fingerprint, the node drops them and asks again.
 - While a node is sending or fetching pieces, it doesn't follow a search with a broader one, so that the search moves on to other differences.
+- A check goes out as a summary with one part, for all keys. It isn't a routine summary, so it's never skipped, and doesn't count toward skipping one.
+- A node that's settled when it's told to check gives the check its next turn. Any other gives it the first turn that it has no other use for, or else the eighth. So constant checks can't stop a repair. A check doesn't replace the search after seven messages of items.
