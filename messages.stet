@@ -16,6 +16,8 @@
 // from the beginning of the value, and a range stops short of its end. A request has at least one
 // range. Each range and each piece has at least one byte, and lies inside the value.
 //
+// A check is a summary with one part, which covers all keys. A search always has more parts.
+//
 // The hashes are part of the format too, and tests/wire.tests fixes their values.
 //
 // - An item's fingerprint is the SipHash-1-3, with a key of zeros, of its version and its key, each

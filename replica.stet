@@ -440,6 +440,11 @@ pub fn Replica.routine_summary(self, salt: u16) -> Routine {
   Routine { salt, hash: @store.hash(all_keys, salt) }
 }
 
+// A check says as much as a routine summary, but is of a kind that's never skipped.
+pub fn Replica.check_summary(self, salt: u16) -> Summary {
+  Summary { salt, parts: [Part { span: all_keys, hash: @store.hash(all_keys, salt) }] }
+}
+
 // Small items and news go first. A notice that's only an answer doesn't, or a neighbor that went on
 // listing the values that it lacks would never be sent their pieces.
 fn Replica.send_next(edit self) -> Message {

@@ -54,7 +54,17 @@ OutOfVersions is Shown {
   fn text(self) -> Text { "item {@key} has no versions left" }
 }
 
-pub type Node { replica: Replica, timer: Timer }
+// How many turns a busy node may spend on other messages before its check. If checks always went
+// first, a caller that kept asking for them would stop every repair.
+const max_check_wait = 7
+
+pub type Node {
+  replica: Replica,
+  timer: Timer,
+
+  // How many more turns a check may be kept waiting, or none if there's no check to send.
+  check_wait: u8? = none,
+}
   claim @replica.config == @timer.config
 
   // No item is ever lost, and no version ever decreases.
@@ -153,8 +163,9 @@ pub fn Node.interval(self) -> Duration {
   @timer.interval
 }
 
-// Whether the node neither knows of a difference from its neighbors, nor suspects one.
-pub fn Node.is_settled(self) -> Bool { @replica.is_settled() }
+// Whether the node neither knows of a difference from its neighbors, nor suspects one, nor has a
+// check to send.
+pub fn Node.is_settled(self) -> Bool { @check_wait is none and @replica.is_settled() }
 
 // Returns when to call `poll`. Any call that edits the node may change that, so ask after each.
 pub fn Node.next_poll(self) -> Duration { @timer.next_event() }
@@ -211,6 +222,16 @@ pub fn Node.offer(edit self, item: Item, now: Duration, entropy: u64) -> Bool fa
   @timer.reset(now, rng.next())
   @timer.forget_matches()
   true
+}
+
+// Has the node send a summary of all its items, from which any neighbor that differs can tell. Call
+// it when you know that a link is back, or that the node has new neighbors. The summary comes from
+// `poll`, within one shortest interval if the node was settled, and otherwise within ten.
+pub fn Node.check_now(edit self, now: Duration, entropy: u64) {
+  var rng = random.new(entropy)
+  @timer.advance(now, rng.next(), is_busy: true)
+  @timer.reset(now, rng.next())
+  if @is_settled() { @check_wait = 0 } else if @check_wait is none { @check_wait = max_check_wait }
 }
 
 // Takes in a neighbor's message, and returns the items that were news, for you to apply and save.
@@ -403,9 +424,18 @@ pub fn Node.poll(edit self, now: Duration, entropy: u64) -> Message? {
 }
 
 fn Node.speak(edit self, salt: u16) -> Message? {
-  repair = @replica.next_repair(salt)
+  repair = if @check_wait == 0 { none } else { @replica.next_repair(salt) }
   @replica.end_turn()
-  if repair is not none { return repair }
+  if repair is not none {
+    if @check_wait is some(turns) { @check_wait = turns - 1 }
+    return repair
+  }
+
+  if @check_wait is not none {
+    @check_wait = none
+    return :summary(@replica.check_summary(salt))
+  }
+
   if @timer.has_heard_enough() { none } else { :routine(@replica.routine_summary(salt)) }
 }
 

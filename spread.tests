@@ -98,7 +98,7 @@ test "a mismatch of any kind returns the interval to the shortest" {
 }
 
 // The calls that can begin an interval.
-type Cause = start | restore | poll | hear_match | hear_mismatch | offer | publish
+type Cause = start | restore | poll | hear_match | hear_mismatch | offer | publish | check_now
 
 // Returns a node in which the cause has just begun an interval, at the given time.
 fn after(cause: Cause, before: Node, now: Duration, entropy: u64) -> Node {
@@ -111,6 +111,7 @@ fn after(cause: Cause, before: Node, now: Duration, entropy: u64) -> Node {
     :hear_mismatch => _ = node.hear(routine_of([item(1, 1, "a")]), now, entropy)
     :offer => _ = node.offer(item(1, 1, "a"), now, entropy)
     :publish => _ = node.publish(1, "a", now, entropy)
+    :check_now => node.check_now(now, entropy)
   }
 
   node
@@ -314,6 +315,7 @@ fn Node.next_kinds(edit self, turns: Size) -> Text {
       some(:notice(_)) => "n"
       some(:request(_)) => "?"
       some(:piece(_)) => "p"
+      some(:summary(summary)) if summary.parts.size == 1 => "c"
       some(:summary(_)) | some(:versions(_)) => "s"
       some(:routine(_)) => "r"
       none => "-"
@@ -756,7 +758,7 @@ expect "{TooLarge { key: 7, size: 90, limit: 89 }}"
 expect "{OutOfVersions { key: 7 }}" == "item 7 has no versions left"
 expect "{Malformed {}}" == "the bytes aren't a valid message"
 
-// The rest of the tests are about large values. With this Config, a full piece has 79 bytes.
+// The next tests are about large values. With this Config, a full piece has 79 bytes.
 const roomy = Config { ..limits, max_value_size: 4096 }
 
 // No two pieces of the value are alike, so one that's out of place will show.
@@ -1129,4 +1131,88 @@ test "a new version of one key doesn't take the turn of a request that was due b
   var node = quiet_node([], roomy)
   _ = node.overhear_all([:notice(label_of(large(8, 1))), :notice(label_of(large(7, 50)))])
   expect node.next_turn() == request_for(large(8, 1), [(0, 1000)])
+}
+
+// The rest of the tests are about checks. This asks for one at the start of the current interval.
+fn Node.ask_to_check(edit self) { @check_now(@timer.start, 4) }
+
+fn check_of(items: [Item]) -> Message {
+  var node = quiet_node(items, roomy)
+  node.ask_to_check()
+  node.next_turn() else panic("a check is never skipped")
+}
+
+test "a check unsettles a node until it's sent, and then the interval grows as usual" {
+  var node = quiet_node(many_items(each(0, 1, 200)))
+  node.ask_to_check()
+  expect not node.is_settled() and node.interval() == 1s
+  expect node.next_kinds(1) == "c" and node.is_settled()
+  for interval in [2s, 4s, 8s, 8s] {
+    expect node.next_kinds(1) == "r" and node.interval() == interval
+  }
+}
+
+test "a check wakes just the neighbors that differ, whichever is behind and under whatever key" {
+  common = many_items(each(0, 1, 200))
+  key: u32 = each(0, 5, 1990, 0xffff_ffff)
+  holdings = [common, common + [item(key, 1, "b")], common + [large(key, 2)]]
+  ours = holdings[each(0..3)]
+  theirs = holdings[each(0..3)]
+  var neighbor = quiet_node(theirs, roomy)
+  expect neighbor.overhear(check_of(ours)) == []
+  expect neighbor.is_settled() == (ours == theirs)
+  expect neighbor.interval() == if ours == theirs { 8s } else { 1s }
+}
+
+test "a node sends its own check, whatever agreement it overhears" {
+  items = many_items(5)
+  var node = quiet_node(items)
+  node.ask_to_check()
+  _ = node.overhear_all(List.filled(3, each(routine_of(items), list_of(items), check_of(items))))
+  expect not node.is_settled() and node.next_kinds(2) == "cr"
+}
+
+test "checks don't count toward skipping a routine summary" {
+  var node = quiet_node([])
+  _ = node.overhear_all(List.filled(3, check_of([])))
+  expect node.next_kinds(1) == "r"
+}
+
+test "a check waits for earlier news, but a quiet node's goes ahead of later news" {
+  var busy = node_with_queue([1]), quiet = quiet_node([])
+  busy.ask_to_check()
+  expect busy.next_kinds(3) == "icr"
+
+  quiet.ask_to_check()
+  _ = quiet.overhear(:items([item(1, 1, "a")]))
+  quiet.ask_to_check()
+  expect quiet.next_kinds(3) == "cir"
+}
+
+test "a busy node's check takes its eighth turn, and more calls don't put it off" {
+  var node = quiet_node([]), kinds = ""
+  for key in 0..16 {
+    _ = node.publish(u32(key), "x".repeat(89), node.timer.start, 0)
+  }
+
+  for _ in 0..22 {
+    node.ask_to_check()
+    kinds.add(node.next_kinds(1))
+  }
+
+  expect kinds == "iiiiiiicsiiiiiicisiicc"
+}
+
+test "a node that's waiting for pieces checks in a spare turn, and still asks on time" {
+  var node = quiet_node([], roomy)
+  _ = node.overhear(:notice(label_of(large(7, 2))))
+  node.ask_to_check()
+  expect node.next_kinds(4) == "?cr?"
+}
+
+test "a check goes out within the shortest interval, even if the clock went back" {
+  var node = Node.new(limits, 1000h, 0)
+  for _ in 0..each(0, 1, 2) { _ = node.poll(node.next_poll(), 0) }
+  node.check_now(5s, 0)
+  expect 5.5s <= node.next_poll() < 6s and node.next_kinds(1) == "c"
 }

@@ -71,3 +71,11 @@ test "the packets that move a large value" {
 
   expect nodes[1].get(7) == Item { key: 7, version: 2, value: copy value.bytes }
 }
+
+test "a check is a summary with one part, so a node that can't check still understands it" {
+  var node = Node.restore(Config {}, settings, 0s, 0)
+  node.check_now(0s, 0)
+  sent = next_packet(edit node)
+  expect sent.size == 2 * 15 and sent[..2] == "02" and sent[6..22] == "00000000ffffffff"
+  expect matches(settings, sent) and not matches(settings[1..], sent)
+}
