@@ -81,6 +81,8 @@ pub fn Network.publish(edit self, at: Size, key: u32, value: [u8]) {
   _ = @nodes[at].publish(key, value, @now, @rng.next())
 }
 
+pub fn Network.check_now(edit self, at: Size) { @nodes[at].check_now(@now, @rng.next()) }
+
 // Replaces a node with one that has just been switched on.
 pub fn Network.restart(edit self, at: Size, saved: [Item]) {
   @nodes[at] = Node.restore(@config, saved, @now, @rng.next())
