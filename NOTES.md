@@ -31,7 +31,7 @@
 - Summaries are counted, and not their senders, since messages don't name one. A caller shouldn't pass a node its own broadcasts.
 - A mismatch at the shortest interval lets that interval run on, as in RFC 6206. The interval doesn't grow while the node has a difference to follow up.
 - Only routine summaries count toward skipping one. Matching lists, split summaries and items don't. A summary counts if it matches when it's heard, and stops counting if the node's items change.
-- A node drops a suspicion when a neighbor sends a matching list or split summary for those keys, since that one is already searching. A matching routine summary leaves it.
+- A node drops a suspicion when a neighbor sends a matching list or split summary for those keys, since that one is already searching. A matching routine summary or check leaves it.
 - A late `poll` takes the one turn that was due, and the next interval begins at that call. A summary that's heard after an interval's time is up, while its turn is still untaken, counts for no interval.
 - If the clock goes back, nothing is due until it catches up, or there's a mismatch, news or a check. Those are followed by a poll within the shortest interval.
 - A node passes news on once, so news costs a message from every node. If a newer item with that key arrives first, only the newer one goes out. Restored items aren't news.

@@ -91,13 +91,21 @@ pub spec fn carries_byte(message: Message, item: Item, at: Int) -> Bool {
     and piece.start <= at < piece.start + piece.bytes.size
 }
 
-// Whether a message is a step in a search that covers this key.
+// Whether a message is a step in a search that covers this key. A check isn't one.
 pub spec fn searches(message: Message, key: u32) -> Bool {
   match message {
     :routine(_) | :items(_) | :notice(_) | :request(_) | :piece(_) => false
-    :summary(summary) => any part in summary.parts { part.span.has(key) }
+    :summary(summary) => not is_check(message) and any part in summary.parts { part.span.has(key) }
     :versions(list) => list.span.has(key)
   }
+}
+
+// Whether a message is a summary with one part, which covers every key.
+pub spec fn is_check(message: Message) -> Bool {
+  message is :summary(summary)
+    and summary.parts.size == 1
+    and summary.parts[0].span.first == 0
+    and summary.parts[0].span.last == 0xffff_ffff
 }
 
 // If neither side of a list needs anything from the other, it matches.

@@ -171,8 +171,9 @@ fn Replica.hear_hash(edit self, span: Span, salt: u16, hash: u32) -> Bool {
     return true
   }
 
-  // The sender is making the search that this node would have, so a crowd only makes it once.
-  @clear_suspicion(span)
+  // The sender is making the search that this node would have, so a crowd only makes it once. But
+  // one hash of all keys is a check, whose sender may be out of range of the node that differed.
+  if span != all_keys { @clear_suspicion(span) }
   false
 }
 

@@ -1216,3 +1216,11 @@ test "a check goes out within the shortest interval, even if the clock went back
   node.check_now(5s, 0)
   expect 5.5s <= node.next_poll() < 6s and node.next_kinds(1) == "c"
 }
+
+test "a check from a neighbor that agrees doesn't call off a search, or a request" {
+  var suspicious = quiet_node(many_items(1000)), wanting = node_that_wants([item(500, 2, "b")])
+  _ = suspicious.overhear_all([routine_of([]), check_of(many_items(1000))])
+  _ = wanting.overhear(check_of(many_items(1000)))
+  expect suspicious.next_search() == (0, 0xffff_ffff)
+  expect wanting.next_search() == (491, 500)
+}

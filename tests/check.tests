@@ -73,6 +73,15 @@ test "a missed change crosses a link within 15 s of a check at either end, or bo
   expect all_hold(network, [change])
 }
 
+test "it also crosses if every node checks at once" {
+  seed = each(0..100)
+  change = item(seed * 20, 2, "changed")
+  var network = after_outage([change], [], seed)
+  for at in 0..16 { network.check_now(at) }
+  network.run_for(15s)
+  expect all_hold(network, [change])
+}
+
 test "one check has a small change cross one way and a large one the other, within two minutes" {
   seed = each(0..50)
   small = item(each(seed * 40, 1990), 2, "changed")
