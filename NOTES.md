@@ -48,4 +48,4 @@
 - If the pieces of a value don't add up to its fingerprint, the node drops them and asks again.
 - While a node is sending or fetching pieces, it doesn't follow a search with a broader one, so that the search moves on to other differences.
 - A check goes out as a summary with one part, for all keys. It isn't a routine summary, so it's never skipped, and doesn't count toward skipping one.
-- A node that's settled when it's told to check gives the check its next turn. Any other gives it the first turn that it has no other use for, or else the eighth. So constant checks can't stop a repair. A check doesn't replace the search after seven messages of items.
+- A node that's settled when it's told to check gives the check its next turn, which comes within one shortest interval even if it has just had one. Any other gives it the first turn that it has no other use for, or else the eighth. So constant checks can't stop a repair. A check doesn't replace the search after seven messages of items.

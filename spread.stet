@@ -231,7 +231,12 @@ pub fn Node.check_now(edit self, now: Duration, entropy: u64) {
   var rng = random.new(entropy)
   @timer.advance(now, rng.next(), is_busy: true)
   @timer.reset(now, rng.next())
-  if @is_settled() { @check_wait = 0 } else if @check_wait is none { @check_wait = max_check_wait }
+  if @is_settled() {
+    @check_wait = 0
+    @timer.hurry(now)
+  } else if @check_wait is none {
+    @check_wait = max_check_wait
+  }
 }
 
 // Takes in a neighbor's message, and returns the items that were news, for you to apply and save.

@@ -1224,3 +1224,16 @@ test "a check from a neighbor that agrees doesn't call off a search, or a reques
   expect suspicious.next_search() == (0, 0xffff_ffff)
   expect wanting.next_search() == (491, 500)
 }
+
+test "a check just after a quiet node's turn takes one interval, even if they're all one length" {
+  shortest_interval = each(1us, 3us, 1s)
+  config = Config { shortest_interval, longest_interval: shortest_interval * each(1, 2) }
+  for entropy in 0..100 {
+    var node = quiet_node([], config)
+    now = node.next_poll()
+    expect node.poll(now, 0) is some(:routine(_))
+    node.check_now(now, u64(entropy))
+    if node.timer.turn is none { _ = node.poll(node.next_poll(), u64(entropy)) }
+    expect node.next_poll() <= now + shortest_interval and node.next_kinds(1) == "c"
+  }
+}

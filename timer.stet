@@ -13,6 +13,9 @@ pub type Timer {
 
   // The matching summaries that were heard in this interval. It stops at the required number.
   pub readonly matches: Int,
+
+  // The time by which the next interval's turn has to come, if there's any hurry.
+  pub readonly deadline: Duration? = none,
 }
   claim @config.shortest_interval <= @interval <= @config.longest_interval
   claim if @turn is some(turn) { @interval / 2 <= turn < @interval }
@@ -24,11 +27,24 @@ pub fn Timer.new(config: Config, now: Duration, random: u64) -> Timer {
   begin(config, config.shortest_interval, now, random)
 }
 
-fn begin(config: Config, interval: Duration, now: Duration, random: u64) -> Timer {
+// A deadline narrows the choice of turns, but never moves one into the first half.
+fn begin(
+  config: Config,
+  interval: Duration,
+  now: Duration,
+  random: u64,
+  deadline: Duration? = none,
+) -> Timer {
   require config.shortest_interval <= interval <= config.longest_interval
 
   half = interval / 2
-  delay = Int(random % u64((interval - half).micros())) * 1us
+  end = if deadline is some(latest) {
+    min(max(latest - now, half) + 1us, interval)
+  } else {
+    interval
+  }
+
+  delay = Int(random % u64((end - half).micros())) * 1us
   Timer { config, start: now, interval, turn: half + delay, matches: 0 }
 }
 
@@ -66,7 +82,7 @@ pub fn Timer.advance(edit self, now: Duration, random: u64, is_busy: Bool) {
   if @turn is not none or not @has_run_out(now) { return }
 
   interval = if is_busy { @interval } else { min(@interval * 2, @config.longest_interval) }
-  self = begin(@config, interval, now, random)
+  self = begin(@config, interval, now, random, @deadline)
 }
 
 // Returns to the shortest interval. If it's there already, the interval runs on, or else a stream
@@ -78,6 +94,12 @@ pub fn Timer.reset(edit self, now: Duration, random: u64) {
   if @interval > @config.shortest_interval or now < @start {
     self = Timer.new(@config, now, random)
   }
+}
+
+// Has the next turn come within one interval of now. If this interval's has been taken, the next
+// one's could otherwise be up to half an interval later than that.
+pub fn Timer.hurry(edit self, now: Duration) {
+  if @turn is none { @deadline = now + @interval }
 }
 
 // Whether the turn has been taken and the interval's time is up.

@@ -73,3 +73,14 @@ test "nothing happens when the clock goes back" {
   timer.advance(0s, 0, false)
   expect not timer.take_turn(0s) and timer.start == 1h
 }
+
+test "a hurry just after a turn brings the next one forward, and no later one" {
+  var timer = Timer.new(limits, 0s, 0)
+  expect timer.take_turn(500ms)
+  timer.hurry(600ms)
+  (random, turn) = each((0, 1.5s), (100_000, 1.6s), (100_001, 1.5s))
+  timer.advance(1s, u64(random), is_busy: true)
+  expect timer.next_event() == turn and timer.take_turn(turn)
+  timer.advance(2s, 499_999, is_busy: true)
+  expect timer.next_event() == 3s - 1us
+}
