@@ -27,7 +27,7 @@ pub fn equals_match(
 }
 
 // The calls that edit a node.
-pub type Call = hear(Message) | offer(Item) | publish(u32, List<u8>) | poll
+pub type Call = hear(Message) | offer(Item) | publish(u32, List<u8>) | check_now | poll
 
 // A node that takes in news isn't settled until it has itself sent that item or a newer one,
 // whatever calls follow, at whatever times. This returns whether that held.
@@ -108,6 +108,7 @@ fn make_call(edit node: Node, call: (Call, Duration, u64)) -> Message? {
     :hear(message) => _ = node.hear(message, now, entropy) catch _ {}
     :offer(item) => _ = node.offer(item, now, entropy) catch _ {}
     :publish(key, value) => _ = node.publish(key, value, now, entropy) catch _ {}
+    :check_now => node.check_now(now, entropy)
     :poll => return node.poll(now, entropy)
   }
 

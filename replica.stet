@@ -5,8 +5,8 @@ import ./config { Config }
 import ./estimates { Estimates }
 import ./inbox { Inbox }
 import ./meaning {
-  are_listed, asks_for_byte, carries, carries_byte, carries_only, is_ahead, is_behind, is_mismatch,
-  is_news_of, lists_agree, searches, shows_need,
+  are_listed, asks_for_byte, carries, carries_byte, carries_only, is_ahead, is_behind, is_check,
+  is_mismatch, is_news_of, lists_agree, searches, shows_need,
 }
 import ./messages { Entry, Message, Part, Piece, Request, Routine, Summary, VersionList }
 import ./outbox { Outbox }
@@ -443,6 +443,9 @@ pub fn Replica.routine_summary(self, salt: u16) -> Routine {
 
 // A check says as much as a routine summary, but is of a kind that's never skipped.
 pub fn Replica.check_summary(self, salt: u16) -> Summary {
+  claim is_check(:summary(result)) and not is_mismatch(@store.items, :summary(result))
+
+  // allow(slow-guard): the guard only reads one part.
   Summary { salt, parts: [Part { span: all_keys, hash: @store.hash(all_keys, salt) }] }
 }
 

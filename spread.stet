@@ -12,7 +12,7 @@ must not panic
 
 import random
 import ./config as configs
-import ./meaning { carries, carries_only, is_mismatch, is_news_of, searches, shows_need }
+import ./meaning { carries, carries_only, is_check, is_mismatch, is_news_of, searches, shows_need }
 import ./messages
 import ./ranges
 import ./replica { Replica, all_fit, is_refused, is_too_large }
@@ -92,6 +92,9 @@ pub type Node {
   claim every method {
     if @items() != (old self).items() { @timer.matches == 0 }
   }
+
+  // Nothing that a node hears or is given can add a check, drop one or keep it waiting longer.
+  claim every pub method except [check_now, poll] { @check_wait == old @check_wait }
 
   // The limits stay as they were given, and the Timer keeps the interval within them.
   claim every method { @timer.config == old @timer.config }
@@ -228,6 +231,15 @@ pub fn Node.offer(edit self, item: Item, now: Duration, entropy: u64) -> Bool fa
 // it when you know that a link is back, or that the node has new neighbors. The summary comes from
 // `poll`, within one shortest interval if the node was settled, and otherwise within ten.
 pub fn Node.check_now(edit self, now: Duration, entropy: u64) {
+  spec shortest = (old @timer).config.shortest_interval
+  claim not @is_settled() and @interval() == shortest and @next_poll() <= now + shortest
+
+  // Its items stay as they were, and so does all that it's sending, fetching or searching for.
+  claim identical(@replica, old @replica)
+
+  // Several calls count as one.
+  claim @check_wait == ((old @check_wait) else if (old self).is_settled() { 0 } else { 7 })
+
   var rng = random.new(entropy)
   @timer.advance(now, rng.next(), is_busy: true)
   @timer.reset(now, rng.next())
@@ -307,6 +319,7 @@ pub fn Node.hear(edit self, message: Message, now: Duration, entropy: u64) -> Li
   // A message that matches changes no item, and never sets a settled node talking.
   claim if not differs { succeeds and identical(@replica.store, old @replica.store) }
   claim if not differs and (old self).is_settled() { @is_settled() }
+  claim if not differs and (old self).is_only_checking() { @is_only_checking() }
 
   // A mismatch returns the interval to the shortest, and nothing else shortens it.
   claim if succeeds and differs { @interval() == shortest } else { @interval() >= was.interval }
@@ -363,11 +376,16 @@ pub fn Node.hear(edit self, message: Message, now: Duration, entropy: u64) -> Li
 pub fn Node.poll(edit self, now: Duration, entropy: u64) -> Message? {
   spec was = old @timer
   spec is_turn = was.turn is some(turn) and now - was.start >= turn
+  spec is_check_due = (old @check_wait) is some(turns)
+    and (turns == 0 or (old @replica).is_settled() or (old @replica).is_only_waiting())
 
-  // A node only speaks at its turn. With no difference to follow up, or only pieces to wait for,
-  // that's a routine summary, which is skipped exactly when enough matching ones were heard.
+  // A node only speaks at its turn. With no check to send, and no difference to follow up or only
+  // pieces to wait for, that's a routine summary, which is skipped exactly when enough matching
+  // ones were heard.
   claim if not is_turn {
     result is none
+  } else if is_check_due {
+    result is some(sent) and is_check(sent)
   } else if not (old self).is_settled() and not (old @replica).is_only_waiting() {
     result is some(repair) and repair is not :routine(_)
   } else if was.matches >= was.config.redundancy {
@@ -401,6 +419,16 @@ pub fn Node.poll(edit self, now: Duration, entropy: u64) -> Message? {
 
   claim if now < end_of_time and @interval() > 1us { @next_poll() > now }
 
+  // A check stays until it's sent, and each turn brings it nearer.
+  claim if not is_turn {
+    @check_wait == old @check_wait
+  } else if not is_check_due and (old @check_wait) is some(turns) {
+    @check_wait is some(left) and left == turns - 1
+  } else {
+    @check_wait is none
+  }
+
+  claim if is_turn and (old self).is_only_checking() { @is_settled() }
   claim if (old self).is_settled() { @is_settled() }
   claim if result is some(sent) { sent.size() <= was.config.max_message_size }
 
@@ -451,6 +479,8 @@ fn check_size(config: Config, key: u32, size: Size) {
 
 // A Duration stops growing here, after about 36,000 years.
 const end_of_time = (1 << 60) * 1us
+
+spec fn Node.is_only_checking(self) -> Bool { @check_wait is not none and @replica.is_settled() }
 
 spec fn Node.owes(self, key: u32) -> Bool { @replica.owed.has(key) }
 
