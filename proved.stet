@@ -2,7 +2,7 @@
 
 import ./meaning { carries }
 import ./spread { Config, Item, Message, Node, Piece }
-import ./store { is_newer }
+import ./store { all_keys, is_newer }
 
 // A message reads back as it was written.
 pub proof fn reads_back(message: Message) { claim spread.decode(message.encode()) == message }
@@ -64,6 +64,41 @@ pub fn news_is_passed_on(
   }
 
   not node.is_settled()
+}
+
+// A check goes out within one shortest interval if the node was settled, and otherwise within ten,
+// whatever calls come before and after it. This returns whether that held for as long as the clock
+// didn't go back and no poll was late.
+pub fn checks_go_out_in_time(
+  config: Config,
+  saved: [Item],
+  started: (Duration, u64),
+  calls: [(Call, Duration, u64)],
+) -> Bool {
+  claim if succeeds { result }
+
+  var node = Node.restore(config, saved, started.0, started.1)
+  var now = started.0, due: i128? = none
+  for call in calls {
+    invariant node.config() == config and node.has_reached(now)
+    invariant if due is some(time) { node.checks_by(time) }
+
+    if not (now <= call.1 <= node.next_poll() and call.1 < spread.end_of_time) { return true }
+    now = call.1
+    if due is some(time) and (now.micros() > time or node.is_settled()) { return false }
+
+    if call.0 is :check_now {
+      intervals = if node.is_settled() { 1 } else { 10 }
+      limit = now.micros() + i128(config.shortest_interval.micros()) * intervals
+      due = min(due else limit, limit)
+    }
+
+    if make_call(edit node, call) is some(:summary(sent)) and sent.parts[0].span == all_keys {
+      due = none
+    }
+  }
+
+  true
 }
 
 // A node never makes part of a value, or a blend, out of an item's pieces. That holds whatever

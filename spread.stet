@@ -93,6 +93,10 @@ pub type Node {
     if @items() != (old self).items() { @timer.matches == 0 }
   }
 
+  claim if @check_wait is some(turns) {
+    turns <= 7 and @timer.interval == @timer.config.shortest_interval
+  }
+
   // Nothing that a node hears or is given can add a check, drop one or keep it waiting longer.
   claim every pub method except [check_now, poll] { @check_wait == old @check_wait }
 
@@ -193,6 +197,7 @@ pub fn Node.publish(edit self, key: u32, value: [u8], now: Duration, entropy: u6
   claim if succeeds { @next_poll() <= now + @timer.config.shortest_interval }
   claim if succeeds { @owes_news(key) }
   claim @replica.still_owes(old @replica)
+  claim if (old self).is_on_time(now) { @has_reached(now) and @checks_as_soon_as(old self) }
 
   check_size(@timer.config, key, value.size)
   version = (@get(key)?.version else 0).checked_add(1) else fail OutOfVersions { key }
@@ -216,6 +221,7 @@ pub fn Node.offer(edit self, item: Item, now: Duration, entropy: u64) -> Bool fa
   claim if succeeds and result { @next_poll() <= now + @timer.config.shortest_interval }
   claim if succeeds and result { @owes_news(item.key) }
   claim @replica.still_owes(old @replica)
+  claim if (old self).is_on_time(now) { @has_reached(now) and @checks_as_soon_as(old self) }
 
   check_size(@timer.config, item.key, item.value.size)
   if not @replica.adopt(item) { return false }
@@ -239,6 +245,15 @@ pub fn Node.check_now(edit self, now: Duration, entropy: u64) {
 
   // Several calls count as one.
   claim @check_wait == ((old @check_wait) else if (old self).is_settled() { 0 } else { 7 })
+
+  // The check has a time limit, and an earlier one keeps its own.
+  claim if (old self).is_on_time(now) {
+    @has_reached(now)
+      and @checks_by(
+        now.micros() + shortest.micros() * if (old self).is_settled() { 1 } else { 10 }
+      )
+      and @checks_as_soon_as(old self)
+  }
 
   var rng = random.new(entropy)
   @timer.advance(now, rng.next(), is_busy: true)
@@ -352,6 +367,7 @@ pub fn Node.hear(edit self, message: Message, now: Duration, entropy: u64) -> Li
 
   claim if succeeds and begins { @timer.start == now and @timer.turn is not none }
   claim if not begins { @timer.start == was.start and @timer.turn == was.turn }
+  claim if (old self).is_on_time(now) { @has_reached(now) and @checks_as_soon_as(old self) }
 
   match message {
     :items(items) => for item in items { check_size(@timer.config, item.key, item.value.size) }
@@ -428,6 +444,10 @@ pub fn Node.poll(edit self, now: Duration, entropy: u64) -> Message? {
     @check_wait is none
   }
 
+  claim if (old self).is_on_time(now) {
+    @has_reached(now) and ((is_turn and is_check_due) or @checks_as_soon_as(old self))
+  }
+
   claim if is_turn and (old self).is_only_checking() { @is_settled() }
   claim if (old self).is_settled() { @is_settled() }
   claim if result is some(sent) { sent.size() <= was.config.max_message_size }
@@ -478,7 +498,25 @@ fn check_size(config: Config, key: u32, size: Size) {
 }
 
 // A Duration stops growing here, after about 36,000 years.
-const end_of_time = (1 << 60) * 1us
+internal const end_of_time = (1 << 60) * 1us
+
+internal spec fn Node.has_reached(self, now: Duration) -> Bool { @timer.has_reached(now) }
+
+// Whether the clock hasn't gone back, and no poll is overdue.
+internal spec fn Node.is_on_time(self, now: Duration) -> Bool {
+  @has_reached(now) and now <= @next_poll() and now < end_of_time
+}
+
+// Whether a check will go out by this time, in microseconds, if the calls until then are on time.
+internal spec fn Node.checks_by(self, time: Int) -> Bool {
+  @check_wait is some(turns) and @timer.latest_turn(after: turns) <= time
+}
+
+internal spec fn Node.checks_as_soon_as(self, earlier: Node) -> Bool {
+  if earlier.check_wait is some(turns) { @checks_by(earlier.timer.latest_turn(after: turns)) }
+}
+
+internal spec fn Node.config(self) -> Config { @timer.config }
 
 spec fn Node.is_only_checking(self) -> Bool { @check_wait is not none and @replica.is_settled() }
 

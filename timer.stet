@@ -119,3 +119,22 @@ pub spec fn Timer.has_been_reset(self, was: Timer, now: Duration) -> Bool {
     self == Timer { ..was, matches: 0 }
   }
 }
+
+// Whether this time could follow those that the timer has seen, on a clock that doesn't go back.
+pub spec fn Timer.has_reached(self, now: Duration) -> Bool {
+  now.micros() >= @start.micros() + if @turn is none { @interval.micros() / 2 } else { 0 }
+}
+
+// The latest that a turn can come after this many others, in microseconds, if polls are on time and
+// the interval keeps its length.
+pub spec fn Timer.latest_turn(self, after: Int) -> Int {
+  start = @start.micros()
+  length = @interval.micros()
+  if after == 0 and @turn is some(turn) {
+    start + turn.micros()
+  } else if after == 0 and @deadline is some(latest) {
+    min(max(latest.micros(), start + length + length / 2), start + 2 * length)
+  } else {
+    start + length * (after + if @turn is none { 2 } else { 1 })
+  }
+}
