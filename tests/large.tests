@@ -264,7 +264,15 @@ test "values that were turned away still cross the one link between two rooms" {
 // There are more keys than a node has room for at once, and versions often tie.
 type Few = u8 where it < 3
 type Key = u8 where it < 6
-type Event = publish(u8, Key, Few, u8) | restart(u8) | wipe(u8) | set_loss(Few) | wait(u16)
+
+type Event =
+  | publish(u8, Key, Few, u8)
+  | restart(u8)
+  | wipe(u8)
+  | check_now(u8)
+  | set_loss(Few)
+  | wait(u16)
+
 type Events = List<Event> where it.size <= 30
 type NodeCount = Int where 2 <= it <= 7
 
@@ -288,6 +296,7 @@ test "after any publishing, restarts and outages, all have the newest values, an
       }
       :restart(at) => network.restart(at % node_count, copy network.nodes[at % node_count].items())
       :wipe(at) => network.restart(at % node_count, [])
+      :check_now(at) => network.check_now(at % node_count)
       :set_loss(level) => network.loss = [0.0, 0.5, 1.0][level]
       :wait(ms) => network.run_for(Int(ms) * 1ms)
     }

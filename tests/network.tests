@@ -70,6 +70,7 @@ type Event =
   | publish(u8, Drawn)
   | restart(u8)
   | restart_with(u8, Holding)
+  | check_now(u8)
   | set_loss(Few)
   | wait(u16)
 
@@ -94,6 +95,7 @@ test "after any publishing, restarts and outages, nodes end up with the newest t
       :restart(at) => network.restart(at % node_count, copy network.nodes[at % node_count].items())
       :restart_with(at, holding) =>
         network.restart(at % node_count, holding.map(drawn => drawn.item()))
+      :check_now(at) => network.check_now(at % node_count)
       :set_loss(level) => network.loss = [0.0, 0.5, 1.0][level]
       :wait(ms) => network.run_for(Int(ms) * 1ms)
     }
@@ -305,4 +307,8 @@ test "nor do two rooms of three, if the nodes that link them are out of step wit
   network.run_for(1s + 2s + 4s + 8s + 16s + 32s)
   network.loss = 0.0
   expect (network.run_until_agreed(24h) is none) == (redundancy == 2)
+
+  // A check at either end finds it in any case.
+  network.check_now(each(2, 3))
+  expect network.run_until_agreed(15s) is not none
 }
