@@ -8,7 +8,7 @@
 2. The interval is never shorter or longer than the limits that I set.
 3. A mismatch returns the interval to the shortest.
 4. A routine summary is skipped exactly when the required number of matching ones was heard in that interval.
-5. Nodes that can reach each other end up with the newest of every item, even if messages are lost, and then go quiet. But rule 4 comes first, so skipping can hide a difference whose news was lost on the only link between two groups, or that was restored and never was news. It stays hidden for as long as the nodes at both ends hear enough matching summaries before every turn, which can be for good.
+5. Nodes that can reach each other end up with the newest of every item, even if messages are lost, and then go quiet. But rule 4 comes first, so skipping can hide a difference whose news was lost on the only link between two groups, or that was restored and never was news. It stays hidden for as long as the nodes at both ends hear enough matching summaries before every turn, which can be for good, unless one of them is told to check.
 6. Nothing that a node overhears can crash it, and it never sends more than my radio can carry.
 7. The bytes on the air, with their hashes, stay as messages.stet describes them, so that a newer node matches an older one.
 8. A node that takes in news, whether heard, published or offered, isn't settled until it has itself sent that item or a newer one, whatever it overhears. For a large value, it sends a notice in place of the item.
@@ -23,6 +23,8 @@
 - Every node needs the same Config. A node never goes quiet beside one that holds an item too large for it, and may never get the items that are packed with that one.
 - A hop can take longer than rule 9 says if the longest interval is at most twice the shortest. A node is then quiet straight after its seventh message of items in a row, and its next turn still goes to a search. If the two are equal, news that comes after a node's turn also waits for the next interval's, up to one and a half intervals.
 - A node that has a small item to send at every turn moves no large value until that stops. It sends no pieces, and asks for none.
+- Rule 13's times take for granted that no poll is late, and that the clock doesn't go back.
+- A node from before checks were added understands one, but takes a matching one for a search, and drops its own suspicions.
 - Nobody hostile is assumed to choose values. Someone who does can find two with one fingerprint, and nodes that hold those under one key and version never notice. If they're large and of one size, their pieces could be joined.
 
 ## Other rules

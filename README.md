@@ -48,10 +48,11 @@ An item has a 32-bit key, a 32-bit version and a value in bytes. Nodes don't hav
 | `publish(key, value, now, entropy)` | Gives an item a new value, at the next version. |
 | `offer(item, now, entropy)` | Spreads an item whose version you chose, if it's news. |
 | `hear(message, now, entropy)` | Takes in a neighbor's message, and returns the items that were news. |
+| `check_now(now, entropy)` | Has the node compare its items with its neighbors' soon. See Checking now. |
 | `poll(now, entropy)` | Returns the message to broadcast now, if there is one. |
 | `next_poll()` | Says when to call `poll`. Ask again after each call that edits the node. |
 | `get(key)`, `items()` | Read what the node holds. |
-| `interval()`, `is_settled()` | Give the interval's length, and whether there's no difference to follow up. |
+| `interval()`, `is_settled()` | Give the interval's length, and whether there's no difference to follow up or check to send. |
 | `message.encode()`, `decode(bytes)` | Convert a message to and from bytes. messages.stet describes the format. |
 
 | Config | Default | What it is |
@@ -63,10 +64,26 @@ An item has a 32-bit key, a 32-bit version and a value in bytes. Nodes don't hav
 | `max_value_size` | `none` | The largest value, from 0 to 65,535 bytes. Left unset, it's what fits in one message. A value over it, or a notice or a piece of one, is refused with `TooLarge`. |
 
 - **Give every node the same Config.** A node refuses an item that's over its limit, along with the rest of that message. It and its neighbor would then talk at the shortest interval forever.
-- **Set `redundancy` with your thinnest link in mind.** A node that always hears enough agreeing neighbors never sends a routine summary, so two such nodes may not notice that they differ. That doesn't hold up news, which every node passes on. It matters when the news was lost on the only link between two groups, or they were restored with different items. Skipping can then hide the difference for hours, or for good. So where one link joins two groups, make `redundancy` more than the number of other neighbors that one end of the link has. NOTES.md has the details.
+- **Set `redundancy` with your thinnest link in mind.** A node that always hears enough agreeing neighbors never sends a routine summary, so two such nodes may not notice that they differ. That doesn't hold up news, which every node passes on. It matters when the news was lost on the only link between two groups, or they were restored with different items. Skipping can then hide the difference for hours, or for good. So where one link joins two groups, make `redundancy` more than the number of other neighbors that one end of the link has, or call `check_now` when the link comes back. NOTES.md has the details.
 - **Messages have no checksum or signature.** Use a link that drops damaged packets, and authenticates them if strangers can transmit. Anyone whom a node hears can add or replace items.
 - **Save what you publish, too.** A publisher that forgets its items starts again at version 1, and loses to the network's copy. It can wait to catch up, or `offer` items with a time as their version.
 - **Most calls take time in proportion to the items held.** Hearing a routine summary took 2 µs with 1,000 items and 0.3 ms with 100,000, on a server's core. A message can take such time again for each key that's new to the node. With 100,000 items, one that was full of new keys took 2 ms at the default size, and 1.1 s at the largest.
+
+## Checking now
+Call `node.check_now(now, entropy())` when you know something that the node doesn't: a link is back, or it has been carried into range of others. Left alone, it could take hours to notice a difference. Then ask `next_poll()` again, as after any edit.
+
+The node sends one summary of all its items, which is never skipped. Any neighbor that differs can tell from it, whichever side is behind, and the usual repair follows. So a call at either end of the link will do. One further away won't, since neighbors that agree don't pass a check on. Nobody acknowledges a check, so on a lossy link, call again after a few seconds.
+
+The summary goes out within one shortest interval if the node was settled, and within ten however busy it is. Calls until then count as one. The call can't fail, and whatever the node was sending or fetching carries on.
+
+**Cost.** The summary takes 15 bytes and one turn. The node's interval then grows again from the shortest, which with the default Config means about a dozen more routine summaries, over 70 minutes. Neighbors that agree aren't woken. A node that's told to check all the time stays at the shortest interval, and sends a message in each, so call it on an event and not in a loop. These are the worst of thousands of simulated runs, with the default intervals, 200 small items and no loss:
+
+| Who checks | Result |
+|-|-|
+| One of a room of 30 that agrees | The room sends 16 messages in the next two hours |
+| One end of the link between two rooms of eight, one of which missed a small change | All hold it in 7 s |
+| The same, while the other room missed a value of 1,000 bytes | All hold both in 40 s |
+| An empty node that's carried into a room of ten | It holds everything in 7 s |
 
 ## Large values
 Set `max_value_size`, and publish as usual. This uses `entropy` and `receive` from above.
@@ -86,7 +103,7 @@ fn main() {
 ```
 That prints all 1,000 bytes, once. The gateway sends a 19-byte notice in place of the item, the sensor asks for the bytes that it lacks, and they come in 13 pieces. Until the last one is in, the sensor holds what it had before. Then `hear` returns the item, and the sensor sends its own notice.
 
-**Time.** A piece carries `max_message_size` less 21 bytes. A node sends one in each shortest interval, and spends every eighth turn on a search. It only passes a value on once it has all of it, so each hop takes the whole time again. Small items go ahead of pieces. These were simulated, with the default intervals and message size:
+**Time.** A piece carries `max_message_size` less 21 bytes. A node sends one in each shortest interval, and spends every eighth turn on a search. It only passes a value on once it has all of it, so each hop takes the whole time again. These were simulated, with the default intervals and message size:
 
 | Value | Network | Time until all hold it | Most bytes sent in two hours |
 |-|-|-|-|
@@ -98,6 +115,8 @@ That prints all 1,000 bytes, once. The gateway sends a 19-byte notice in place o
 | 65,535 bytes | Two nodes | 16 minutes | 95,000 |
 
 With messages of 31 bytes, that last one takes just over two hours.
+
+**Small items always go first.** A node that has one to send at every turn moves no large value until that stops. It sends no pieces, and asks for none.
 
 **Memory.** A node sets aside a value's whole size when it first hears of it, for at most four values at once. So allow four times `max_value_size` beside the items that it holds, and two more copies while `hear` completes one. Each gap in an unfinished value, and each run of bytes that's queued to be sent, takes another 4 bytes. For each key that it holds, a node may also keep a place in that queue, and the labels of four values that lost a tie. Pieces don't survive a restart.
 
@@ -116,9 +135,15 @@ With messages of 31 bytes, that last one takes just over two hours.
 
 **Timing**
 - The interval is always within the Config's limits. When it runs out with no reset, a settled node's doubles, up to the longest, and an unsettled node's doesn't grow.
-- A mismatch in any message that's accepted returns the interval to the shortest, as does publishing. After either, the next poll is due within that time, even if the clock has gone back.
-- A node speaks at most once in an interval. At the turn of a node that's settled, or only waiting for pieces, the routine summary is skipped exactly when the required number of matching ones was heard in that interval. Those from before its items last changed don't count, and a node that has heard none always speaks.
+- A mismatch in any message that's accepted returns the interval to the shortest, as do publishing and a check. After any of those, the next poll is due within that time, even if the clock has gone back.
+- A node speaks at most once in an interval. At the turn of a node that's settled, or only waiting for pieces with no check to send, the routine summary is skipped exactly when the required number of matching ones was heard in that interval. Those from before its items last changed don't count, and a node that has heard none always speaks.
 - A poll before `next_poll()` does nothing, and one at or after it takes the turn or begins an interval, until a Duration runs out after 36,000 years.
+
+**Checks**
+- After `check_now`, the node sends a summary with the hash of all the items that it then holds, and isn't settled until it has. That's within one shortest interval if it was settled, and otherwise within ten, whatever other calls are made. The times take for granted that no poll is late, and that the clock doesn't go back.
+- Several calls before that summary count as one. The call can't fail, and leaves alone the node's items and all that it's sending, fetching or searching for.
+- A neighbor with the same items stays settled, and its interval doesn't shorten. Hearing a check clears no suspicion.
+- A settled node that checks, and meanwhile gets no news and hears no mismatch, is settled again once the summary has gone.
 
 **Messages**
 - Nodes that hold the same items match, however they came by them. Whatever one sends, the other decodes and accepts, and it neither shortens its interval nor stops being settled.
@@ -136,9 +161,10 @@ With messages of 31 bytes, that last one takes just over two hours.
 
 ## What's only tested
 - The hashes' exact values, against packets from a separate implementation, and that different items have different ones. A summary's hash has 32 bits, and a list has 16 for each value. Both are salted anew for each message, so a chance collision only delays a repair. They're made from a 64-bit fingerprint of each item, which isn't salted, so two values whose fingerprints collided wouldn't be told apart by them. Someone who chooses both values can find such a pair in seconds.
-- That salts come from your entropy, and so do turns, which spread evenly over the second half of an interval.
+- That salts come from your entropy, and so do turns, which spread evenly over the second half of an interval. The turn for a check keeps to the part of that half that's soon enough.
 - That nodes end up with the newest of every item and then go quiet, in simulated rooms, lines and grids, with lost messages, outages, restarts and ties. Two tests show networks where they don't, because `redundancy` is too low for them.
 - That in a quiet network that loses nothing, a change to a small value takes at most one shortest interval for each hop, and costs one message of items from each node. A hop can take longer if `longest_interval` is at most twice `shortest_interval`, as NOTES.md explains. A room of 30 gives a node its 200 items back in at most 100 such messages.
+- That a repair follows a check, even if every node checks at once or the checks never stop, and what a check costs.
 - That a node keeps the pieces that it hears, and returns the value when the last one is in.
 - That large values reach every node, which then goes quiet, in the same kinds of network. That includes 20 at once, and after 10,000 were abandoned.
 - When a node asks, gives up and asks again, that a crowd doesn't all ask, and which unfinished value makes way for another.
