@@ -93,6 +93,7 @@ pub type Node {
     if @items() != (old self).items() { @timer.matches == 0 }
   }
 
+  // A check waits for only a few turns, and the interval stays at the shortest until it has gone.
   claim if @check_wait is some(turns) {
     turns <= 7 and @timer.interval == @timer.config.shortest_interval
   }
