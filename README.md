@@ -121,6 +121,8 @@ With messages of 31 bytes, that last one takes just over two hours.
 **Memory.** A node sets aside a value's whole size when it first hears of it, for at most four values at once. So allow four times `max_value_size` beside the items that it holds, and two more copies while `hear` completes one. Each gap in an unfinished value, and each run of bytes that's queued to be sent, takes another 4 bytes. For each key that it holds, a node may also keep a place in that queue, and the labels of four values that lost a tie. Pieces don't survive a restart.
 
 ## What's proved
+A node's *turn* is its chance to send in an interval. *News* is an item that beats the one that the node held, or has a new key. A node *suspects* keys that may differ from a neighbor's, and *searches* them by sending split summaries and lists of versions. It's *settled* when it has no difference to follow up and no check to send.
+
 **Items**
 - No call loses an item, lowers its version, or replaces it with a value that loses a tie. Of two different items with one key, exactly one wins: the later version, or else the value whose bytes sort later.
 - After a node accepts a message, it holds each item in it or one that beats it, and nothing else has changed among its items. `restore` keeps just the newest of what was saved, and `publish` and `offer` change only their own key.
@@ -136,8 +138,9 @@ With messages of 31 bytes, that last one takes just over two hours.
 **Timing**
 - The interval is always within the Config's limits. When it runs out with no reset, a settled node's doubles, up to the longest, and an unsettled node's doesn't grow.
 - A mismatch in any message that's accepted returns the interval to the shortest, as do publishing and a check. After any of those, the next poll is due within that time, even if the clock has gone back.
-- A node speaks at most once in an interval. At the turn of a node that's settled, or only waiting for pieces with no check to send, the routine summary is skipped exactly when the required number of matching ones was heard in that interval. Those from before its items last changed don't count, and a node that has heard none always speaks.
-- A poll before `next_poll()` does nothing, and one at or after it takes the turn or begins an interval, until a Duration runs out after 36,000 years.
+- A node speaks at most once in an interval. For one that's told to check during that interval, this is only tested.
+- A routine summary is due at the turn of a node that's settled, or only waiting for pieces with no check to send. It's skipped exactly when the required number of matching ones was heard in that interval. Those from before the node's items last changed don't count, and a node that has heard none always speaks.
+- A poll before `next_poll()` does nothing. One at or after it takes the turn or begins an interval, for any `now` under 36,000 years.
 
 **Checks**
 - After `check_now`, the node sends a summary with the hash of all the items that it then holds, and isn't settled until it has. That's within one shortest interval if it was settled, and otherwise within ten, whatever other calls are made. The times take for granted that no poll is late, and that the clock doesn't go back.
@@ -146,17 +149,18 @@ With messages of 31 bytes, that last one takes just over two hours.
 - A settled node that checks, and meanwhile gets no news and hears no mismatch, is settled again once the summary has gone.
 
 **Messages**
-- Nodes that hold the same items match, however they came by them. Whatever one sends, the other decodes and accepts, and it neither shortens its interval nor stops being settled.
-- A summary or a list that doesn't match leaves a node unsettled, and a node that's still unsettled at its turn always uses it, unless it's only waiting for pieces. Of the messages that it hears meanwhile, only a neighbor's search of the same keys, items that differ from its own, or a piece that completes news, can clear a suspicion.
+- Nodes that hold the same items match, however they came by them. Each accepts whatever the other sends, without shortening its interval or becoming unsettled.
+- A summary or a list that doesn't match leaves a node unsettled. An unsettled node always speaks at its turn, unless it's only waiting for pieces.
+- Only three things that a node hears can clear a suspicion: a neighbor's search of the same keys, items that differ from its own, or the last piece of a value that's news.
 - News is queued, whether it was heard, published or offered. Whatever calls follow, the node isn't settled until it has itself sent that item or a newer one. Here and below, a large item is sent by its notice.
-- An item is also queued when a list or an older item shows that a neighbor needs it. It stays queued until this node sends it, or hears another do so. Unless it's unsent news, hearing it does take it off the queue, if the message has no other item with that key.
+- An item is also queued when a list or an older item shows that a neighbor needs it. It stays queued until this node sends it, or hears another do so. Hearing it takes it off the queue, unless it's news that this node has yet to send, or the message has another item with that key.
 - An item that a node sends leaves its queue, and hearing others pass it on doesn't put it back.
 - Every message reads back as it was written.
 - No call panics, and `decode` and `hear` always finish, whatever they're given. No message that a node sends is larger than `max_message_size`. A call that's refused changes nothing.
 
 **Where the proofs stop**
 - A summary or a list "matches" if it has the hashes of the node's items. The proofs would hold for any hash function, so they don't say that different items mismatch.
-- They're about one call or one exchange, and don't say that a queued item's turn comes, that a search ends, or that a large value is ever finished.
+- They don't say that a change ever reaches another node: that a queued item's turn comes, that a search finds the difference, or that a large value is finished. REVIEWS.md has cases where one doesn't, while other items keep changing.
 - Building a Config, an Item or a message by hand is checked at run time, and panics if a field is out of range.
 
 ## What's only tested
@@ -164,7 +168,8 @@ With messages of 31 bytes, that last one takes just over two hours.
 - That salts come from your entropy, and so do turns, which spread evenly over the second half of an interval. The turn for a check keeps to the part of that half that's soon enough.
 - That nodes end up with the newest of every item and then go quiet, in simulated rooms, lines and grids, with lost messages, outages, restarts and ties. Two tests show networks where they don't, because `redundancy` is too low for them.
 - That in a quiet network that loses nothing, a change to a small value takes at most one shortest interval for each hop, and costs one message of items from each node. A hop can take longer if `longest_interval` is at most twice `shortest_interval`, as NOTES.md explains. A room of 30 gives a node its 200 items back in at most 100 such messages.
-- That a repair follows a check, even if every node checks at once or the checks never stop, and what a check costs.
+- That a repair follows a check, even if every node checks at once or the checks never stop.
+- What a check costs, and that constant checks cause no more than one message in each shortest interval.
 - That a node keeps the pieces that it hears, and returns the value when the last one is in.
 - That large values reach every node, which then goes quiet, in the same kinds of network. That includes 20 at once, and after 10,000 were abandoned.
 - When a node asks, gives up and asks again, that a crowd doesn't all ask, and which unfinished value makes way for another.
