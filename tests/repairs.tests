@@ -1,0 +1,96 @@
+// Repairs that have to run to their end, whatever else is on the air. Nothing is lost in these.
+
+import spread { Config, Item, Node }
+import ../demo/network { Layout, Network, Traffic }
+
+const roomy = Config { max_value_size: 4096 }
+
+fn item(key: Int, version: u32, value: [u8]) -> Item { Item { key: u32(key), version, value } }
+
+fn many_items(count: Size) -> List<Item> { List.filled_by(count, key => item(key, 1, "8 bytes.")) }
+
+// With an odd seed, the nodes' intervals are out of step.
+fn quiet_network(layout: Layout, node_count: Size, items: List<Item>, seed: Int) -> Network {
+  var network = Network.new(roomy, layout, List.filled(node_count, items), u64(seed))
+  if seed % 2 == 1 {
+    for at in 0..node_count {
+      network.run_for(network.rng.below(600_000) * 1ms)
+      network.restart(at, items)
+    }
+  }
+
+  network.run_for(network.rng.below(3_600_000) * 1ms)
+  expect_to_go_quiet(edit network)
+  network.traffic = Traffic {}
+  network
+}
+
+fn expect_to_go_quiet(edit network: Network) {
+  network.run_for(2h)
+  expect network.nodes.all(node => node.is_settled() and node.interval() == 1h)
+}
+
+fn all_hold(network: Network, items: [Item]) -> Bool {
+  network.nodes.all(node => items.all(each => node.get(each.key) == each))
+}
+
+// Two rooms have spread some changes, each from the given node, while their link was down for five
+// hours. It has just come back, and joins the nodes `size - 1` and `size`.
+fn after_outage(size: Size, items: List<Item>, changes: [(Int, Item)], seed: Int) -> Network {
+  var network = quiet_network(:rooms(size), 2 * size, items, seed)
+  var rooms = network.nodes.chunks(size).map(nodes => Network { ..network, nodes })
+  for (at, change) in changes {
+    rooms[at / size].publish(at % size, change.key, change.value)
+  }
+
+  for edit room in rooms { room.run_for(5h) }
+  network.nodes = rooms[0].nodes + rooms[1].nodes
+  network.now += 5h
+  network
+}
+
+test "a check's repair takes under three minutes, though 50 other items are published with it" {
+  set_time_limit(120s)
+  size = each(20, 8)
+  missed = item(190, 2, "changed")
+  outage = after_outage(size, many_items(200), [(1, missed)], each(0..100))
+  news = List.filled_by(50, key => item(key, 2, "8 others"))
+  ends: List<List<Size>> = [[size - 1, size], [size - 1], [size]]
+  for checkers in ends {
+    var network = copy outage
+    for at in checkers { network.check_now(at) }
+    for each in news { network.publish(0, each.key, each.value) }
+    network.run_for(3m)
+    expect all_hold(network, news + [missed])
+    expect_to_go_quiet(edit network)
+  }
+}
+
+test "one check merges 100 items that two empty rooms published apart, within three minutes" {
+  set_time_limit(120s)
+
+  // Few runs go wrong if a search can be lost. The last seed is one that does.
+  seed = each(0, 1, 2, 3, 4, 5, 6, 7, 892)
+  changes =
+    List.filled_by(100, key => ((key * key + seed * key) / 7 % 40, item(key, 1, "8 bytes.")))
+  var network = after_outage(20, [], changes, seed)
+  network.check_now(each(19, 20))
+  network.run_for(3m)
+  expect all_hold(network, changes.map(change => change.1))
+  expect_to_go_quiet(edit network)
+}
+
+test "a change costs a room of 30 few messages, and it's then as quiet as before" {
+  set_time_limit(120s)
+  seed = each(0..20)
+  (size, most) = each((8, 70), (1000, 140))
+  change = item(seed * 10, 2, "x".repeat(size))
+  var network = quiet_network(:room, 30, many_items(200), seed)
+  network.publish(seed, change.key, change.value)
+  expect_to_go_quiet(edit network)
+  expect all_hold(network, [change]) and network.traffic.messages() <= most
+
+  network.traffic = Traffic {}
+  network.run_for(24h)
+  expect network.traffic.messages() <= 50
+}
