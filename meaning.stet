@@ -21,6 +21,17 @@ pub spec fn is_mismatch(held: [Item], message: Message) -> Bool {
   }
 }
 
+// Whether a message has a hash that covers this key, and isn't that of these items.
+pub spec fn casts_doubt(held: [Item], message: Message, key: u32) -> Bool {
+  match message {
+    :routine(routine) => hash_of(held, routine.salt) != routine.hash
+    :summary(summary) => any part in summary.parts {
+      part.span.has(key) and hash_of(within(held, part.span), summary.salt) != part.hash
+    }
+    :versions(_) | :items(_) | :notice(_) | :request(_) | :piece(_) => false
+  }
+}
+
 // Whether this can be the news that a message brings to a node with these items.
 pub spec fn is_news_of(news: [Item], message: Message, held: [Item]) -> Bool {
   match message {

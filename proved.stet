@@ -1,6 +1,6 @@
 // Rules about several calls. This file is only here for its proofs, and nothing imports it.
 
-import ./meaning { carries }
+import ./meaning { carries, casts_doubt, searches }
 import ./spread { Config, Item, Message, Node, Piece }
 import ./store { all_keys, is_newer }
 
@@ -64,6 +64,34 @@ pub fn news_is_passed_on(
   }
 
   not node.is_settled()
+}
+
+// A node that hears a check or any other summary that doesn't match isn't settled until it has
+// itself searched each key that may differ, whatever calls follow. This returns what it sent.
+pub fn mismatches_are_followed_up(
+  edit node: Node,
+  first: (Message, Duration, u64),
+  later: [(Call, Duration, u64)],
+) -> List<Message> {
+  claim every key: u32 {
+    if succeeds and casts_doubt((old node).items(), first.0, key) and node.is_settled() {
+      any sent in result { searches(sent, key) }
+    }
+  }
+
+  _ = node.hear(first.0, first.1, first.2)
+  var said = List<Message>()
+  for call in later {
+    invariant every key: u32 {
+      if casts_doubt((old node).items(), first.0, key) {
+        node.will_search(key) or any sent in said { searches(sent, key) }
+      }
+    }
+
+    if make_call(edit node, call) is some(sent) { said.push(sent) }
+  }
+
+  said
 }
 
 // A check goes out within one shortest interval if the node was settled, and otherwise within ten,
@@ -135,6 +163,12 @@ fn make_call(edit node: Node, call: (Call, Duration, u64)) -> Message? {
     if (old node).owes_news(key) {
       node.owes_news(key)
         or (result is some(sent) and node.get(key) is some(held) and carries(sent, held))
+    }
+  }
+
+  claim every key: u32 {
+    if (old node).will_search(key) {
+      node.will_search(key) or (result is some(sent) and searches(sent, key))
     }
   }
 

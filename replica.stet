@@ -743,6 +743,8 @@ pub spec fn Replica.suspects(self, key: u32) -> Bool {
   @estimates.odds[@store.slot_of(key)] is not none
 }
 
+pub spec fn Replica.will_search(self, key: u32) -> Bool { @suspects(key) }
+
 // Whether each of these items is within the Config's limit.
 pub spec fn all_fit(items: [Item], config: Config) -> Bool {
   every item in items { not is_too_large(item.value.size, config) }

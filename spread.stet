@@ -12,7 +12,9 @@ must not panic
 
 import random
 import ./config as configs
-import ./meaning { carries, carries_only, is_check, is_mismatch, is_news_of, searches, shows_need }
+import ./meaning {
+  carries, carries_only, casts_doubt, is_check, is_mismatch, is_news_of, searches, shows_need,
+}
 import ./messages
 import ./ranges
 import ./replica { Replica, all_fit, is_refused, is_too_large }
@@ -100,6 +102,13 @@ pub type Node {
 
   // Nothing that a node hears or is given can add a check, drop one or keep it waiting longer.
   claim every pub method except [check_now, poll] { @check_wait == old @check_wait }
+
+  // Whoever else is heard to search, a suspicion lasts until this node has searched for itself.
+  claim every pub method except [poll] {
+    every key: u32 {
+      if (old self).will_search(key) { @will_search(key) }
+    }
+  }
 
   // The limits stay as they were given, and the Timer keeps the interval within them.
   claim every method { @timer.config == old @timer.config }
@@ -300,6 +309,14 @@ pub fn Node.hear(edit self, message: Message, now: Duration, entropy: u64) -> Li
   // Any other kind of message that doesn't match always leaves something to follow up.
   claim if succeeds and differs and message is not :items(_) { not @is_settled() }
 
+  // The node has to search all the keys that a summary shows may differ, and those for which it
+  // leaves an answer or a piece to a neighbor. That one may be out of range of the node in need.
+  claim every key: u32 {
+    if casts_doubt((old self).items(), message, key) or @has_dropped(key, old self) {
+      @will_search(key)
+    }
+  }
+
   // A suspicion only gives way to items that differ, to news, or to a neighbor's search of the same
   // keys. Mere agreement says nothing about the node that differed.
   claim if not (differs and message is :items(_)) and (fails or result.is_empty()) {
@@ -463,6 +480,13 @@ pub fn Node.poll(edit self, now: Duration, entropy: u64) -> Message? {
       }
   }
 
+  // Only the node's own search of a key takes away the need for one.
+  claim every key: u32 {
+    if (old self).will_search(key) {
+      @will_search(key) or (result is some(sent) and searches(sent, key))
+    }
+  }
+
   // Notices, requests and pieces keep to their rules, and a byte leaves the queue when it's sent.
   claim if result is some(sent) { (old @replica).may_send(sent) }
   claim @replica.has_sent(result, old @replica)
@@ -520,6 +544,15 @@ internal spec fn Node.checks_as_soon_as(self, earlier: Node) -> Bool {
 internal spec fn Node.config(self) -> Config { @timer.config }
 
 spec fn Node.is_only_checking(self) -> Bool { @check_wait is not none and @replica.is_settled() }
+
+internal spec fn Node.will_search(self, key: u32) -> Bool { @replica.will_search(key) }
+
+// Whether an item, or some of its bytes, has left the queue without being replaced.
+spec fn Node.has_dropped(self, key: u32, earlier: Node) -> Bool {
+  @get(key) == earlier.get(key)
+    and ((earlier.owes(key) and not @owes(key))
+      or any at: Int { earlier.owes_byte(key, at) and not @owes_byte(key, at) })
+}
 
 spec fn Node.owes(self, key: u32) -> Bool { @replica.owed.has(key) }
 

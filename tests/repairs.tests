@@ -1,6 +1,6 @@
 // Repairs that have to run to their end, whatever else is on the air. Nothing is lost in these.
 
-import spread { Config, Item, Node }
+import spread { Config, Item }
 import ../demo/network { Layout, Network, Traffic }
 
 const roomy = Config { max_value_size: 4096 }
@@ -93,4 +93,44 @@ test "a change costs a room of 30 few messages, and it's then as quiet as before
   network.traffic = Traffic {}
   network.run_for(24h)
   expect network.traffic.messages() <= 50
+}
+
+// An item is drawn as a key, which the nodes may not hold yet, and a small or a large value.
+type Change { at: u8, key: u8, is_large: Bool }
+type Changes = List<Change> where it.size <= 12
+type Delay = u16 where it < 3000
+type News = List<(Delay, Changes)> where it.size <= 6
+type RoomSize = Int where 1 <= it <= 8
+
+fn Change.item(self) -> Item {
+  item(@key, 1, "{@at % 10}".repeat(if @is_large { 200 } else { 60 }))
+}
+
+test "after a check, the ends of a link are never both settled while they differ" (
+  size: RoomSize,
+  missed: Changes,
+  news: News,
+  is_left: Bool,
+  seed: u16,
+) {
+  set_time_limit(120s)
+  common = many_items(250).filter(each => each.key % 3 == 0)
+  changes = missed.map(change => (change.at % (2 * size), change.item()))
+  var network = after_outage(size, common, changes, seed)
+  network.check_now(if is_left { size - 1 } else { size })
+  for (delay, batch) in news + [(0, [])] {
+    for change in batch {
+      network.publish(change.at % (2 * size), change.key, change.item().value)
+    }
+
+    end = network.now + if batch.is_empty() { 1m } else { Int(delay) * 1ms }
+    while network.now < end {
+      network.step()
+      ends = network.nodes[size - 1..size + 1]
+      expect not ends.all(node => node.is_settled()) or ends[0].items() == ends[1].items()
+    }
+  }
+
+  expect network.run_until_agreed(10m) is not none
+  expect_to_go_quiet(edit network)
 }
