@@ -18,6 +18,8 @@
 12. Large values reach every node that small ones would, despite loss, and the network then goes quiet. But small items always go first (see Limits).
 13. Each check is followed by a message from that node that covers all of its items. That's within one shortest interval if the node was quiet, and within ten however busy it is. It isn't settled until then. Several calls before the message count as one, and don't put it off.
 14. A check among nodes that agree wakes no other node, and the one that checked goes quiet again.
+15. When nothing is lost, one check at either end of a two-way link is enough: its ends don't both go quiet while they differ, whatever else is spreading.
+16. Nodes that agree go quiet, and then send only routine summaries.
 
 ## Limits
 - Every node needs the same Config. A node never goes quiet beside one that holds an item too large for it, and may never get the items that are packed with that one.
@@ -29,11 +31,12 @@
 
 ## Other rules
 - If two items have the same key and version, the value whose bytes sort later wins everywhere.
-- A turn that's spent on a difference isn't a skipped summary. A node sends at most one message in an interval. While it knows of a difference, or suspects one, that message is about the difference, however many matching summaries it has heard. The exception is a node that's only waiting for pieces, which isn't settled but has nothing to say. Rule 4 covers its turns, and all others that don't go to a check.
+- A turn that's spent on a difference isn't a skipped summary. A node sends at most one message in an interval. While it knows of a difference, or suspects one, that message is about the difference, however many matching summaries it has heard. The exception is a node that's only waiting, for pieces or for its closing search, which isn't settled but has nothing to say. Rule 4 covers its turns, and all others that don't go to a check.
 - Summaries are counted, and not their senders, since messages don't name one. A caller shouldn't pass a node its own broadcasts.
 - A mismatch at the shortest interval lets that interval run on, as in RFC 6206. The interval doesn't grow while the node has a difference to follow up.
 - Only routine summaries count toward skipping one. Matching lists, split summaries and items don't. A summary counts if it matches when it's heard, and stops counting if the node's items change.
 - A node drops a suspicion when a neighbor sends a matching list or split summary for those keys, since that one is already searching. A matching routine summary or check leaves it.
+- A node that leaves something to a neighbor isn't settled until it has made a *closing search* of all its keys, since that neighbor may be out of range of the node that differed. That goes for a search, an answer, a piece and its last request for a value, and for a suspicion that news has cleared. The closing search waits until seven turns have passed since the last of those, and the node isn't fetching anything.
 - A late `poll` takes the one turn that was due, and the next interval begins at that call. A summary that's heard after an interval's time is up, while its turn is still untaken, counts for no interval.
 - If the clock goes back, nothing is due until it catches up, or there's a mismatch, news or a check. Those are followed by a poll within the shortest interval.
 - A node passes news on once, so news costs a message from every node. If a newer item with that key arrives first, only the newer one goes out. Restored items aren't news.

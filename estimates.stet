@@ -14,6 +14,12 @@ pub fn Estimates.new(slot_count: Size) -> Estimates {
 
 pub fn Estimates.is_clear(self) -> Bool { @odds.all(odds => odds is none) }
 
+pub fn Estimates.suspects_any(self, start: Size, end: Size) -> Bool {
+  require start <= end <= @odds.size
+
+  @odds[start..end].any(odds => odds is not none)
+}
+
 pub fn Estimates.add_slot(edit self, at: Size) {
   require at <= @odds.size
 

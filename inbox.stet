@@ -64,9 +64,6 @@ fn Unfinished.add(edit self, piece: Piece) -> Item? {
 pub type Inbox {
   pub readonly values: List<Unfinished>,
 
-  // Whether there was no room for a value, and the node has yet to search for it.
-  has_turned_away: Bool = false,
-
   // Values that were fetched whole, and then lost a tie. Fetching them again could keep their
   // holders from ever sending anything else.
   pub readonly losers: Map<u32, List<Label>> = Map(),
@@ -78,7 +75,7 @@ pub fn Inbox.new() -> Inbox { Inbox { values: [] } }
 // Whether the node is asking for pieces or waiting for them.
 pub fn Inbox.is_fetching(self) -> Bool { @values.any(each => not each.is_given_up()) }
 
-pub fn Inbox.is_idle(self) -> Bool { not @is_fetching() and not @has_turned_away }
+pub fn Inbox.has(self, label: Label) -> Bool { @values.any(each => each.label == label) }
 
 pub fn Inbox.has_request_due(self) -> Bool { @values.any(each => each.is_due()) }
 
@@ -86,7 +83,7 @@ pub fn Inbox.has_request_due(self) -> Bool { @values.any(each => each.is_due()) 
 pub fn Inbox.hear_holder(edit self, label: Label) -> Size? {
   claim if result is some(at) { at < @values.size and @values[at].label == label }
   claim every each in @values { each.label == label or (old self).has(each.label) }
-  claim not @is_idle() and @stays_true(old self)
+  claim @is_fetching() and @stays_true(old self)
 
   if @values.find_where(each => each.label == label) is some(at) {
     @values[at].requests_left = max_requests
@@ -94,11 +91,7 @@ pub fn Inbox.hear_holder(edit self, label: Label) -> Size? {
   }
 
   if @values.size == max_unfinished {
-    spare = @find_spare(label) else {
-      @has_turned_away = true
-      return none
-    }
-
+    spare = try @find_spare(label)
     _ = @values.remove(spare)
   }
 
@@ -124,15 +117,9 @@ fn Inbox.find_emptiest(self, may_go: fn(Unfinished) -> Bool) -> Size? {
   if may_go(@values[at]) { at } else { none }
 }
 
-// Returns true once, when it's time to look for the values that were turned away. Routine summaries
-// wouldn't do for that, since a crowd may skip the ones that would show the difference.
-pub fn Inbox.take_search(edit self) -> Bool {
-  not @is_fetching() and replace(edit @has_turned_away, false)
-}
-
 // Keeps a piece if there's room, and returns the item if that completes it.
 pub fn Inbox.hear_piece(edit self, piece: Piece) -> Item? {
-  claim if result is some(item) { piece.label.names(item) } else { not @is_idle() }
+  claim if result is some(item) { piece.label.names(item) } else { @is_fetching() }
   claim every each in @values { each.label == piece.label or (old self).has(each.label) }
   claim every whole: Item {
     if (old self).is_true_to(whole) and piece.is_true_to(whole) {
@@ -147,20 +134,23 @@ pub fn Inbox.hear_piece(edit self, piece: Piece) -> Item? {
 }
 
 // A neighbor's request for anything that this node lacks counts as its own, so a crowd asks once.
-// Several between two turns count as one.
-pub fn Inbox.hear_request(edit self, request: Request) {
+// Several between two turns count as one. Returns whether that used up the node's last request.
+pub fn Inbox.hear_request(edit self, request: Request) -> Bool {
   claim @stays_true(old self)
   claim every each in @values { (old self).has(each.label) }
-  claim if (old self).is_idle() { @is_idle() }
+  claim if result or @is_fetching() { (old self).is_fetching() }
 
-  at = @values.find_where(each => each.label == request.label) else return
+  at = @values.find_where(each => each.label == request.label) else return false
   edit ours = @values[at]
   if ours.requests_left > 0
       and ours.turns_to_wait < pause
       and request.ranges.any(range => ours.missing.overlaps(range)) {
     ours.requests_left -= 1
     ours.turns_to_wait = pause
+    return ours.requests_left == 0
   }
+
+  false
 }
 
 // A key's latest version goes first, and then the value that has gone unanswered the fewest times.
@@ -186,7 +176,7 @@ pub fn Inbox.next_request(edit self, max_ranges: Size) -> Request {
 pub fn Inbox.end_turn(edit self) {
   claim @stays_true(old self)
   claim every each in @values { (old self).has(each.label) }
-  claim if (old self).is_idle() { @is_idle() }
+  claim if @is_fetching() { (old self).is_fetching() }
 
   for edit each in @values {
     if each.turns_to_wait > 0 { each.turns_to_wait -= 1 }
@@ -207,10 +197,6 @@ pub fn Inbox.keep_wanted(edit self, held: Store) {
   claim every each in @values { (old @values).has(each) and held.wants(each.label) }
 
   @values.retain(each => held.standing(each.label) == :wanted)
-}
-
-pub spec fn Inbox.has(self, label: Label) -> Bool {
-  any each in @values { each.label == label }
 }
 
 // Whether every byte that's in is this item's, if the value has this item's label.

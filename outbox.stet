@@ -20,6 +20,10 @@ pub fn Outbox.add(edit self, key: u32, ranges: [Range]) {
   @queues.get_or_insert(key, Ranges.new()).add_all(ranges)
 }
 
+pub fn Outbox.has_any(self, key: u32, range: Range) -> Bool {
+  @queues.get(key) is some(queue) and queue.overlaps(range)
+}
+
 pub fn Outbox.remove(edit self, key: u32, range: Range) {
   if edit @queues.get(key) is some(queue) { queue.remove(range) }
 }

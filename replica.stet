@@ -18,6 +18,11 @@ import ./store { Item, Label, Span, Store, all_keys, hash_of, news_in, within }
 // requests and pieces count too.
 const max_item_streak = 7
 
+// How many turns a node lets pass after it has left something to a neighbor, before it makes its
+// closing search. That's as long as a busy neighbor takes to search again, so a crowd lets a repair
+// finish before each of its nodes makes sure.
+const closing_pause = 7
+
 // Why an item is waiting to be sent. News is for all of this node's neighbors, which no other node
 // is sure to reach. An answer is for one that has shown a need, and any node's will do. An item
 // that's both counts as news.
@@ -34,6 +39,9 @@ pub type Replica {
   pub readonly outbox: Outbox,
   estimates: Estimates,
   item_streak: Int,
+
+  // The turns to go until the closing search, or none if there's no need for one.
+  closing_wait: u8? = none,
 }
   claim @estimates.odds.size == @store.slot_count()
   claim every key, _ in @owed { @store.get(key) is not none }
@@ -65,8 +73,16 @@ pub fn Replica.new(config: Config, take store: Store) -> Replica {
 
 // Whether there's no difference to follow up.
 pub fn Replica.is_settled(self) -> Bool {
-  not @owes_anything() and @estimates.is_clear() and @inbox.is_idle()
+  not @owes_anything()
+    and @estimates.is_clear()
+    and not @inbox.is_fetching()
+    and @closing_wait is none
 }
+
+// Has the node search all its keys before it settles. Call this when it turns a value away, or
+// leaves something to a neighbor, which may be out of range of the node that differed. Routine
+// summaries wouldn't do, since a crowd may skip the ones that would show the difference.
+fn Replica.plan_closing_search(edit self, pause: u8 = closing_pause) { @closing_wait = pause }
 
 fn Replica.owes_anything(self) -> Bool { not @owed.is_empty() or not @outbox.is_empty() }
 
@@ -75,8 +91,11 @@ pub fn Replica.adopt(edit self, item: Item) -> Bool {
   proved require not is_too_large(item.value.size, @config)
   claim @has_kept_pieces(old self)
 
+  was_suspect = @estimates.odds[@store.slot_of(item.key)] is not none
   if not @store.merge(item) { return false }
 
+  // The slot also had the unused keys below this one, and a neighbor may hold some of those.
+  if was_suspect { @plan_closing_search() }
   slot = @store.slot_of(item.key)
   if @store.slot_count() > @estimates.odds.size { @estimates.add_slot(slot) }
   @estimates.clear(slot, slot + 1)
@@ -242,6 +261,7 @@ fn Replica.clear_suspicion(edit self, span: Span) {
   }
 
   (start, end) = @store.slots_within(span)
+  if @estimates.suspects_any(start, end) { @plan_closing_search() }
   @estimates.clear(start, end)
 }
 
@@ -284,7 +304,7 @@ fn Replica.hear_items(edit self, items: [Item], edit adopted: List<Item>) -> Boo
 
   // Someone else has just given the answer that this node would have.
   answered = items.filter(item => @store.get(item.key) == item and @owed.get(item.key) == :answer)
-  @stop_owing(answered.map(item => item.key))
+  @leave_answers(answered.map(item => item.key))
 
   var differs = false
   for at, item in items {
@@ -325,9 +345,9 @@ fn Replica.hear_notice(edit self, label: Label) -> Bool {
   standing = @store.standing(label)
   match standing {
     :stale => @owe_answer(label.key)
-    :held => if @owed.get(label.key) == :answer { @stop_owing([label.key]) }
+    :held => if @owed.get(label.key) == :answer { @leave_answers([label.key]) }
     :wanted if @inbox.is_loser(label) => @owe_answer(label.key)
-    :wanted => _ = @inbox.hear_holder(label)
+    :wanted => if @inbox.hear_holder(label) is none { @plan_closing_search(pause: 0) }
   }
 
   standing != :held
@@ -345,7 +365,7 @@ fn Replica.hear_request(edit self, request: Request) -> Bool {
   match standing {
     :held if @is_large(key) => @outbox.add(key, request.ranges)
     :held | :stale => @owe_answer(key)
-    :wanted => @inbox.hear_request(request)
+    :wanted => if @inbox.hear_request(request) { @plan_closing_search() }
   }
 
   standing != :wanted
@@ -365,7 +385,10 @@ fn Replica.hear_piece(edit self, piece: Piece, edit adopted: List<Item>) -> Bool
   standing = @store.standing(piece.label)
   match standing {
     :stale => @owe_answer(key)
-    :held => @outbox.remove(key, piece.range())
+    :held => if @outbox.has_any(key, piece.range()) {
+      @outbox.remove(key, piece.range())
+      @plan_closing_search()
+    }
     :wanted if @inbox.is_loser(piece.label) => @owe_answer(key)
     :wanted => if @inbox.hear_piece(piece) is some(item) {
       if @adopt(item) {
@@ -374,6 +397,8 @@ fn Replica.hear_piece(edit self, piece: Piece, edit adopted: List<Item>) -> Bool
         @inbox.note_loser(piece.label)
         @owe_answer(key)
       }
+    } else if not @inbox.has(piece.label) {
+      @plan_closing_search(pause: 0)
     }
   }
 
@@ -411,7 +436,11 @@ pub fn Replica.next_repair(edit self, salt: u16) -> Message? {
   }
 
   @item_streak = 0
-  if @inbox.take_search() { @suspect(all_keys) }
+  if @closing_wait == 0 and not @inbox.is_fetching() {
+    @closing_wait = none
+    @suspect(all_keys)
+  }
+
   (start, end) = try @estimates.next_search(@entry_capacity())
 
   // It's now a neighbor's move. If this message is lost, a broader one follows. But while pieces
@@ -433,7 +462,10 @@ pub fn Replica.next_repair(edit self, salt: u16) -> Message? {
 }
 
 // Call this after each turn, whatever was sent in it.
-pub fn Replica.end_turn(edit self) { @inbox.end_turn() }
+pub fn Replica.end_turn(edit self) {
+  @inbox.end_turn()
+  if @closing_wait is some(turns) and turns > 0 { @closing_wait = turns - 1 }
+}
 
 pub fn Replica.routine_summary(self, salt: u16) -> Routine {
   claim result.salt == salt and result.hash == hash_of(@store.items, salt)
@@ -563,6 +595,11 @@ fn Replica.owe_answer(edit self, key: u32) {
   proved require @store.get(key) is not none
 
   if not @owed.has(key) { @owed[key] = :answer }
+}
+
+fn Replica.leave_answers(edit self, keys: [u32]) {
+  @stop_owing(keys)
+  if not keys.is_empty() { @plan_closing_search() }
 }
 
 // This goes through the whole queue, so call it once for a message and not for each item.
@@ -728,9 +765,10 @@ spec fn is_small(item: Item, config: Config) -> Bool {
   item.value.size + 11 <= config.max_message_size
 }
 
-// Whether pieces are expected, and there's nothing to send, ask for or search for meanwhile.
+// Whether pieces are expected or a closing search isn't due yet, and there's nothing to send, ask
+// for or search for meanwhile.
 pub spec fn Replica.is_only_waiting(self) -> Bool {
-  @inbox.is_fetching()
+  (@inbox.is_fetching() or (@closing_wait is some(turns) and turns > 0))
     and not @inbox.has_request_due()
     and @owed.is_empty()
     and @outbox.is_empty()
@@ -743,7 +781,9 @@ pub spec fn Replica.suspects(self, key: u32) -> Bool {
   @estimates.odds[@store.slot_of(key)] is not none
 }
 
-pub spec fn Replica.will_search(self, key: u32) -> Bool { @suspects(key) }
+pub spec fn Replica.will_search(self, key: u32) -> Bool {
+  @suspects(key) or @closing_wait is not none
+}
 
 // Whether each of these items is within the Config's limit.
 pub spec fn all_fit(items: [Item], config: Config) -> Bool {

@@ -22,6 +22,12 @@ fn quiet_node(items: [Item], config: Config = limits) -> Node {
 // Hears a message at the start of the current interval.
 fn Node.overhear(edit self, message: Message) -> List<Item> { @hear(message, @timer.start, 3) }
 
+// Expects that the node has nothing left but its closing search, and is settled after that.
+fn Node.expect_to_close(edit self) {
+  expect @next_kinds(7) == "rrrrrrr" and not @is_settled()
+  expect @next_search() == (0, 0xffff_ffff) and @is_settled()
+}
+
 fn routine_of(items: [Item]) -> Message {
   quiet_node(items).next_turn() else panic("a lone node always speaks")
 }
@@ -203,7 +209,7 @@ test "a restored item isn't news, so another node's answer will do" {
   var node = quiet_node([item(1, 2, "b")], Config {})
   _ = node.overhear(:items([item(1, 1, "a")]))
   _ = node.overhear(:items([item(1, 2, "b")]))
-  expect node.is_settled() and node.next_turn() is some(:routine(_))
+  node.expect_to_close()
 }
 
 test "only the newest news goes out, and once it has, another node's answer will do" {
@@ -219,7 +225,7 @@ test "only the newest news goes out, and once it has, another node's answer will
   _ = node.overhear(:items([stale]))
   expect not node.is_settled()
   _ = node.overhear(:items([newest]))
-  expect node.is_settled() and node.next_turn() is some(:routine(_))
+  node.expect_to_close()
 }
 
 test "news that comes twice in one message is still passed on" {
@@ -297,7 +303,7 @@ test "a node keeps up while a neighbor sends the whole of a long queue" {
   _ = node.overhear(list_of([]))
   expect not node.is_settled()
   for sent in items.chunks(5957) { _ = node.overhear(:items(copy sent)) }
-  expect node.is_settled()
+  node.expect_to_close()
 }
 
 test "news that's asked for, overheard or changed keeps its place in the queue" {
@@ -436,7 +442,7 @@ test "a node doesn't repeat a search that a neighbor has just made" {
   _ = first.overhear(routine_of([]))
   var second = copy first
   _ = second.overhear(first.next_turn() else panic("it has a suspicion"))
-  expect second.is_settled()
+  second.expect_to_close()
 }
 
 test "nor does it repeat the later steps of that search" {
@@ -446,7 +452,29 @@ test "nor does it repeat the later steps of that search" {
   _ = first.overhear(fresh.next_turn() else panic("it has a suspicion"))
   var second = copy first
   _ = second.overhear(first.next_turn() else panic("it has a suspicion"))
-  expect second.is_settled()
+  second.expect_to_close()
+}
+
+test "a node puts off its closing search for as long as a neighbor is making the search" {
+  var first = quiet_node(many_items(200))
+  _ = first.overhear(routine_of([]))
+  var second = copy first
+  search = first.next_turn() else panic("it has a suspicion")
+  for _ in 0..2 {
+    _ = second.overhear_all([routine_of([]), search])
+    expect second.next_kinds(7) == "rrrrrrr"
+  }
+
+  expect second.next_kinds(2) == "sr"
+}
+
+test "news under one key doesn't end the search for an unknown key just below it" {
+  var node = node_that_wants([item(495, 1, "b")])
+  news = item(each(497, 500), 2, "b")
+  _ = node.overhear(:items([news]))
+  expect node.next_keys() == [news.key]
+  _ = node.next_kinds(6)
+  expect not node.is_settled() and node.next_search() == (0, 0xffff_ffff)
 }
 
 // Returns the list that a node with these items would send for a span.
@@ -562,7 +590,8 @@ test "a node that holds and owes many items keeps up with full messages of every
     })
   }
 
-  expect node.is_settled() == (kind == "items" and version == 1)
+  expect node.replica.owed.is_empty() == (kind == "items" and version == 1)
+  expect not node.is_settled()
 }
 
 test "each message that has hashes in it gets a new salt, from the entropy" {
@@ -690,6 +719,10 @@ type ModelQueue {
   held: Map<u32, Item> = Map(),
   waiting: List<u32> = [],
   unsent_news: Set<u32> = Set(),
+
+  // The turn from which the closing search is due, if there's to be one.
+  closing_turn: Int? = none,
+  turns: Int = 0,
 }
 
 fn ModelQueue.offer(edit self, offered: Item) -> Bool {
@@ -703,8 +736,9 @@ fn ModelQueue.hear(edit self, heard: Item) {
   if @offer(heard) { return }
   if @held[heard.key] != heard {
     @waiting.push_unique(heard.key)
-  } else if not @unsent_news.has(heard.key) {
+  } else if @waiting.has(heard.key) and not @unsent_news.has(heard.key) {
     @waiting.retain(key => key != heard.key)
+    @closing_turn = @turns + 7
   }
 }
 
@@ -737,7 +771,11 @@ test "a node sends all its news itself, once, and what's asked for unless anothe
       }
       :hear_agreement => _ = node.overhear(routine_of(node.items()))
       :turn => if model.waiting.is_empty() or streak == 7 {
-        expect node.next_turn() is not some(:items(_))
+        closes = model.closing_turn is some(due) and model.turns >= due
+        sent = node.next_turn()
+        expect sent is not some(:items(_))
+        expect (sent is some(:versions(_))) == (closes or not model.waiting.is_empty())
+        if closes { model.closing_turn = none }
         streak = 0
       } else {
         // With so few keys, the whole queue fits in one message.
@@ -748,7 +786,8 @@ test "a node sends all its news itself, once, and what's asked for unless anothe
       }
     }
 
-    expect node.is_settled() == model.waiting.is_empty()
+    if step is :turn { model.turns += 1 }
+    expect node.is_settled() == (model.waiting.is_empty() and model.closing_turn is none)
   }
 }
 
@@ -831,11 +870,10 @@ test "a neighbor that's behind is sent a notice, unless another node sends one" 
   expect node.interval() == 1s
   if each(false, true) {
     _ = node.overhear(:notice(label_of(held)))
+    node.expect_to_close()
   } else {
-    expect node.next_turn() == :notice(label_of(held))
+    expect node.next_turn() == :notice(label_of(held)) and node.is_settled()
   }
-
-  expect node.is_settled()
 }
 
 test "a notice of news keeps its place in the queue, and small items share a message around it" {
@@ -879,7 +917,7 @@ test "a node sends just the pieces that were asked for, once, unless another nod
     expect not node.is_settled() and node.next_turn() == pieces[at]
   }
 
-  expect node.is_settled()
+  expect node.next_kinds(4) == "rrrs" and node.is_settled()
 }
 
 test "pieces count toward the search after seven, and small items and news go before them" {
@@ -1065,6 +1103,18 @@ test "a node gives up after six requests, and asks again only when it hears a ho
   _ = node.overhear(holder)
   _ = node.next_kinds(wait)
   expect node.next_turn() == request_for(news, [(79, 1000)])
+}
+
+test "a node that has left its requests to a neighbor searches before it settles" {
+  news = large(7, 2)
+  var node = quiet_node([], roomy), kinds = ""
+  _ = node.overhear(:notice(label_of(news)))
+  for _ in 0..6 {
+    _ = node.overhear(request_for(news, [(0, 1000)]))
+    kinds.add(node.next_kinds(1))
+  }
+
+  expect kinds + node.next_kinds(8) == "r".repeat(12) + "sr"
 }
 
 test "a later version is asked for at once, while an earlier one is coming in or going out" {
