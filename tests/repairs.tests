@@ -134,3 +134,40 @@ test "after a check, the ends of a link are never both settled while they differ
   expect network.run_until_agreed(10m) is not none
   expect_to_go_quiet(edit network)
 }
+
+// A node publishes a value of this size under each of the keys, every so many seconds.
+type Stream { at: Size, keys: List<Int>, size: Size, period: Int }
+
+// Keeps publishing until every node holds the item, and returns whether that was within the limit.
+fn arrives_during(edit network: Network, missed: Item, streams: [Stream], limit: Duration) -> Bool {
+  for second in 0..limit / 1s {
+    for stream in streams.filter(each => second % each.period == 0) {
+      for key in stream.keys {
+        network.publish(stream.at, u32(key), "h".repeat(stream.size))
+      }
+    }
+
+    network.run_for(1s)
+    if all_hold(network, [missed]) { return true }
+  }
+
+  false
+}
+
+test "a missed change arrives within five minutes of a check, while other items keep changing" {
+  set_time_limit(120s)
+  (count, stream) = each(
+    (200, Stream { at: 0, keys: [1, 2], size: 80, period: 1 }),
+    (200, Stream { at: 0, keys: [1, 50, 100], size: 80, period: 2 }),
+    (200, Stream { at: 0, keys: [1], size: 100, period: 1 }),
+    (200, Stream { at: 0, keys: [1, 50, 100], size: 1000, period: 10 }),
+    (2000, Stream { at: 0, keys: [1], size: 8, period: 1 }),
+  )
+
+  missed = item(count - 10, 2, "changed")
+  var network = after_outage(1, many_items(count), [(each(1, 0), missed)], each(0..20))
+  network.check_now(1)
+  expect arrives_during(edit network, missed, [stream], 5m)
+  expect network.run_until_agreed(5m) is not none
+  expect_to_go_quiet(edit network)
+}
