@@ -171,3 +171,31 @@ test "a missed change arrives within five minutes of a check, while other items 
   expect network.run_until_agreed(5m) is not none
   expect_to_go_quiet(edit network)
 }
+
+type Few = u8 where it < 3
+type Keys = List<u8> where 1 <= it.size <= 4
+type Streams = List<(u8, Keys, Few, Few)> where 1 <= it.size <= 3
+
+// The missed key may be a new one, and next to one that keeps changing. Either room may publish.
+test "whatever keeps changing, a missed small value arrives meanwhile, whatever its key" (
+  size: RoomSize,
+  holder: u8,
+  key: u8,
+  drawn: Streams,
+  checker: Bool,
+  seed: u16,
+) {
+  set_time_limit(120s)
+  common = many_items(256).filter(each => each.key % 4 != 0)
+  missed = item(key, if key % 4 == 0 { 1 } else { 2 }, "changed")
+  streams = drawn.map(((at, keys, kind, pace)) => Stream {
+    at: at % (2 * size),
+    keys: keys.map(each => if each == key { Int(each) + 1 } else { each }),
+    size: [80, 8, 1000][kind],
+    period: [1, 2, 10][pace],
+  })
+
+  var network = after_outage(size, common, [(holder % (2 * size), missed)], seed)
+  network.check_now(size - Int(checker))
+  expect arrives_during(edit network, missed, streams, 30m)
+}
