@@ -19,7 +19,8 @@
 13. Each check is followed by a message from that node that covers all of its items. That's within one shortest interval if the node was quiet, and within ten however busy it is. It isn't settled until then. Several calls before the message count as one, and don't put it off.
 14. A check among nodes that agree wakes no other node, and the one that checked goes quiet again.
 15. When nothing is lost, one check at either end of a two-way link is enough: its ends don't both go quiet while they differ, whatever else is spreading.
-16. Nodes that agree go quiet, and then send only routine summaries.
+16. Items that keep changing never keep a missed small value from a neighbor, whatever its key.
+17. Nodes that agree go quiet, and then send only routine summaries.
 
 ## Limits
 - Every node needs the same Config. A node never goes quiet beside one that holds an item too large for it, and may never get the items that are packed with that one.
@@ -41,7 +42,8 @@
 - If the clock goes back, nothing is due until it catches up, or there's a mismatch, news or a check. Those are followed by a poll within the shortest interval.
 - A node passes news on once, so news costs a message from every node. If a newer item with that key arrives first, only the newer one goes out. Restored items aren't news.
 - An item that's queued only because a neighbor needs it leaves the queue when another node is heard to send it. One that's also unsent news waits for this node.
-- News and the items that neighbors need go out in the order they were first queued, as many as fit in a message. After seven messages of items, notices, requests or pieces in a row, one turn goes to looking for other differences.
+- News and the items that neighbors need go out in the order they were first queued, as many as fit in a message. After seven messages of items, notices, requests or pieces in a row, one turn goes to a search.
+- A search usually goes to the narrowest suspicion. But each mismatch is also a *lead*, which stays until the node has itself searched those keys as closely, whatever neighbors or news do. The search after seven messages goes to the oldest lead. So does the first spare turn of a node that isn't settled and has followed none for 31 turns, even if it's only waiting. The keys that have no lead then take their place in the line as one more. Four settled turns in a row end a repair, and its leads are forgotten.
 - A message with one item that's too large is refused whole, and doesn't count as a mismatch. A request is never refused. The limit may be less than what fits in a message.
 - Versions don't wrap around. `publish` fails with `OutOfVersions` at 2^32 - 1.
 - Items can't be deleted. Publish an empty value instead.

@@ -4,6 +4,7 @@
 import ./config { Config }
 import ./estimates { Estimates }
 import ./inbox { Inbox }
+import ./leads { Leads }
 import ./meaning {
   are_listed, asks_for_byte, carries, carries_byte, carries_only, is_ahead, is_behind, is_check,
   is_mismatch, is_news_of, lists_agree, searches, shows_need,
@@ -23,6 +24,13 @@ const max_item_streak = 7
 // finish before each of its nodes makes sure.
 const closing_pause = 7
 
+// After this many turns without following a lead, a node that isn't settled gives a spare turn to
+// one. In a crowd that's only waiting, that's an extra message from each node, so it's kept rare.
+const lead_pause = 31
+
+// After this many settled turns in a row, a repair is taken to be over.
+const max_calm_streak = 4
+
 // Why an item is waiting to be sent. News is for all of this node's neighbors, which no other node
 // is sure to reach. An answer is for one that has shown a need, and any node's will do. An item
 // that's both counts as news.
@@ -38,12 +46,15 @@ pub type Replica {
   pub readonly inbox: Inbox,
   pub readonly outbox: Outbox,
   estimates: Estimates,
+  leads: Leads,
   item_streak: Int,
+  calm_streak: u8 = 0,
+  turns_since_lead: u8 = 0,
 
   // The turns to go until the closing search, or none if there's no need for one.
   closing_wait: u8? = none,
 }
-  claim @estimates.odds.size == @store.slot_count()
+  claim @estimates.odds.size == @store.slot_count() == @leads.slot_count()
   claim every key, _ in @owed { @store.get(key) is not none }
   claim all_fit(@store.items, @config)
   claim every each in @inbox.values {
@@ -60,6 +71,7 @@ pub fn Replica.new(config: Config, take store: Store) -> Replica {
   proved require all_fit(store.items, config)
 
   estimates = Estimates.new(store.slot_count())
+  leads = Leads.new(store.slot_count())
   Replica {
     config,
     store,
@@ -67,6 +79,7 @@ pub fn Replica.new(config: Config, take store: Store) -> Replica {
     inbox: Inbox.new(),
     outbox: Outbox.new(),
     estimates,
+    leads,
     item_streak: 0,
   }
 }
@@ -91,13 +104,17 @@ pub fn Replica.adopt(edit self, item: Item) -> Bool {
   proved require not is_too_large(item.value.size, @config)
   claim @has_kept_pieces(old self)
 
-  was_suspect = @estimates.odds[@store.slot_of(item.key)] is not none
+  old_slot = @store.slot_of(item.key)
   if not @store.merge(item) { return false }
 
   // The slot also had the unused keys below this one, and a neighbor may hold some of those.
-  if was_suspect { @plan_closing_search() }
+  if @estimates.odds[old_slot] is not none { @plan_closing_search() }
   slot = @store.slot_of(item.key)
-  if @store.slot_count() > @estimates.odds.size { @estimates.add_slot(slot) }
+  if @store.slot_count() > @estimates.odds.size {
+    @estimates.add_slot(slot)
+    @leads.split_slot(old_slot)
+  }
+
   @estimates.clear(slot, slot + 1)
   @owed[item.key] = :news
   @inbox.keep_wanted(@store)
@@ -251,6 +268,7 @@ fn Replica.suspect(edit self, span: Span) {
 
   (start, end) = @store.slots_touching(span)
   @estimates.suspect(start, end)
+  @leads.add(start, end)
 }
 
 fn Replica.clear_suspicion(edit self, span: Span) {
@@ -426,22 +444,42 @@ pub fn Replica.next_repair(edit self, salt: u16) -> Message? {
       == if result is some(sent) and carries(sent, item) { none } else { (old @owed).get(item.key) }
   }
 
-  if @owes_anything() or @inbox.has_request_due() {
-    if @item_streak < max_item_streak {
-      @item_streak += 1
-      return @send_next()
-    }
-
-    if @estimates.is_clear() { @suspect(all_keys) }
+  is_busy = @owes_anything() or @inbox.has_request_due()
+  if is_busy and @item_streak < max_item_streak {
+    @item_streak += 1
+    return @send_next()
   }
 
   @item_streak = 0
+  (start, end) = try @choose_search(is_busy)
+  if end - start <= @entry_capacity() {
+    span = @store.span_of(start, end)
+    @leads.drop(start, end, narrowest: 1)
+
+    // allow(slow-guard): the guard only reads one message's entries.
+    :versions(VersionList { salt, span, entries: @entries(span, salt) })
+  } else {
+    @leads.drop(start, end, narrowest: end - start)
+    :summary(@summarize(start, end, salt))
+  }
+}
+
+// Returns the slots to search at this turn, if any. Those are usually the likeliest, but a busy
+// node searches so seldom that it always follows its oldest lead.
+fn Replica.choose_search(edit self, is_busy: Bool) -> (Size, Size)? {
   if @closing_wait == 0 and not @inbox.is_fetching() {
     @closing_wait = none
     @suspect(all_keys)
   }
 
-  (start, end) = try @estimates.next_search(@entry_capacity())
+  likeliest = @estimates.next_search(@entry_capacity())
+  if is_busy or (@turns_since_lead >= lead_pause and not @is_settled()) {
+    @turns_since_lead = 0
+    oldest = @leads.take_oldest()
+    if likeliest != oldest { return oldest }
+  }
+
+  (start, end) = try likeliest
 
   // It's now a neighbor's move. If this message is lost, a broader one follows. But while pieces
   // are on their way, that would keep leading back to their value, and hide other differences.
@@ -451,20 +489,27 @@ pub fn Replica.next_repair(edit self, salt: u16) -> Message? {
     @estimates.fade(start, end, @part_capacity())
   }
 
-  if end - start <= @entry_capacity() {
-    span = @store.span_of(start, end)
-
-    // allow(slow-guard): the guard only reads one message's entries.
-    :versions(VersionList { salt, span, entries: @entries(span, salt) })
-  } else {
-    :summary(@summarize(start, end, salt))
-  }
+  (start, end)
 }
 
 // Call this after each turn, whatever was sent in it.
-pub fn Replica.end_turn(edit self) {
+pub fn Replica.end_turn(edit self, sent_repair: Bool) {
+  if sent_repair or not @is_settled() {
+    @calm_streak = 0
+    if @turns_since_lead < lead_pause { @turns_since_lead += 1 }
+  } else if @calm_streak < max_calm_streak {
+    @calm_streak += 1
+    if @calm_streak == max_calm_streak { @forget_repair() }
+  }
+
   @inbox.end_turn()
   if @closing_wait is some(turns) and turns > 0 { @closing_wait = turns - 1 }
+}
+
+// No neighbor has answered the node's last search, so the next repair starts afresh.
+fn Replica.forget_repair(edit self) {
+  @leads = Leads.new(@store.slot_count())
+  @turns_since_lead = 0
 }
 
 pub fn Replica.routine_summary(self, salt: u16) -> Routine {
@@ -773,6 +818,7 @@ pub spec fn Replica.is_only_waiting(self) -> Bool {
     and @owed.is_empty()
     and @outbox.is_empty()
     and @estimates.is_clear()
+    and @turns_since_lead < lead_pause
 }
 
 pub spec fn Replica.owes_news(self, key: u32) -> Bool { @owed.get(key) is some(:news) }

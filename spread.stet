@@ -503,7 +503,7 @@ pub fn Node.poll(edit self, now: Duration, entropy: u64) -> Message? {
 
 fn Node.speak(edit self, salt: u16) -> Message? {
   repair = if @check_wait == 0 { none } else { @replica.next_repair(salt) }
-  @replica.end_turn()
+  @replica.end_turn(sent_repair: repair is not none)
   if repair is not none {
     if @check_wait is some(turns) { @check_wait = turns - 1 }
     return repair

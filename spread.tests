@@ -566,6 +566,40 @@ test "a new key, on either side of a suspect, doesn't move the suspicion" {
   expect node.next_search() == (6991, 7000)
 }
 
+// Returns a node that has been shown a mismatch at key 7,000, and has left that search to a
+// neighbor.
+fn node_with_lead() -> Node {
+  var node = node_that_wants([item(7000, 2, "b")])
+  _ = node.overhear(list_of([item(7000, 1, "a")], Span { first: 6991, last: 7000 }))
+  node
+}
+
+test "a busy node searches for its oldest lead, unless it has been settled for four turns since" {
+  var node = node_with_lead()
+  calm = each(3, 4)
+  expect node.next_kinds(8 + calm) == "rrrrrrrs" + "r".repeat(calm)
+  for key in 0..8 {
+    _ = node.publish(u32(key), "x".repeat(89), node.timer.start, 0)
+  }
+
+  expect node.next_kinds(7) == "iiiiiii"
+  expect node.next_search() == if calm == 3 { (6991, 7000) } else { (0, 0xffff_ffff) }
+}
+
+test "a node that always has a likelier search, or always waits, follows a lead every 32 turns" {
+  span = Span { first: 1, last: 10 }
+  ahead = list_of([item(10, 2, "b")], span)
+  (heard, kind) = each(([ahead, ahead], "s"), ([ahead, list_of([item(10, 1, "a")], span)], "r"))
+  var node = node_with_lead()
+  for _ in 0..31 {
+    _ = node.overhear_all(heard)
+    expect node.next_kinds(1) == kind
+  }
+
+  _ = node.overhear_all(heard)
+  expect node.next_search() == (6991, 7000)
+}
+
 // Work in proportion to both the message and the items held would take more steps than a test is
 // allowed. New keys are left out, since each of those does move the items after it.
 test "a node that holds and owes many items keeps up with full messages of every kind" {
