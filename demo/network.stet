@@ -4,8 +4,9 @@ import random { Rng }
 import spread { Config, Item, Message, Node }
 
 // Who can hear whom. A grid has the given number of columns. Rooms have the given number of nodes,
-// and the only link between two is from the last node of one to the first of the next.
-pub type Layout = room | line | grid(Int) | rooms(Int)
+// and the only link between two is from the last node of one to the first of the next. The last
+// kind lists the nodes that hear each one, so its links may work one way only.
+pub type Layout = room | line | grid(Int) | rooms(Int) | heard_by(List<List<Int>>)
 
 // What has been broadcast.
 pub data Traffic {
@@ -92,12 +93,14 @@ fn Network.next_to_wake(self) -> Size {
   @nodes.find_min_by(node => node.next_poll()) else panic("the network has no nodes")
 }
 
+// Whether b hears a.
 pub fn Layout.links(self, a: Size, b: Size) -> Bool {
   match self {
     :room => a != b
     :line => (a - b).abs() == 1
     :grid(columns) => (a / columns - b / columns).abs() + (a % columns - b % columns).abs() == 1
     :rooms(size) => a != b and (a / size == b / size or (a - b).abs() == 1)
+    :heard_by(hearers) => hearers[a].has(b)
   }
 }
 

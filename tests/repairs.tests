@@ -1,5 +1,6 @@
 // Repairs that have to run to their end, whatever else is on the air. Nothing is lost in these.
 
+import random
 import spread { Config, Item }
 import ../demo/network { Layout, Network, Traffic }
 
@@ -198,4 +199,24 @@ test "whatever keeps changing, a missed small value arrives meanwhile, whatever 
   var network = after_outage(size, common, [(holder % (2 * size), missed)], seed)
   network.check_now(size - Int(checker))
   expect arrives_during(edit network, missed, streams, 30m)
+}
+
+// No two pieces of the value are alike, so one that's out of place will show.
+fn large(key: Int, version: u32, size: Size) -> Item {
+  var rng = random.new(u64(key))
+  item(key, version, List.filled_by(size, _ => u8.wrap(rng.next())))
+}
+
+// The first three nodes hear each other, and the last three are in a line.
+test "4,096 bytes reach five nodes within 15 minutes, despite three one-way links" {
+  set_time_limit(120s)
+  two_way = Layout.heard_by([[1, 2], [0, 2], [0, 1, 3], [2, 4], [3]])
+  with_one_way = Layout.heard_by([[1, 2], [0, 2, 4], [0, 1, 3], [1, 2, 4], [2, 3]])
+  (layout, limit) = each((with_one_way, 15m), (two_way, 4m))
+  var network = quiet_network(layout, 5, many_items(each(50, 0)), each(0..30))
+  value = large(70, 1, 4096)
+  network.publish(0, value.key, value.value)
+  network.run_for(limit)
+  expect all_hold(network, [value])
+  expect_to_go_quiet(edit network)
 }
