@@ -1,7 +1,7 @@
 // Repairs that have to run to their end, whatever else is on the air. Nothing is lost in these.
 
 import random
-import spread { Config, Item }
+import spread { Config, Item, Label, Message, Node, Piece, Range, Request, Routine }
 import ../demo/network { Layout, Network, Traffic }
 
 const roomy = Config { max_value_size: 4096 }
@@ -218,5 +218,128 @@ test "4,096 bytes reach five nodes within 15 minutes, despite three one-way link
   network.publish(0, value.key, value.value)
   network.run_for(limit)
   expect all_hold(network, [value])
+  expect_to_go_quiet(edit network)
+}
+
+// One node is heard by a whole room, but hears only the first node in it.
+test "a large value crosses the one two-way link of a node that a room of 20 overhears" {
+  set_time_limit(120s)
+  room = List.filled_by(20, at => at)
+  hearers = room.map(at => room.filter(other => other != at) + if at == 0 { [20] } else { [] })
+  var network = quiet_network(:heard_by(hearers + [room]), 21, many_items(200), each(0..6))
+  value = large(77, 2, 4096)
+  network.publish(each(20, 5), value.key, value.value)
+  network.run_for(15m)
+  expect all_hold(network, [value])
+  expect_to_go_quiet(edit network)
+}
+
+// What a node may keep hearing from others that can't hear it, or that its neighbor can't hear. The
+// first number picks one of three values, and the second a piece.
+type Noise =
+  | request(Few, u8)
+  | piece(Few, u8)
+  | all_pieces(Few)
+  | notice(Few)
+  | other_notices
+  | later_notice(Few)
+  | empty_list
+  | own_list
+
+type Noises = List<Noise> where it.size <= 5
+
+const values = List.filled_by(3, key => large(key, 1, 790))
+
+fn label_of(value: Item) -> Label {
+  var node = Node.new(roomy, 0s, 0)
+  _ = node.offer(value, 0s, 0)
+  some(:notice(label)) = node.poll(node.next_poll(), 0) else panic("news goes out at once")
+  label
+}
+
+fn piece_of(value: Item, label: Label, at: Int) -> Message {
+  :piece(Piece { label, start: u16(at * 79), bytes: value.value[at * 79..at * 79 + 79] })
+}
+
+// Returns the list that a node with these items answers a mismatch with.
+fn list_of(items: [Item]) -> Message {
+  var node = Node.restore(roomy, items, 0s, 0)
+  _ = node.hear(:routine(Routine { salt: 0, hash: 1 }), 0s, 0)
+  node.poll(node.next_poll(), 0) else panic("it has a suspicion")
+}
+
+fn Noise.messages(self, held: [Item]) -> List<Message> {
+  labels = values.map(label_of)
+  match self {
+    :request(which, at) => {
+      ranges: List<Range> = [Range { start: 0, end: (u16(at) % 10 + 1) * 79 }]
+      [:request(Request { label: labels[which], ranges })]
+    }
+    :piece(which, at) => [piece_of(values[which], labels[which], at % 10)]
+    :all_pieces(which) => List.filled_by(10, at => piece_of(values[which], labels[which], at))
+    :notice(which) => [:notice(labels[which])]
+    :other_notices =>
+      List.filled_by(4, at => Message.notice(Label { ..labels[0], key: u32(9 + at) }))
+    :later_notice(which) => [:notice(Label { ..labels[which], version: 2 })]
+    :empty_list => [list_of([])]
+    :own_list => [list_of(held)]
+  }
+}
+
+test "large values cross a two-way link, whatever its ends keep overhearing" (
+  at_holder: Noises,
+  at_neighbor: Noises,
+  pace: Few,
+  seed: u16,
+) {
+  set_time_limit(120s)
+  var network = Network.new(roomy, :room, [values, []], seed)
+  noise = [
+    at_holder.flat_map(each => each.messages(values)),
+    at_neighbor.flat_map(each => each.messages([])),
+  ]
+
+  network.check_now(0)
+  while not all_hold(network, values) {
+    for at, heard in noise {
+      for message in heard {
+        _ = network.nodes[at].hear(message, network.now, network.rng.next())
+      }
+    }
+
+    network.run_for([250ms, 1s, 5s][pace])
+    expect network.now < 30m
+  }
+}
+
+type Links = List<(u8, u8)> where it.size <= 24
+type Parents = List<u8> where 2 <= it.size <= 8
+type Publishers = List<u8> where 1 <= it.size <= 6
+
+// Each node after the first has a two-way link to an earlier one.
+test "large values reach every node that has a two-way path, whatever one-way links there are" (
+  parents: Parents,
+  one_way: Links,
+  publishers: Publishers,
+  seed: u16,
+) {
+  set_time_limit(120s)
+  count = parents.size + 1
+  var hearers = List.filled(count, List<Int>())
+  for at, parent in parents {
+    hearers[at + 1].push(parent % (at + 1))
+    hearers[parent % (at + 1)].push(at + 1)
+  }
+
+  for (from, to) in one_way {
+    if from % count != to % count { hearers[from % count].push(to % count) }
+  }
+
+  var network = quiet_network(:heard_by(hearers), count, many_items(50), seed)
+  for key, at in publishers {
+    network.publish(at % count, u32(key * 9), large(key, 2, 1000).value)
+  }
+
+  expect network.run_until_agreed(30m) is not none
   expect_to_go_quiet(edit network)
 }
