@@ -15,7 +15,7 @@
 9. In a quiet network that loses nothing, one change to a small value reaches every node within one shortest interval for each hop. Quiet means that every node is settled, at the longest interval. This takes a longest interval of more than twice the shortest (see Limits).
 10. A node never holds or reports part of a value, or a blend of two, however pieces are lost, repeated or interleaved.
 11. Whatever it overhears, a node keeps at most four unfinished values, each within my limit.
-12. Large values reach every node that small ones would, despite loss, and the network then goes quiet. But small items always go first (see Limits).
+12. A large value reaches every node that has a path of two-way links to a holder, despite loss and whatever else is overheard, and the network then goes quiet. But small items always go first, and a value has to last long enough to travel (see Limits).
 13. Each check is followed by a message from that node that covers all of its items. That's within one shortest interval if the node was quiet, and within ten however busy it is. It isn't settled until then. Several calls before the message count as one, and don't put it off.
 14. A check among nodes that agree wakes no other node, and the one that checked goes quiet again.
 15. When nothing is lost, one check at either end of a two-way link is enough: its ends don't both go quiet while they differ, whatever else is spreading.
@@ -26,6 +26,8 @@
 - Every node needs the same Config. A node never goes quiet beside one that holds an item too large for it, and may never get the items that are packed with that one.
 - A hop can take longer than rule 9 says if the longest interval is at most twice the shortest. A node is then quiet straight after its seventh message of items in a row, and its next turn still goes to a search. If the two are equal, news that comes after a node's turn also waits for the next interval's, up to one and a half intervals.
 - A node that has a small item to send at every turn moves no large value until that stops. It sends no pieces, and asks for none.
+- A large value that keeps changing faster than it travels may never arrive, in any version. If it's news at every turn, that node moves no other large value either.
+- A node that can hear but can't be heard gets small news, and can't count on a large value.
 - Rule 13's times take for granted that no poll is late, and that the clock doesn't go back.
 - A node from before checks were added understands one, but takes a matching one for a search, and drops its own suspicions.
 - Nobody hostile is assumed to choose values. Someone who does can find two with one fingerprint, and nodes that hold those under one key and version never notice. If they're large and of one size, their pieces could be joined.
@@ -41,17 +43,19 @@
 - A late `poll` takes the one turn that was due, and the next interval begins at that call. A summary that's heard after an interval's time is up, while its turn is still untaken, counts for no interval.
 - If the clock goes back, nothing is due until it catches up, or there's a mismatch, news or a check. Those are followed by a poll within the shortest interval.
 - A node passes news on once, so news costs a message from every node. If a newer item with that key arrives first, only the newer one goes out. Restored items aren't news.
-- An item that's queued only because a neighbor needs it leaves the queue when another node is heard to send it. One that's also unsent news waits for this node.
+- An item that's queued only because a neighbor needs it leaves the queue when another node is heard to send it. One that's also unsent news waits for this node. So does one that it has already left to a neighbor during this repair, and is asked for again. Of the items that a list asks for, that goes for only as many as a list can hold.
+- Bytes leave the queue when another node is heard to send them. But if a request asks again for any that were left to a neighbor during this repair, the node leaves none until it has sent seven pieces of that value itself.
 - News and the items that neighbors need go out in the order they were first queued, as many as fit in a message. After seven messages of items, notices, requests or pieces in a row, one turn goes to a search.
-- A search usually goes to the narrowest suspicion. But each mismatch is also a *lead*, which stays until the node has itself searched those keys as closely, whatever neighbors or news do. The search after seven messages goes to the oldest lead. So does the first spare turn of a node that isn't settled and has followed none for 31 turns, even if it's only waiting. The keys that have no lead then take their place in the line as one more. Four settled turns in a row end a repair, and its leads are forgotten.
+- A search usually goes to the narrowest suspicion. But each mismatch is also a *lead*, which stays until the node has itself searched those keys as closely, whatever neighbors or news do. The search after seven messages goes to the oldest lead. So does the first spare turn of a node that isn't settled and has followed none for 31 turns, even if it's only waiting. The keys that have no lead then take their place in the line as one more. Eight settled turns in a row end a repair, and its leads are forgotten, along with what was left to neighbors.
 - A message with one item that's too large is refused whole, and doesn't count as a mismatch. A request is never refused. The limit may be less than what fits in a message.
 - Versions don't wrap around. `publish` fails with `OutOfVersions` at 2^32 - 1.
 - Items can't be deleted. Publish an empty value instead.
-- A node asks for pieces again after two turns without one. A neighbor's request for any piece that it lacks counts as its own. It gives up after six requests with no piece or notice of that value since.
-- A fifth unfinished value takes the place of one that was given up, or else of one whose key has a later version on its way. Of those, the one with the fewest bytes in goes. If there's none, the node turns the new one away, and searches for it once it's done with the others.
+- A node asks for pieces again after two turns without one. A neighbor's request for any piece that it lacks counts as its own. It gives up after six requests with no piece or notice of that value since, and makes the last itself if it has any bytes in. After 24 turns with no new bytes and no request of its own, it's *overdue*: neighbors' requests and pieces that it already has no longer put it off, and that value is asked for first.
+- A fifth unfinished value takes the place of one that was given up, or else of one whose key has a later version on its way. A piece may also take the place of a value with no bytes in. Of those, the one with the fewest bytes in goes, but the fullest never does while another has none. The new value starts overdue. If there's no place, the node turns it away. Either way, the node makes a closing search once it's done with the others.
+- While a node is fetching, the labels of up to 16 values that it turned away wait in a line, with the earliest version of each key. At each turn, the first may take the place of a value that has had seven of the node's own requests with no new bytes, or that was given up, or that has been asked for and has no bytes in. A value from the line isn't dropped for that last reason, or for a later version. Nor is one that took a place while its later version had one.
 - A notice doesn't say which value wins a tie, so a node fetches one that ties with its own. If that one loses, the node answers it as it would a stale item. It remembers the last four losers for each key, and doesn't fetch those again.
 - A piece, a notice or a request for an earlier version is answered as a stale item is.
-- A notice of news keeps its item's place in the queue. Pieces, and notices that are only answers, wait for all small items and news. They go out a value at a time, in the order that each value was first needed, and take turns with the node's own requests.
+- A notice of news keeps its item's place in the queue. Pieces, and notices that are only answers, wait for all small items and news. They go out a value at a time, in the order that each value was first needed, and take turns with the node's own requests. A value goes to the back once it has had four turns for each of its pieces. Each piece carries on from where the value's last one ended, and only then do they start again from the beginning.
 - If the pieces of a value don't add up to its fingerprint, the node drops them and asks again.
 - While a node is sending or fetching pieces, it doesn't follow a search with a broader one, so that the search moves on to other differences.
 - A check goes out as a summary with one part, for all keys. It isn't a routine summary, so it's never skipped, and doesn't count toward skipping one.

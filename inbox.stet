@@ -6,6 +6,9 @@ import ./store { Item, Label, Store }
 
 const max_unfinished = 4
 
+// How many labels of values that were turned away are remembered. A search finds any others.
+const max_line = 16
+
 // How many values that lost a tie are remembered for each key.
 const max_losers = 4
 
@@ -16,6 +19,11 @@ const max_requests = 6
 // do, since a holder spends some of its turns on searches.
 const pause = 2
 
+// After this many turns with no new bytes and no request of its own, a node no longer waits for
+// what it overhears. A neighbor's request may not reach the holder, and pieces may be for another
+// node.
+const max_silence = 24
+
 // The bytes of `value` that are still missing mean nothing.
 pub type Unfinished {
   pub readonly label: Label,
@@ -23,6 +31,16 @@ pub type Unfinished {
   pub readonly missing: Ranges,
   requests_left: u8 = max_requests,
   turns_to_wait: u8 = 0,
+
+  // The turns since new bytes came, or since this node asked for any itself.
+  silence: u8 = 0,
+
+  // This node's own requests since new bytes came. Unlike `requests_left`, no notice resets it.
+  misses: u8 = 0,
+
+  // Whether it stays until it's stalled, though it has no bytes in or has a later version. That's
+  // so if it has waited in the line, or a neighbor still held it after that version was heard of.
+  keeps_place: Bool = false,
 }
   claim @value.size == @label.size
   claim @missing.runs.size > 0 and end_by(@missing.runs, @label.size)
@@ -36,11 +54,20 @@ fn Unfinished.is_due(self) -> Bool { @requests_left > 0 and @turns_to_wait == 0 
 
 fn Unfinished.is_given_up(self) -> Bool { @requests_left == 0 and @turns_to_wait == 0 }
 
+fn Unfinished.is_overdue(self) -> Bool { @silence >= max_silence }
+
+// Whether the value isn't coming, even if a holder is still heard. That one may not hear this node.
+fn Unfinished.is_stalled(self) -> Bool { @is_given_up() or @misses > max_requests }
+
+fn Unfinished.is_only_asked_for(self) -> Bool {
+  @misses > 0 and @bytes_in() == 0 and not @keeps_place
+}
+
 fn Unfinished.bytes_in(self) -> i128 { @label.size - @missing.runs.sum(run => i128(run.size())) }
 
 // Returns the item, if this piece completes it.
 fn Unfinished.add(edit self, piece: Piece) -> Item? {
-  proved require piece.label == @label
+  proved require piece.label == @label and @requests_left > 0
   claim @label == old @label and not @is_given_up()
   claim if result is some(item) { @label.names(item) }
   claim every whole: Item {
@@ -50,9 +77,14 @@ fn Unfinished.add(edit self, piece: Piece) -> Item? {
   }
 
   range = piece.range()
+  if @missing.overlaps(range) {
+    @silence = 0
+    @misses = 0
+  }
+
   @value[range.start..range.end].copy_from(piece.bytes)
   @missing.remove(range)
-  @turns_to_wait = pause
+  if not @is_overdue() { @turns_to_wait = pause }
   if not @missing.is_empty() { return none }
 
   // If a piece was damaged, there's no telling which, so all of them have to come again.
@@ -63,6 +95,9 @@ fn Unfinished.add(edit self, piece: Piece) -> Item? {
 
 pub type Inbox {
   pub readonly values: List<Unfinished>,
+
+  // The values that there was no room for, by key, with the longest wait first.
+  pub readonly line: Map<u32, Label> = Map(),
 
   // Values that were fetched whole, and then lost a tie. Fetching them again could keep their
   // holders from ever sending anything else.
@@ -75,12 +110,14 @@ pub fn Inbox.new() -> Inbox { Inbox { values: [] } }
 // Whether the node is asking for pieces or waiting for them.
 pub fn Inbox.is_fetching(self) -> Bool { @values.any(each => not each.is_given_up()) }
 
-pub fn Inbox.has(self, label: Label) -> Bool { @values.any(each => each.label == label) }
+pub fn Inbox.has_room_for(self, label: Label) -> Bool {
+  @values.size < max_unfinished or @values.any(each => each.label == label)
+}
 
 pub fn Inbox.has_request_due(self) -> Bool { @values.any(each => each.is_due()) }
 
 // Notes that a neighbor holds a value, and returns where that's kept, or none if there's no room.
-pub fn Inbox.hear_holder(edit self, label: Label) -> Size? {
+pub fn Inbox.hear_holder(edit self, label: Label, has_piece: Bool = false) -> Size? {
   claim if result is some(at) { at < @values.size and @values[at].label == label }
   claim every each in @values { each.label == label or (old self).has(each.label) }
   claim @is_fetching() and @stays_true(old self)
@@ -90,20 +127,57 @@ pub fn Inbox.hear_holder(edit self, label: Label) -> Size? {
     return at
   }
 
-  if @values.size == max_unfinished {
-    spare = try @find_spare(label)
-    _ = @values.remove(spare)
+  if @values.size < max_unfinished {
+    @values.push(Unfinished.new(label))
+  } else if @find_spare(label, has_piece) is some(spare) {
+    @swap_in(spare, label, keeps_place: @has_later(label))
+  } else {
+    @join_line(label)
+    return none
   }
 
-  @values.push(Unfinished.new(label))
   @values.size - 1
 }
 
 // Returns the value that should make way for a new one. Those that are still on their way stay, or
 // five values could keep pushing each other out. But one key's versions mustn't fill the inbox.
-fn Inbox.find_spare(self, new: Label) -> Size? {
-  @find_emptiest(each => each.is_given_up())
-    else @find_emptiest(each => is_later(new, each.label) or @has_later(each.label))
+fn Inbox.find_spare(self, new: Label, has_piece: Bool) -> Size? {
+  @find_emptiest(each => each.is_given_up() or (has_piece and each.bytes_in() == 0))
+    else @find_emptiest(
+      each => not each.keeps_place and (is_later(new, each.label) or @has_later(each.label))
+    )
+}
+
+// The new value is overdue, or it could lose its own place before this node had asked for it.
+fn Inbox.swap_in(edit self, spare: Size, label: Label, keeps_place: Bool) {
+  require spare < @values.size
+
+  _ = @values.remove(spare)
+  @values.push(Unfinished { ..Unfinished.new(label), silence: max_silence, keeps_place })
+}
+
+// A key's earliest version stands for it, since a later one may be out of this node's reach.
+fn Inbox.join_line(edit self, label: Label) {
+  may_join = if @line.get(label.key) is some(waiting) {
+    is_later(waiting, label)
+  } else {
+    @line.size < max_line
+  }
+
+  if may_join { @line[label.key] = label }
+}
+
+// Lets the first value in the line take the place of one that isn't coming, or of one that has only
+// been asked for, whose first piece can take a place again. So holders that can't hear this node
+// can't keep the inbox full with their notices.
+pub fn Inbox.move_line(edit self, held: Store) {
+  if not @is_fetching() { @line.clear() }
+
+  @line.retain((_, label) => held.standing(label) == :wanted)
+  label = @line.values().first() else return
+  spare = @find_emptiest(each => each.is_stalled() or each.is_only_asked_for()) else return
+  @line.retain((key, _) => key != label.key)
+  if not @has_room_for(label) and not @is_loser(label) { @swap_in(spare, label, keeps_place: true) }
 }
 
 fn Inbox.has_later(self, label: Label) -> Bool { @values.any(each => is_later(each.label, label)) }
@@ -112,8 +186,13 @@ fn is_later(label: Label, other: Label) -> Bool {
   label.key == other.key and label.version > other.version
 }
 
+// The fullest value never goes while another has no bytes in. Notices could otherwise undo all that
+// a busy holder had sent, each time that it turned to something else.
 fn Inbox.find_emptiest(self, may_go: fn(Unfinished) -> Bool) -> Size? {
   at = try @values.find_min_by(each => (not may_go(each), each.bytes_in()))
+  bytes = @values[at].bytes_in()
+  is_fullest = bytes > 0 and @values.all(each => each.bytes_in() <= bytes)
+  if is_fullest and @values.any(each => each.bytes_in() == 0) { return none }
   if may_go(@values[at]) { at } else { none }
 }
 
@@ -127,7 +206,7 @@ pub fn Inbox.hear_piece(edit self, piece: Piece) -> Item? {
     }
   }
 
-  at = try @hear_holder(piece.label)
+  at = try @hear_holder(piece.label, has_piece: true)
   item = try @values[at].add(piece)
   _ = @values.remove(at)
   item
@@ -142,8 +221,11 @@ pub fn Inbox.hear_request(edit self, request: Request) -> Bool {
 
   at = @values.find_where(each => each.label == request.label) else return false
   edit ours = @values[at]
-  if ours.requests_left > 0
+
+  // Bytes that are in aren't given up without a request of the node's own.
+  if ours.requests_left > (if ours.bytes_in() > 0 { 1 } else { 0 })
       and ours.turns_to_wait < pause
+      and not ours.is_overdue()
       and request.ranges.any(range => ours.missing.overlaps(range)) {
     ours.requests_left -= 1
     ours.turns_to_wait = pause
@@ -153,7 +235,8 @@ pub fn Inbox.hear_request(edit self, request: Request) -> Bool {
   false
 }
 
-// A key's latest version goes first, and then the value that has gone unanswered the fewest times.
+// An overdue value goes first, then a key's latest version, and then the value that has gone
+// unanswered the fewest times.
 pub fn Inbox.next_request(edit self, max_ranges: Size) -> Request {
   proved require @has_request_due() and max_ranges > 0
   claim (old self).has(result.label) and result.ranges.size <= max_ranges
@@ -161,10 +244,17 @@ pub fn Inbox.next_request(edit self, max_ranges: Size) -> Request {
   claim every each in @values { (old self).has(each.label) }
 
   at = @values.find_min_by(
-    each => (not each.is_due(), @has_later(each.label), -Int(each.requests_left))
+    each => (
+      not each.is_due(),
+      not each.is_overdue(),
+      @has_later(each.label),
+      -Int(each.requests_left),
+    )
   ) else panic("a request is due")
   edit asked = @values[at]
   asked.requests_left -= 1
+  asked.silence = 0
+  if asked.misses <= max_requests { asked.misses += 1 }
 
   // The turn that the request goes out in isn't part of the pause.
   asked.turns_to_wait = pause + 1
@@ -180,6 +270,7 @@ pub fn Inbox.end_turn(edit self) {
 
   for edit each in @values {
     if each.turns_to_wait > 0 { each.turns_to_wait -= 1 }
+    if not each.is_overdue() { each.silence += 1 }
   }
 }
 
@@ -197,6 +288,10 @@ pub fn Inbox.keep_wanted(edit self, held: Store) {
   claim every each in @values { (old @values).has(each) and held.wants(each.label) }
 
   @values.retain(each => held.standing(each.label) == :wanted)
+}
+
+pub spec fn Inbox.has(self, label: Label) -> Bool {
+  any each in @values { each.label == label }
 }
 
 // Whether every byte that's in is this item's, if the value has this item's label.

@@ -28,13 +28,15 @@ const closing_pause = 7
 // one. In a crowd that's only waiting, that's an extra message from each node, so it's kept rare.
 const lead_pause = 31
 
-// After this many settled turns in a row, a repair is taken to be over.
-const max_calm_streak = 4
+// After this many settled turns in a row, a repair is taken to be over. A neighbor that's still
+// behind has had time to search again by then, however busy it is.
+const max_calm_streak = 8
 
 // Why an item is waiting to be sent. News is for all of this node's neighbors, which no other node
 // is sure to reach. An answer is for one that has shown a need, and any node's will do. An item
-// that's both counts as news.
-pub type Reason = news | answer
+// that's both counts as news. A repeat is an answer that was left to a neighbor, and has been asked
+// for again, so the node in need may only hear this one.
+pub type Reason = news | answer | repeat
 
 pub type Replica {
   pub readonly config: Config,
@@ -42,6 +44,9 @@ pub type Replica {
 
   // The keys of the items that a neighbor may be waiting for, with the longest wait first.
   pub readonly owed: Map<u32, Reason>,
+
+  // The keys of the answers that were left to a neighbor during this repair.
+  left_answers: Set<u32> = Set(),
 
   pub readonly inbox: Inbox,
   pub readonly outbox: Outbox,
@@ -60,6 +65,7 @@ pub type Replica {
   claim every each in @inbox.values {
     @store.wants(each.label) and not is_too_large(each.label.size, @config)
   }
+  claim every _, label in @inbox.line { not is_too_large(label.size, @config) }
   claim every key, _ in @inbox.losers { @store.get(key) is not none }
   claim @outbox.is_within(@store)
   claim every key, _ in @outbox.queues {
@@ -236,12 +242,17 @@ fn Replica.hear_versions(edit self, list: VersionList) -> Bool {
   ours = @entries(list.span, list.salt)
   theirs = Map.of(list.entries, entry => (entry.key, entry))
   spec held_here = within(@store.items, list.span)
+  var needed = 0
   for at, entry in ours {
     invariant every item in held_here[..at] {
       if is_behind(list, item) { @owed.has(item.key) }
     }
 
-    if is_needed(entry, theirs.get(entry.key)) { @owe_answer(entry.key) }
+    // With no limit on repeats, a crowd would all send everything to the second of two newcomers.
+    if is_needed(entry, theirs.get(entry.key)) {
+      @owe_answer(entry.key, may_repeat: needed < @entry_capacity())
+      needed += 1
+    }
   }
 
   prove every item in @store.items {
@@ -315,7 +326,7 @@ fn Replica.hear_items(edit self, items: [Item], edit adopted: List<Item>) -> Boo
   }
 
   claim every item in old @store.items {
-    if not (old self).owes_news(item.key) and carries_only(:items(items), item) {
+    if not (old self).must_send(item.key) and carries_only(:items(items), item) {
       not @owed.has(item.key)
     }
   }
@@ -365,7 +376,10 @@ fn Replica.hear_notice(edit self, label: Label) -> Bool {
     :stale => @owe_answer(label.key)
     :held => if @owed.get(label.key) == :answer { @leave_answers([label.key]) }
     :wanted if @inbox.is_loser(label) => @owe_answer(label.key)
-    :wanted => if @inbox.hear_holder(label) is none { @plan_closing_search(pause: 0) }
+    :wanted => {
+      @check_room(label)
+      _ = @inbox.hear_holder(label)
+    }
   }
 
   standing != :held
@@ -403,24 +417,27 @@ fn Replica.hear_piece(edit self, piece: Piece, edit adopted: List<Item>) -> Bool
   standing = @store.standing(piece.label)
   match standing {
     :stale => @owe_answer(key)
-    :held => if @outbox.has_any(key, piece.range()) {
-      @outbox.remove(key, piece.range())
-      @plan_closing_search()
-    }
+    :held => if @outbox.leave(key, piece.range()) { @plan_closing_search() }
     :wanted if @inbox.is_loser(piece.label) => @owe_answer(key)
-    :wanted => if @inbox.hear_piece(piece) is some(item) {
-      if @adopt(item) {
-        adopted.push(item)
-      } else {
-        @inbox.note_loser(piece.label)
-        @owe_answer(key)
+    :wanted => {
+      @check_room(piece.label)
+      if @inbox.hear_piece(piece) is some(item) {
+        if @adopt(item) {
+          adopted.push(item)
+        } else {
+          @inbox.note_loser(piece.label)
+          @owe_answer(key)
+        }
       }
-    } else if not @inbox.has(piece.label) {
-      @plan_closing_search(pause: 0)
     }
   }
 
   standing != :held
+}
+
+// If there's no room for a value, it or another is about to be dropped, and has to be found again.
+fn Replica.check_room(edit self, label: Label) {
+  if not @inbox.has_room_for(label) { @plan_closing_search(pause: 0) }
 }
 
 // Returns the next message about a difference, or none if there's nothing to say of any.
@@ -503,6 +520,7 @@ pub fn Replica.end_turn(edit self, sent_repair: Bool) {
   }
 
   @inbox.end_turn()
+  @inbox.move_line(@store)
   if @closing_wait is some(turns) and turns > 0 { @closing_wait = turns - 1 }
 }
 
@@ -510,6 +528,8 @@ pub fn Replica.end_turn(edit self, sent_repair: Bool) {
 fn Replica.forget_repair(edit self) {
   @leads = Leads.new(@store.slot_count())
   @turns_since_lead = 0
+  @left_answers = Set()
+  @outbox.start_afresh()
 }
 
 pub fn Replica.routine_summary(self, salt: u16) -> Routine {
@@ -550,7 +570,8 @@ fn Replica.send_next(edit self) -> Message {
   @send_large()
 }
 
-// Large values are served one at a time, in the order that they were first needed.
+// Large values are served one at a time, in the order that they were first needed, until one has
+// had more than its share of turns.
 fn Replica.send_large(edit self) -> Message {
   proved require @owes_anything()
     and every key, _ in @owed { @is_large(key) and not @owes_news(key) }
@@ -563,12 +584,18 @@ fn Replica.send_large(edit self) -> Message {
     @outbox.reserve(key)
   }
 
-  for key, _ in @outbox.queues {
-    if @outbox.next_range(key) is some(range) { return @send_piece(key, range) }
-    if @owed.has(key) { return @send_notice(key) }
+  key = @next_large() else panic("all that's owed has a place in the outbox")
+  item = @store.get(key) else panic("only a value that's held is queued")
+  @outbox.count_turn(key, u16(item.value.size.ceil_div(@piece_capacity())))
+  if @outbox.next_range(key) is some(range) { @send_piece(key, range) } else { @send_notice(key) }
+}
+
+fn Replica.next_large(self) -> u32? {
+  for key, queue in @outbox.queues {
+    if not queue.bytes.is_empty() or @owed.has(key) { return key }
   }
 
-  panic("all that's owed has a place in the outbox")
+  none
 }
 
 // Sends as much of a range as fits in a message.
@@ -583,13 +610,10 @@ fn Replica.send_piece(edit self, key: u32, range: Range) -> Message {
     and piece.bytes.size <= range.size()
 
   at = @store.find(key) else panic("only a value that's held is queued")
-  end = min(
-    Int(range.end),
-    Int(range.start) + @config.max_message_size - messages.piece_header_size,
-  )
+  end = min(Int(range.end), Int(range.start) + @piece_capacity())
   bytes = @store.items[at].value[range.start..end]
   piece = Piece { label: @store.label(at), start: range.start, bytes }
-  @outbox.remove(key, piece.range())
+  @outbox.note_sent(key, piece.range())
   :piece(piece)
 }
 
@@ -636,14 +660,16 @@ fn Replica.is_large(self, key: u32) -> Bool {
 }
 
 // An item that's already queued keeps its place, and news stays news.
-fn Replica.owe_answer(edit self, key: u32) {
+fn Replica.owe_answer(edit self, key: u32, may_repeat: Bool = true) {
   proved require @store.get(key) is not none
 
   if not @owed.has(key) { @owed[key] = :answer }
+  if may_repeat and @left_answers.has(key) and @owed.get(key) == :answer { @owed[key] = :repeat }
 }
 
 fn Replica.leave_answers(edit self, keys: [u32]) {
   @stop_owing(keys)
+  @left_answers.extend(keys)
   if not keys.is_empty() { @plan_closing_search() }
 }
 
@@ -696,6 +722,10 @@ fn Replica.range_capacity(self) -> u16 {
   u16((@config.max_message_size - messages.request_header_size) / messages.range_size)
 }
 
+fn Replica.piece_capacity(self) -> u16 {
+  u16(@config.max_message_size - messages.piece_header_size)
+}
+
 fn Replica.entries(self, span: Span, salt: u16) -> List<Entry> {
   claim are_listed(within(@store.items, span), result, salt)
 
@@ -731,7 +761,7 @@ pub spec fn Replica.owes_after(self, message: Message, earlier: Replica) -> Bool
   }
 
   answers_go = every item in earlier.store.items {
-    if not earlier.owes_news(item.key) and carries_only(message, item) { not @owed.has(item.key) }
+    if not earlier.must_send(item.key) and carries_only(message, item) { not @owed.has(item.key) }
   }
 
   needs_stay and news_stays and answers_go
@@ -751,14 +781,14 @@ pub spec fn Replica.has_joined(self, message: Message, news: [Item], earlier: Re
 }
 
 // Whether the bytes that are queued are those that were, and those that this message asks for, less
-// any that it carries or replaces.
+// any that it replaces, or carries and may be left to its sender.
 pub spec fn Replica.has_queued(self, message: Message, earlier: Replica) -> Bool {
   every item in @store.items {
     every at: Int {
       @outbox.has(item.key, at)
         == ((earlier.outbox.has(item.key, at)
             or (asks_for_byte(message, item, at) and not is_small(item, @config)))
-          and not carries_byte(message, item, at)
+          and (not carries_byte(message, item, at) or earlier.outbox.insists(item.key))
           and earlier.store.get(item.key) == item)
     }
   }
@@ -822,6 +852,9 @@ pub spec fn Replica.is_only_waiting(self) -> Bool {
 }
 
 pub spec fn Replica.owes_news(self, key: u32) -> Bool { @owed.get(key) is some(:news) }
+
+// Whether an item is queued, and no other node's will do.
+pub spec fn Replica.must_send(self, key: u32) -> Bool { @owed.get(key) is some(:news | :repeat) }
 
 pub spec fn Replica.suspects(self, key: u32) -> Bool {
   @estimates.odds[@store.slot_of(key)] is not none

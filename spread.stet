@@ -337,10 +337,10 @@ pub fn Node.hear(edit self, message: Message, now: Duration, entropy: u64) -> Li
     @owes_news(key) == ((old self).owes_news(key) or @get(key) != (old self).get(key))
   }
 
-  // Any other item is off the queue once another node has sent it, so a crowd only answers once,
-  // and news isn't sent again.
+  // Any other item but a repeat is off the queue once another node has sent it, so a crowd only
+  // answers once, and news isn't sent again.
   claim every item in (old self).items() {
-    if succeeds and not (old self).owes_news(item.key) and carries_only(message, item) {
+    if succeeds and not (old @replica).must_send(item.key) and carries_only(message, item) {
       not @owes(item.key)
     }
   }

@@ -574,16 +574,16 @@ fn node_with_lead() -> Node {
   node
 }
 
-test "a busy node searches for its oldest lead, unless it has been settled for four turns since" {
+test "a busy node searches for its oldest lead, unless it has been settled for eight turns since" {
   var node = node_with_lead()
-  calm = each(3, 4)
+  calm = each(7, 8)
   expect node.next_kinds(8 + calm) == "rrrrrrrs" + "r".repeat(calm)
   for key in 0..8 {
     _ = node.publish(u32(key), "x".repeat(89), node.timer.start, 0)
   }
 
   expect node.next_kinds(7) == "iiiiiii"
-  expect node.next_search() == if calm == 3 { (6991, 7000) } else { (0, 0xffff_ffff) }
+  expect node.next_search() == if calm == 7 { (6991, 7000) } else { (0, 0xffff_ffff) }
 }
 
 test "a node that always has a likelier search, or always waits, follows a lead every 32 turns" {
@@ -730,9 +730,11 @@ test "whatever a node hears, it reports just the news, and goes quiet once it's 
     expect node.items() == model.values().sorted_by(each => each.key)
   }
 
-  // A notice or a piece may add six requests, and the pauses around them.
+  // A notice or a piece may add six requests, and the pauses around them. Those that wait in the
+  // line for room have theirs in each other's pauses.
   fetches = steps.count(step => step is :hear_anything(:notice(_) | :piece(_)))
-  for _ in 0..20 + 4 * model.size + 20 * min(fetches, 4) { _ = node.next_turn() }
+  waiting = (fetches - 4).clamp(0, 16)
+  for _ in 0..20 + 4 * model.size + 20 * min(fetches, 4) + 7 * waiting { _ = node.next_turn() }
   expect node.is_settled() and node.interval() == 8s
 }
 
@@ -757,6 +759,11 @@ type ModelQueue {
   // The turn from which the closing search is due, if there's to be one.
   closing_turn: Int? = none,
   turns: Int = 0,
+
+  // The answers that were left to a neighbor, and those of them that have been asked for again.
+  left: Set<u32> = Set(),
+  repeats: Set<u32> = Set(),
+  settled_turns: Int = 0,
 }
 
 fn ModelQueue.offer(edit self, offered: Item) -> Bool {
@@ -766,11 +773,21 @@ fn ModelQueue.offer(edit self, offered: Item) -> Bool {
   true
 }
 
+fn ModelQueue.ask_for(edit self, key: u32) {
+  @waiting.push_unique(key)
+  if @left.has(key) { _ = @repeats.add(key) }
+}
+
+fn ModelQueue.is_settled(self) -> Bool { @waiting.is_empty() and @closing_turn is none }
+
 fn ModelQueue.hear(edit self, heard: Item) {
   if @offer(heard) { return }
   if @held[heard.key] != heard {
-    @waiting.push_unique(heard.key)
-  } else if @waiting.has(heard.key) and not @unsent_news.has(heard.key) {
+    @ask_for(heard.key)
+  } else if @waiting.has(heard.key)
+      and not @unsent_news.has(heard.key)
+      and not @repeats.has(heard.key) {
+    _ = @left.add(heard.key)
     @waiting.retain(key => key != heard.key)
     @closing_turn = @turns + 7
   }
@@ -781,6 +798,11 @@ test "a node sends all its news itself, once, and what's asked for unless anothe
 ) {
   var node = quiet_node([]), model = ModelQueue {}, streak = 0
   for step in steps + [:turn] {
+    if step is :turn {
+      model.settled_turns = if model.is_settled() { model.settled_turns + 1 } else { 0 }
+      if model.settled_turns == 8 { model.left.clear() }
+    }
+
     match step {
       :publish(key, value) => {
         version = node.publish(key, "{value}", node.timer.start, 0)
@@ -801,7 +823,7 @@ test "a node sends all its news itself, once, and what's asked for unless anothe
       }
       :hear_empty_list => {
         _ = node.overhear(list_of([]))
-        for key in model.held.keys().sorted() { model.waiting.push_unique(key) }
+        for key in model.held.keys().sorted() { model.ask_for(key) }
       }
       :hear_agreement => _ = node.overhear(routine_of(node.items()))
       :turn => if model.waiting.is_empty() or streak == 7 {
@@ -816,12 +838,13 @@ test "a node sends all its news itself, once, and what's asked for unless anothe
         expect node.next_turn() == :items(model.waiting.map(key => model.held[key]))
         model.waiting.clear()
         model.unsent_news.clear()
+        model.repeats.clear()
         streak += 1
       }
     }
 
     if step is :turn { model.turns += 1 }
-    expect node.is_settled() == (model.waiting.is_empty() and model.closing_turn is none)
+    expect node.is_settled() == model.is_settled()
   }
 }
 
@@ -976,6 +999,54 @@ test "large values are served in the order that they were first needed, even aft
   expect node.next_turn() == pieces_of(first)[0]
   expect node.next_turn() == pieces_of(second)[1]
   expect node.next_turn() == :notice(label_of(third))
+}
+
+test "pieces carry on from the last one, so those that are always asked for don't hold up the rest" {
+  held = large(7, 2, 316)
+  var node = quiet_node([held], roomy)
+  _ = node.overhear(request_for(held, [(0, 316)]))
+  for at in [0, 1, 2, 3, 0] {
+    expect node.next_turn() == pieces_of(held)[at]
+    _ = node.overhear(request_for(held, [(0, 79)]))
+  }
+}
+
+test "a value that's always asked for goes to the back once it could have been sent four times" {
+  first = large(9, 1, 100)
+  second = large(8, 1, 100)
+  var node = quiet_node([first, second], roomy), keys = List<u32>()
+  for _ in 0..13 {
+    for held in [first, second] { _ = node.overhear(request_for(held, [(0, 100)])) }
+    if node.next_turn() is some(:piece(piece)) { keys.push(piece.label.key) }
+  }
+
+  expect keys == List.filled(8, u32(9)) + List.filled(4, u32(8))
+}
+
+test "a node that's asked again for pieces that it left to a neighbor sends seven itself" {
+  held = large(7, 2)
+  pieces = pieces_of(held)
+  var node = quiet_node([held], roomy)
+  _ = node.overhear_all([request_for(held, [(0, 1000)])] + pieces)
+  is_forgotten = each(false, true)
+  _ = node.next_kinds(if is_forgotten { 16 } else { 15 })
+
+  _ = node.overhear(request_for(held, [(0, 1000)]))
+  for piece in pieces[..if is_forgotten { 0 } else { 7 }] {
+    _ = node.overhear_all(pieces)
+    expect node.next_turn() == piece
+  }
+
+  _ = node.overhear_all(pieces)
+  node.expect_to_close()
+}
+
+test "a node that's asked again for items that it left to a neighbor sends a list's worth itself" {
+  items = many_items(20)
+  var node = quiet_node(items)
+  for _ in 0..2 { _ = node.overhear_all([list_of([]), :items(items)]) }
+  expect node.next_turn() == :items(items[..8])
+  expect node.next_kinds(8) == "rrrrrrsr"
 }
 
 test "a value that has been replaced is no longer sent, even if it's asked for again" {
@@ -1151,6 +1222,32 @@ test "a node that has left its requests to a neighbor searches before it settles
   expect kinds + node.next_kinds(8) == "r".repeat(12) + "sr"
 }
 
+test "a node asks for itself after 24 turns of pieces that it has, or of a neighbor's requests" {
+  news = large(7, 2)
+  var node = quiet_node([], roomy), kinds = ""
+  heard: List<Message> =
+    each([pieces_of(news)[0]], [:notice(label_of(news)), request_for(news, [(0, 1000)])])
+  _ = node.overhear(pieces_of(news)[0])
+  for _ in 0..26 {
+    _ = node.overhear_all(heard)
+    kinds.add(node.next_kinds(1))
+  }
+
+  expect kinds == "r".repeat(25) + "?"
+}
+
+test "a node doesn't give up the bytes that it has without a last request of its own" {
+  news = large(7, 2)
+  var node = quiet_node([], roomy), kinds = ""
+  _ = node.overhear(pieces_of(news)[0])
+  for _ in 0..12 {
+    _ = node.overhear(request_for(news, [(0, 1000)]))
+    kinds.add(node.next_kinds(1))
+  }
+
+  expect kinds == "rrrrrrr?rrrr" and node.is_settled()
+}
+
 test "a later version is asked for at once, while an earlier one is coming in or going out" {
   earlier = large(7, 2)
   later = large(7, 3)
@@ -1201,6 +1298,18 @@ test "values that were given up make way for new ones, beginning with the emptie
   _ = node.next_kinds(40)
   for key in 4..6 { _ = node.overhear(:notice(label_of(large(u32(key), 1)))) }
   expect node.unfinished() == [(0, 1), (2, 1), (4, 1), (5, 1)]
+}
+
+test "a value that was turned away takes the place of one that has only been asked for" {
+  values = List.filled_by(5, key => large(u32(key), 1))
+  var node = quiet_node([], roomy)
+  _ = node.overhear_all(values.map(each => Message.notice(label_of(each))))
+  for key in [0, 4] {
+    expect node.next_turn() == request_for(values[key], [(0, 1000)])
+  }
+
+  // The first one's pieces still find room.
+  expect node.overhear_all(pieces_of(values[0])) == [values[0]]
 }
 
 test "an earlier version makes way for a later one, and one key's versions don't keep others out" {

@@ -242,6 +242,7 @@ type Noise =
   | all_pieces(Few)
   | notice(Few)
   | other_notices
+  | changing_notices
   | later_notice(Few)
   | empty_list
   | own_list
@@ -249,6 +250,8 @@ type Noise =
 type Noises = List<Noise> where it.size <= 5
 
 const values = List.filled_by(3, key => large(key, 1, 790))
+
+const labels = values.map(label_of)
 
 fn label_of(value: Item) -> Label {
   var node = Node.new(roomy, 0s, 0)
@@ -268,8 +271,7 @@ fn list_of(items: [Item]) -> Message {
   node.poll(node.next_poll(), 0) else panic("it has a suspicion")
 }
 
-fn Noise.messages(self, held: [Item]) -> List<Message> {
-  labels = values.map(label_of)
+fn Noise.messages(self, held: [Item], round: u32) -> List<Message> {
   match self {
     :request(which, at) => {
       ranges: List<Range> = [Range { start: 0, end: (u16(at) % 10 + 1) * 79 }]
@@ -278,11 +280,33 @@ fn Noise.messages(self, held: [Item]) -> List<Message> {
     :piece(which, at) => [piece_of(values[which], labels[which], at % 10)]
     :all_pieces(which) => List.filled_by(10, at => piece_of(values[which], labels[which], at))
     :notice(which) => [:notice(labels[which])]
+    :changing_notices => List.filled_by(4, at => Message.notice(Label {
+      ..labels[0],
+      key: u32(20 + at),
+      version: round,
+    }))
     :other_notices =>
       List.filled_by(4, at => Message.notice(Label { ..labels[0], key: u32(9 + at) }))
     :later_notice(which) => [:notice(Label { ..labels[which], version: 2 })]
     :empty_list => [list_of([])]
     :own_list => [list_of(held)]
+  }
+}
+
+// One of two nodes holds the values. Each hears its noises again after every period.
+fn expect_to_cross(at_holder: [Noise], at_neighbor: [Noise], period: Duration, seed: u64) {
+  var network = Network.new(roomy, :room, [values, []], seed), round: u32 = 0
+  network.check_now(0)
+  while not all_hold(network, values) {
+    round += 1
+    for at, noises in [at_holder, at_neighbor] {
+      for message in noises.flat_map(noise => noise.messages(network.nodes[at].items(), round)) {
+        _ = network.nodes[at].hear(message, network.now, network.rng.next())
+      }
+    }
+
+    network.run_for(period)
+    expect network.now < 30m
   }
 }
 
@@ -293,23 +317,22 @@ test "large values cross a two-way link, whatever its ends keep overhearing" (
   seed: u16,
 ) {
   set_time_limit(120s)
-  var network = Network.new(roomy, :room, [values, []], seed)
-  noise = [
-    at_holder.flat_map(each => each.messages(values)),
-    at_neighbor.flat_map(each => each.messages([])),
+  expect_to_cross(at_holder, at_neighbor, [250ms, 1s, 5s][pace], seed)
+}
+
+// The test above found each of these, and seldom draws the later ones.
+test "they cross while notices of unreachable values keep the neighbor's inbox full" {
+  set_time_limit(120s)
+  cases: List<(List<Noise>, List<Noise>)> = [
+    ([], [:other_notices, :request(0, 0)]),
+    ([], [:other_notices, :later_notice(0)]),
+    ([:request(0, 0)], [:changing_notices, :later_notice(0)]),
+    ([:all_pieces(0)], [:other_notices, :request(0, 7)]),
+    ([:all_pieces(0), :empty_list], [:other_notices, :other_notices, :request(0, 8)]),
   ]
 
-  network.check_now(0)
-  while not all_hold(network, values) {
-    for at, heard in noise {
-      for message in heard {
-        _ = network.nodes[at].hear(message, network.now, network.rng.next())
-      }
-    }
-
-    network.run_for([250ms, 1s, 5s][pace])
-    expect network.now < 30m
-  }
+  (at_holder, at_neighbor) = each(cases)
+  expect_to_cross(at_holder, at_neighbor, 250ms, u64(each(0..10)))
 }
 
 type Links = List<(u8, u8)> where it.size <= 24
