@@ -82,9 +82,9 @@ fn Unfinished.add(edit self, piece: Piece) -> Item? {
     @misses = 0
   }
 
+  if not @is_overdue() { @turns_to_wait = pause }
   @value[range.start..range.end].copy_from(piece.bytes)
   @missing.remove(range)
-  if not @is_overdue() { @turns_to_wait = pause }
   if not @missing.is_empty() { return none }
 
   // If a piece was damaged, there's no telling which, so all of them have to come again.
@@ -118,9 +118,15 @@ pub fn Inbox.has_request_due(self) -> Bool { @values.any(each => each.is_due()) 
 
 // Notes that a neighbor holds a value, and returns where that's kept, or none if there's no room.
 pub fn Inbox.hear_holder(edit self, label: Label, has_piece: Bool = false) -> Size? {
-  claim if result is some(at) { at < @values.size and @values[at].label == label }
+  claim if result is some(at) {
+    at < @values.size and @values[at].label == label and @values[at].requests_left > 0
+  } else {
+    not (old self).has_room_for(label)
+  }
+
   claim every each in @values { each.label == label or (old self).has(each.label) }
-  claim @is_fetching() and @stays_true(old self)
+  claim every _, waiting in @line { waiting == label or (old self).is_in_line(waiting) }
+  claim @stays_true(old self)
 
   if @values.find_where(each => each.label == label) is some(at) {
     @values[at].requests_left = max_requests
@@ -171,6 +177,12 @@ fn Inbox.join_line(edit self, label: Label) {
 // been asked for, whose first piece can take a place again. So holders that can't hear this node
 // can't keep the inbox full with their notices.
 pub fn Inbox.move_line(edit self, held: Store) {
+  claim @stays_true(old self) and if @is_fetching() { (old self).is_fetching() }
+  claim every _, waiting in @line { (old self).is_in_line(waiting) }
+  claim every each in @values {
+    (old self).has(each.label) or ((old self).is_in_line(each.label) and held.wants(each.label))
+  }
+
   if not @is_fetching() { @line.clear() }
 
   @line.retain((_, label) => held.standing(label) == :wanted)
@@ -198,7 +210,13 @@ fn Inbox.find_emptiest(self, may_go: fn(Unfinished) -> Bool) -> Size? {
 
 // Keeps a piece if there's room, and returns the item if that completes it.
 pub fn Inbox.hear_piece(edit self, piece: Piece) -> Item? {
-  claim if result is some(item) { piece.label.names(item) } else { @is_fetching() }
+  claim if result is some(item) {
+    piece.label.names(item)
+  } else {
+    @is_fetching() or not (old self).has_room_for(piece.label)
+  }
+
+  claim every _, waiting in @line { waiting == piece.label or (old self).is_in_line(waiting) }
   claim every each in @values { each.label == piece.label or (old self).has(each.label) }
   claim every whole: Item {
     if (old self).is_true_to(whole) and piece.is_true_to(whole) {
@@ -292,6 +310,10 @@ pub fn Inbox.keep_wanted(edit self, held: Store) {
 
 pub spec fn Inbox.has(self, label: Label) -> Bool {
   any each in @values { each.label == label }
+}
+
+pub spec fn Inbox.is_in_line(self, label: Label) -> Bool {
+  any _, waiting in @line { waiting == label }
 }
 
 // Whether every byte that's in is this item's, if the value has this item's label.

@@ -57,16 +57,36 @@ pub fn Outbox.note_sent(edit self, key: u32, range: Range) {
 
 // Notes that a neighbor has sent a piece, and returns whether any bytes were left to it.
 pub fn Outbox.leave(edit self, key: u32, range: Range) -> Bool {
-  edit queue = @queues.get(key) else return false
-  if queue.own_pieces > 0 or not queue.bytes.overlaps(range) { return false }
+  claim if result { not (old self).is_empty() } else { @has_same_bytes(old self) }
+  claim every other: u32 { @queues.has(other) == (old @queues).has(other) }
+  claim every held: Store {
+    if (old self).is_within(held) { @is_within(held) }
+  }
 
+  claim if (old self).is_empty() { @is_empty() }
+  claim every other: u32 {
+    every at: Int {
+      @has(other, at)
+        == ((old self).has(other, at)
+          and not (other == key and range.has(at) and not (old self).insists(key)))
+    }
+  }
+
+  edit queue = @queues.get(key) else return false
+  if queue.own_pieces > 0 { return false }
+
+  before = copy queue.bytes.runs
   queue.bytes.remove(range)
+  if queue.bytes.runs == before { return false }
+
   queue.left.add_all([range])
   true
 }
 
 // Counts a turn that a value of this many pieces has had.
 pub fn Outbox.count_turn(edit self, key: u32, piece_count: u16) {
+  claim every other: u32 { @queues.get(other)?.bytes == (old @queues).get(other)?.bytes }
+
   edit queue = @queues.get(key) else return
   if Int(queue.turns) + 1 < Int(piece_count) * max_rounds {
     queue.turns += 1
@@ -85,11 +105,20 @@ pub fn Outbox.forget(edit self, key: u32) {
 
 // Keeps each value's place and bytes, and nothing of how they've been served.
 pub fn Outbox.start_afresh(edit self) {
+  claim every key: u32 { @queues.get(key)?.bytes == (old @queues).get(key)?.bytes }
+
   for _, edit queue in @queues { queue = Queue { bytes: queue.bytes } }
 }
 
 // Returns the first bytes that are queued after the last piece, or else the first of all.
 pub fn Outbox.next_range(self, key: u32) -> Range? {
+  claim if result is some(range) {
+    @queues.get(key) is some(queue)
+      and any run in queue.bytes.runs { run.start <= range.start and range.end == run.end }
+  } else {
+    @queues.get(key) is not some(queue) or queue.bytes.is_empty()
+  }
+
   queue = try @queues.get(key)
   run = queue.bytes.runs.first_where(each => each.end > queue.position)
     else return queue.bytes.runs.first()
@@ -106,6 +135,12 @@ pub spec fn Outbox.is_within(self, held: Store) -> Bool {
 // Whether this byte of a value is waiting to be sent.
 pub spec fn Outbox.has(self, key: u32, at: Int) -> Bool {
   @queues.get(key) is some(queue) and covers(queue.bytes.runs, at)
+}
+
+spec fn Outbox.has_same_bytes(self, earlier: Outbox) -> Bool {
+  every key: u32 {
+    every at: Int { @has(key, at) == earlier.has(key, at) }
+  }
 }
 
 // Whether the node is sending this value's pieces itself, whoever else does.

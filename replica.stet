@@ -6,8 +6,8 @@ import ./estimates { Estimates }
 import ./inbox { Inbox }
 import ./leads { Leads }
 import ./meaning {
-  are_listed, asks_for_byte, carries, carries_byte, carries_only, is_ahead, is_behind, is_check,
-  is_mismatch, is_news_of, lists_agree, searches, shows_need,
+  are_listed, asks_for_byte, carries, carries_byte, carries_only, casts_doubt, is_ahead, is_behind,
+  is_check, is_mismatch, is_news_of, lists_agree, searches, shows_need,
 }
 import ./messages { Entry, Message, Part, Piece, Request, Routine, Summary, VersionList }
 import ./outbox { Outbox }
@@ -108,13 +108,12 @@ fn Replica.owes_anything(self) -> Bool { not @owed.is_empty() or not @outbox.is_
 // Keeps an item if it's news, and says whether it was. News is passed on.
 pub fn Replica.adopt(edit self, item: Item) -> Bool {
   proved require not is_too_large(item.value.size, @config)
-  claim @has_kept_pieces(old self)
+  claim @has_kept_pieces(old self) and @has_kept_searches(old self)
 
   old_slot = @store.slot_of(item.key)
+  was_suspect = @estimates.suspects_any(old_slot, old_slot + 1)
   if not @store.merge(item) { return false }
 
-  // The slot also had the unused keys below this one, and a neighbor may hold some of those.
-  if @estimates.odds[old_slot] is not none { @plan_closing_search() }
   slot = @store.slot_of(item.key)
   if @store.slot_count() > @estimates.odds.size {
     @estimates.add_slot(slot)
@@ -125,6 +124,9 @@ pub fn Replica.adopt(edit self, item: Item) -> Bool {
   @owed[item.key] = :news
   @inbox.keep_wanted(@store)
   @outbox.forget(item.key)
+
+  // The slot also had the unused keys below this one, and a neighbor may hold some of those.
+  if was_suspect { @plan_closing_search() }
   true
 }
 
@@ -150,7 +152,12 @@ pub fn Replica.hear(edit self, message: Message, edit adopted: List<Item>) -> Bo
     }
   }
 
-  claim @owes_after(message, old self)
+  claim @owes_after(message, old self) and @has_kept_searches(old self)
+  claim every key: u32 {
+    if casts_doubt(old @store.items, message, key) or @has_dropped(key, old self) {
+      @will_search(key)
+    }
+  }
 
   match message {
     :routine(routine) => {
@@ -176,6 +183,11 @@ fn Replica.hear_summary(edit self, summary: Summary) -> Bool {
     if (old self).suspects(key) { @suspects(key) or searches(:summary(summary), key) }
   }
 
+  claim @has_kept_searches(old self)
+  claim every key: u32 {
+    if casts_doubt(@store.items, :summary(summary), key) { @will_search(key) }
+  }
+
   var differs = false
   spec var suspected: u32 = 0
   for at, part in summary.parts {
@@ -193,6 +205,16 @@ fn Replica.hear_summary(edit self, summary: Summary) -> Bool {
       if (old self).suspects(key) { @suspects(key) or searches(:summary(summary), key) }
     }
 
+    invariant @has_kept_searches(old self)
+    invariant every key: u32 {
+      every done in summary.parts[..at] {
+        if done.span.has(key)
+            and hash_of(within(@store.items, done.span), summary.salt) != done.hash {
+          @will_search(key)
+        }
+      }
+    }
+
     if @hear_hash(part.span, summary.salt, part.hash) {
       differs = true
       spec suspected = part.span.first
@@ -204,6 +226,11 @@ fn Replica.hear_summary(edit self, summary: Summary) -> Bool {
 
 fn Replica.hear_hash(edit self, span: Span, salt: u16, hash: u32) -> Bool {
   claim if result { @suspects(span.first) }
+  claim @has_kept_searches(old self)
+  claim every key: u32 {
+    if result and span.has(key) { @suspects(key) }
+  }
+
   claim every key: u32 {
     if (old self).suspects(key) and not span.has(key) { @suspects(key) }
   }
@@ -233,7 +260,7 @@ fn Replica.hear_versions(edit self, list: VersionList) -> Bool {
 
   claim if result { not @is_settled() } by { lists_agree(@store, list) }
   claim identical(@inbox, old @inbox) and identical(@outbox, old @outbox)
-  claim @still_owes(old self)
+  claim @still_owes(old self) and @has_kept_searches(old self)
   claim every key: u32 { @owes_news(key) == (old self).owes_news(key) }
   claim every item in @store.items {
     if is_behind(list, item) { @owed.has(item.key) }
@@ -244,6 +271,7 @@ fn Replica.hear_versions(edit self, list: VersionList) -> Bool {
   spec held_here = within(@store.items, list.span)
   var needed = 0
   for at, entry in ours {
+    invariant needed <= at
     invariant every item in held_here[..at] {
       if is_behind(list, item) { @owed.has(item.key) }
     }
@@ -283,6 +311,7 @@ fn Replica.suspect(edit self, span: Span) {
 }
 
 fn Replica.clear_suspicion(edit self, span: Span) {
+  claim @has_kept_searches(old self)
   claim identical(@owed, old @owed) and identical(@store, old @store)
   claim if (old self).is_settled() { @is_settled() }
   claim every key: u32 {
@@ -311,7 +340,11 @@ fn Replica.hear_items(edit self, items: [Item], edit adopted: List<Item>) -> Boo
     every key: u32 { @suspects(key) == (old self).suspects(key) }
   }
 
-  claim @has_kept_pieces(old self)
+  claim @has_kept_pieces(old self) and @has_kept_searches(old self)
+  claim every key: u32 {
+    if (old @owed).has(key) and not @owed.has(key) { @closing_wait is not none }
+  }
+
   claim @store.only_gained(adopted, old @store)
   claim @store.has_caught_up_with(items) and @store.only_gained(items, old @store)
   claim if not result and (old self).is_settled() { @is_settled() }
@@ -350,7 +383,11 @@ fn Replica.hear_items(edit self, items: [Item], edit adopted: List<Item>) -> Boo
     invariant @store.has_caught_up_with(items[..at]) and @store.only_gained(items[..at], old @store)
     invariant @store.is_as_new_as(old @store) and @store.only_gained(adopted, old @store)
     invariant adopted == old adopted + news_in(items[..at], old @store.items)
-    invariant @has_kept_pieces(old self)
+    invariant @has_kept_pieces(old self) and @has_kept_searches(old self)
+    invariant every key: u32 {
+      if (old @owed).has(key) and not @owed.has(key) { @closing_wait is not none }
+    }
+
     invariant differs or (adopted == old adopted and identical(@estimates, old @estimates))
     invariant adopted.size > (old adopted).size or identical(@store, old @store)
     invariant differs == any seen in items[..at] { (old @store).get(seen.key) != seen }
@@ -368,7 +405,11 @@ fn Replica.hear_notice(edit self, label: Label) -> Bool {
   proved require not is_too_large(label.size, @config)
   claim result == is_mismatch(old @store.items, :notice(label))
   claim if result { not @is_settled() } else if (old self).is_settled() { @is_settled() }
-  claim @owes_after(:notice(label), old self)
+  claim @owes_after(:notice(label), old self) and @has_kept_searches(old self)
+  claim every key: u32 {
+    if @has_dropped(key, old self) { @will_search(key) }
+  }
+
   claim every key: u32 { @suspects(key) == (old self).suspects(key) }
 
   standing = @store.standing(label)
@@ -388,7 +429,8 @@ fn Replica.hear_notice(edit self, label: Label) -> Bool {
 fn Replica.hear_request(edit self, request: Request) -> Bool {
   claim result == is_mismatch(old @store.items, :request(request))
   claim if result { not @is_settled() } else if (old self).is_settled() { @is_settled() }
-  claim @owes_after(:request(request), old self)
+  claim @owes_after(:request(request), old self) and @has_kept_searches(old self)
+  claim @still_owes(old self)
   claim every key: u32 { @suspects(key) == (old self).suspects(key) }
   claim @has_queued(:request(request), old self)
 
@@ -407,7 +449,11 @@ fn Replica.hear_piece(edit self, piece: Piece, edit adopted: List<Item>) -> Bool
   proved require not is_too_large(piece.label.size, @config) and adopted.is_empty()
   claim result == is_mismatch(old @store.items, :piece(piece))
   claim if result { not @is_settled() } else if (old self).is_settled() { @is_settled() }
-  claim @owes_after(:piece(piece), old self)
+  claim @owes_after(:piece(piece), old self) and @has_kept_searches(old self)
+  claim every key: u32 {
+    if @has_dropped(key, old self) { @will_search(key) }
+  }
+
   claim @has_joined(:piece(piece), adopted, old self) and @has_queued(:piece(piece), old self)
   claim if adopted.is_empty() {
     identical(@store, old @store) and every key: u32 { @suspects(key) == (old self).suspects(key) }
@@ -461,6 +507,12 @@ pub fn Replica.next_repair(edit self, salt: u16) -> Message? {
       == if result is some(sent) and carries(sent, item) { none } else { (old @owed).get(item.key) }
   }
 
+  claim every key: u32 {
+    if (old self).will_search(key) {
+      @will_search(key) or (result is some(sent) and searches(sent, key))
+    }
+  }
+
   is_busy = @owes_anything() or @inbox.has_request_due()
   if is_busy and @item_streak < max_item_streak {
     @item_streak += 1
@@ -484,6 +536,13 @@ pub fn Replica.next_repair(edit self, salt: u16) -> Message? {
 // Returns the slots to search at this turn, if any. Those are usually the likeliest, but a busy
 // node searches so seldom that it always follows its oldest lead.
 fn Replica.choose_search(edit self, is_busy: Bool) -> (Size, Size)? {
+  claim if result is some((start, end)) { start < end <= @store.slot_count() }
+  claim every key: u32 {
+    if (old self).will_search(key) {
+      @will_search(key) or (result is some((start, end)) and start <= @store.slot_of(key) < end)
+    }
+  }
+
   if @closing_wait == 0 and not @inbox.is_fetching() {
     @closing_wait = none
     @suspect(all_keys)
@@ -591,6 +650,12 @@ fn Replica.send_large(edit self) -> Message {
 }
 
 fn Replica.next_large(self) -> u32? {
+  claim if result is some(key) {
+    @outbox.queues.get(key) is some(queue) and (not queue.bytes.is_empty() or @owed.has(key))
+  } else {
+    @outbox.is_empty() and every key, _ in @owed { not @outbox.queues.has(key) }
+  }
+
   for key, queue in @outbox.queues {
     if not queue.bytes.is_empty() or @owed.has(key) { return key }
   }
@@ -688,6 +753,13 @@ fn Replica.stop_owing(edit self, sent: [u32]) {
 fn Replica.summarize(self, start: Size, end: Size, salt: u16) -> Summary {
   require start < end <= @store.slot_count()
   claim result.parts.size <= @part_capacity() and result.salt == salt
+  claim result.parts.size == min(@part_capacity(), end - start)
+  claim every key: u32 {
+    if start <= @store.slot_of(key) < end {
+      any part in result.parts { part.span.has(key) }
+    }
+  }
+
   claim every part in result.parts { part.hash == hash_of(within(@store.items, part.span), salt) }
 
   count = min(@part_capacity(), end - start)
@@ -699,6 +771,13 @@ fn Replica.summarize(self, start: Size, end: Size, salt: u16) -> Summary {
     }
 
     invariant every i in 1..done { Int(parts[i].span.first) == Int(parts[i - 1].span.last) + 1 }
+
+    invariant done < count or at == end
+    invariant every key: u32 {
+      if start <= @store.slot_of(key) < at {
+        any part in parts { part.span.has(key) }
+      }
+    }
 
     next = at + (end - at) / (count - done)
     span = @store.span_of(at, next)
@@ -745,6 +824,20 @@ pub spec fn Replica.still_owes(self, earlier: Replica) -> Bool {
   every key: u32 {
     (if earlier.owed.has(key) { @owed.has(key) }) and if earlier.owes_news(key) { @owes_news(key) }
   }
+}
+
+// Whether each key that was to be searched earlier still is.
+spec fn Replica.has_kept_searches(self, earlier: Replica) -> Bool {
+  (if earlier.closing_wait is not none { @closing_wait is not none }) and every key: u32 {
+    if earlier.suspects(key) { @will_search(key) }
+  }
+}
+
+// Whether an item, or some of its bytes, has left the queue without being replaced.
+pub spec fn Replica.has_dropped(self, key: u32, earlier: Replica) -> Bool {
+  @store.get(key) == earlier.store.get(key)
+    and ((earlier.owed.has(key) and not @owed.has(key))
+      or any at: Int { earlier.outbox.has(key, at) and not @outbox.has(key, at) })
 }
 
 // Whether the queue is as this message should leave it. What's needed stays unless the message
@@ -860,6 +953,7 @@ pub spec fn Replica.suspects(self, key: u32) -> Bool {
   @estimates.odds[@store.slot_of(key)] is not none
 }
 
+// Whether the node can't settle until it has itself searched this key.
 pub spec fn Replica.will_search(self, key: u32) -> Bool {
   @suspects(key) or @closing_wait is not none
 }

@@ -312,7 +312,7 @@ pub fn Node.hear(edit self, message: Message, now: Duration, entropy: u64) -> Li
   // The node has to search all the keys that a summary shows may differ, and those for which it
   // leaves an answer or a piece to a neighbor. That one may be out of range of the node in need.
   claim every key: u32 {
-    if casts_doubt((old self).items(), message, key) or @has_dropped(key, old self) {
+    if casts_doubt((old self).items(), message, key) or @replica.has_dropped(key, old @replica) {
       @will_search(key)
     }
   }
@@ -546,13 +546,6 @@ internal spec fn Node.config(self) -> Config { @timer.config }
 spec fn Node.is_only_checking(self) -> Bool { @check_wait is not none and @replica.is_settled() }
 
 internal spec fn Node.will_search(self, key: u32) -> Bool { @replica.will_search(key) }
-
-// Whether an item, or some of its bytes, has left the queue without being replaced.
-spec fn Node.has_dropped(self, key: u32, earlier: Node) -> Bool {
-  @get(key) == earlier.get(key)
-    and ((earlier.owes(key) and not @owes(key))
-      or any at: Int { earlier.owes_byte(key, at) and not @owes_byte(key, at) })
-}
 
 spec fn Node.owes(self, key: u32) -> Bool { @replica.owed.has(key) }
 

@@ -157,6 +157,13 @@ pub fn Store.merge(edit self, item: Item) -> Bool {
   claim every other: u32 { other == item.key or @get(other) == (old self).get(other) }
   claim @is_as_new_as(old self)
 
+  // A new key moves up those after it.
+  spec is_new = result and (old self).get(item.key) is none
+  claim @items.size == (old @items).size + Int(is_new)
+  claim every key: u32 {
+    @position(key) == (old self).position(key) + Int(is_new and item.key < key)
+  }
+
   if @find(item.key) is some(at) {
     if not item.supersedes(@items[at]) { return false }
     @items[at] = item
