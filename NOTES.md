@@ -1,6 +1,7 @@
 # Notes
 
 ## Open questions
+- May small items that can never be delivered hold a large value back? Say a node lacks many small items, and a holder hears it, but it only hears the holder's neighbor. It keeps asking for them, so the holder has a small item to send at every turn, and the neighbor doesn't get its large value. Rule 12 wants that value to arrive whatever is overheard, and also has small items always go first. Today small items win.
 - If a quiet node is told to check, and takes in news before its turn, which should go first? Today the check does, as rule 13 asks, and the news waits one more interval. That reads rule 9 as not covering a node that has just checked, since it's no longer quiet.
 
 ## Rules that must always hold

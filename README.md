@@ -67,12 +67,12 @@ An item has a 32-bit key, a 32-bit version and a value in bytes. Nodes don't hav
 - **Set `redundancy` with your thinnest link in mind.** A node that always hears enough agreeing neighbors never sends a routine summary, so two such nodes may not notice that they differ. That doesn't hold up news, which every node passes on. It matters when the news was lost on the only link between two groups, or they were restored with different items. Skipping can then hide the difference for hours, or for good. So where one link joins two groups, make `redundancy` more than the number of other neighbors that one end of the link has, or call `check_now` when the link comes back. NOTES.md has the details.
 - **Messages have no checksum or signature.** Use a link that drops damaged packets, and authenticates them if strangers can transmit. Anyone whom a node hears can add or replace items.
 - **Save what you publish, too.** A publisher that forgets its items starts again at version 1, and loses to the network's copy. It can wait to catch up, or `offer` items with a time as their version.
-- **Most calls take time in proportion to the items held.** Hearing a routine summary took 2 µs with 1,000 items and 0.3 ms with 100,000, on a server's core. A message can take such time again for each key that's new to the node. With 100,000 items, one that was full of new keys took 2 ms at the default size, and 1.1 s at the largest.
+- **Most calls take time in proportion to the items held.** Hearing a routine summary took 2 µs with 1,000 items and 0.3 ms with 100,000, on a server's core. A message can take such time again for each key that's new to the node. With 100,000 items, one that was full of new keys took 6 ms at the default size, and 2 s at the largest.
 
 ## Checking now
 Call `node.check_now(now, entropy())` when you know something that the node doesn't: a link is back, or it has been carried into range of others. Left alone, it could take hours to notice a difference. Then ask `next_poll()` again, as after any edit.
 
-The node sends one summary of all its items, which is never skipped. Any neighbor that differs can tell from it, whichever side is behind, and the usual repair follows. So a call at either end of the link will do. One further away won't, since neighbors that agree don't pass a check on. Nobody acknowledges a check, so on a lossy link, call again after a few seconds.
+The node sends one summary of all its items, which is never skipped. Any neighbor that differs can tell from it, whichever side is behind, and the usual repair follows. If nothing is lost, that runs to its end, whatever else is spreading. So one call at either end of the link will do. One further away won't, since neighbors that agree don't pass a check on. Nobody acknowledges a check, so on a lossy link, call again after a few seconds.
 
 The summary goes out within one shortest interval if the node was settled, and within ten however busy it is. Calls until then count as one. The call can't fail, and whatever the node was sending or fetching carries on.
 
@@ -84,6 +84,10 @@ The summary goes out within one shortest interval if the node was settled, and w
 | One end of the link between two rooms of eight, one of which missed a small change | All hold it in 7 s |
 | The same, while the other room missed a value of 1,000 bytes | All hold both in 40 s |
 | An empty node that's carried into a room of ten | It holds everything in 7 s |
+
+**While other items keep changing,** a busy node searches once in eight turns, and takes the mismatches that it has heard in order. So a missed small value still arrives, but more slowly, and the more keys change the longer it takes. Between two nodes with 200 items, it took up to about two minutes while one to three keys changed as fast as they could be sent, and nine minutes while 20 did.
+
+**In a crowd,** a node leaves a search or an answer to a neighbor that gets there first. That one may be out of range of the node that differed, so each node makes one search of its own before it settles, and another every 32 turns while the repair lasts. So a repair or a large value costs a room at least one message from each node. If something that a node left to a neighbor is asked for again within a few minutes, it sends some of that itself.
 
 ## Large values
 Set `max_value_size`, and publish as usual. This uses `entropy` and `receive` from above.
@@ -103,25 +107,29 @@ fn main() {
 ```
 That prints all 1,000 bytes, once. The gateway sends a 19-byte notice in place of the item, the sensor asks for the bytes that it lacks, and they come in 13 pieces. Until the last one is in, the sensor holds what it had before. Then `hear` returns the item, and the sensor sends its own notice.
 
-**Time.** A piece carries `max_message_size` less 21 bytes. A node sends one in each shortest interval, and spends every eighth turn on a search. It only passes a value on once it has all of it, so each hop takes the whole time again. These were simulated, with the default intervals and message size:
+**Time.** A piece carries `max_message_size` less 21 bytes. A node sends one in each shortest interval, and spends every eighth turn on a search. It only passes a value on once it has all of it, so each hop takes the whole time again. These were simulated, with the default intervals and message size, and no other items:
 
 | Value | Network | Time until all hold it | Most bytes sent in two hours |
 |-|-|-|-|
-| 1,000 bytes | Two nodes | 16 s | 1,700 |
-| 1,000 bytes | A room of 30 | 16 s | 2,400 |
-| 1,000 bytes | Two rooms of ten, with one link | 45 s | 5,400 |
+| 1,000 bytes | Two nodes | 16 s | 1,800 |
+| 1,000 bytes | A room of 30 | 16 s | 3,000 |
+| 1,000 bytes | Two rooms of ten, with one link | 45 s | 5,900 |
 | 4,096 bytes | Two nodes | 1 minute | 6,200 |
-| 4,096 bytes | A 6 by 6 grid that loses a fifth | 12 minutes | 250,000 |
+| 4,096 bytes | A 6 by 6 grid that loses a fifth | 12 minutes | 260,000 |
 | 65,535 bytes | Two nodes | 16 minutes | 95,000 |
 
 With messages of 31 bytes, that last one takes just over two hours.
 
-**Small items always go first.** A node that has one to send at every turn moves no large value until that stops. It sends no pieces, and asks for none.
+**Limits.** A large value reaches every node that has a path of two-way links to a holder, whatever else is overheard, with these exceptions:
+- **Small items always go first.** A node that has one to send at every turn moves no large value until that stops. It sends no pieces, and asks for none. That includes items that it's asked for again and again, by a node that can't hear it.
+- **A large value that keeps changing faster than it travels may never arrive, in any version.** Between two nodes, 4,096 bytes every 55 s doesn't, and every 70 s does. If it's news at every turn, that node moves no other large value either, just as with small items.
 
-**Memory.** A node sets aside a value's whole size when it first hears of it, for at most four values at once. So allow four times `max_value_size` beside the items that it holds, and two more copies while `hear` completes one. Each gap in an unfinished value, and each run of bytes that's queued to be sent, takes another 4 bytes. For each key that it holds, a node may also keep a place in that queue, and the labels of four values that lost a tie. Pieces don't survive a restart.
+**A node that can hear but can't be heard** gets small news, and can't count on a large value, since pieces are only sent on request.
+
+**Memory.** A node sets aside a value's whole size when it first hears of it, for at most four values at once. So allow four times `max_value_size` beside the items that it holds, and two more copies while `hear` completes one. Each gap in an unfinished value, and each run of bytes that's queued to be sent or was left to a neighbor, takes another 4 bytes. It also keeps the labels of up to 16 values that it had no room for. For each key that it holds, a node may also keep a place in that queue, and the labels of four values that lost a tie. Pieces don't survive a restart.
 
 ## What's proved
-A node's *turn* is its chance to send in an interval. *News* is an item that beats the one that the node held, or has a new key. A node *suspects* keys that may differ from a neighbor's, and *searches* them by sending split summaries and lists of versions. It's *settled* when it has no difference to follow up and no check to send.
+A node's *turn* is its chance to send in an interval. *News* is an item that beats the one that the node held, or has a new key. A node *suspects* keys that may differ from a neighbor's, and *searches* them by sending split summaries and lists of versions. It's *settled* when it has no difference to follow up and no check to send. It's *only waiting* when it has nothing to say until pieces come, or until it's time for the search that it makes before it settles.
 
 **Items**
 - No call loses an item, lowers its version, or replaces it with a value that loses a tie. Of two different items with one key, exactly one wins: the later version, or else the value whose bytes sort later.
@@ -132,14 +140,14 @@ A node's *turn* is its chance to send in an interval. *News* is an item that bea
 - Pieces never add up to part of a value, or a blend, however they're lost, repeated or mixed with other calls. That takes for granted that pieces aren't damaged, and that two values with one key, version and size have different fingerprints. Whatever the pieces were, the finished value's fingerprint is checked against theirs before it's held.
 - A node keeps at most four unfinished values, each within the limit. None is a value that it holds, or an earlier version of one, and it asks only for bytes that are missing from them.
 - A value, a notice or a piece is refused as too large exactly when the value is over the limit. A value that fits in a message is never sent by a notice or in pieces.
-- A piece has the bytes of the value that its sender now holds, and only ones that a neighbor asked for. They stay queued until this node sends them, hears another do so, or replaces the value.
+- A piece has the bytes of the value that its sender now holds, and only ones that a neighbor asked for. They stay queued at least until this node sends them, hears another do so, or replaces the value.
 - A node sends no piece while it has a small item or any news queued.
 
 **Timing**
 - The interval is always within the Config's limits. When it runs out with no reset, a settled node's doubles, up to the longest, and an unsettled node's doesn't grow.
 - A mismatch in any message that's accepted returns the interval to the shortest, as do publishing and a check. After any of those, the next poll is due within that time, even if the clock has gone back.
 - A node speaks at most once in an interval. For one that's told to check during that interval, this is only tested.
-- A routine summary is due at the turn of a node that's settled, or only waiting for pieces with no check to send. It's skipped exactly when the required number of matching ones was heard in that interval. Those from before the node's items last changed don't count, and a node that has heard none always speaks.
+- A routine summary is due at the turn of a node that's settled, or only waiting with no check to send. It's skipped exactly when the required number of matching ones was heard in that interval. Those from before the node's items last changed don't count, and a node that has heard none always speaks.
 - A poll before `next_poll()` does nothing. One at or after it takes the turn or begins an interval, for any `now` under 36,000 years.
 
 **Checks**
@@ -150,17 +158,19 @@ A node's *turn* is its chance to send in an interval. *News* is an item that bea
 
 **Messages**
 - Nodes that hold the same items match, however they came by them. Each accepts whatever the other sends, without shortening its interval or becoming unsettled.
-- A summary or a list that doesn't match leaves a node unsettled. An unsettled node always speaks at its turn, unless it's only waiting for pieces.
+- A summary or a list that doesn't match leaves a node unsettled. An unsettled node always speaks at its turn, unless it's only waiting.
 - Only three things that a node hears can clear a suspicion: a neighbor's search of the same keys, items that differ from its own, or the last piece of a value that's news.
+- After a node hears a check or any other summary that doesn't match, it isn't settled until it has itself searched every key that may differ, whatever calls follow. Nor does any other suspicion go without a search of its own still to come.
+- A node that leaves an answer or a piece to a neighbor isn't settled until it has itself searched that key.
 - News is queued, whether it was heard, published or offered. Whatever calls follow, the node isn't settled until it has itself sent that item or a newer one. Here and below, a large item is sent by its notice.
-- An item is also queued when a list or an older item shows that a neighbor needs it. It stays queued until this node sends it, or hears another do so. Hearing it takes it off the queue, unless it's news that this node has yet to send, or the message has another item with that key.
+- An item is also queued when a list or an older item shows that a neighbor needs it. It stays queued until this node sends it, or hears another do so. Hearing it takes it off the queue, unless it's news that this node has yet to send, it's marked as asked for again, or the message has another item with that key.
 - An item that a node sends leaves its queue, and hearing others pass it on doesn't put it back.
 - Every message reads back as it was written.
 - No call panics, and `decode` and `hear` always finish, whatever they're given. No message that a node sends is larger than `max_message_size`. A call that's refused changes nothing.
 
 **Where the proofs stop**
 - A summary or a list "matches" if it has the hashes of the node's items. The proofs would hold for any hash function, so they don't say that different items mismatch.
-- They don't say that a change ever reaches another node: that a queued item's turn comes, that a search finds the difference, or that a large value is finished. REVIEWS.md has cases where one doesn't, while other items keep changing.
+- They don't say that a change ever reaches another node: that a queued item's turn comes, that a search finds the difference, or that a large value is finished.
 - Building a Config, an Item or a message by hand is checked at run time, and panics if a field is out of range.
 
 ## What's only tested
@@ -169,9 +179,13 @@ A node's *turn* is its chance to send in an interval. *News* is an item that bea
 - That nodes end up with the newest of every item and then go quiet, in simulated rooms, lines and grids, with lost messages, outages, restarts and ties. Two tests show networks where they don't, because `redundancy` is too low for them.
 - That in a quiet network that loses nothing, a change to a small value takes at most one shortest interval for each hop, and costs one message of items from each node. A hop can take longer if `longest_interval` is at most twice `shortest_interval`, as NOTES.md explains. A room of 30 gives a node its 200 items back in at most 100 such messages.
 - That a repair follows a check, even if every node checks at once or the checks never stop.
+- That with no loss, the two ends of a link are never both settled while they differ, once one has checked. That was tried with rooms on both sides, and with small and large news spreading.
+- That a missed small value arrives while other items keep changing, whatever their keys and its own, and in which order mismatches are searched.
 - What a check costs, and that constant checks cause no more than one message in each shortest interval.
 - That a node keeps the pieces that it hears, and returns the value when the last one is in.
 - That large values reach every node, which then goes quiet, in the same kinds of network. That includes 20 at once, and after 10,000 were abandoned.
+- That large values cross two-way links whatever else is overheard: in drawn networks with one-way links, and while both ends of a link keep hearing other nodes' requests, pieces, notices and lists. That's with up to 11 unreachable values being announced, and a node only keeps 16 in line.
+- Which piece goes next, and when a node that's asked again answers for itself.
 - When a node asks, gives up and asks again, that a crowd doesn't all ask, and which unfinished value makes way for another.
 - That queued items go out in order and fill their messages, and that every eighth turn in a run of them goes to a search.
 - The estimates, the choice of message, and how few messages a repair takes. One stale item in 2,000 takes at most 10 between two nodes, if none is lost.

@@ -1,4 +1,5 @@
 # Reviews
+The three bugs below have since been fixed, and tests/repairs.tests has their cases. The owner has accepted the gaps about large values that keep changing, and about a node that can't be heard, as limits.
 
 ## 2027-01-08, of ce6ce7e
 Two more bugs were found. The code hasn't changed since the review below, so its bug is still open too. Unless a case says otherwise, the Config is the default with a largest value of 4,096 bytes, and nothing is lost.

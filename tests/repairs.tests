@@ -366,3 +366,24 @@ test "large values reach every node that has a two-way path, whatever one-way li
   expect network.run_until_agreed(30m) is not none
   expect_to_go_quiet(edit network)
 }
+
+// The rest show limits that README.md gives.
+test "4,096 bytes that change every 70 s arrive, and those that change every 55 s don't" {
+  period = each(70s, 55s)
+  var network = quiet_network(:room, 2, [], each(0..4))
+  for _ in 0..20 {
+    network.publish(0, 7, large(7, 1, 4096).value)
+    network.run_for(period)
+  }
+
+  expect network.nodes[1].get(7)?.version == if period == 70s { 20 } else { none }
+}
+
+test "a node that can't be heard gets small news but no large value, and its neighbor goes quiet" {
+  var network = quiet_network(:heard_by([[1], []]), 2, [], each(0..4))
+  network.publish(0, 1, "x".repeat(89))
+  network.publish(0, 2, "x".repeat(90))
+  network.run_for(24h)
+  expect network.nodes[1].items() == [item(1, 1, "x".repeat(89))]
+  expect network.nodes[0].is_settled() and network.nodes[0].interval() == 1h
+}
