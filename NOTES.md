@@ -21,7 +21,7 @@
 14. A check among nodes that agree wakes no other node, and the one that checked goes quiet again.
 15. When nothing is lost, one check at either end of a two-way link is enough: its ends don't both go quiet while they differ, whatever else is spreading.
 16. Items that keep changing never keep a missed small value from a neighbor, whatever its key.
-17. Nodes that agree go quiet, and then send only routine summaries.
+17. Nodes that agree go quiet, and then send only routine summaries and the checks that I ask for.
 
 ## Limits
 - Every node needs the same Config. A node never goes quiet beside one that holds an item too large for it, and may never get the items that are packed with that one.
@@ -40,7 +40,7 @@
 - A mismatch at the shortest interval lets that interval run on, as in RFC 6206. The interval doesn't grow while the node has a difference to follow up.
 - Only routine summaries count toward skipping one. Matching lists, split summaries and items don't. A summary counts if it matches when it's heard, and stops counting if the node's items change.
 - A node drops a suspicion when a neighbor sends a matching list or split summary for those keys, since that one is already searching. A matching routine summary or check leaves it.
-- A node that leaves something to a neighbor isn't settled until it has made a *closing search* of all its keys, since that neighbor may be out of range of the node that differed. That goes for a search, an answer, a piece and its last request for a value, and for a suspicion that news has cleared. The closing search waits until seven turns have passed since the last of those, and the node isn't fetching anything.
+- A node that leaves something to a neighbor isn't settled until it has made a *closing search* of all its keys, since that neighbor may be out of range of the node that differed. That goes for a search, an answer, a piece and its last request for a value, and for a suspicion that news has cleared. The closing search waits until five turns have passed since the last of those, and the node isn't fetching anything.
 - A late `poll` takes the one turn that was due, and the next interval begins at that call. A summary that's heard after an interval's time is up, while its turn is still untaken, counts for no interval.
 - If the clock goes back, nothing is due until it catches up, or there's a mismatch, news or a check. Those are followed by a poll within the shortest interval.
 - A node passes news on once, so news costs a message from every node. If a newer item with that key arrives first, only the newer one goes out. Restored items aren't news.

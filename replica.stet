@@ -20,9 +20,9 @@ import ./store { Item, Label, Span, Store, all_keys, hash_of, news_in, within }
 const max_item_streak = 7
 
 // How many turns a node lets pass after it has left something to a neighbor, before it makes its
-// closing search. That's as long as a busy neighbor takes to search again, so a crowd lets a repair
-// finish before each of its nodes makes sure.
-const closing_pause = 7
+// closing search. With fewer, a crowd would keep making sure in the gaps of a long repair. With
+// more, it would spend them on routine summaries.
+const closing_pause = 5
 
 // After this many turns without following a lead, a node that isn't settled gives a spare turn to
 // one. In a crowd that's only waiting, that's an extra message from each node, so it's kept rare.

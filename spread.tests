@@ -24,7 +24,7 @@ fn Node.overhear(edit self, message: Message) -> List<Item> { @hear(message, @ti
 
 // Expects that the node has nothing left but its closing search, and is settled after that.
 fn Node.expect_to_close(edit self) {
-  expect @next_kinds(7) == "rrrrrrr" and not @is_settled()
+  expect @next_kinds(5) == "rrrrr" and not @is_settled()
   expect @next_search() == (0, 0xffff_ffff) and @is_settled()
 }
 
@@ -462,7 +462,7 @@ test "a node puts off its closing search for as long as a neighbor is making the
   search = first.next_turn() else panic("it has a suspicion")
   for _ in 0..2 {
     _ = second.overhear_all([routine_of([]), search])
-    expect second.next_kinds(7) == "rrrrrrr"
+    expect second.next_kinds(5) == "rrrrr"
   }
 
   expect second.next_kinds(2) == "sr"
@@ -473,7 +473,7 @@ test "news under one key doesn't end the search for an unknown key just below it
   news = item(each(497, 500), 2, "b")
   _ = node.overhear(:items([news]))
   expect node.next_keys() == [news.key]
-  _ = node.next_kinds(6)
+  _ = node.next_kinds(4)
   expect not node.is_settled() and node.next_search() == (0, 0xffff_ffff)
 }
 
@@ -577,7 +577,7 @@ fn node_with_lead() -> Node {
 test "a busy node searches for its oldest lead, unless it has been settled for eight turns since" {
   var node = node_with_lead()
   calm = each(7, 8)
-  expect node.next_kinds(8 + calm) == "rrrrrrrs" + "r".repeat(calm)
+  expect node.next_kinds(6 + calm) == "rrrrrs" + "r".repeat(calm)
   for key in 0..8 {
     _ = node.publish(u32(key), "x".repeat(89), node.timer.start, 0)
   }
@@ -789,7 +789,7 @@ fn ModelQueue.hear(edit self, heard: Item) {
       and not @repeats.has(heard.key) {
     _ = @left.add(heard.key)
     @waiting.retain(key => key != heard.key)
-    @closing_turn = @turns + 7
+    @closing_turn = @turns + 5
   }
 }
 
@@ -974,7 +974,7 @@ test "a node sends just the pieces that were asked for, once, unless another nod
     expect not node.is_settled() and node.next_turn() == pieces[at]
   }
 
-  expect node.next_kinds(4) == "rrrs" and node.is_settled()
+  expect node.next_kinds(2) == "rs" and node.is_settled()
 }
 
 test "pieces count toward the search after seven, and small items and news go before them" {
@@ -1029,7 +1029,7 @@ test "a node that's asked again for pieces that it left to a neighbor sends seve
   var node = quiet_node([held], roomy)
   _ = node.overhear_all([request_for(held, [(0, 1000)])] + pieces)
   is_forgotten = each(false, true)
-  _ = node.next_kinds(if is_forgotten { 16 } else { 15 })
+  _ = node.next_kinds(if is_forgotten { 14 } else { 13 })
 
   _ = node.overhear(request_for(held, [(0, 1000)]))
   for piece in pieces[..if is_forgotten { 0 } else { 7 }] {
@@ -1046,7 +1046,7 @@ test "a node that's asked again for items that it left to a neighbor sends a lis
   var node = quiet_node(items)
   for _ in 0..2 { _ = node.overhear_all([list_of([]), :items(items)]) }
   expect node.next_turn() == :items(items[..8])
-  expect node.next_kinds(8) == "rrrrrrsr"
+  expect node.next_kinds(6) == "rrrrsr"
 }
 
 test "a value that has been replaced is no longer sent, even if it's asked for again" {
@@ -1219,7 +1219,7 @@ test "a node that has left its requests to a neighbor searches before it settles
     kinds.add(node.next_kinds(1))
   }
 
-  expect kinds + node.next_kinds(8) == "r".repeat(12) + "sr"
+  expect kinds + node.next_kinds(6) == "r".repeat(10) + "sr"
 }
 
 test "a node asks for itself after 24 turns of pieces that it has, or of a neighbor's requests" {
