@@ -1,9 +1,5 @@
 # Notes
 
-## Open questions
-- May small items that can never be delivered hold a large value back? Say a node lacks many small items, and a holder hears it, but it only hears the holder's neighbor. It keeps asking for them, so the holder has a small item to send at every turn, and the neighbor doesn't get its large value. Rule 12 wants that value to arrive whatever is overheard, and also has small items always go first. Today small items win.
-- If a quiet node is told to check, and takes in news before its turn, which should go first? Today the check does, as rule 13 asks, and the news waits one more interval. That reads rule 9 as not covering a node that has just checked, since it's no longer quiet.
-
 ## Rules that must always hold
 1. An item's version never decreases, and an item is never lost.
 2. The interval is never shorter or longer than the limits that I set.
@@ -13,25 +9,15 @@
 6. Nothing that a node overhears can crash it, and it never sends more than my radio can carry.
 7. The bytes on the air, with their hashes, stay as messages.stet describes them, so that a newer node matches an older one.
 8. A node that takes in news, whether heard, published or offered, isn't settled until it has itself sent that item or a newer one, whatever it overhears. For a large value, it sends a notice in place of the item.
-9. In a quiet network that loses nothing, one change to a small value reaches every node within one shortest interval for each hop. Quiet means that every node is settled, at the longest interval. This takes a longest interval of more than twice the shortest (see Limits).
+9. In a quiet network that loses nothing, one change to a small value reaches every node within one shortest interval for each hop. Quiet means that every node is settled, at the longest interval. This takes a longest interval of more than twice the shortest (see Limits in README.md).
 10. A node never holds or reports part of a value, or a blend of two, however pieces are lost, repeated or interleaved.
 11. Whatever it overhears, a node keeps at most four unfinished values, each within my limit.
-12. A large value reaches every node that has a path of two-way links to a holder, despite loss and whatever else is overheard, and the network then goes quiet. But small items always go first, and a value has to last long enough to travel (see Limits).
+12. A large value reaches every node that has a path of two-way links to a holder, despite loss and whatever else is overheard, and the network then goes quiet. But small items always go first, even if they can never be delivered, the line holds only 16 values, and a value has to last long enough to travel (see Limits in README.md).
 13. Each check is followed by a message from that node that covers all of its items. That's within one shortest interval if the node was quiet, and within ten however busy it is. It isn't settled until then. Several calls before the message count as one, and don't put it off.
 14. A check among nodes that agree wakes no other node, and the one that checked goes quiet again.
 15. When nothing is lost, one check at either end of a two-way link is enough: its ends don't both go quiet while they differ, whatever else is spreading.
 16. Items that keep changing never keep a missed small value from a neighbor, whatever its key.
 17. Nodes that agree go quiet, and then send only routine summaries and the checks that I ask for.
-
-## Limits
-- Every node needs the same Config. A node never goes quiet beside one that holds an item too large for it, and may never get the items that are packed with that one.
-- A hop can take longer than rule 9 says if the longest interval is at most twice the shortest. A node is then quiet straight after its seventh message of items in a row, and its next turn still goes to a search. If the two are equal, news that comes after a node's turn also waits for the next interval's, up to one and a half intervals.
-- A node that has a small item to send at every turn moves no large value until that stops. It sends no pieces, and asks for none.
-- A large value that keeps changing faster than it travels may never arrive, in any version. If it's news at every turn, that node moves no other large value either.
-- A node that can hear but can't be heard gets small news, and can't count on a large value.
-- Rule 13's times take for granted that no poll is late, and that the clock doesn't go back.
-- A node from before checks were added understands one, but takes a matching one for a search, and drops its own suspicions.
-- Nobody hostile is assumed to choose values. Someone who does can find two with one fingerprint, and nodes that hold those under one key and version never notice. If they're large and of one size, their pieces could be joined.
 
 ## Other rules
 - If two items have the same key and version, the value whose bytes sort later wins everywhere.

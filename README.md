@@ -63,12 +63,6 @@ An item has a 32-bit key, a 32-bit version and a value in bytes. Nodes don't hav
 | `max_message_size` | `100` | What the radio can send, from 31 to 65,535 bytes. A value fits in one message if it's 11 bytes smaller. |
 | `max_value_size` | `none` | The largest value, from 0 to 65,535 bytes. Left unset, it's what fits in one message. A value over it, or a notice or a piece of one, is refused with `TooLarge`. |
 
-- **Give every node the same Config.** A node refuses an item that's over its limit, along with the rest of that message. It and its neighbor would then talk at the shortest interval forever.
-- **Set `redundancy` with your thinnest link in mind.** A node that always hears enough agreeing neighbors never sends a routine summary, so two such nodes may not notice that they differ. That doesn't hold up news, which every node passes on. It matters when the news was lost on the only link between two groups, or they were restored with different items. Skipping can then hide the difference for hours, or for good. So where one link joins two groups, make `redundancy` more than the number of other neighbors that one end of the link has, or call `check_now` when the link comes back. NOTES.md has the details.
-- **Messages have no checksum or signature.** Use a link that drops damaged packets, and authenticates them if strangers can transmit. Anyone whom a node hears can add or replace items.
-- **Save what you publish, too.** A publisher that forgets its items starts again at version 1, and loses to the network's copy. It can wait to catch up, or `offer` items with a time as their version.
-- **Most calls take time in proportion to the items held.** Hearing a routine summary took 2 µs with 1,000 items and 0.3 ms with 100,000, on a server's core. A message can take such time again for each key that's new to the node. With 100,000 items, one that was full of new keys took 6 ms at the default size, and 2 s at the largest.
-
 ## Checking now
 Call `node.check_now(now, entropy())` when you know something that the node doesn't: a link is back, or it has been carried into range of others. Left alone, it could take hours to notice a difference. Then ask `next_poll()` again, as after any edit.
 
@@ -120,13 +114,34 @@ That prints all 1,000 bytes, once. The gateway sends a 19-byte notice in place o
 
 With messages of 31 bytes, that last one takes just over two hours.
 
-**Limits.** A large value reaches every node that has a path of two-way links to a holder, whatever else is overheard, with these exceptions:
-- **Small items always go first.** A node that has one to send at every turn moves no large value until that stops. It sends no pieces, and asks for none. That includes items that it's asked for again and again, by a node that can't hear it.
-- **A large value that keeps changing faster than it travels may never arrive, in any version.** Between two nodes, 4,096 bytes every 55 s doesn't, and every 70 s does. If it's news at every turn, that node moves no other large value either, just as with small items.
+**Memory.** A node sets aside a value's whole size when it first hears of it, for at most four values at once. So allow four times `max_value_size` beside the items that it holds, and two more copies while `hear` completes one. Each gap in an unfinished value, and each run of bytes that's queued to be sent or was left to a neighbor, takes another 4 bytes. It also keeps the labels of up to 16 values that it had no room for. For each key that it holds, a node may also keep a place in that queue, and the labels of four values that lost a tie.
 
-**A node that can hear but can't be heard** gets small news, and can't count on a large value, since pieces are only sent on request.
+## Limits
+### Setting up
+- **`now` mustn't wrap or go back.** If it does, the node sends nothing until the clock has caught up, even if it has news waiting. Only a mismatch, more news or a check wakes it sooner. So widen a tick counter that can wrap before you pass it in.
+- **Every node needs the same Config.** A node refuses an item that's over its limit, along with the rest of that message, so it may never get the other items in it. It and its neighbor then talk at the shortest interval forever.
+- **Set `redundancy` with your thinnest link in mind.** A node that always hears enough agreeing neighbors never sends a routine summary, so two such nodes may not notice that they differ. That doesn't hold up news, which every node passes on. It matters when the news was lost on the only link between two groups, or they were restored with different items. The difference can then stay hidden for hours, or for good. So make `redundancy` more than the number of other neighbors that one end of such a link has, or call `check_now` when the link comes back.
+- **Save what you publish, as well as what you hear.** A publisher that restarts without its items begins again at version 1. Its `publish` succeeds, but the value loses to the network's copy. It can wait to catch up, or `offer` items with a time as their version.
+- **Items can't be deleted, and versions don't wrap.** Publish an empty value in place of deleting one. At version 2^32 - 1, `publish` fails with `OutOfVersions`.
+- **A field that's out of range panics,** when you build a Config, an Item or a message by hand.
 
-**Memory.** A node sets aside a value's whole size when it first hears of it, for at most four values at once. So allow four times `max_value_size` beside the items that it holds, and two more copies while `hear` completes one. Each gap in an unfinished value, and each run of bytes that's queued to be sent or was left to a neighbor, takes another 4 bytes. It also keeps the labels of up to 16 values that it had no room for. For each key that it holds, a node may also keep a place in that queue, and the labels of four values that lost a tie. Pieces don't survive a restart.
+### Trust
+- **Messages have no checksum or signature.** Use a link that drops damaged packets, and authenticates them if strangers can transmit. Anyone whom a node hears can add or replace items, or use up a key's versions.
+- **Values mustn't be chosen by anyone hostile.** Nodes compare values by a 64-bit fingerprint, and two values that share one can be found in seconds. Nodes that hold those under one key and version never notice that they differ. If the values are large and of one size, their pieces could be joined.
+
+### Speed
+- **A quiet node's check goes before later news.** If news comes between `check_now` and the node's turn, it waits one more interval.
+- **A hop can take more than one shortest interval if `longest_interval` is at most twice `shortest_interval`.** A node is then quiet straight after its seventh message of items in a row, and its next turn still goes to a search. If the two are equal, news that comes after a node's turn also waits for the next one, up to one and a half intervals.
+- **Most calls take time in proportion to the items held.** Hearing a routine summary took 2 µs with 1,000 items and 0.3 ms with 100,000, on a server's core. A message can take such time again for each key that's new to the node. With 100,000 items, one that was full of new keys took 6 ms at the default size, and 2 s at the largest.
+- **A node that runs a release from before `check_now`** understands a check, but takes a matching one for a search, and drops the searches that it was going to make.
+
+### Large values
+A large value reaches every node that has a path of two-way links to a holder, whatever is overheard on one-way links. That promise has these limits:
+- **Small items always go first, even if they can never be delivered.** A node that has one to send at every turn sends no pieces, and asks for none, until that stops. So if a node that lacks many small items can be heard by a holder, but hears only the holder's neighbor, it can keep a large value from that neighbor for as long as it's there.
+- **A node fetches four values at once, and keeps only 16 more in line.** If more values than that are constantly announced by holders that can't hear the node, they may crowd out one that it could have fetched.
+- **A large value that keeps changing faster than it travels may never arrive, in any version.** Between two nodes, 4,096 bytes every 55 s don't, and every 70 s do. If it's news at every turn, that node moves no other large value either.
+- **A node that can hear but can't be heard can't count on a large value,** since pieces are only sent on request. It still gets small news.
+- **Pieces don't survive a restart.** The node fetches the whole value again.
 
 ## What's proved
 A node's *turn* is its chance to send in an interval. *News* is an item that beats the one that the node held, or has a new key. A node *suspects* keys that may differ from a neighbor's, and *searches* them by sending split summaries and lists of versions. It's *settled* when it has no difference to follow up and no check to send. It's *only waiting* when it has nothing to say until pieces come, or until it's time for the search that it makes before it settles.
@@ -171,13 +186,12 @@ A node's *turn* is its chance to send in an interval. *News* is an item that bea
 **Where the proofs stop**
 - A summary or a list "matches" if it has the hashes of the node's items. The proofs would hold for any hash function, so they don't say that different items mismatch.
 - They don't say that a change ever reaches another node: that a queued item's turn comes, that a search finds the difference, or that a large value is finished.
-- Building a Config, an Item or a message by hand is checked at run time, and panics if a field is out of range.
 
 ## What's only tested
 - The hashes' exact values, against packets from a separate implementation, and that different items have different ones. A summary's hash has 32 bits, and a list has 16 for each value. Both are salted anew for each message, so a chance collision only delays a repair. They're made from a 64-bit fingerprint of each item, which isn't salted, so two values whose fingerprints collided wouldn't be told apart by them. Someone who chooses both values can find such a pair in seconds.
 - That salts come from your entropy, and so do turns, which spread evenly over the second half of an interval. The turn for a check keeps to the part of that half that's soon enough.
 - That nodes end up with the newest of every item and then go quiet, in simulated rooms, lines and grids, with lost messages, outages, restarts and ties. Two tests show networks where they don't, because `redundancy` is too low for them.
-- That in a quiet network that loses nothing, a change to a small value takes at most one shortest interval for each hop, and costs one message of items from each node. A hop can take longer if `longest_interval` is at most twice `shortest_interval`, as NOTES.md explains. A room of 30 gives a node its 200 items back in at most 100 such messages.
+- That in a quiet network that loses nothing, a change to a small value takes at most one shortest interval for each hop, and costs one message of items from each node. A hop can take longer if `longest_interval` is at most twice `shortest_interval`, as Limits explains. A room of 30 gives a node its 200 items back in at most 100 such messages.
 - That a repair follows a check, even if every node checks at once or the checks never stop.
 - That with no loss, the two ends of a link are never both settled while they differ, once one has checked. That was tried with rooms on both sides, and with small and large news spreading.
 - That a missed small value arrives while other items keep changing, whatever their keys and its own, and in which order mismatches are searched.
