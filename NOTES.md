@@ -1,49 +1,53 @@
 # Notes
+README.md explains the terms, and gives the limits that some of these rules have.
 
 ## Rules that must always hold
 1. An item's version never decreases, and an item is never lost.
-2. The interval is never shorter or longer than the limits that I set.
-3. A mismatch returns the interval to the shortest.
-4. A routine summary is skipped exactly when the required number of matching ones was heard in that interval.
-5. Nodes that can reach each other end up with the newest of every item, even if messages are lost, and then go quiet. But rule 4 comes first, so skipping can hide a difference whose news was lost on the only link between two groups, or that was restored and never was news. It stays hidden for as long as the nodes at both ends hear enough matching summaries before every turn, which can be for good, unless one of them is told to check.
-6. Nothing that a node overhears can crash it, and it never sends more than my radio can carry.
-7. The bytes on the air, with their hashes, stay as messages.stet describes them, so that a newer node matches an older one.
+2. The interval is never shorter or longer than the limits that I set, and a mismatch returns it to the shortest.
+3. A routine summary is skipped exactly when the required number of matching ones was heard in that interval.
+4. Nodes that can reach each other end up with the newest of every item, even if messages are lost. Items that keep changing never keep a missed small value from a neighbor, whatever its key. But rule 3 comes first, so a difference stays hidden for as long as the nodes at both ends of a link skip every summary, and neither is told to check.
+5. Nodes that agree go quiet, and then send only routine summaries and the checks that I ask for. A check among them wakes no other node, and the one that checked goes quiet again.
+6. Nothing that a node overhears can crash it, or make it keep more than four unfinished values, each within my limit. It never sends more than my radio can carry.
+7. The bytes on the air, with their hashes, are as messages.stet describes them, so that nodes of different releases match.
 8. A node that takes in news, whether heard, published or offered, isn't settled until it has itself sent that item or a newer one, whatever it overhears. For a large value, it sends a notice in place of the item.
-9. In a quiet network that loses nothing, one change to a small value reaches every node within one shortest interval for each hop. Quiet means that every node is settled, at the longest interval. This takes a longest interval of more than twice the shortest (see Limits in README.md).
+9. In a quiet network that loses nothing, one change to a small value reaches every node within one shortest interval for each hop. This takes a longest interval of more than twice the shortest. A node that has just been told to check isn't quiet.
 10. A node never holds or reports part of a value, or a blend of two, however pieces are lost, repeated or interleaved.
-11. Whatever it overhears, a node keeps at most four unfinished values, each within my limit.
-12. A large value reaches every node that has a path of two-way links to a holder, despite loss and whatever else is overheard, and the network then goes quiet. But small items always go first, even if they can never be delivered, the line holds only 16 values, and a value has to last long enough to travel (see Limits in README.md).
-13. Each check is followed by a message from that node that covers all of its items. That's within one shortest interval if the node was quiet, and within ten however busy it is. It isn't settled until then. Several calls before the message count as one, and don't put it off.
-14. A check among nodes that agree wakes no other node, and the one that checked goes quiet again.
-15. When nothing is lost, one check at either end of a two-way link is enough: its ends don't both go quiet while they differ, whatever else is spreading.
-16. Items that keep changing never keep a missed small value from a neighbor, whatever its key.
-17. Nodes that agree go quiet, and then send only routine summaries and the checks that I ask for.
+11. A large value reaches every node that has a path of two-way links to a holder, despite loss and whatever else is overheard. But small items always go first, even if they can never be delivered, the line holds only 16 values, and a value has to last long enough to travel.
+12. Each check is followed by a message from that node that covers all of its items, and the node isn't settled until then. If no poll is late and the clock doesn't go back, that's within one shortest interval if the node was quiet, and within ten however busy it is. Several calls before the message count as one, and don't put it off.
+13. When nothing is lost, one check at either end of a two-way link is enough: its ends don't both go quiet while they differ, whatever else is spreading.
 
 ## Other rules
-- If two items have the same key and version, the value whose bytes sort later wins everywhere.
-- A turn that's spent on a difference isn't a skipped summary. A node sends at most one message in an interval. While it knows of a difference, or suspects one, that message is about the difference, however many matching summaries it has heard. The exception is a node that's only waiting, for pieces or for its closing search, which isn't settled but has nothing to say. Rule 4 covers its turns, and all others that don't go to a check.
-- Summaries are counted, and not their senders, since messages don't name one. A caller shouldn't pass a node its own broadcasts.
-- A mismatch at the shortest interval lets that interval run on, as in RFC 6206. The interval doesn't grow while the node has a difference to follow up.
-- Only routine summaries count toward skipping one. Matching lists, split summaries and items don't. A summary counts if it matches when it's heard, and stops counting if the node's items change.
-- A node drops a suspicion when a neighbor sends a matching list or split summary for those keys, since that one is already searching. A matching routine summary or check leaves it.
-- A node that leaves something to a neighbor isn't settled until it has made a *closing search* of all its keys, since that neighbor may be out of range of the node that differed. That goes for a search, an answer, a piece and its last request for a value, and for a suspicion that news has cleared. The closing search waits until five turns have passed since the last of those, and the node isn't fetching anything.
+### Intervals and summaries
+- A node sends at most one message in an interval. While it knows of a difference, or suspects one, that message is about the difference, however many matching summaries it has heard, and isn't a skipped summary. The exception is a node that's *only waiting*, for pieces or for its closing search, which isn't settled but has nothing to say. Rule 3 covers its turns, and all others that don't go to a check.
+- Only routine summaries count toward skipping one. Matching lists, split summaries, checks and items don't. A summary counts if it matches when it's heard, and stops counting if the node's items change. Senders aren't counted, since messages don't name one, so a caller shouldn't pass a node its own broadcasts.
+- A mismatch at the shortest interval lets that interval run on, as in RFC 6206.
 - A late `poll` takes the one turn that was due, and the next interval begins at that call. A summary that's heard after an interval's time is up, while its turn is still untaken, counts for no interval.
-- If the clock goes back, nothing is due until it catches up, or there's a mismatch, news or a check. Those are followed by a poll within the shortest interval.
-- A node passes news on once, so news costs a message from every node. If a newer item with that key arrives first, only the newer one goes out. Restored items aren't news.
+
+### What's refused
+- A message with one item that's too large is refused whole, and doesn't count as a mismatch. The limit may be less than what fits in a message.
+- A request is never refused, and nor is a message of no items.
+
+### What's sent next
+- News and the items that neighbors need go out in the order that they were first queued, as many as fit in a message. If a newer item with that key arrives first, only the newer one goes out. Restored items aren't news.
+- A notice of news keeps its item's place in that queue. Pieces, and notices that are only answers, wait for all small items and news. They go out a value at a time, in the order that each value was first needed, and take turns with the node's own requests. A value goes to the back once it has had four turns for each of its pieces. Each piece carries on from where the value's last one ended, and only then do they start again from the beginning.
+- After seven messages of items, notices, requests or pieces in a row, one turn goes to a search. A check doesn't replace it.
+- A check goes out as a summary with one part, for all keys. A node that's settled when it's told to check gives the check its next turn, which comes within one shortest interval even if it has just had one. Any other gives it the first turn that it has no other use for, or else the eighth. So constant checks can't stop a repair.
+- A piece, a notice or a request for an earlier version is answered as a stale item is.
+
+### What's left to a neighbor
+- A node drops a suspicion when a neighbor sends a matching list or split summary for those keys, since that one is already searching. A matching routine summary or check leaves it.
 - An item that's queued only because a neighbor needs it leaves the queue when another node is heard to send it. One that's also unsent news waits for this node. So does one that it has already left to a neighbor during this repair, and is asked for again. Of the items that a list asks for, that goes for only as many as a list can hold.
 - Bytes leave the queue when another node is heard to send them. But if a request asks again for any that were left to a neighbor during this repair, the node leaves none until it has sent seven pieces of that value itself.
-- News and the items that neighbors need go out in the order they were first queued, as many as fit in a message. After seven messages of items, notices, requests or pieces in a row, one turn goes to a search.
-- A search usually goes to the narrowest suspicion. But each mismatch is also a *lead*, which stays until the node has itself searched those keys as closely, whatever neighbors or news do. The search after seven messages goes to the oldest lead. So does the first spare turn of a node that isn't settled and has followed none for 31 turns, even if it's only waiting. The keys that have no lead then take their place in the line as one more. Eight settled turns in a row end a repair, and its leads are forgotten, along with what was left to neighbors.
-- A message with one item that's too large is refused whole, and doesn't count as a mismatch. A request is never refused. The limit may be less than what fits in a message.
-- Versions don't wrap around. `publish` fails with `OutOfVersions` at 2^32 - 1.
-- Items can't be deleted. Publish an empty value instead.
+- A node that leaves something to a neighbor isn't settled until it has made a *closing search* of all its keys. That goes for a search, an answer, a piece and its last request for a value, and for a suspicion that news has cleared. The closing search waits until five turns have passed since the last of those, and the node isn't fetching anything.
+
+### Which keys are searched
+- A search usually goes to the narrowest suspicion. But each mismatch is also a *lead*, which stays until the node has itself searched those keys as closely, whatever neighbors or news do. The search after seven messages goes to the oldest lead. So does the first spare turn of a node that isn't settled and has followed none for 31 turns, even if it's only waiting. The keys that have no lead then become the newest one.
+- While a node is sending or fetching pieces, it doesn't follow a search with a broader one, so that the search moves on to other differences.
+- Eight settled turns in a row end a repair. Its leads are then forgotten, along with what was left to neighbors.
+
+### Fetching large values
 - A node asks for pieces again after two turns without one. A neighbor's request for any piece that it lacks counts as its own. It gives up after six requests with no piece or notice of that value since, and makes the last itself if it has any bytes in. After 24 turns with no new bytes and no request of its own, it's *overdue*: neighbors' requests and pieces that it already has no longer put it off, and that value is asked for first.
 - A fifth unfinished value takes the place of one that was given up, or else of one whose key has a later version on its way. A piece may also take the place of a value with no bytes in. Of those, the one with the fewest bytes in goes, but the fullest never does while another has none. The new value starts overdue. If there's no place, the node turns it away. Either way, the node makes a closing search once it's done with the others.
-- While a node is fetching, the labels of up to 16 values that it turned away wait in a line, with the earliest version of each key. At each turn, the first may take the place of a value that has had seven of the node's own requests with no new bytes, or that was given up, or that has been asked for and has no bytes in. A value from the line isn't dropped for that last reason, or for a later version. Nor is one that took a place while its later version had one.
+- While a node is fetching, the values that it turned away wait in a *line*, with the earliest version of each key. At each turn, the first may take the place of a value that has had seven of the node's own requests with no new bytes, or that was given up, or that has been asked for and has no bytes in. A value from the line isn't dropped for that last reason, or for a later version. Nor is one that took a place while its later version had one.
 - A notice doesn't say which value wins a tie, so a node fetches one that ties with its own. If that one loses, the node answers it as it would a stale item. It remembers the last four losers for each key, and doesn't fetch those again.
-- A piece, a notice or a request for an earlier version is answered as a stale item is.
-- A notice of news keeps its item's place in the queue. Pieces, and notices that are only answers, wait for all small items and news. They go out a value at a time, in the order that each value was first needed, and take turns with the node's own requests. A value goes to the back once it has had four turns for each of its pieces. Each piece carries on from where the value's last one ended, and only then do they start again from the beginning.
 - If the pieces of a value don't add up to its fingerprint, the node drops them and asks again.
-- While a node is sending or fetching pieces, it doesn't follow a search with a broader one, so that the search moves on to other differences.
-- A check goes out as a summary with one part, for all keys. It isn't a routine summary, so it's never skipped, and doesn't count toward skipping one.
-- A node that's settled when it's told to check gives the check its next turn, which comes within one shortest interval even if it has just had one. Any other gives it the first turn that it has no other use for, or else the eighth. So constant checks can't stop a repair. A check doesn't replace the search after seven messages of items.

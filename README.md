@@ -144,7 +144,7 @@ A large value reaches every node that has a path of two-way links to a holder, w
 - **Pieces don't survive a restart.** The node fetches the whole value again.
 
 ## What's proved
-A node's *turn* is its chance to send in an interval. *News* is an item that beats the one that the node held, or has a new key. A node *suspects* keys that may differ from a neighbor's, and *searches* them by sending split summaries and lists of versions. It's *settled* when it has no difference to follow up and no check to send. It's *only waiting* when it has nothing to say until pieces come, or until it's time for the search that it makes before it settles.
+A node's *turn* is its chance to send in an interval. It's *quiet* when it's settled, at the longest interval. *News* is an item that beats the one that the node held, or has a new key. A node *suspects* keys that may differ from a neighbor's, and *searches* them by sending split summaries and lists of versions. It's *settled* when it has no difference to follow up and no check to send. It's *only waiting* when it has nothing to say until pieces come, or until it's time for the search that it makes before it settles.
 
 **Items**
 - No call loses an item, lowers its version, or replaces it with a value that loses a tie. Of two different items with one key, exactly one wins: the later version, or else the value whose bytes sort later.

@@ -103,7 +103,7 @@ test "after any publishing, restarts and outages, nodes end up with the newest t
 
   newest = newest_of(network.nodes.flat_map(node => copy node.items()))
 
-  // A link that lost nothing could keep a node suppressed for good. See NOTES.md.
+  // A link that lost nothing could keep a node suppressed for good. See rule 4 in NOTES.md.
   network.loss = 0.2
   expect network.run_until_agreed(24h) is not none
   expect network.nodes[0].items() == newest
@@ -279,7 +279,7 @@ test "an item that never stops changing doesn't keep a newcomer from the others"
   expect network.nodes[1].get(1990) == item(1990, 1)
 }
 
-// This is the limit of rule 5 in NOTES.md. The two in the middle disagree, but each is half an
+// This is the limit of rule 4 in NOTES.md. The two in the middle disagree, but each is half an
 // interval out of step with its outer neighbor, and so always hears that one before its own turn.
 test "nodes that are always suppressed don't find a difference, until redundancy is raised" {
   redundancy = each(1, 2)
