@@ -3,44 +3,19 @@
 import random
 import spread { Config, Item }
 import ../demo/network { Layout, Network, Traffic }
+import ./helpers {
+  Few, NodeCount, Setup, is_quiet, is_quiet_after, item, many_items, newest_of, quiet_network,
+}
 
 const limits = Config { shortest_interval: 1s, longest_interval: 64s, redundancy: 2 }
 
-fn item(key: Int, version: u32, value: Str = "a") -> Item {
-  Item { key: u32(key), version, value: copy value.bytes }
-}
-
-fn many_items(count: Size) -> List<Item> { List.filled_by(count, at => item(at * 10, 1)) }
-
-// Returns a network whose nodes agree, and have reached the longest interval.
-fn quiet_network(layout: Layout, node_count: Size, items: List<Item>, seed: u64) -> Network {
-  var network = Network.new(limits, layout, List.filled(node_count, items), seed)
-  network.run_for(5m)
-  network.traffic = Traffic {}
-  network
-}
-
-fn expect_quiet(network: Network) {
-  for node in network.nodes {
-    expect node.is_settled() and node.interval() == network.config.longest_interval
-  }
-}
-
-// What every node should end up with, worked out without the package.
-fn newest_of(items: [Item]) -> List<Item> {
-  ordered = items.sorted_by(each => (each.key, each.version, each.value))
-  var newest = List<Item>()
-  for each in ordered {
-    if newest.last()?.key == each.key { _ = newest.pop() }
-    newest.push(each)
-  }
-
-  newest
-}
+// These networks start in step. A crowd has the default Config, so it takes longer to go quiet.
+const brisk = Setup { config: limits, may_stagger: false, run_time: 5m }
+const crowd = Setup { config: Config {}, may_stagger: false, run_time: 3h }
+const settings = many_items(200, "8 bytes.")
 
 // The keys crowd at both ends of their range, and versions and values often clash.
 type Drawn { key: u8, is_high: Bool, version: Few, value: Few }
-type Few = u8 where it < 3
 type Holding = List<Drawn> where it.size <= 40
 type Holdings = List<Holding> where 2 <= it.size <= 6
 
@@ -62,8 +37,7 @@ test "whatever nodes start with, they end up with the newest of it all, and go q
   expect network.run_until_agreed(24h) is not none
   expect network.nodes[0].items() == newest_of(saved.flat_map(items => items))
 
-  network.run_for(10m)
-  expect_quiet(network)
+  expect is_quiet_after(edit network, 10m)
 }
 
 type Event =
@@ -75,7 +49,6 @@ type Event =
   | wait(u16)
 
 type Events = List<Event> where it.size <= 30
-type NodeCount = Int where 2 <= it <= 7
 
 // The test above starts its nodes together. Here they're out of step, and stopped in mid-repair.
 test "after any publishing, restarts and outages, nodes end up with the newest that survived" (
@@ -108,8 +81,7 @@ test "after any publishing, restarts and outages, nodes end up with the newest t
   expect network.run_until_agreed(24h) is not none
   expect network.nodes[0].items() == newest
 
-  network.run_for(10m)
-  expect_quiet(network)
+  expect is_quiet_after(edit network, 10m)
 }
 
 test "two large sets with few keys in common are merged, even by the smallest messages" {
@@ -131,7 +103,7 @@ test "the largest radio carries the largest value, and the longest summaries and
 }
 
 test "a crowd that agrees sends no more than a few nodes would" {
-  var network = quiet_network(:room, each(3, 40), many_items(5), 1)
+  var network = quiet_network(:room, each(3, 40), many_items(5), 1, brisk)
   network.run_for(64s * 50)
 
   // Two are needed in each interval, and the half that's spent listening at most doubles that.
@@ -140,25 +112,15 @@ test "a crowd that agrees sends no more than a few nodes would" {
 }
 
 test "news crosses a sleepy line of nodes at one hop for each shortest interval" {
-  var network = quiet_network(:line, 12, many_items(50), each(1, 2, 3))
+  var network = quiet_network(:line, 12, many_items(50), each(1, 2, 3), brisk)
   network.publish(0, 70, "b")
   expect network.run_until_agreed(11s) is not none
   expect network.nodes[11].get(70) == item(70, 2, "b")
 }
 
-// Returns a network with the default Config and 200 items of 8 bytes, after three quiet hours.
-fn quiet_crowd(layout: Layout, node_count: Size, seed: u64) -> Network {
-  items = List.filled_by(200, at => item(at * 10, 1, "8 bytes."))
-  var network = Network.new(Config {}, layout, List.filled(node_count, items), seed)
-  network.run_for(3h)
-  expect_quiet(network)
-  network.traffic = Traffic {}
-  network
-}
-
 test "news crosses the one link between two rooms of ten within three seconds" {
   seed = each(0..300)
-  var network = quiet_crowd(:rooms(10), 20, u64(seed))
+  var network = quiet_network(:rooms(10), 20, settings, seed, crowd)
   network.publish(seed % 9, 70, "b")
   network.run_for(3s)
   expect network.nodes.all(node => node.get(70) == item(70, 2, "b"))
@@ -166,24 +128,24 @@ test "news crosses the one link between two rooms of ten within three seconds" {
 
 test "in a room of 30, a change costs one message of items from each node" {
   seed = each(0..30)
-  var network = quiet_crowd(:room, 30, u64(seed))
+  var network = quiet_network(:room, 30, settings, seed, crowd)
   network.publish(seed, 70, "b")
   network.run_for(3h)
   expect network.nodes.all(node => node.get(70) == item(70, 2, "b"))
   expect network.traffic.items == 30
-  expect_quiet(network)
+  expect is_quiet(network)
 }
 
 // The items fill 40 messages, and the newcomer passes them on in 40 more.
 test "a room of 30 doesn't all answer a node that has lost everything" {
   seed = each(0..30)
-  var network = quiet_crowd(:room, 30, u64(seed))
+  var network = quiet_network(:room, 30, settings, seed, crowd)
   items = copy network.nodes[seed].items()
   network.restart(seed, [])
   network.run_for(3h)
   expect network.nodes.all(node => node.items() == items)
   expect network.traffic.items <= 100
-  expect_quiet(network)
+  expect is_quiet(network)
 }
 
 type Width = Int where 1 <= it <= 8
@@ -210,8 +172,7 @@ test "in a quiet network that loses nothing, news takes at most a shortest inter
     network.restart(at, many_items(30))
   }
 
-  network.run_for(5m)
-  expect_quiet(network)
+  expect is_quiet_after(edit network, 5m)
 
   source = publisher % count
   key = change.item().key
@@ -227,13 +188,12 @@ test "in a quiet network that loses nothing, news takes at most a shortest inter
     expect reached.all(at => network.nodes[at].get(key) == news)
   }
 
-  network.run_for(5m)
-  expect_quiet(network)
+  expect is_quiet_after(edit network, 5m)
   expect network.traffic.items == count
 }
 
 test "nodes that publish the same version at once agree on one value" {
-  var network = quiet_network(:line, 5, many_items(20), each(1, 2, 3))
+  var network = quiet_network(:line, 5, many_items(20), each(1, 2, 3), brisk)
   network.publish(0, 70, "left")
   network.publish(4, 70, "right")
   expect network.run_until_agreed(1m) is not none
@@ -242,14 +202,14 @@ test "nodes that publish the same version at once agree on one value" {
 
 test "one stale item in 2,000 is found in a few messages, where listing them would take 250" {
   items = many_items(2000)
-  var network = quiet_network(:room, 2, items + [item(each(0, 7770, 19_990), 2)], 1)
+  var network = quiet_network(:room, 2, items + [item(each(0, 7770, 19_990), 2)], 1, brisk)
   network.restart(0, items)
   expect network.run_until_agreed(1m) is not none
   expect network.traffic.messages() <= 10
 }
 
 test "a node that lost everything gets it back, though half of all messages are lost" {
-  var network = quiet_network(:grid(3), 9, many_items(100), each(1, 2, 3))
+  var network = quiet_network(:grid(3), 9, many_items(100), each(1, 2, 3), brisk)
   network.loss = 0.5
   network.restart(4, [])
   expect network.run_until_agreed(1h) is not none
@@ -257,11 +217,10 @@ test "a node that lost everything gets it back, though half of all messages are 
 }
 
 test "news that was published while a node was cut off reaches the others later" {
-  var network = quiet_network(:room, 4, many_items(30), each(1, 2, 3))
+  var network = quiet_network(:room, 4, many_items(30), each(1, 2, 3), brisk)
   network.loss = 1.0
   network.publish(0, 5, "b")
-  network.run_for(10m)
-  expect_quiet(network)
+  expect is_quiet_after(edit network, 10m)
 
   network.loss = 0.0
   expect network.run_until_agreed(5m) is not none
@@ -269,7 +228,7 @@ test "news that was published while a node was cut off reaches the others later"
 }
 
 test "an item that never stops changing doesn't keep a newcomer from the others" {
-  var network = quiet_network(:room, 2, many_items(200), each(1, 2, 3))
+  var network = quiet_network(:room, 2, many_items(200), each(1, 2, 3), brisk)
   network.restart(1, many_items(199))
   for count in 0..400 {
     network.publish(0, 0, "{count}")

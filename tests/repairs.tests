@@ -1,60 +1,22 @@
 // Repairs that have to run to their end, whatever else is on the air. Nothing is lost in these.
 
-import random
-import spread { Config, Item, Label, Message, Node, Piece, Range, Request, Routine }
+import spread { Item, Label, Message, Node, Piece, Range, Request, Routine }
 import ../demo/network { Layout, Network, Traffic }
-
-const roomy = Config { max_value_size: 4096 }
-
-fn item(key: Int, version: u32, value: [u8]) -> Item { Item { key: u32(key), version, value } }
-
-fn many_items(count: Size) -> List<Item> { List.filled_by(count, key => item(key, 1, "8 bytes.")) }
-
-// With an odd seed, the nodes' intervals are out of step.
-fn quiet_network(layout: Layout, node_count: Size, items: List<Item>, seed: Int) -> Network {
-  var network = Network.new(roomy, layout, List.filled(node_count, items), u64(seed))
-  if seed % 2 == 1 {
-    for at in 0..node_count {
-      network.run_for(network.rng.below(600_000) * 1ms)
-      network.restart(at, items)
-    }
-  }
-
-  network.run_for(network.rng.below(3_600_000) * 1ms)
-  expect_to_go_quiet(edit network)
-  network.traffic = Traffic {}
-  network
+import ./helpers {
+  Few, after_outage, all_hold_at_least, is_quiet, is_quiet_after, item, quiet_network, random_value,
+  roomy,
 }
 
-fn expect_to_go_quiet(edit network: Network) {
-  network.run_for(2h)
-  expect network.nodes.all(node => node.is_settled() and node.interval() == 1h)
-}
-
-fn all_hold(network: Network, items: [Item]) -> Bool {
-  network.nodes.all(node => items.all(each => node.get(each.key) == each))
-}
-
-// Two rooms have spread some changes, each from the given node, while their link was down for five
-// hours. It has just come back, and joins the nodes `size - 1` and `size`.
-fn after_outage(size: Size, items: List<Item>, changes: [(Int, Item)], seed: Int) -> Network {
-  var network = quiet_network(:rooms(size), 2 * size, items, seed)
-  var rooms = network.nodes.chunks(size).map(nodes => Network { ..network, nodes })
-  for (at, change) in changes {
-    rooms[at / size].publish(at % size, change.key, change.value)
-  }
-
-  for edit room in rooms { room.run_for(5h) }
-  network.nodes = rooms[0].nodes + rooms[1].nodes
-  network.now += 5h
-  network
+// Returns items with the keys 0, 1, 2 and so on.
+fn numbered_items(count: Size) -> List<Item> {
+  List.filled_by(count, key => item(key, 1, "8 bytes."))
 }
 
 test "a check's repair takes under three minutes, though 50 other items are published with it" {
   set_time_limit(120s)
   size = each(20, 8)
   missed = item(190, 2, "changed")
-  outage = after_outage(size, many_items(200), [(1, missed)], each(0..100))
+  outage = after_outage(size, numbered_items(200), [(1, missed)], each(0..100))
   news = List.filled_by(50, key => item(key, 2, "8 others"))
   ends: List<List<Size>> = [[size - 1, size], [size - 1], [size]]
   for checkers in ends {
@@ -62,8 +24,8 @@ test "a check's repair takes under three minutes, though 50 other items are publ
     for at in checkers { network.check_now(at) }
     for each in news { network.publish(0, each.key, each.value) }
     network.run_for(3m)
-    expect all_hold(network, news + [missed])
-    expect_to_go_quiet(edit network)
+    expect all_hold_at_least(network, news + [missed])
+    expect is_quiet_after(edit network, 2h)
   }
 }
 
@@ -77,8 +39,8 @@ test "one check merges 100 items that two empty rooms published apart, within th
   var network = after_outage(20, [], changes, seed)
   network.check_now(each(19, 20))
   network.run_for(3m)
-  expect all_hold(network, changes.map(change => change.1))
-  expect_to_go_quiet(edit network)
+  expect all_hold_at_least(network, changes.map(change => change.1))
+  expect is_quiet_after(edit network, 2h)
 }
 
 test "a change costs a room of 30 few messages, and it's then as quiet as before" {
@@ -86,10 +48,10 @@ test "a change costs a room of 30 few messages, and it's then as quiet as before
   seed = each(0..20)
   (size, most) = each((8, 70), (1000, 140))
   change = item(seed * 10, 2, "x".repeat(size))
-  var network = quiet_network(:room, 30, many_items(200), seed)
+  var network = quiet_network(:room, 30, numbered_items(200), seed)
   network.publish(seed, change.key, change.value)
-  expect_to_go_quiet(edit network)
-  expect all_hold(network, [change]) and network.traffic.messages() <= most
+  expect is_quiet_after(edit network, 2h)
+  expect all_hold_at_least(network, [change]) and network.traffic.messages() <= most
 
   network.traffic = Traffic {}
   network.run_for(24h)
@@ -115,7 +77,7 @@ test "after a check, the ends of a link are never both settled while they differ
   seed: u16,
 ) {
   set_time_limit(120s)
-  common = many_items(250).filter(each => each.key % 3 == 0)
+  common = numbered_items(250).filter(each => each.key % 3 == 0)
   changes = missed.map(change => (change.at % (2 * size), change.item()))
   var network = after_outage(size, common, changes, seed)
   network.check_now(if is_left { size - 1 } else { size })
@@ -133,7 +95,7 @@ test "after a check, the ends of a link are never both settled while they differ
   }
 
   expect network.run_until_agreed(10m) is not none
-  expect_to_go_quiet(edit network)
+  expect is_quiet_after(edit network, 2h)
 }
 
 // A node publishes a value of this size under each of the keys, every so many seconds.
@@ -149,7 +111,7 @@ fn arrives_during(edit network: Network, missed: Item, streams: [Stream], limit:
     }
 
     network.run_for(1s)
-    if all_hold(network, [missed]) { return true }
+    if all_hold_at_least(network, [missed]) { return true }
   }
 
   false
@@ -166,14 +128,13 @@ test "a missed change arrives within five minutes of a check, while other items 
   )
 
   missed = item(count - 10, 2, "changed")
-  var network = after_outage(1, many_items(count), [(each(1, 0), missed)], each(0..20))
+  var network = after_outage(1, numbered_items(count), [(each(1, 0), missed)], each(0..20))
   network.check_now(1)
   expect arrives_during(edit network, missed, [stream], 5m)
   expect network.run_until_agreed(5m) is not none
-  expect_to_go_quiet(edit network)
+  expect is_quiet_after(edit network, 2h)
 }
 
-type Few = u8 where it < 3
 type Keys = List<u8> where 1 <= it.size <= 4
 type Streams = List<(u8, Keys, Few, Few)> where 1 <= it.size <= 3
 
@@ -187,7 +148,7 @@ test "whatever keeps changing, a missed small value arrives meanwhile, whatever 
   seed: u16,
 ) {
   set_time_limit(120s)
-  common = many_items(256).filter(each => each.key % 4 != 0)
+  common = numbered_items(256).filter(each => each.key % 4 != 0)
   missed = item(key, if key % 4 == 0 { 1 } else { 2 }, "changed")
   streams = drawn.map(((at, keys, kind, pace)) => Stream {
     at: at % (2 * size),
@@ -201,24 +162,18 @@ test "whatever keeps changing, a missed small value arrives meanwhile, whatever 
   expect arrives_during(edit network, missed, streams, 30m)
 }
 
-// No two pieces of the value are alike, so one that's out of place will show.
-fn large(key: Int, version: u32, size: Size) -> Item {
-  var rng = random.new(u64(key))
-  item(key, version, List.filled_by(size, _ => u8.wrap(rng.next())))
-}
-
 // The first three nodes hear each other, and the last three are in a line.
 test "4,096 bytes reach five nodes within 15 minutes, despite three one-way links" {
   set_time_limit(120s)
   two_way = Layout.heard_by([[1, 2], [0, 2], [0, 1, 3], [2, 4], [3]])
   with_one_way = Layout.heard_by([[1, 2], [0, 2, 4], [0, 1, 3], [1, 2, 4], [2, 3]])
   (layout, limit) = each((with_one_way, 15m), (two_way, 4m))
-  var network = quiet_network(layout, 5, many_items(each(50, 0)), each(0..30))
-  value = large(70, 1, 4096)
+  var network = quiet_network(layout, 5, numbered_items(each(50, 0)), each(0..30))
+  value = item(70, 1, random_value(4096, seed: 70))
   network.publish(0, value.key, value.value)
   network.run_for(limit)
-  expect all_hold(network, [value])
-  expect_to_go_quiet(edit network)
+  expect all_hold_at_least(network, [value])
+  expect is_quiet_after(edit network, 2h)
 }
 
 // One node is heard by a whole room, but hears only the first node in it.
@@ -226,12 +181,12 @@ test "a large value crosses the one two-way link of a node that a room of 20 ove
   set_time_limit(120s)
   room = List.filled_by(20, at => at)
   hearers = room.map(at => room.filter(other => other != at) + if at == 0 { [20] } else { [] })
-  var network = quiet_network(:heard_by(hearers + [room]), 21, many_items(200), each(0..6))
-  value = large(77, 2, 4096)
+  var network = quiet_network(:heard_by(hearers + [room]), 21, numbered_items(200), each(0..6))
+  value = item(77, 2, random_value(4096, seed: 77))
   network.publish(each(20, 5), value.key, value.value)
   network.run_for(15m)
-  expect all_hold(network, [value])
-  expect_to_go_quiet(edit network)
+  expect all_hold_at_least(network, [value])
+  expect is_quiet_after(edit network, 2h)
 }
 
 // What a node may keep hearing from others that can't hear it, or that its neighbor can't hear. The
@@ -249,7 +204,7 @@ type Noise =
 
 type Noises = List<Noise> where it.size <= 5
 
-const values = List.filled_by(3, key => large(key, 1, 790))
+const values = List.filled_by(3, key => item(key, 1, random_value(790, seed: key)))
 
 const labels = values.map(label_of)
 
@@ -297,7 +252,7 @@ fn Noise.messages(self, held: [Item], round: u32) -> List<Message> {
 fn expect_to_cross(at_holder: [Noise], at_neighbor: [Noise], period: Duration, seed: u64) {
   var network = Network.new(roomy, :room, [values, []], seed), round: u32 = 0
   network.check_now(0)
-  while not all_hold(network, values) {
+  while not all_hold_at_least(network, values) {
     round += 1
     for at, noises in [at_holder, at_neighbor] {
       for message in noises.flat_map(noise => noise.messages(network.nodes[at].items(), round)) {
@@ -358,13 +313,13 @@ test "large values reach every node that has a two-way path, whatever one-way li
     if from % count != to % count { hearers[from % count].push(to % count) }
   }
 
-  var network = quiet_network(:heard_by(hearers), count, many_items(50), seed)
+  var network = quiet_network(:heard_by(hearers), count, numbered_items(50), seed)
   for key, at in publishers {
-    network.publish(at % count, u32(key * 9), large(key, 2, 1000).value)
+    network.publish(at % count, u32(key * 9), random_value(1000, seed: key))
   }
 
   expect network.run_until_agreed(30m) is not none
-  expect_to_go_quiet(edit network)
+  expect is_quiet_after(edit network, 2h)
 }
 
 // The rest show limits that README.md gives.
@@ -372,7 +327,7 @@ test "4,096 bytes that change every 70 s arrive, and those that change every 55 
   period = each(70s, 55s)
   var network = quiet_network(:room, 2, [], each(0..4))
   for _ in 0..20 {
-    network.publish(0, 7, large(7, 1, 4096).value)
+    network.publish(0, 7, random_value(4096, seed: 7))
     network.run_for(period)
   }
 
@@ -385,5 +340,5 @@ test "a node that can't be heard gets small news but no large value, and its nei
   network.publish(0, 2, "x".repeat(90))
   network.run_for(24h)
   expect network.nodes[1].items() == [item(1, 1, "x".repeat(89))]
-  expect network.nodes[0].is_settled() and network.nodes[0].interval() == 1h
+  expect is_quiet(network, ignored_node: 1)
 }
