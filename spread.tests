@@ -901,6 +901,15 @@ test "a value is refused exactly when it's over the limit, wherever it comes fro
   expect size == limit
 }
 
+test "a message of no items, and a request for a value that's over the limit, are just ignored" {
+  var node = quiet_node([item(7, 1, "a")], Config { max_value_size: 4096 })
+  next_poll = node.next_poll()
+  for message in [decode([4]), request_for(large(8, 1, 65_535), [(0, 65_535)])] {
+    expect node.overhear(message) == []
+    expect node.is_settled() and node.next_poll() == next_poll
+  }
+}
+
 test "a value that fits in a message goes out as an item, and a larger one as a notice" {
   var node = quiet_node([item(7, 1, "old")], roomy)
   _ = node.publish(7, "x".repeat(89), node.timer.start, 0)
@@ -1129,6 +1138,21 @@ test "a value that loses a tie is answered with the one that wins, and isn't fet
   expect node.next_turn() == answer
   _ = node.overhear(each(:notice(label_of(loser)), pieces_of(loser)[0]))
   expect node.next_turn() == answer and node.is_settled()
+}
+
+test "a node remembers the last four values that lost a tie under one key" {
+  winner = item(7, 2, "z")
+  losers = ["a", "b", "c", "d", "e"].map(letter => item(7, 2, letter.repeat(90)))
+  var node = quiet_node([winner], Config { max_value_size: 4096 })
+  for loser in losers {
+    expect node.overhear_all(pieces_of(loser)) == []
+    expect node.next_turn() == :items([winner])
+  }
+
+  at = each(0..5)
+  _ = node.overhear(:notice(label_of(losers[at])))
+  expected: Message = if at == 0 { request_for(losers[0], [(0, 90)]) } else { :items([winner]) }
+  expect node.next_turn() == expected
 }
 
 test "a node drops its pieces once it holds that value or a later version, and not before" {

@@ -19,6 +19,11 @@ pub fn many_items(count: Size, value: [u8] = "a") -> List<Item> {
   List.filled_by(count, at => item(at * 10, 1, value))
 }
 
+// Returns items with the keys 0, 1, 2 and so on.
+pub fn numbered_items(count: Size) -> List<Item> {
+  List.filled_by(count, key => item(key, 1, "8 bytes."))
+}
+
 // No two pieces of it are alike, so one that's out of place will show.
 pub fn random_value(size: Size, seed: Int = 0) -> List<u8> {
   var rng = random.new(u64(seed))

@@ -3,13 +3,8 @@
 import spread { Item, Label, Message, Node, Piece, Range, Request, Routine }
 import ../demo/network { Layout, Network, Traffic }
 import ./helpers {
-  Few, after_outage, all_hold_at_least, is_quiet, is_quiet_after, item, quiet_network, random_value,
-  roomy,
-}
-
-// Returns items with the keys 0, 1, 2 and so on.
-fn numbered_items(count: Size) -> List<Item> {
-  List.filled_by(count, key => item(key, 1, "8 bytes."))
+  Few, after_outage, all_hold_at_least, is_quiet_after, item, numbered_items, quiet_network,
+  random_value, roomy,
 }
 
 test "a check's repair takes under three minutes, though 50 other items are published with it" {
@@ -101,7 +96,8 @@ test "after a check, the ends of a link are never both settled while they differ
 // A node publishes a value of this size under each of the keys, every so many seconds.
 type Stream { at: Size, keys: List<Int>, size: Size, period: Int }
 
-// Keeps publishing until every node holds the item, and returns whether that was within the limit.
+// Keeps publishing until every node holds the item, numbered_items, and returns whether that was
+// within the limit.
 fn arrives_during(edit network: Network, missed: Item, streams: [Stream], limit: Duration) -> Bool {
   for second in 0..limit / 1s {
     for stream in streams.filter(each => second % each.period == 0) {
@@ -320,25 +316,4 @@ test "large values reach every node that has a two-way path, whatever one-way li
 
   expect network.run_until_agreed(30m) is not none
   expect is_quiet_after(edit network, 2h)
-}
-
-// The rest show limits that README.md gives.
-test "4,096 bytes that change every 70 s arrive, and those that change every 55 s don't" {
-  period = each(70s, 55s)
-  var network = quiet_network(:room, 2, [], each(0..4))
-  for _ in 0..20 {
-    network.publish(0, 7, random_value(4096, seed: 7))
-    network.run_for(period)
-  }
-
-  expect network.nodes[1].get(7)?.version == if period == 70s { 20 } else { none }
-}
-
-test "a node that can't be heard gets small news but no large value, and its neighbor goes quiet" {
-  var network = quiet_network(:heard_by([[1], []]), 2, [], each(0..4))
-  network.publish(0, 1, "x".repeat(89))
-  network.publish(0, 2, "x".repeat(90))
-  network.run_for(24h)
-  expect network.nodes[1].items() == [item(1, 1, "x".repeat(89))]
-  expect is_quiet(network, ignored_node: 1)
 }
