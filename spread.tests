@@ -1,41 +1,202 @@
+// The tests of one Node, after the helpers that they share.
+//
+// Many tests spell out what a node says with one letter for each turn:
+//
+//     r  a routine summary      i  items
+//     -  nothing                n  a notice
+//     s  a search               ?  a request
+//     c  a check                p  a piece
+//
+// So "rrrrrs" is five routine summaries and then a search.
+
 import ./store { all_keys }
+import ./tests/helpers { item, many_items, random_value }
 
-const limits = Config { shortest_interval: 1s, longest_interval: 8s, redundancy: 2 }
+pub const limits = Config { shortest_interval: 1s, longest_interval: 8s, redundancy: 2 }
 
-fn item(key: u32, version: u32, value: Str) -> Item {
-  Item { key, version, value: copy value.bytes }
+// With this Config, a value of 90 bytes or more is large, and a full piece has 79.
+pub const roomy_limits = Config { ..limits, max_value_size: 4096 }
+
+// With only four keys and versions to draw from, steps often concern the same item.
+pub type Choice = u8 where it < 4
+
+pub fn large(key: u32, version: u32, size: Size = 1000, seed: Int = 0) -> Item {
+  item(key, version, random_value(size, seed))
 }
 
-// Polls up to the node's next turn, and returns what it said there.
-fn Node.next_turn(edit self, entropy: u64 = 2) -> Message? {
-  if @timer.turn is none { expect @poll(@next_poll(), 1) is none }
-  @poll(@next_poll(), entropy)
-}
+pub fn first_keys(count: Size) -> List<u32> { List.filled_by(count, key => u32(key)) }
+
+// Looking inside a node.
+
+pub fn interval_start(node: Node) -> Duration { node.timer.start }
+
+pub fn has_had_turn(node: Node) -> Bool { node.timer.turn is none }
+
+pub fn replica_of(node: Node) -> read Replica { node.replica }
+
+// Driving a node.
 
 // Returns a node that's at the start of its longest interval, with nothing to follow up.
-fn quiet_node(items: [Item], config: Config = limits) -> Node {
+pub fn quiet_node(items: [Item], config: Config = limits) -> Node fails TooLarge {
   var node = Node.restore(config, items, 0s, 0)
   while node.interval() < config.longest_interval { _ = node.poll(node.next_poll(), 0) }
   node
 }
 
 // Hears a message at the start of the current interval.
-fn Node.overhear(edit self, message: Message) -> List<Item> { @hear(message, @timer.start, 3) }
+pub fn overhear(edit node: Node, message: Message) -> List<Item> fails TooLarge {
+  node.hear(message, interval_start(node), 3)
+}
+
+// Returns all the news that the messages bring.
+pub fn overhear_all(edit node: Node, heard: [Message]) -> List<Item> fails TooLarge {
+  heard.flat_map(message => overhear(edit node, message))
+}
+
+// Publishes a value that fills a message under each of these keys.
+pub fn publish_full_messages(edit node: Node, keys: [u32]) fails OutOfVersions | TooLarge {
+  for key in keys {
+    _ = node.publish(key, "x".repeat(89), interval_start(node), 0)
+  }
+}
+
+// Polls up to the node's next turn, and returns what it said there.
+pub fn next_turn(edit node: Node, entropy: u64 = 2) -> Message? {
+  if has_had_turn(node) { expect node.poll(node.next_poll(), 1) is none }
+  node.poll(node.next_poll(), entropy)
+}
+
+// Returns a letter for what the node says at each of its next turns. See the top of this file.
+pub fn next_kinds(edit node: Node, turns: Size) -> Text {
+  var kinds = ""
+  for _ in 0..turns {
+    kinds.add(match next_turn(edit node) {
+      some(:items(_)) => "i"
+      some(:notice(_)) => "n"
+      some(:request(_)) => "?"
+      some(:piece(_)) => "p"
+      some(:summary(summary)) if summary.parts.size == 1 => "c"
+      some(:summary(_)) | some(:versions(_)) => "s"
+      some(:routine(_)) => "r"
+      none => "-"
+    })
+  }
+
+  kinds
+}
+
+pub fn next_keys(edit node: Node) -> List<u32> {
+  some(:items(items)) = next_turn(edit node) else panic("it didn't send items")
+  items.map(each => each.key)
+}
+
+// Returns the first and last keys that the node's next message asks about.
+pub fn next_search(edit node: Node) -> (u32, u32) {
+  match next_turn(edit node) {
+    some(:versions(list)) => (list.span.first, list.span.last)
+    some(:summary(summary)) => {
+      (summary.parts[0].span.first, summary.parts[summary.parts.size - 1].span.last)
+    }
+    else => panic("it didn't search")
+  }
+}
 
 // Expects that the node has nothing left but its closing search, and is settled after that.
-fn Node.expect_to_close(edit self) {
-  expect @next_kinds(5) == "rrrrr" and not @is_settled()
-  expect @next_search() == (0, 0xffff_ffff) and @is_settled()
+pub fn expect_to_close(edit node: Node) {
+  expect next_kinds(edit node, 5) == "rrrrr" and not node.is_settled()
+  expect next_search(edit node) == (0, 0xffff_ffff) and node.is_settled()
 }
 
-fn routine_of(items: [Item]) -> Message {
-  quiet_node(items).next_turn() else panic("a lone node always speaks")
+// Messages for a node to hear.
+
+pub fn routine_of(items: [Item]) -> Message fails TooLarge {
+  var node = quiet_node(items)
+  next_turn(edit node) else panic("a lone node always speaks")
 }
+
+// Returns the list that a node with these items would send for a span.
+pub fn list_of(items: [Item], span: Span = all_keys) -> Message fails TooLarge {
+  held = quiet_node(items, roomy_limits).replica.store
+  (start, end) = held.positions(span)
+  entries = List.filled_by(end - start, at => Entry {
+    key: held.items[start + at].key,
+    version: held.items[start + at].version,
+    tag: held.tag(start + at, 9),
+  })
+
+  :versions(VersionList { salt: 9, span, entries })
+}
+
+pub fn label_of(held: Item) -> Label {
+  var holder = Store.new()
+  _ = holder.merge(held)
+  holder.label(0)
+}
+
+pub fn pieces_of(whole: Item) -> List<Message> {
+  label = label_of(whole)
+  List.filled_by(whole.value.size.ceil_div(79), at => {
+    Message.piece(Piece {
+      label,
+      start: u16(at * 79),
+      bytes: whole.value[at * 79..].first_items(79),
+    })
+  })
+}
+
+pub fn request_for(whole: Item, wanted: [(u16, u16)]) -> Message {
+  :request(Request {
+    label: label_of(whole),
+    ranges: wanted.map(((start, end)) => Range { start, end }),
+  })
+}
+
+// Nodes that have something to follow up.
+
+// Publishes a value of each size, under the keys 9, 8, 7 and so on, which is against their order.
+pub fn node_with_queue(sizes: [Int]) -> Node fails OutOfVersions | TooLarge {
+  var node = quiet_node([])
+  for at, size in sizes {
+    _ = node.publish(u32(9 - at), "x".repeat(size), interval_start(node), 0)
+  }
+
+  node
+}
+
+// Returns a node with many_items(1000), which has heard that a neighbor has these as well.
+pub fn node_that_wants(news: [Item]) -> Node fails TooLarge {
+  var node = quiet_node(many_items(1000))
+  for each in news {
+    _ = overhear(edit node, list_of([each], Span { first: each.key, last: each.key }))
+  }
+
+  node
+}
+
+// A model of what a node holds.
+
+// Keeps the newest of each item, as plainly as it can, and returns those that were news.
+pub fn model_hear(edit model: Map<u32, Item>, items: [Item]) -> List<Item> {
+  var news = List<Item>()
+  for each in items {
+    if model.get(each.key) is some(held)
+        and (each.version, each.value) <= (held.version, held.value) {
+      continue
+    }
+
+    model[each.key] = each
+    news.push(each)
+  }
+
+  news
+}
+
+// Intervals and routine summaries.
 
 test "a lone node sends one routine summary in each of its lengthening intervals" {
   var node = Node.new(limits, 0s, 0)
   for interval in [1s, 2s, 4s, 8s, 8s] {
-    expect node.next_turn() is some(:routine(_))
+    expect next_turn(edit node) is some(:routine(_))
     expect node.interval() == interval
   }
 }
@@ -45,28 +206,28 @@ test "a routine summary is skipped exactly when enough matching ones were heard"
   heard = each(0..5)
   items = [item(1, 1, "a")]
   var node = quiet_node(items, Config { ..limits, redundancy })
-  for _ in 0..heard { _ = node.overhear(routine_of(items)) }
-  expect (node.next_turn() is none) == (heard >= redundancy)
+  for _ in 0..heard { _ = overhear(edit node, routine_of(items)) }
+  expect (next_turn(edit node) is none) == (heard >= redundancy)
   expect node.interval() == 8s
 
   // They don't count in the next interval.
-  expect node.next_turn() is some(:routine(_))
+  expect next_turn(edit node) is some(:routine(_))
 }
 
 test "a summary counts for the interval that it's heard in, even if the poll is late" {
   var node = quiet_node([], Config { ..limits, redundancy: 1 })
-  _ = node.next_turn()
+  _ = next_turn(edit node)
   _ = node.hear(routine_of([]), node.next_poll() + 1ms, 0)
-  expect node.next_turn() is none
+  expect next_turn(edit node) is none
 }
 
 test "summaries of what a node used to hold don't make it skip its new one" {
   stale = [item(1, 1, "a")]
   news = item(1, 2, "b")
   var node = Node.restore(limits, stale, 0s, 0)
-  for _ in 0..2 { _ = node.overhear(routine_of(stale)) }
+  for _ in 0..2 { _ = overhear(edit node, routine_of(stale)) }
   match each("hear", "offer", "publish") {
-    "hear" => _ = node.overhear(:items([news]))
+    "hear" => _ = overhear(edit node, :items([news]))
     "offer" => _ = node.offer(news, 0s, 0)
     else => _ = node.publish(1, "b", 0s, 0)
   }
@@ -74,17 +235,17 @@ test "summaries of what a node used to hold don't make it skip its new one" {
   expect node.timer.matches == 0
 
   // This interval's turn goes to the news, and the next one's to a routine summary.
-  expect node.next_turn() == :items([news])
+  expect next_turn(edit node) == :items([news])
   expect node.poll(node.next_poll(), 0) is none
   heard = each(0..3)
-  for _ in 0..heard { _ = node.overhear(routine_of([news])) }
-  expect (node.next_turn() is none) == (heard >= 2)
+  for _ in 0..heard { _ = overhear(edit node, routine_of([news])) }
+  expect (next_turn(edit node) is none) == (heard >= 2)
 }
 
 test "matching items don't count as summaries" {
   var node = quiet_node([item(1, 1, "a")])
-  for _ in 0..5 { _ = node.overhear(:items([item(1, 1, "a")])) }
-  expect node.interval() == 8s and node.next_turn() is some(:routine(_))
+  for _ in 0..5 { _ = overhear(edit node, :items([item(1, 1, "a")])) }
+  expect node.interval() == 8s and next_turn(edit node) is some(:routine(_))
 }
 
 test "a mismatch of any kind returns the interval to the shortest" {
@@ -98,7 +259,7 @@ test "a mismatch of any kind returns the interval to the shortest" {
     :items([item(2, 1, "m")]),
   )
 
-  now = node.timer.start + 3s
+  now = interval_start(node) + 3s
   _ = node.hear(message, now, 0)
   expect node.interval() == 1s and now + 500ms <= node.next_poll() < now + 1s
 }
@@ -128,7 +289,7 @@ test "neighbors that begin an interval together spread their turns over its seco
 
   // With no longer interval to cut short, news begins one only because the last has run out.
   var before = quiet_node([], Config { ..limits, longest_interval: each(1s, 8s) })
-  _ = before.next_turn()
+  _ = next_turn(edit before)
   now = before.next_poll()
 
   // Even entropy that's only a counter has to do.
@@ -156,18 +317,18 @@ test "a mismatch or news is followed up within the shortest interval, even if th
 
 test "what's published is sent at once, with the next version" {
   var node = quiet_node([item(1, 4, "a")])
-  now = node.timer.start
+  now = interval_start(node)
   expect node.publish(1, "b", now, 0) == 5
   expect node.publish(2, "c", now, 0) == 1
   expect node.interval() == 1s
-  expect node.next_turn() == :items([item(1, 5, "b"), item(2, 1, "c")])
-  expect node.next_turn() is some(:routine(_))
+  expect next_turn(edit node) == :items([item(1, 5, "b"), item(2, 1, "c")])
+  expect next_turn(edit node) is some(:routine(_))
 }
 
 test "a restored node keeps the newest of what it saved, and doesn't announce it" {
   var node = Node.restore(limits, [item(5, 1, "a"), item(2, 3, "c"), item(2, 2, "b")], 0s, 0)
   expect node.items() == [item(2, 3, "c"), item(5, 1, "a")]
-  expect node.next_turn() is some(:routine(_))
+  expect next_turn(edit node) is some(:routine(_))
 }
 
 test "an offer of old news changes nothing" {
@@ -179,198 +340,155 @@ test "an offer of old news changes nothing" {
 
 test "news is reported once, and passed on" {
   var node = quiet_node([item(1, 1, "a")])
-  expect node.overhear(:items([item(1, 2, "b")])) == [item(1, 2, "b")]
-  expect node.next_turn() == :items([item(1, 2, "b")])
-  expect node.overhear(:items([item(1, 2, "b")])) == []
+  expect overhear(edit node, :items([item(1, 2, "b")])) == [item(1, 2, "b")]
+  expect next_turn(edit node) == :items([item(1, 2, "b")])
+  expect overhear(edit node, :items([item(1, 2, "b")])) == []
 }
 
 test "news is passed on, though another node has sent it and enough neighbors agree" {
   news = item(1, 2, "b")
   var node = quiet_node([item(1, 1, "a")], Config {})
-  for _ in 0..2 { _ = node.overhear(:items([news])) }
-  for _ in 0..2 { _ = node.overhear(routine_of([news])) }
-  expect node.next_turn() == :items([news])
-  expect node.next_turn() is some(:routine(_))
+  for _ in 0..2 { _ = overhear(edit node, :items([news])) }
+  for _ in 0..2 { _ = overhear(edit node, routine_of([news])) }
+  expect next_turn(edit node) == :items([news])
+  expect next_turn(edit node) is some(:routine(_))
 }
 
 test "what's published or offered is sent, though another node sends it first" {
   news = item(1, 1, "a")
   var node = quiet_node([], Config {})
   match each("publish", "offer") {
-    "publish" => _ = node.publish(1, "a", node.timer.start, 0)
-    else => _ = node.offer(news, node.timer.start, 0)
+    "publish" => _ = node.publish(1, "a", interval_start(node), 0)
+    else => _ = node.offer(news, interval_start(node), 0)
   }
 
-  _ = node.overhear(:items([news]))
-  expect node.next_turn() == :items([news])
+  _ = overhear(edit node, :items([news]))
+  expect next_turn(edit node) == :items([news])
 }
 
 test "a restored item isn't news, so another node's answer will do" {
   var node = quiet_node([item(1, 2, "b")], Config {})
-  _ = node.overhear(:items([item(1, 1, "a")]))
-  _ = node.overhear(:items([item(1, 2, "b")]))
-  node.expect_to_close()
+  _ = overhear(edit node, :items([item(1, 1, "a")]))
+  _ = overhear(edit node, :items([item(1, 2, "b")]))
+  expect_to_close(edit node)
 }
 
 test "only the newest news goes out, and once it has, another node's answer will do" {
   stale = item(1, 1, "a")
   newest = item(1, 3, "c")
   var node = quiet_node([], Config {})
-  for heard in [item(1, 2, "b"), stale, newest, newest] { _ = node.overhear(:items([heard])) }
-  expect node.next_turn() == :items([newest])
+  for heard in [item(1, 2, "b"), stale, newest, newest] { _ = overhear(edit node, :items([heard])) }
+  expect next_turn(edit node) == :items([newest])
 
-  _ = node.overhear(:items([newest]))
+  _ = overhear(edit node, :items([newest]))
   expect node.is_settled()
 
-  _ = node.overhear(:items([stale]))
+  _ = overhear(edit node, :items([stale]))
   expect not node.is_settled()
-  _ = node.overhear(:items([newest]))
-  node.expect_to_close()
+  _ = overhear(edit node, :items([newest]))
+  expect_to_close(edit node)
 }
 
 test "news that comes twice in one message is still passed on" {
   var node = quiet_node([])
-  expect node.overhear(:items([item(1, 2, "b"), item(1, 2, "b")])) == [item(1, 2, "b")]
-  expect node.next_keys() == [1]
+  expect overhear(edit node, :items([item(1, 2, "b"), item(1, 2, "b")])) == [item(1, 2, "b")]
+  expect next_keys(edit node) == [1]
 }
 
 test "a stale item is answered with the newer one, however many neighbors agree" {
   items = [item(1, 2, "b")]
   var node = quiet_node(items)
-  expect node.overhear(:items([item(1, 1, "z")])) == []
-  for _ in 0..5 { _ = node.overhear(routine_of(items)) }
-  expect node.next_turn() == :items(copy items)
+  expect overhear(edit node, :items([item(1, 1, "z")])) == []
+  for _ in 0..5 { _ = overhear(edit node, routine_of(items)) }
+  expect next_turn(edit node) == :items(copy items)
 }
 
 test "a version list is answered with the items that are stale, tied or missing in it" {
   var node = quiet_node([item(1, 2, "a"), item(2, 2, "b"), item(3, 2, "c"), item(4, 2, "d")])
-  _ = node.overhear(list_of([item(1, 1, "a"), item(2, 2, "b"), item(3, 2, "x")]))
-  expect node.next_turn() == :items([item(1, 2, "a"), item(3, 2, "c"), item(4, 2, "d")])
+  _ = overhear(edit node, list_of([item(1, 1, "a"), item(2, 2, "b"), item(3, 2, "x")]))
+  expect next_turn(edit node) == :items([item(1, 2, "a"), item(3, 2, "c"), item(4, 2, "d")])
 }
 
 test "items that don't fit in one message wait their turn, at the shortest interval" {
   var node = quiet_node([])
+  publish_full_messages(edit node, [9, 3, 5])
   for key in [9, 3, 5] {
-    _ = node.publish(u32(key), "x".repeat(89), node.timer.start, 0)
-  }
-
-  for key in [9, 3, 5] {
-    expect node.next_turn() == :items([item(u32(key), 1, "x".repeat(89))])
+    expect next_turn(edit node) == :items([item(u32(key), 1, "x".repeat(89))])
     expect node.interval() == 1s
   }
 }
 
-// Publishes a value of each size, under the keys 9, 8, 7 and so on, which is against their order.
-fn node_with_queue(sizes: [Int]) -> Node {
-  var node = quiet_node([])
-  for at, size in sizes {
-    _ = node.publish(u32(9 - at), "x".repeat(size), node.timer.start, 0)
-  }
-
-  node
-}
-
-fn Node.next_keys(edit self) -> List<u32> {
-  some(:items(items)) = @next_turn() else panic("it didn't send items")
-  items.map(each => each.key)
-}
-
 test "a message is filled to its last byte, and what it carried isn't sent again" {
   var node = node_with_queue([1, 1, 1, 1, 1, 1, 1, 1, 1, 0])
-  expect node.next_keys() == [9, 8, 7, 6, 5, 4, 3, 2, 1]
-  expect node.next_keys() == [0]
+  expect next_keys(edit node) == [9, 8, 7, 6, 5, 4, 3, 2, 1]
+  expect next_keys(edit node) == [0]
   expect node.is_settled()
 }
 
 test "a small item doesn't jump ahead of one that didn't fit" {
   var node = node_with_queue([50, 50, 1])
-  expect node.next_keys() == [9]
-  expect node.next_keys() == [8, 7]
+  expect next_keys(edit node) == [9]
+  expect next_keys(edit node) == [8, 7]
 }
 
 test "an answer that another node sends leaves the queue, and the rest keep their order" {
   keys: List<u32> = [9, 8, 7, 6, 5]
   var node = quiet_node(keys.map(key => item(key, 1, "")))
-  _ = node.overhear(:items(keys.map(key => item(key, 0, ""))))
-  _ = node.overhear(:items([item(8, 1, "")]))
-  expect node.next_keys() == [9, 7, 6, 5]
+  _ = overhear(edit node, :items(keys.map(key => item(key, 0, ""))))
+  _ = overhear(edit node, :items([item(8, 1, "")]))
+  expect next_keys(edit node) == [9, 7, 6, 5]
 }
 
 // Going through the queue once for each item would take more steps than a test is allowed.
 test "a node keeps up while a neighbor sends the whole of a long queue" {
   items = many_items(200_000)
   var node = Node.restore(Config { ..limits, max_message_size: 65_535 }, items, 0s, 0)
-  _ = node.overhear(list_of([]))
+  _ = overhear(edit node, list_of([]))
   expect not node.is_settled()
-  for sent in items.chunks(5957) { _ = node.overhear(:items(copy sent)) }
-  node.expect_to_close()
+  for sent in items.chunks(5957) { _ = overhear(edit node, :items(copy sent)) }
+  expect_to_close(edit node)
 }
 
 test "news that's asked for, overheard or changed keeps its place in the queue" {
   var node = node_with_queue([0, 0, 0])
-  _ = node.overhear(:items([item(9, each(0, 1, 2), "")]))
-  expect node.next_keys() == [9, 8, 7]
-}
-
-// Returns a letter for what the node says at each of its next turns.
-fn Node.next_kinds(edit self, turns: Size) -> Text {
-  var kinds = ""
-  for _ in 0..turns {
-    kinds.add(match @next_turn() {
-      some(:items(_)) => "i"
-      some(:notice(_)) => "n"
-      some(:request(_)) => "?"
-      some(:piece(_)) => "p"
-      some(:summary(summary)) if summary.parts.size == 1 => "c"
-      some(:summary(_)) | some(:versions(_)) => "s"
-      some(:routine(_)) => "r"
-      none => "-"
-    })
-  }
-
-  kinds
+  _ = overhear(edit node, :items([item(9, each(0, 1, 2), "")]))
+  expect next_keys(edit node) == [9, 8, 7]
 }
 
 test "after seven messages of items in a row, one turn goes to a search" {
   var node = quiet_node([])
-  for key in 0..16 {
-    _ = node.publish(u32(key), "x".repeat(89), node.timer.start, 0)
-  }
-
-  expect node.next_kinds(19) == "iiiiiiisiiiiiiisiir"
+  publish_full_messages(edit node, first_keys(16))
+  expect next_kinds(edit node, 19) == "iiiiiiisiiiiiiisiir"
 }
 
 // This and the next test show the limits of rule 9 in NOTES.md.
 test "a search only delays a quiet node's news if its interval can't more than double" {
   longest_interval = each(1s, 2s, 2s + 1us, 1h)
   var node = quiet_node([], Config { longest_interval })
-  for key in 0..7 {
-    _ = node.publish(u32(key), "x".repeat(89), node.timer.start, 0)
-  }
-
-  for key in 0..7 { expect node.next_keys() == [u32(key)] }
+  publish_full_messages(edit node, first_keys(7))
+  for key in 0..7 { expect next_keys(edit node) == [u32(key)] }
   while node.interval() < longest_interval { _ = node.poll(node.next_poll(), 0) }
   expect node.is_settled()
 
-  _ = node.publish(7, "a", node.timer.start, 0)
-  if longest_interval <= 2s { expect node.next_search() == (0, 0xffff_ffff) }
-  expect node.next_keys() == [7]
+  _ = node.publish(7, "a", interval_start(node), 0)
+  if longest_interval <= 2s { expect next_search(edit node) == (0, 0xffff_ffff) }
+  expect next_keys(edit node) == [7]
 }
 
 test "news just after a quiet node's turn only waits longer if the intervals are all one length" {
   longest_interval = each(1s, 1s + 1us, 1h)
   var node = quiet_node([], Config { longest_interval }), waits = List<Duration>()
   for round in 0..100 {
-    while node.interval() < longest_interval or node.timer.turn is none {
+    while node.interval() < longest_interval or has_had_turn(node) {
       _ = node.poll(node.next_poll(), u64(2 * round))
     }
 
     now = node.next_poll()
     expect node.poll(now, 0) is some(:routine(_))
     _ = node.publish(1, "a", now, u64(2 * round + 1))
-    if node.timer.turn is none { _ = node.poll(node.next_poll(), u64(2 * round + 1)) }
+    if has_had_turn(node) { _ = node.poll(node.next_poll(), u64(2 * round + 1)) }
     waits.push(node.next_poll() - now)
-    expect node.next_keys() == [1]
+    expect next_keys(edit node) == [1]
   }
 
   expect waits.all(wait => wait < 1.5s)
@@ -394,15 +512,12 @@ test "a version doesn't wrap around" {
   expect node.get(1) == item(1, 0xffff_ffff, "a")
 }
 
-// Returns items with the keys 0, 10, 20 and so on.
-fn many_items(count: Size) -> List<Item> { List.filled_by(count, at => item(u32(at * 10), 1, "a")) }
-
 // Has two nodes take turns, the first one first, and returns what they say until one sends items.
 fn dialogue(first: Node, second: Node) -> List<Message> {
   var speaker = copy first, listener = copy second, said = List<Message>()
   while said.last() is not some(:items(_)) and said.size < 20 {
-    message = speaker.next_turn() else panic("nobody has agreed with it")
-    _ = listener.overhear(message)
+    message = next_turn(edit speaker) else panic("nobody has agreed with it")
+    _ = overhear(edit listener, message)
     said.push(message)
     swap(edit speaker, edit listener)
   }
@@ -439,88 +554,54 @@ test "an empty node is sent everything" {
 
 test "a node doesn't repeat a search that a neighbor has just made" {
   var first = quiet_node(many_items(each(5, 200)))
-  _ = first.overhear(routine_of([]))
+  _ = overhear(edit first, routine_of([]))
   var second = copy first
-  _ = second.overhear(first.next_turn() else panic("it has a suspicion"))
-  second.expect_to_close()
+  _ = overhear(edit second, next_turn(edit first) else panic("it has a suspicion"))
+  expect_to_close(edit second)
 }
 
 test "nor does it repeat the later steps of that search" {
   var first = quiet_node(many_items(2000))
   var fresh = quiet_node(many_items(2000) + [item(70, 2, "b")])
-  _ = fresh.overhear(routine_of(many_items(2000)))
-  _ = first.overhear(fresh.next_turn() else panic("it has a suspicion"))
+  _ = overhear(edit fresh, routine_of(many_items(2000)))
+  _ = overhear(edit first, next_turn(edit fresh) else panic("it has a suspicion"))
   var second = copy first
-  _ = second.overhear(first.next_turn() else panic("it has a suspicion"))
-  second.expect_to_close()
+  _ = overhear(edit second, next_turn(edit first) else panic("it has a suspicion"))
+  expect_to_close(edit second)
 }
 
 test "a node puts off its closing search for as long as a neighbor is making the search" {
   var first = quiet_node(many_items(200))
-  _ = first.overhear(routine_of([]))
+  _ = overhear(edit first, routine_of([]))
   var second = copy first
-  search = first.next_turn() else panic("it has a suspicion")
+  search = next_turn(edit first) else panic("it has a suspicion")
   for _ in 0..2 {
-    _ = second.overhear_all([routine_of([]), search])
-    expect second.next_kinds(5) == "rrrrr"
+    _ = overhear_all(edit second, [routine_of([]), search])
+    expect next_kinds(edit second, 5) == "rrrrr"
   }
 
-  expect second.next_kinds(2) == "sr"
+  expect next_kinds(edit second, 2) == "sr"
 }
 
 test "news under one key doesn't end the search for an unknown key just below it" {
   var node = node_that_wants([item(495, 1, "b")])
   news = item(each(497, 500), 2, "b")
-  _ = node.overhear(:items([news]))
-  expect node.next_keys() == [news.key]
-  _ = node.next_kinds(4)
-  expect not node.is_settled() and node.next_search() == (0, 0xffff_ffff)
-}
-
-// Returns the list that a node with these items would send for a span.
-fn list_of(items: [Item], span: Span = all_keys) -> Message {
-  held = quiet_node(items, roomy).replica.store
-  (start, end) = held.positions(span)
-  entries = List.filled_by(end - start, at => Entry {
-    key: held.items[start + at].key,
-    version: held.items[start + at].version,
-    tag: held.tag(start + at, 9),
-  })
-
-  :versions(VersionList { salt: 9, span, entries })
-}
-
-// Returns the first and last keys that the node's next message asks about.
-fn Node.next_search(edit self) -> (u32, u32) {
-  match @next_turn() {
-    some(:versions(list)) => (list.span.first, list.span.last)
-    some(:summary(summary)) => {
-      (summary.parts[0].span.first, summary.parts[summary.parts.size - 1].span.last)
-    }
-    else => panic("it didn't search")
-  }
-}
-
-// Returns a node with many_items(1000), which has heard that a neighbor has these as well.
-fn node_that_wants(news: [Item]) -> Node {
-  var node = quiet_node(many_items(1000))
-  for each in news {
-    _ = node.overhear(list_of([each], Span { first: each.key, last: each.key }))
-  }
-
-  node
+  _ = overhear(edit node, :items([news]))
+  expect next_keys(edit node) == [news.key]
+  _ = next_kinds(edit node, 4)
+  expect not node.is_settled() and next_search(edit node) == (0, 0xffff_ffff)
 }
 
 test "a node that's behind a list asks for just what it needs, and doesn't send its stale item" {
   var node = quiet_node(many_items(8))
-  _ = node.overhear(list_of(many_items(8) + [item(30, 2, "b")]))
-  expect node.next_search() == (21, 30)
+  _ = overhear(edit node, list_of(many_items(8) + [item(30, 2, "b")]))
+  expect next_search(edit node) == (21, 30)
 }
 
 test "a node that's ahead of a list sends the item, and has nothing more to ask" {
   var node = quiet_node(many_items(8) + [item(30, 2, "b")])
-  _ = node.overhear(list_of(many_items(8)))
-  expect node.next_keys() == [30]
+  _ = overhear(edit node, list_of(many_items(8)))
+  expect next_keys(edit node) == [30]
   expect node.is_settled()
 }
 
@@ -528,62 +609,59 @@ test "a request that nobody answers is followed by broader ones, and then by rou
   var node = node_that_wants([item(500, 2, "b")])
 
   // These cover 1, 11 and 121 items, since a summary has 11 parts.
-  for last in [500, 600, 1700] { expect node.next_search() == (491, u32(last)) }
-  expect node.next_turn() is some(:routine(_))
+  for last in [500, 600, 1700] { expect next_search(edit node) == (491, u32(last)) }
+  expect next_turn(edit node) is some(:routine(_))
 }
 
 test "a routine summary from a neighbor that agrees doesn't call off a search, or a request" {
   var suspicious = quiet_node(many_items(1000)), wanting = node_that_wants([item(500, 2, "b")])
-  _ = suspicious.overhear(routine_of([]))
+  _ = overhear(edit suspicious, routine_of([]))
   agreement = routine_of(many_items(1000))
   for _ in 0..each(1, 2) {
-    _ = suspicious.overhear(agreement)
-    _ = wanting.overhear(agreement)
+    _ = overhear(edit suspicious, agreement)
+    _ = overhear(edit wanting, agreement)
   }
 
-  expect suspicious.next_search() == (0, 0xffff_ffff)
-  expect wanting.next_search() == (491, 500)
+  expect next_search(edit suspicious) == (0, 0xffff_ffff)
+  expect next_search(edit wanting) == (491, 500)
 }
 
 test "items that are close together are asked for in one list" {
   var node = node_that_wants([item(500, 2, "b"), item(570, 2, "b"), item(580, 2, "b")])
-  expect node.next_search() == (491, 570)
-  expect node.next_search() == (571, 580)
+  expect next_search(edit node) == (491, 570)
+  expect next_search(edit node) == (571, 580)
 }
 
 test "an item that has arrived isn't asked for, and the others still are" {
   var node = node_that_wants([item(500, 2, "b"), item(7000, 2, "b")])
-  _ = node.overhear(:items([item(500, 2, "b")]))
-  expect node.next_keys() == [500]
-  expect node.next_search() == (6991, 7000)
+  _ = overhear(edit node, :items([item(500, 2, "b")]))
+  expect next_keys(edit node) == [500]
+  expect next_search(edit node) == (6991, 7000)
 }
 
 test "a new key, on either side of a suspect, doesn't move the suspicion" {
   var node = node_that_wants([item(7000, 2, "b")])
   key: u32 = each(505, 7005)
-  _ = node.overhear(:items([item(key, 1, "b")]))
-  expect node.next_keys() == [key]
-  expect node.next_search() == (6991, 7000)
+  _ = overhear(edit node, :items([item(key, 1, "b")]))
+  expect next_keys(edit node) == [key]
+  expect next_search(edit node) == (6991, 7000)
 }
 
 // Returns a node that has been shown a mismatch at key 7,000, and has left that search to a
 // neighbor.
 fn node_with_lead() -> Node {
   var node = node_that_wants([item(7000, 2, "b")])
-  _ = node.overhear(list_of([item(7000, 1, "a")], Span { first: 6991, last: 7000 }))
+  _ = overhear(edit node, list_of([item(7000, 1, "a")], Span { first: 6991, last: 7000 }))
   node
 }
 
 test "a busy node searches for its oldest lead, unless it has been settled for eight turns since" {
   var node = node_with_lead()
   calm = each(7, 8)
-  expect node.next_kinds(6 + calm) == "rrrrrs" + "r".repeat(calm)
-  for key in 0..8 {
-    _ = node.publish(u32(key), "x".repeat(89), node.timer.start, 0)
-  }
-
-  expect node.next_kinds(7) == "iiiiiii"
-  expect node.next_search() == if calm == 7 { (6991, 7000) } else { (0, 0xffff_ffff) }
+  expect next_kinds(edit node, 6 + calm) == "rrrrrs" + "r".repeat(calm)
+  publish_full_messages(edit node, first_keys(8))
+  expect next_kinds(edit node, 7) == "iiiiiii"
+  expect next_search(edit node) == if calm == 7 { (6991, 7000) } else { (0, 0xffff_ffff) }
 }
 
 test "a node that always has a likelier search, or always waits, follows a lead every 32 turns" {
@@ -592,12 +670,12 @@ test "a node that always has a likelier search, or always waits, follows a lead 
   (heard, kind) = each(([ahead, ahead], "s"), ([ahead, list_of([item(10, 1, "a")], span)], "r"))
   var node = node_with_lead()
   for _ in 0..31 {
-    _ = node.overhear_all(heard)
-    expect node.next_kinds(1) == kind
+    _ = overhear_all(edit node, heard)
+    expect next_kinds(edit node, 1) == kind
   }
 
-  _ = node.overhear_all(heard)
-  expect node.next_search() == (6991, 7000)
+  _ = overhear_all(edit node, heard)
+  expect next_search(edit node) == (6991, 7000)
 }
 
 // Work in proportion to both the message and the items held would take more steps than a test is
@@ -605,13 +683,13 @@ test "a node that always has a likelier search, or always waits, follows a lead 
 test "a node that holds and owes many items keeps up with full messages of every kind" {
   items = many_items(200_000)
   var node = Node.restore(Config { ..limits, max_message_size: 65_535 }, items, 0s, 0)
-  _ = node.overhear(list_of([]))
+  _ = overhear(edit node, list_of([]))
   kind = each("summary", "versions", "items")
   version: u32 = if kind == "summary" { 0 } else { each(0, 1, 2) }
   for ours in items.chunks(5957) {
     theirs = ours.map(each => Item { ..each, version })
     span = Span { first: ours[0].key, last: ours[ours.size - 1].key }
-    _ = node.overhear(match kind {
+    _ = overhear(edit node, match kind {
       "summary" => :summary(Summary {
         salt: 0,
         parts: ours.map(each => Part {
@@ -624,7 +702,7 @@ test "a node that holds and owes many items keeps up with full messages of every
     })
   }
 
-  expect node.replica.owed.is_empty() == (kind == "items" and version == 1)
+  expect replica_of(node).owed.is_empty() == (kind == "items" and version == 1)
   expect not node.is_settled()
 }
 
@@ -632,8 +710,8 @@ test "each message that has hashes in it gets a new salt, from the entropy" {
   kind = each("routine", "summary", "versions")
   var node = quiet_node(many_items(if kind == "summary" { 200 } else { 5 })), salts = Set<u16>()
   for entropy in 0..100 {
-    if kind != "routine" { _ = node.overhear(routine_of([])) }
-    (sent, salt) = match node.next_turn(u64(entropy)) {
+    if kind != "routine" { _ = overhear(edit node, routine_of([])) }
+    (sent, salt) = match next_turn(edit node, u64(entropy)) {
       some(:routine(routine)) => ("routine", routine.salt)
       some(:summary(summary)) => ("summary", summary.salt)
       some(:versions(list)) => ("versions", list.salt)
@@ -656,39 +734,20 @@ test "a difference whose hashes collide with one salt is repaired with another" 
   loser = item(1, 1, "51326")
   ours = quiet_node([winner])
   theirs = quiet_node([loser])
-  expect ours.replica.routine_summary(0) == theirs.replica.routine_summary(0)
-  expect ours.replica.store.tag(0, 0) == theirs.replica.store.tag(0, 0)
+  expect replica_of(ours).routine_summary(0) == replica_of(theirs).routine_summary(0)
+  expect replica_of(ours).store.tag(0, 0) == replica_of(theirs).store.tag(0, 0)
 
   expect dialogue(ours, theirs) is [:routine(_), :versions(_), _]
   expect dialogue(ours, theirs).last() == :items([winner])
 }
 
-// With only a few keys and versions, steps often concern the same item.
-type Few = u8 where it < 4
-
 type Step =
-  | publish(Few, Few)
-  | hear_items(List<(Few, Few, Few)>)
+  | publish(Choice, Choice)
+  | hear_items(List<(Choice, Choice, Choice)>)
   | hear_anything(Message)
   | wait(u16)
 
 type Steps = List<Step> where it.size <= 60
-
-// Keeps the newest of each item, as plainly as it can, and returns those that were news.
-fn model_hear(edit model: Map<u32, Item>, items: [Item]) -> List<Item> {
-  var news = List<Item>()
-  for each in items {
-    if model.get(each.key) is some(held)
-        and (each.version, each.value) <= (held.version, held.value) {
-      continue
-    }
-
-    model[each.key] = each
-    news.push(each)
-  }
-
-  news
-}
 
 test "whatever a node hears, it reports just the news, and goes quiet once it's left alone" (
   steps: Steps,
@@ -734,16 +793,16 @@ test "whatever a node hears, it reports just the news, and goes quiet once it's 
   // line for room have theirs in each other's pauses.
   fetches = steps.count(step => step is :hear_anything(:notice(_) | :piece(_)))
   waiting = (fetches - 4).clamp(0, 16)
-  for _ in 0..20 + 4 * model.size + 20 * min(fetches, 4) + 7 * waiting { _ = node.next_turn() }
+  for _ in 0..20 + 4 * model.size + 20 * min(fetches, 4) + 7 * waiting { _ = next_turn(edit node) }
   expect node.is_settled() and node.interval() == 8s
 }
 
 // What may happen to a node's queue. An item is drawn as its key, its version and its value.
 type QueueStep =
-  | publish(Few, Few)
-  | offer(Few, Few, Few)
-  | hear_items(Map<Few, (Few, Few)>)
-  | hear_held(Few)
+  | publish(Choice, Choice)
+  | offer(Choice, Choice, Choice)
+  | hear_items(Map<Choice, (Choice, Choice)>)
+  | hear_held(Choice)
   | hear_empty_list
   | hear_agreement
   | turn
@@ -805,37 +864,37 @@ test "a node sends all its news itself, once, and what's asked for unless anothe
 
     match step {
       :publish(key, value) => {
-        version = node.publish(key, "{value}", node.timer.start, 0)
+        version = node.publish(key, "{value}", interval_start(node), 0)
         expect model.offer(item(key, version, "{value}"))
       }
       :offer(key, version, value) => {
         offered = item(key, version, "{value}")
-        expect node.offer(offered, node.timer.start, 0) == model.offer(offered)
+        expect node.offer(offered, interval_start(node), 0) == model.offer(offered)
       }
       :hear_items(drawn) => {
         items = drawn.map((key, (version, value)) => item(key, version, "{value}"))
-        _ = node.overhear(:items(items))
+        _ = overhear(edit node, :items(items))
         for each in items { model.hear(each) }
       }
       :hear_held(key) => if node.get(key) is some(held) {
         model.hear(held)
-        _ = node.overhear(:items([held]))
+        _ = overhear(edit node, :items([held]))
       }
       :hear_empty_list => {
-        _ = node.overhear(list_of([]))
+        _ = overhear(edit node, list_of([]))
         for key in model.held.keys().sorted() { model.ask_for(key) }
       }
-      :hear_agreement => _ = node.overhear(routine_of(node.items()))
+      :hear_agreement => _ = overhear(edit node, routine_of(node.items()))
       :turn => if model.waiting.is_empty() or streak == 7 {
         closes = model.closing_turn is some(due) and model.turns >= due
-        sent = node.next_turn()
+        sent = next_turn(edit node)
         expect sent is not some(:items(_))
         expect (sent is some(:versions(_))) == (closes or not model.waiting.is_empty())
         if closes { model.closing_turn = none }
         streak = 0
       } else {
         // With so few keys, the whole queue fits in one message.
-        expect node.next_turn() == :items(model.waiting.map(key => model.held[key]))
+        expect next_turn(edit node) == :items(model.waiting.map(key => model.held[key]))
         model.waiting.clear()
         model.unsent_news.clear()
         model.repeats.clear()
@@ -853,21 +912,6 @@ expect "{TooLarge { key: 7, size: 90, limit: 89 }}"
 
 expect "{OutOfVersions { key: 7 }}" == "item 7 has no versions left"
 expect "{Malformed {}}" == "the bytes aren't a valid message"
-
-// The next tests are about large values. With this Config, a full piece has 79 bytes.
-const roomy = Config { ..limits, max_value_size: 4096 }
-
-// No two pieces of the value are alike, so one that's out of place will show.
-fn large(key: u32, version: u32, size: u16 = 1000, seed: u64 = 0) -> Item {
-  var rng = random.new(seed)
-  Item { key, version, value: List.filled_by(size, _ => u8.wrap(rng.next())) }
-}
-
-fn label_of(held: Item) -> Label {
-  var holder = Store.new()
-  _ = holder.merge(held)
-  holder.label(0)
-}
 
 test "a value is refused exactly when it's over the limit, wherever it comes from" {
   max_value_size: ValueSize? = each(none, 0, 10, 89, 90, 4096)
@@ -905,128 +949,114 @@ test "a message of no items, and a request for a value that's over the limit, ar
   var node = quiet_node([item(7, 1, "a")], Config { max_value_size: 4096 })
   next_poll = node.next_poll()
   for message in [decode([4]), request_for(large(8, 1, 65_535), [(0, 65_535)])] {
-    expect node.overhear(message) == []
+    expect overhear(edit node, message) == []
     expect node.is_settled() and node.next_poll() == next_poll
   }
 }
 
 test "a value that fits in a message goes out as an item, and a larger one as a notice" {
-  var node = quiet_node([item(7, 1, "old")], roomy)
-  _ = node.publish(7, "x".repeat(89), node.timer.start, 0)
-  expect node.next_turn()?.encode() == concat([[4, 0, 0, 0, 7, 0, 0, 0, 2, 0, 89], "x".repeat(89)])
-  _ = node.publish(7, "x".repeat(90), node.timer.start, 0)
-  expect node.next_turn() == :notice(label_of(item(7, 3, "x".repeat(90))))
-  expect node.next_kinds(3) == "rrr"
+  var node = quiet_node([item(7, 1, "old")], roomy_limits)
+  _ = node.publish(7, "x".repeat(89), interval_start(node), 0)
+  expect next_turn(edit node)?.encode()
+    == concat([[4, 0, 0, 0, 7, 0, 0, 0, 2, 0, 89], "x".repeat(89)])
+  _ = node.publish(7, "x".repeat(90), interval_start(node), 0)
+  expect next_turn(edit node) == :notice(label_of(item(7, 3, "x".repeat(90))))
+  expect next_kinds(edit node, 3) == "rrr"
 }
 
 test "a node sends its own notice of news, whatever it overhears" {
   news = large(7, 2)
-  var node = quiet_node([], roomy)
-  _ = node.offer(news, node.timer.start, 0)
-  for _ in 0..3 { _ = node.overhear(:notice(label_of(news))) }
+  var node = quiet_node([], roomy_limits)
+  _ = node.offer(news, interval_start(node), 0)
+  for _ in 0..3 { _ = overhear(edit node, :notice(label_of(news))) }
   expect not node.is_settled()
-  expect node.next_turn() == :notice(label_of(news))
+  expect next_turn(edit node) == :notice(label_of(news))
   expect node.is_settled()
 }
 
 test "a neighbor that's behind is sent a notice, unless another node sends one" {
   held = large(7, 2)
-  var node = quiet_node([held], roomy)
-  _ = node.overhear(each(list_of([]), :items([item(7, 1, "old")]), :notice(label_of(large(7, 1)))))
+  var node = quiet_node([held], roomy_limits)
+  _ = overhear(
+    edit node,
+    each(list_of([]), :items([item(7, 1, "old")]), :notice(label_of(large(7, 1)))),
+  )
   expect node.interval() == 1s
   if each(false, true) {
-    _ = node.overhear(:notice(label_of(held)))
-    node.expect_to_close()
+    _ = overhear(edit node, :notice(label_of(held)))
+    expect_to_close(edit node)
   } else {
-    expect node.next_turn() == :notice(label_of(held)) and node.is_settled()
+    expect next_turn(edit node) == :notice(label_of(held)) and node.is_settled()
   }
 }
 
 test "a notice of news keeps its place in the queue, and small items share a message around it" {
-  var node = quiet_node([], roomy)
+  var node = quiet_node([], roomy_limits)
   for news in [large(1, 1), item(2, 1, "a"), large(3, 1), item(4, 1, "a")] {
-    _ = node.offer(news, node.timer.start, 0)
+    _ = node.offer(news, interval_start(node), 0)
   }
 
-  expect node.next_kinds(1) == "n"
-  expect node.next_keys() == [2, 4]
-  _ = node.publish(2, "b", node.timer.start, 0)
-  expect node.next_kinds(3) == "nir"
-}
-
-fn pieces_of(whole: Item) -> List<Message> {
-  label = label_of(whole)
-  List.filled_by(whole.value.size.ceil_div(79), at => {
-    Message.piece(Piece {
-      label,
-      start: u16(at * 79),
-      bytes: whole.value[at * 79..].first_items(79),
-    })
-  })
-}
-
-fn request_for(whole: Item, wanted: [(u16, u16)]) -> Message {
-  :request(Request {
-    label: label_of(whole),
-    ranges: wanted.map(((start, end)) => Range { start, end }),
-  })
+  expect next_kinds(edit node, 1) == "n"
+  expect next_keys(edit node) == [2, 4]
+  _ = node.publish(2, "b", interval_start(node), 0)
+  expect next_kinds(edit node, 3) == "nir"
 }
 
 test "a node sends just the pieces that were asked for, once, unless another node does" {
   held = large(7, 2)
   pieces = pieces_of(held)
-  var node = quiet_node([held], roomy)
-  _ = node.overhear(request_for(held, [(79, 316), (948, 1000)]))
-  _ = node.overhear(request_for(held, [(237, 395)]))
-  _ = node.overhear(pieces[2])
+  var node = quiet_node([held], roomy_limits)
+  _ = overhear(edit node, request_for(held, [(79, 316), (948, 1000)]))
+  _ = overhear(edit node, request_for(held, [(237, 395)]))
+  _ = overhear(edit node, pieces[2])
   for at in [1, 3, 4, 12] {
-    expect not node.is_settled() and node.next_turn() == pieces[at]
+    expect not node.is_settled() and next_turn(edit node) == pieces[at]
   }
 
-  expect node.next_kinds(2) == "rs" and node.is_settled()
+  expect next_kinds(edit node, 2) == "rs" and node.is_settled()
 }
 
 test "pieces count toward the search after seven, and small items and news go before them" {
   held = large(7, 2)
-  var node = quiet_node([held, item(9, 1, "a")], roomy)
-  _ = node.overhear(request_for(held, [(0, 1000)]))
-  expect node.next_kinds(10) == "pppppppspp"
-  _ = node.overhear(:items([item(9, 0, "a")]))
-  _ = node.offer(large(8, 1), node.timer.start, 0)
-  expect node.next_kinds(8) == "inpppspr"
+  var node = quiet_node([held, item(9, 1, "a")], roomy_limits)
+  _ = overhear(edit node, request_for(held, [(0, 1000)]))
+  expect next_kinds(edit node, 10) == "pppppppspp"
+  _ = overhear(edit node, :items([item(9, 0, "a")]))
+  _ = node.offer(large(8, 1), interval_start(node), 0)
+  expect next_kinds(edit node, 8) == "inpppspr"
 }
 
 test "large values are served in the order that they were first needed, even after a loss" {
   first = large(9, 1, 100)
   second = large(8, 1, 100)
   third = large(7, 1, 100)
-  var node = quiet_node([first, second, third], roomy)
-  for held in [first, second] { _ = node.overhear(request_for(held, [(0, 100)])) }
-  _ = node.overhear(list_of([first, second]))
-  for piece in pieces_of(first) + pieces_of(second)[..1] { expect node.next_turn() == piece }
-  _ = node.overhear(request_for(first, [(0, 79)]))
-  expect node.next_turn() == pieces_of(first)[0]
-  expect node.next_turn() == pieces_of(second)[1]
-  expect node.next_turn() == :notice(label_of(third))
+  var node = quiet_node([first, second, third], roomy_limits)
+  for held in [first, second] { _ = overhear(edit node, request_for(held, [(0, 100)])) }
+  _ = overhear(edit node, list_of([first, second]))
+  for piece in pieces_of(first) + pieces_of(second)[..1] { expect next_turn(edit node) == piece }
+  _ = overhear(edit node, request_for(first, [(0, 79)]))
+  expect next_turn(edit node) == pieces_of(first)[0]
+  expect next_turn(edit node) == pieces_of(second)[1]
+  expect next_turn(edit node) == :notice(label_of(third))
 }
 
 test "pieces carry on from the last one, so those that are always asked for don't hold up the rest" {
   held = large(7, 2, 316)
-  var node = quiet_node([held], roomy)
-  _ = node.overhear(request_for(held, [(0, 316)]))
+  var node = quiet_node([held], roomy_limits)
+  _ = overhear(edit node, request_for(held, [(0, 316)]))
   for at in [0, 1, 2, 3, 0] {
-    expect node.next_turn() == pieces_of(held)[at]
-    _ = node.overhear(request_for(held, [(0, 79)]))
+    expect next_turn(edit node) == pieces_of(held)[at]
+    _ = overhear(edit node, request_for(held, [(0, 79)]))
   }
 }
 
 test "a value that's always asked for goes to the back once it could have been sent four times" {
   first = large(9, 1, 100)
   second = large(8, 1, 100)
-  var node = quiet_node([first, second], roomy), keys = List<u32>()
+  var node = quiet_node([first, second], roomy_limits), keys = List<u32>()
   for _ in 0..13 {
-    for held in [first, second] { _ = node.overhear(request_for(held, [(0, 100)])) }
-    if node.next_turn() is some(:piece(piece)) { keys.push(piece.label.key) }
+    for held in [first, second] { _ = overhear(edit node, request_for(held, [(0, 100)])) }
+    if next_turn(edit node) is some(:piece(piece)) { keys.push(piece.label.key) }
   }
 
   expect keys == List.filled(8, u32(9)) + List.filled(4, u32(8))
@@ -1035,45 +1065,45 @@ test "a value that's always asked for goes to the back once it could have been s
 test "a node that's asked again for pieces that it left to a neighbor sends seven itself" {
   held = large(7, 2)
   pieces = pieces_of(held)
-  var node = quiet_node([held], roomy)
-  _ = node.overhear_all([request_for(held, [(0, 1000)])] + pieces)
+  var node = quiet_node([held], roomy_limits)
+  _ = overhear_all(edit node, [request_for(held, [(0, 1000)])] + pieces)
   is_forgotten = each(false, true)
-  _ = node.next_kinds(if is_forgotten { 14 } else { 13 })
+  _ = next_kinds(edit node, if is_forgotten { 14 } else { 13 })
 
-  _ = node.overhear(request_for(held, [(0, 1000)]))
+  _ = overhear(edit node, request_for(held, [(0, 1000)]))
   for piece in pieces[..if is_forgotten { 0 } else { 7 }] {
-    _ = node.overhear_all(pieces)
-    expect node.next_turn() == piece
+    _ = overhear_all(edit node, pieces)
+    expect next_turn(edit node) == piece
   }
 
-  _ = node.overhear_all(pieces)
-  node.expect_to_close()
+  _ = overhear_all(edit node, pieces)
+  expect_to_close(edit node)
 }
 
 test "a node that's asked again for items that it left to a neighbor sends a list's worth itself" {
   items = many_items(20)
   var node = quiet_node(items)
-  for _ in 0..2 { _ = node.overhear_all([list_of([]), :items(items)]) }
-  expect node.next_turn() == :items(items[..8])
-  expect node.next_kinds(6) == "rrrrsr"
+  for _ in 0..2 { _ = overhear_all(edit node, [list_of([]), :items(items)]) }
+  expect next_turn(edit node) == :items(items[..8])
+  expect next_kinds(edit node, 6) == "rrrrsr"
 }
 
 test "a value that has been replaced is no longer sent, even if it's asked for again" {
   held = large(7, 2)
-  var node = quiet_node([held], roomy)
-  _ = node.overhear(request_for(held, [(0, 1000)]))
+  var node = quiet_node([held], roomy_limits)
+  _ = overhear(edit node, request_for(held, [(0, 1000)]))
   size = each(1, 500)
-  _ = node.publish(7, "x".repeat(size), node.timer.start, 0)
+  _ = node.publish(7, "x".repeat(size), interval_start(node), 0)
   for _ in 0..2 {
-    expect node.next_kinds(2) == if size == 1 { "ir" } else { "nr" }
-    _ = node.overhear(request_for(held, [(0, 1000)]))
+    expect next_kinds(edit node, 2) == if size == 1 { "ir" } else { "nr" }
+    _ = overhear(edit node, request_for(held, [(0, 1000)]))
   }
 }
 
 test "a request for pieces of a small value is answered with the item" {
   var node = quiet_node([item(7, 1, "old")])
-  _ = node.overhear(request_for(item(7, 1, "old"), [(0, 1)]))
-  expect node.next_kinds(2) == "ir"
+  _ = overhear(edit node, request_for(item(7, 1, "old"), [(0, 1)]))
+  expect next_kinds(edit node, 2) == "ir"
 }
 
 test "which notices, pieces and requests are mismatches" {
@@ -1085,43 +1115,39 @@ test "which notices, pieces and requests are mismatches" {
     (request_for(named, [(0, 79)]), named == held or named.version == 1),
   )
 
-  var node = quiet_node([held], roomy)
-  expect node.overhear(message) == []
+  var node = quiet_node([held], roomy_limits)
+  expect overhear(edit node, message) == []
   expect node.interval() == if differs { 1s } else { 8s }
   expect node.is_settled() == not differs
-}
-
-// Returns all the news that the messages bring.
-fn Node.overhear_all(edit self, heard: [Message]) -> List<Item> {
-  heard.flat_map(message => @overhear(message))
 }
 
 test "a node holds what it had until the last piece is in, and that one returns the news" {
   before = item(7, 1, "old")
   news = large(7, 2, each(90, 158, 1000, 4096))
   pieces = pieces_of(news)
-  var node = quiet_node([before], roomy)
+  var node = quiet_node([before], roomy_limits)
   for piece in pieces[1..] {
-    expect node.overhear(piece) == [] and node.items() == [before]
+    expect overhear(edit node, piece) == [] and node.items() == [before]
   }
 
-  expect node.overhear(pieces[0]) == [news] and node.items() == [news]
-  expect node.overhear_all(pieces) == []
-  expect node.next_turn() == :notice(label_of(news))
+  expect overhear(edit node, pieces[0]) == [news] and node.items() == [news]
+  expect overhear_all(edit node, pieces) == []
+  expect next_turn(edit node) == :notice(label_of(news))
 }
 
 test "pieces may come in reverse order, and each twice" {
   news = each(item(7, 2, "a".repeat(1000)), large(7, 2))
-  var node = quiet_node([], roomy)
-  expect node.overhear_all(pieces_of(news).reversed().flat_map(piece => [piece, piece])) == [news]
+  var node = quiet_node([], roomy_limits)
+  expect overhear_all(edit node, pieces_of(news).reversed().flat_map(piece => [piece, piece]))
+    == [news]
 }
 
 test "a value with a damaged piece isn't held, and can still arrive" {
   news = large(7, 2)
   damaged = Message.piece(Piece { label: label_of(news), start: 0, bytes: List.filled(79, 0) })
-  var node = quiet_node([], roomy)
-  expect node.overhear_all([damaged] + pieces_of(news)[1..]) == [] and node.items() == []
-  expect node.overhear_all(pieces_of(news)) == [news]
+  var node = quiet_node([], roomy_limits)
+  expect overhear_all(edit node, [damaged] + pieces_of(news)[1..]) == [] and node.items() == []
+  expect overhear_all(edit node, pieces_of(news)) == [news]
 }
 
 test "a value that loses a tie is answered with the one that wins, and isn't fetched again" {
@@ -1133,11 +1159,11 @@ test "a value that loses a tie is answered with the one that wins, and isn't fet
     :notice(label_of(winner))
   }
 
-  var node = quiet_node([winner], roomy)
-  expect node.overhear_all(pieces_of(loser)) == []
-  expect node.next_turn() == answer
-  _ = node.overhear(each(:notice(label_of(loser)), pieces_of(loser)[0]))
-  expect node.next_turn() == answer and node.is_settled()
+  var node = quiet_node([winner], roomy_limits)
+  expect overhear_all(edit node, pieces_of(loser)) == []
+  expect next_turn(edit node) == answer
+  _ = overhear(edit node, each(:notice(label_of(loser)), pieces_of(loser)[0]))
+  expect next_turn(edit node) == answer and node.is_settled()
 }
 
 test "a node remembers the last four values that lost a tie under one key" {
@@ -1145,116 +1171,118 @@ test "a node remembers the last four values that lost a tie under one key" {
   losers = ["a", "b", "c", "d", "e"].map(letter => item(7, 2, letter.repeat(90)))
   var node = quiet_node([winner], Config { max_value_size: 4096 })
   for loser in losers {
-    expect node.overhear_all(pieces_of(loser)) == []
-    expect node.next_turn() == :items([winner])
+    expect overhear_all(edit node, pieces_of(loser)) == []
+    expect next_turn(edit node) == :items([winner])
   }
 
   at = each(0..5)
-  _ = node.overhear(:notice(label_of(losers[at])))
+  _ = overhear(edit node, :notice(label_of(losers[at])))
   expected: Message = if at == 0 { request_for(losers[0], [(0, 90)]) } else { :items([winner]) }
-  expect node.next_turn() == expected
+  expect next_turn(edit node) == expected
 }
 
 test "a node drops its pieces once it holds that value or a later version, and not before" {
-  var node = quiet_node([], roomy)
-  _ = node.overhear_all(pieces_of(large(7, 2))[..5])
+  var node = quiet_node([], roomy_limits)
+  _ = overhear_all(edit node, pieces_of(large(7, 2))[..5])
   (offered, left) =
     each((large(7, 2), 0), (item(7, 3, "x"), 0), (item(7, 2, ""), 1), (item(8, 3, "x"), 1))
-  _ = node.offer(offered, node.timer.start, 0)
-  expect node.replica.inbox.values.size == left
+  _ = node.offer(offered, interval_start(node), 0)
+  expect replica_of(node).inbox.values.size == left
 }
 
 // Three of the values share a key and a version, and two of those a size.
 test "however pieces are mixed, each value is news just when all of its own are in" (
-  heard: List<(Few, Few)>,
+  heard: List<(Choice, Choice)>,
 ) {
   values = [large(7, 2, 150, 1), large(7, 2, 150, 2), large(7, 2, 200, 3), large(7, 3, 300, 4)]
-  var node = quiet_node([], roomy), model = Map<u32, Item>(), seen = List.filled(4, Set<Int>())
+  var node = quiet_node([], roomy_limits)
+  var model = Map<u32, Item>()
+  var seen = List.filled(4, Set<Int>())
   for (which, drawn) in heard {
     pieces = pieces_of(values[which])
     at = drawn % pieces.size
     _ = seen[which].add(at)
     arrived: List<Item> = if seen[which].size == pieces.size { [values[which]] } else { [] }
-    expect node.overhear(pieces[at]) == model_hear(edit model, arrived)
+    expect overhear(edit node, pieces[at]) == model_hear(edit model, arrived)
     expect node.items() == model.values()
   }
 }
 
 test "a node asks for just the pieces that it lacks, once they stop coming" {
   news = large(7, 2)
-  var node = quiet_node([], roomy)
-  _ = node.overhear(:notice(label_of(news)))
-  expect node.next_turn() == request_for(news, [(0, 1000)])
+  var node = quiet_node([], roomy_limits)
+  _ = overhear(edit node, :notice(label_of(news)))
+  expect next_turn(edit node) == request_for(news, [(0, 1000)])
   for at in [0, 1, 3, 12] {
-    _ = node.overhear(pieces_of(news)[at])
-    expect node.next_kinds(2) == "rr"
+    _ = overhear(edit node, pieces_of(news)[at])
+    expect next_kinds(edit node, 2) == "rr"
   }
 
-  expect node.next_turn() == request_for(news, [(158, 237), (316, 948)])
+  expect next_turn(edit node) == request_for(news, [(158, 237), (316, 948)])
 }
 
 test "a request has as many of the gaps as fit in a message" {
   (max_message_size, count) = each((31, 3), (100, 20), (200, 26))
-  var node = quiet_node([], Config { ..roomy, max_message_size })
-  for pair in pieces_of(large(7, 2, 4096)).chunks(2) { _ = node.overhear(pair[0]) }
-  expect node.next_kinds(2) == "rr"
-  expect node.next_turn() is some(:request(request)) and request.ranges.size == count
+  var node = quiet_node([], Config { ..roomy_limits, max_message_size })
+  for pair in pieces_of(large(7, 2, 4096)).chunks(2) { _ = overhear(edit node, pair[0]) }
+  expect next_kinds(edit node, 2) == "rr"
+  expect next_turn(edit node) is some(:request(request)) and request.ranges.size == count
 }
 
 test "a node that's waiting for pieces skips its summary by the usual rule" {
-  var node = quiet_node([], roomy)
-  _ = node.overhear(pieces_of(large(7, 2))[0])
+  var node = quiet_node([], roomy_limits)
+  _ = overhear(edit node, pieces_of(large(7, 2))[0])
   heard = each(0..4)
-  for _ in 0..heard { _ = node.overhear(routine_of([])) }
-  expect node.next_kinds(1) == if heard >= 2 { "-" } else { "r" }
+  for _ in 0..heard { _ = overhear(edit node, routine_of([])) }
+  expect next_kinds(edit node, 1) == if heard >= 2 { "-" } else { "r" }
   expect not node.is_settled()
 }
 
 test "a node doesn't ask for what a neighbor has just asked for" {
   news = large(7, 2)
-  var node = quiet_node([], roomy)
-  _ = node.overhear(pieces_of(news)[0])
-  expect node.next_kinds(2) == "rr"
+  var node = quiet_node([], roomy_limits)
+  _ = overhear(edit node, pieces_of(news)[0])
+  expect next_kinds(edit node, 2) == "rr"
   (end, kinds) = each((79, "?rr"), (158, "rr?"), (1000, "rr?"))
-  for _ in 0..each(1, 10) { _ = node.overhear(request_for(news, [(0, u16(end))])) }
-  expect node.next_kinds(3) == kinds
+  for _ in 0..each(1, 10) { _ = overhear(edit node, request_for(news, [(0, u16(end))])) }
+  expect next_kinds(edit node, 3) == kinds
 }
 
 test "a node gives up after six requests, and asks again only when it hears a holder" {
   news = large(7, 2)
-  var node = quiet_node([], roomy)
-  _ = node.overhear(pieces_of(news)[0])
-  expect node.next_kinds(25) == "rr" + "?rr".repeat(6) + "rrrrr"
-  _ = node.overhear(request_for(news, [(0, 1000)]))
+  var node = quiet_node([], roomy_limits)
+  _ = overhear(edit node, pieces_of(news)[0])
+  expect next_kinds(edit node, 25) == "rr" + "?rr".repeat(6) + "rrrrr"
+  _ = overhear(edit node, request_for(news, [(0, 1000)]))
   expect node.is_settled() and node.interval() == 8s
 
   (holder, wait) = each((Message.notice(label_of(news)), 0), (pieces_of(news)[0], 2))
-  _ = node.overhear(holder)
-  _ = node.next_kinds(wait)
-  expect node.next_turn() == request_for(news, [(79, 1000)])
+  _ = overhear(edit node, holder)
+  _ = next_kinds(edit node, wait)
+  expect next_turn(edit node) == request_for(news, [(79, 1000)])
 }
 
 test "a node that has left its requests to a neighbor searches before it settles" {
   news = large(7, 2)
-  var node = quiet_node([], roomy), kinds = ""
-  _ = node.overhear(:notice(label_of(news)))
+  var node = quiet_node([], roomy_limits), kinds = ""
+  _ = overhear(edit node, :notice(label_of(news)))
   for _ in 0..6 {
-    _ = node.overhear(request_for(news, [(0, 1000)]))
-    kinds.add(node.next_kinds(1))
+    _ = overhear(edit node, request_for(news, [(0, 1000)]))
+    kinds.add(next_kinds(edit node, 1))
   }
 
-  expect kinds + node.next_kinds(6) == "r".repeat(10) + "sr"
+  expect kinds + next_kinds(edit node, 6) == "r".repeat(10) + "sr"
 }
 
 test "a node asks for itself after 24 turns of pieces that it has, or of a neighbor's requests" {
   news = large(7, 2)
-  var node = quiet_node([], roomy), kinds = ""
+  var node = quiet_node([], roomy_limits), kinds = ""
   heard: List<Message> =
     each([pieces_of(news)[0]], [:notice(label_of(news)), request_for(news, [(0, 1000)])])
-  _ = node.overhear(pieces_of(news)[0])
+  _ = overhear(edit node, pieces_of(news)[0])
   for _ in 0..26 {
-    _ = node.overhear_all(heard)
-    kinds.add(node.next_kinds(1))
+    _ = overhear_all(edit node, heard)
+    kinds.add(next_kinds(edit node, 1))
   }
 
   expect kinds == "r".repeat(25) + "?"
@@ -1262,11 +1290,11 @@ test "a node asks for itself after 24 turns of pieces that it has, or of a neigh
 
 test "a node doesn't give up the bytes that it has without a last request of its own" {
   news = large(7, 2)
-  var node = quiet_node([], roomy), kinds = ""
-  _ = node.overhear(pieces_of(news)[0])
+  var node = quiet_node([], roomy_limits), kinds = ""
+  _ = overhear(edit node, pieces_of(news)[0])
   for _ in 0..12 {
-    _ = node.overhear(request_for(news, [(0, 1000)]))
-    kinds.add(node.next_kinds(1))
+    _ = overhear(edit node, request_for(news, [(0, 1000)]))
+    kinds.add(next_kinds(edit node, 1))
   }
 
   expect kinds == "rrrrrrr?rrrr" and node.is_settled()
@@ -1275,97 +1303,110 @@ test "a node doesn't give up the bytes that it has without a last request of its
 test "a later version is asked for at once, while an earlier one is coming in or going out" {
   earlier = large(7, 2)
   later = large(7, 3)
-  var node = quiet_node([], roomy)
+  var node = quiet_node([], roomy_limits)
   if each(false, true) {
-    node = quiet_node([earlier], roomy)
-    _ = node.overhear(request_for(earlier, [(0, 1000)]))
+    node = quiet_node([earlier], roomy_limits)
+    _ = overhear(edit node, request_for(earlier, [(0, 1000)]))
   }
 
-  _ = node.overhear_all([:notice(label_of(earlier)), :notice(label_of(later))])
-  expect node.next_turn() == request_for(later, [(0, 1000)])
-  expect node.overhear_all(pieces_of(later)) == [later]
-  expect node.next_kinds(5) == "nrrrr"
+  _ = overhear_all(edit node, [:notice(label_of(earlier)), :notice(label_of(later))])
+  expect next_turn(edit node) == request_for(later, [(0, 1000)])
+  expect overhear_all(edit node, pieces_of(later)) == [later]
+  expect next_kinds(edit node, 5) == "nrrrr"
 }
 
 test "a node that always has something to ask for still sends pieces, and searches" {
   held = large(7, 2)
-  var node = quiet_node([held], roomy), kinds = ""
-  _ = node.overhear(request_for(held, [(0, 1000)]))
+  var node = quiet_node([held], roomy_limits), kinds = ""
+  _ = overhear(edit node, request_for(held, [(0, 1000)]))
   for version in 0..10 {
-    _ = node.overhear(:notice(label_of(large(8, u32(version)))))
-    kinds.add(node.next_kinds(1))
+    _ = overhear(edit node, :notice(label_of(large(8, u32(version)))))
+    kinds.add(next_kinds(edit node, 1))
   }
 
   expect kinds == "?p?p?p?s?p"
 }
 
-fn Node.unfinished(self) -> List<(u32, u32)> {
-  @replica.inbox.values.map(each => (each.label.key, each.label.version))
+fn unfinished(node: Node) -> List<(u32, u32)> {
+  replica_of(node).inbox.values.map(each => (each.label.key, each.label.version))
 }
 
 test "a fifth value is turned away, and searched for once the other four are in" {
   values = List.filled_by(5, key => large(u32(key), 1))
-  var node = quiet_node([], roomy)
-  _ = node.overhear_all(values.map(each => pieces_of(each)[0]))
-  expect node.unfinished() == [(0, 1), (1, 1), (2, 1), (3, 1)]
-  expect node.overhear_all(values[..4].flat_map(each => copy pieces_of(each)[1..])) == values[..4]
-  expect node.next_kinds(4) == "nnnn" and not node.is_settled()
-  expect node.next_kinds(2) == "sr"
+  var node = quiet_node([], roomy_limits)
+  _ = overhear_all(edit node, values.map(each => pieces_of(each)[0]))
+  expect unfinished(node) == [(0, 1), (1, 1), (2, 1), (3, 1)]
+  expect overhear_all(edit node, values[..4].flat_map(each => copy pieces_of(each)[1..]))
+    == values[..4]
+  expect next_kinds(edit node, 4) == "nnnn" and not node.is_settled()
+  expect next_kinds(edit node, 2) == "sr"
 }
 
 test "values that were given up make way for new ones, beginning with the emptiest" {
-  var node = quiet_node([], roomy)
+  var node = quiet_node([], roomy_limits)
   for key, count in [3, 1, 4, 2] {
-    _ = node.overhear_all(pieces_of(large(u32(key), 1))[..count])
+    _ = overhear_all(edit node, pieces_of(large(u32(key), 1))[..count])
   }
 
-  _ = node.next_kinds(40)
-  for key in 4..6 { _ = node.overhear(:notice(label_of(large(u32(key), 1)))) }
-  expect node.unfinished() == [(0, 1), (2, 1), (4, 1), (5, 1)]
+  _ = next_kinds(edit node, 40)
+  for key in 4..6 {
+    _ = overhear(edit node, :notice(label_of(large(u32(key), 1))))
+  }
+
+  expect unfinished(node) == [(0, 1), (2, 1), (4, 1), (5, 1)]
 }
 
 test "a value that was turned away takes the place of one that has only been asked for" {
   values = List.filled_by(5, key => large(u32(key), 1))
-  var node = quiet_node([], roomy)
-  _ = node.overhear_all(values.map(each => Message.notice(label_of(each))))
+  var node = quiet_node([], roomy_limits)
+  _ = overhear_all(edit node, values.map(each => Message.notice(label_of(each))))
   for key in [0, 4] {
-    expect node.next_turn() == request_for(values[key], [(0, 1000)])
+    expect next_turn(edit node) == request_for(values[key], [(0, 1000)])
   }
 
   // The first one's pieces still find room.
-  expect node.overhear_all(pieces_of(values[0])) == [values[0]]
+  expect overhear_all(edit node, pieces_of(values[0])) == [values[0]]
 }
 
 test "an earlier version makes way for a later one, and one key's versions don't keep others out" {
-  var node = quiet_node([], roomy)
-  for version in 1..=5 { _ = node.overhear(:notice(label_of(large(7, u32(version))))) }
-  for key in 1..=3 { _ = node.overhear(:notice(label_of(large(u32(key), 1)))) }
-  for version in [6, 5] { _ = node.overhear(:notice(label_of(large(7, u32(version))))) }
-  expect node.unfinished() == [(1, 1), (2, 1), (3, 1), (7, 6)]
+  var node = quiet_node([], roomy_limits)
+  for version in 1..=5 {
+    _ = overhear(edit node, :notice(label_of(large(7, u32(version)))))
+  }
+
+  for key in 1..=3 {
+    _ = overhear(edit node, :notice(label_of(large(u32(key), 1))))
+  }
+
+  for version in [6, 5] {
+    _ = overhear(edit node, :notice(label_of(large(7, u32(version)))))
+  }
+
+  expect unfinished(node) == [(1, 1), (2, 1), (3, 1), (7, 6)]
 }
 
 test "a new version of one key doesn't take the turn of a request that was due before it" {
-  var node = quiet_node([], roomy)
-  _ = node.overhear_all([:notice(label_of(large(8, 1))), :notice(label_of(large(7, 50)))])
-  expect node.next_turn() == request_for(large(8, 1), [(0, 1000)])
+  var node = quiet_node([], roomy_limits)
+  _ = overhear_all(edit node, [:notice(label_of(large(8, 1))), :notice(label_of(large(7, 50)))])
+  expect next_turn(edit node) == request_for(large(8, 1), [(0, 1000)])
 }
 
 // The rest of the tests are about checks. This asks for one at the start of the current interval.
-fn Node.ask_to_check(edit self) { @check_now(@timer.start, 4) }
+fn ask_to_check(edit node: Node) { node.check_now(interval_start(node), 4) }
 
 fn check_of(items: [Item]) -> Message {
-  var node = quiet_node(items, roomy)
-  node.ask_to_check()
-  node.next_turn() else panic("a check is never skipped")
+  var node = quiet_node(items, roomy_limits)
+  ask_to_check(edit node)
+  next_turn(edit node) else panic("a check is never skipped")
 }
 
 test "a check unsettles a node until it's sent, and then the interval grows as usual" {
   var node = quiet_node(many_items(each(0, 1, 200)))
-  node.ask_to_check()
+  ask_to_check(edit node)
   expect not node.is_settled() and node.interval() == 1s
-  expect node.next_kinds(1) == "c" and node.is_settled()
+  expect next_kinds(edit node, 1) == "c" and node.is_settled()
   for interval in [2s, 4s, 8s, 8s] {
-    expect node.next_kinds(1) == "r" and node.interval() == interval
+    expect next_kinds(edit node, 1) == "r" and node.interval() == interval
   }
 }
 
@@ -1375,8 +1416,8 @@ test "a check wakes just the neighbors that differ, whichever is behind and unde
   holdings = [common, common + [item(key, 1, "b")], common + [large(key, 2)]]
   ours = holdings[each(0..3)]
   theirs = holdings[each(0..3)]
-  var neighbor = quiet_node(theirs, roomy)
-  expect neighbor.overhear(check_of(ours)) == []
+  var neighbor = quiet_node(theirs, roomy_limits)
+  expect overhear(edit neighbor, check_of(ours)) == []
   expect neighbor.is_settled() == (ours == theirs)
   expect neighbor.interval() == if ours == theirs { 8s } else { 1s }
 }
@@ -1384,62 +1425,62 @@ test "a check wakes just the neighbors that differ, whichever is behind and unde
 test "a node sends its own check, whatever agreement it overhears" {
   items = many_items(5)
   var node = quiet_node(items)
-  node.ask_to_check()
-  _ = node.overhear_all(List.filled(3, each(routine_of(items), list_of(items), check_of(items))))
-  expect not node.is_settled() and node.next_kinds(2) == "cr"
+  ask_to_check(edit node)
+  _ = overhear_all(
+    edit node,
+    List.filled(3, each(routine_of(items), list_of(items), check_of(items))),
+  )
+  expect not node.is_settled() and next_kinds(edit node, 2) == "cr"
 }
 
 test "checks don't count toward skipping a routine summary" {
   var node = quiet_node([])
-  _ = node.overhear_all(List.filled(3, check_of([])))
-  expect node.next_kinds(1) == "r"
+  _ = overhear_all(edit node, List.filled(3, check_of([])))
+  expect next_kinds(edit node, 1) == "r"
 }
 
 test "a check waits for earlier news, but a quiet node's goes ahead of later news" {
   var busy = node_with_queue([1]), quiet = quiet_node([])
-  busy.ask_to_check()
-  expect busy.next_kinds(3) == "icr"
+  ask_to_check(edit busy)
+  expect next_kinds(edit busy, 3) == "icr"
 
-  quiet.ask_to_check()
-  _ = quiet.overhear(:items([item(1, 1, "a")]))
-  quiet.ask_to_check()
-  expect quiet.next_kinds(3) == "cir"
+  ask_to_check(edit quiet)
+  _ = overhear(edit quiet, :items([item(1, 1, "a")]))
+  ask_to_check(edit quiet)
+  expect next_kinds(edit quiet, 3) == "cir"
 }
 
 test "a busy node's check takes its eighth turn, and more calls don't put it off" {
   var node = quiet_node([]), kinds = ""
-  for key in 0..16 {
-    _ = node.publish(u32(key), "x".repeat(89), node.timer.start, 0)
-  }
-
+  publish_full_messages(edit node, first_keys(16))
   for _ in 0..22 {
-    node.ask_to_check()
-    kinds.add(node.next_kinds(1))
+    ask_to_check(edit node)
+    kinds.add(next_kinds(edit node, 1))
   }
 
   expect kinds == "iiiiiiicsiiiiiicisiicc"
 }
 
 test "a node that's waiting for pieces checks in a spare turn, and still asks on time" {
-  var node = quiet_node([], roomy)
-  _ = node.overhear(:notice(label_of(large(7, 2))))
-  node.ask_to_check()
-  expect node.next_kinds(4) == "?cr?"
+  var node = quiet_node([], roomy_limits)
+  _ = overhear(edit node, :notice(label_of(large(7, 2))))
+  ask_to_check(edit node)
+  expect next_kinds(edit node, 4) == "?cr?"
 }
 
 test "a check goes out within the shortest interval, even if the clock went back" {
   var node = Node.new(limits, 1000h, 0)
   for _ in 0..each(0, 1, 2) { _ = node.poll(node.next_poll(), 0) }
   node.check_now(5s, 0)
-  expect 5.5s <= node.next_poll() < 6s and node.next_kinds(1) == "c"
+  expect 5.5s <= node.next_poll() < 6s and next_kinds(edit node, 1) == "c"
 }
 
 test "a check from a neighbor that agrees doesn't call off a search, or a request" {
   var suspicious = quiet_node(many_items(1000)), wanting = node_that_wants([item(500, 2, "b")])
-  _ = suspicious.overhear_all([routine_of([]), check_of(many_items(1000))])
-  _ = wanting.overhear(check_of(many_items(1000)))
-  expect suspicious.next_search() == (0, 0xffff_ffff)
-  expect wanting.next_search() == (491, 500)
+  _ = overhear_all(edit suspicious, [routine_of([]), check_of(many_items(1000))])
+  _ = overhear(edit wanting, check_of(many_items(1000)))
+  expect next_search(edit suspicious) == (0, 0xffff_ffff)
+  expect next_search(edit wanting) == (491, 500)
 }
 
 test "a check just after a quiet node's turn takes one interval, even if they're all one length" {
@@ -1450,7 +1491,7 @@ test "a check just after a quiet node's turn takes one interval, even if they're
     now = node.next_poll()
     expect node.poll(now, 0) is some(:routine(_))
     node.check_now(now, u64(entropy))
-    if node.timer.turn is none { _ = node.poll(node.next_poll(), u64(entropy)) }
-    expect node.next_poll() <= now + shortest_interval and node.next_kinds(1) == "c"
+    if has_had_turn(node) { _ = node.poll(node.next_poll(), u64(entropy)) }
+    expect node.next_poll() <= now + shortest_interval and next_kinds(edit node, 1) == "c"
   }
 }
