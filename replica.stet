@@ -6,6 +6,7 @@ part replica/hearing, replica/searching, replica/sending, replica/specs
 import ./config { Config }
 import ./estimates { Estimates }
 import ./inbox { Inbox }
+import ./item_queue { ItemQueue }
 import ./leads { Leads }
 import ./meaning {
   are_listed, asks_for_byte, carries, carries_byte, carries_only, casts_doubt, is_ahead, is_behind,
@@ -34,22 +35,10 @@ const lead_pause = 31
 // behind has had time to search again by then, however busy it is.
 const max_calm_streak = 8
 
-// Why an item is waiting to be sent. News is for all of this node's neighbors, which no other node
-// is sure to reach. An answer is for one that has shown a need, and any node's will do. An item
-// that's both counts as news. A repeat is an answer that was left to a neighbor, and has been asked
-// for again, so the node in need may only hear this one.
-pub type Reason = news | answer | repeat
-
 pub type Replica {
   pub readonly config: Config,
   pub readonly store: Store,
-
-  // The keys of the items that a neighbor may be waiting for, with the longest wait first.
-  pub readonly owed: Map<u32, Reason>,
-
-  // The keys of the answers that were left to a neighbor during this repair.
-  left_answers: Set<u32> = Set(),
-
+  pub readonly owed: ItemQueue,
   pub readonly inbox: Inbox,
   pub readonly outbox: Outbox,
   estimates: Estimates,
@@ -62,7 +51,7 @@ pub type Replica {
   closing_wait: u8? = none,
 }
   claim @estimates.odds.size == @store.slot_count() == @leads.slot_count()
-  claim every key, _ in @owed { @store.get(key) is not none }
+  claim every key, _ in @owed.reasons { @store.get(key) is not none }
   claim all_fit(@store.items, @config)
   claim every each in @inbox.values {
     @store.wants(each.label) and not is_too_large(each.label.size, @config)
@@ -83,7 +72,7 @@ pub fn Replica.new(config: Config, take store: Store) -> Replica {
   Replica {
     config,
     store,
-    owed: Map(),
+    owed: ItemQueue.new(),
     inbox: Inbox.new(),
     outbox: Outbox.new(),
     estimates,
@@ -129,7 +118,7 @@ pub fn Replica.adopt(edit self, item: Item) -> Bool {
   }
 
   @estimates.clear(slot, slot + 1)
-  @owed[item.key] = :news
+  @owed.add_news(item.key)
   @inbox.keep_wanted(@store)
   @outbox.forget(item.key)
 
@@ -204,6 +193,6 @@ pub fn Replica.end_turn(edit self, sent_repair: Bool) {
 fn Replica.forget_repair(edit self) {
   @leads = Leads.new(@store.slot_count())
   @turns_since_lead = 0
-  @left_answers = Set()
+  @owed.start_afresh()
   @outbox.start_afresh()
 }

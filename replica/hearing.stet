@@ -150,7 +150,7 @@ fn Replica.hear_versions(edit self, list: VersionList) -> Bool {
 
     // With no limit on repeats, a crowd would all send everything to the second of two newcomers.
     if is_needed(entry, theirs.get(entry.key)) {
-      @owe_answer(entry.key, may_repeat: needed < @entry_capacity())
+      @owed.add_answer(entry.key, may_repeat: needed < @entry_capacity())
       needed += 1
     }
   }
@@ -213,7 +213,7 @@ fn Replica.hear_items(edit self, items: [Item], edit adopted: List<Item>) -> Boo
   }
 
   // Someone else has just given the answer that this node would have.
-  answered = items.filter(item => @store.get(item.key) == item and @owed.get(item.key) == :answer)
+  answered = items.filter(item => @store.get(item.key) == item and @owed.may_leave(item.key))
   @leave_answers(answered.map(item => item.key))
 
   var differs = false
@@ -243,7 +243,7 @@ fn Replica.hear_items(edit self, items: [Item], edit adopted: List<Item>) -> Boo
     if @store.get(item.key) == item { continue }
 
     differs = true
-    if @adopt(item) { adopted.push(item) } else { @owe_answer(item.key) }
+    if @adopt(item) { adopted.push(item) } else { @owed.add_answer(item.key) }
   }
 
   differs
@@ -262,9 +262,9 @@ fn Replica.hear_notice(edit self, label: Label) -> Bool {
 
   standing = @store.standing(label)
   match standing {
-    :stale => @owe_answer(label.key)
-    :held => if @owed.get(label.key) == :answer { @leave_answers([label.key]) }
-    :wanted if @inbox.is_loser(label) => @owe_answer(label.key)
+    :stale => @owed.add_answer(label.key)
+    :held => if @owed.may_leave(label.key) { @leave_answers([label.key]) }
+    :wanted if @inbox.is_loser(label) => @owed.add_answer(label.key)
     :wanted => {
       @check_room(label)
       _ = @inbox.hear_holder(label)
@@ -286,7 +286,7 @@ fn Replica.hear_request(edit self, request: Request) -> Bool {
   standing = @store.standing(request.label)
   match standing {
     :held if @is_large(key) => @outbox.add(key, request.ranges)
-    :held | :stale => @owe_answer(key)
+    :held | :stale => @owed.add_answer(key)
     :wanted => if @inbox.hear_request(request) { @plan_closing_search() }
   }
 
@@ -310,9 +310,9 @@ fn Replica.hear_piece(edit self, piece: Piece, edit adopted: List<Item>) -> Bool
   key = piece.label.key
   standing = @store.standing(piece.label)
   match standing {
-    :stale => @owe_answer(key)
+    :stale => @owed.add_answer(key)
     :held => if @outbox.leave(key, piece.range()) { @plan_closing_search() }
-    :wanted if @inbox.is_loser(piece.label) => @owe_answer(key)
+    :wanted if @inbox.is_loser(piece.label) => @owed.add_answer(key)
     :wanted => {
       @check_room(piece.label)
       if @inbox.hear_piece(piece) is some(item) {
@@ -320,7 +320,7 @@ fn Replica.hear_piece(edit self, piece: Piece, edit adopted: List<Item>) -> Bool
           adopted.push(item)
         } else {
           @inbox.note_loser(piece.label)
-          @owe_answer(key)
+          @owed.add_answer(key)
         }
       }
     }
@@ -334,16 +334,7 @@ fn Replica.check_room(edit self, label: Label) {
   if not @inbox.has_room_for(label) { @plan_closing_search(pause: 0) }
 }
 
-// An item that's already queued keeps its place, and news stays news.
-fn Replica.owe_answer(edit self, key: u32, may_repeat: Bool = true) {
-  proved require @store.get(key) is not none
-
-  if not @owed.has(key) { @owed[key] = :answer }
-  if may_repeat and @left_answers.has(key) and @owed.get(key) == :answer { @owed[key] = :repeat }
-}
-
 fn Replica.leave_answers(edit self, keys: [u32]) {
-  @stop_owing(keys)
-  @left_answers.extend(keys)
+  @owed.leave(keys)
   if not keys.is_empty() { @plan_closing_search() }
 }

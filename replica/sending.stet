@@ -13,7 +13,7 @@ fn Replica.send_next(edit self) -> Message {
     @owed.get(item.key) == if carries(result, item) { none } else { (old @owed).get(item.key) }
   }
 
-  for key, reason in @owed {
+  for key, reason in @owed.reasons {
     if not @is_large(key) { return @send_items() }
     if reason == :news { return @send_notice(key) }
   }
@@ -35,7 +35,7 @@ fn Replica.send_items(edit self) -> Message {
   }
 
   var items = List<Item>(), room = @config.max_message_size - messages.items_header_size
-  for key, _ in @owed {
+  for key, _ in @owed.reasons {
     invariant room >= 0
       and messages.items_header_size
           + items.sum(item => messages.item_header_size + item.value.size)
@@ -50,7 +50,7 @@ fn Replica.send_items(edit self) -> Message {
     items.push(item)
   }
 
-  @stop_owing(items.map(item => item.key))
+  @owed.remove(items.map(item => item.key))
   :items(items)
 }
 
@@ -58,7 +58,7 @@ fn Replica.send_notice(edit self, key: u32) -> Message {
   proved require @is_large(key)
 
   at = @store.find(key) else panic("a large item is held")
-  @stop_owing([key])
+  @owed.remove([key])
   :notice(@store.label(at))
 }
 
@@ -66,12 +66,12 @@ fn Replica.send_notice(edit self, key: u32) -> Message {
 // had more than its share of turns.
 fn Replica.send_large(edit self) -> Message {
   proved require @owes_anything()
-    and every key, _ in @owed { @is_large(key) and not @owes_news(key) }
+    and every key, _ in @owed.reasons { @is_large(key) and not @owes_news(key) }
   claim (old self).may_send(result) and @has_sent(result, old self)
 
-  for key, _ in @owed {
+  for key, _ in @owed.reasons {
     invariant @has_sent(none, old self) and @owes_anything()
-    invariant every other, _ in @owed { _rest.has(other) or @outbox.queues.has(other) }
+    invariant every other, _ in @owed.reasons { _rest.has(other) or @outbox.queues.has(other) }
 
     @outbox.reserve(key)
   }
@@ -86,7 +86,7 @@ fn Replica.next_large(self) -> u32? {
   claim if result is some(key) {
     @outbox.queues.get(key) is some(queue) and (not queue.bytes.is_empty() or @owed.has(key))
   } else {
-    @outbox.is_empty() and every key, _ in @owed { not @outbox.queues.has(key) }
+    @outbox.is_empty() and every key, _ in @owed.reasons { not @outbox.queues.has(key) }
   }
 
   for key, queue in @outbox.queues {
@@ -113,17 +113,6 @@ fn Replica.send_piece(edit self, key: u32, range: Range) -> Message {
   piece = Piece { label: @store.label(at), start: range.start, bytes }
   @outbox.note_sent(key, piece.range())
   :piece(piece)
-}
-
-// This goes through the whole queue, so call it once for a message and not for each item.
-fn Replica.stop_owing(edit self, sent: [u32]) {
-  claim identical(self, Replica { ..old self, owed: @owed })
-  claim every key: u32 {
-    @owed.get(key) == if sent.has(key) { none } else { (old @owed).get(key) }
-  }
-
-  keys = Set.of(sent)
-  @owed.retain((key, _) => not keys.has(key))
 }
 
 fn Replica.range_capacity(self) -> u16 {
