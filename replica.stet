@@ -4,10 +4,8 @@
 part replica/hearing, replica/searching, replica/sending, replica/specs
 
 import ./config { Config }
-import ./estimates { Estimates }
 import ./inbox { Inbox }
 import ./item_queue { ItemQueue }
-import ./leads { Leads }
 import ./meaning {
   are_listed, asks_for_byte, carries, carries_byte, carries_only, casts_doubt, is_ahead, is_behind,
   is_check, is_mismatch, is_news_of, lists_agree, searches, shows_need,
@@ -16,6 +14,7 @@ import ./messages { Entry, Message, Part, Piece, Request, Routine, Summary, Vers
 import ./outbox { Outbox }
 import ./ranges { Range }
 import ./store { Item, Label, Span, Store, all_keys, hash_of, news_in, within }
+import ./suspicions { Suspicions }
 
 // After this many messages of items in a row, a turn goes to searching. Otherwise an item that
 // keeps changing would take every turn, and other differences would never be found. Notices,
@@ -41,8 +40,7 @@ pub type Replica {
   pub readonly owed: ItemQueue,
   pub readonly inbox: Inbox,
   pub readonly outbox: Outbox,
-  estimates: Estimates,
-  leads: Leads,
+  suspicions: Suspicions,
   item_streak: Int,
   calm_streak: u8 = 0,
   turns_since_lead: u8 = 0,
@@ -50,7 +48,7 @@ pub type Replica {
   // The turns to go until the closing search, or none if there's no need for one.
   closing_wait: u8? = none,
 }
-  claim @estimates.odds.size == @store.slot_count() == @leads.slot_count()
+  claim @suspicions.slot_count() == @store.slot_count()
   claim every key, _ in @owed.reasons { @store.get(key) is not none }
   claim all_fit(@store.items, @config)
   claim every each in @inbox.values {
@@ -67,16 +65,14 @@ pub type Replica {
 pub fn Replica.new(config: Config, take store: Store) -> Replica {
   proved require all_fit(store.items, config)
 
-  estimates = Estimates.new(store.slot_count())
-  leads = Leads.new(store.slot_count())
+  suspicions = Suspicions.new(store.slot_count())
   Replica {
     config,
     store,
     owed: ItemQueue.new(),
     inbox: Inbox.new(),
     outbox: Outbox.new(),
-    estimates,
-    leads,
+    suspicions,
     item_streak: 0,
   }
 }
@@ -84,7 +80,7 @@ pub fn Replica.new(config: Config, take store: Store) -> Replica {
 // Whether there's no difference to follow up.
 pub fn Replica.is_settled(self) -> Bool {
   not @owes_anything()
-    and @estimates.is_clear()
+    and @suspicions.is_clear()
     and not @inbox.is_fetching()
     and @closing_wait is none
 }
@@ -108,16 +104,12 @@ pub fn Replica.adopt(edit self, item: Item) -> Bool {
   claim @has_kept_pieces(old self) and @has_kept_searches(old self)
 
   old_slot = @store.slot_of(item.key)
-  was_suspect = @estimates.suspects_any(old_slot, old_slot + 1)
+  was_suspect = @suspicions.suspects_any(old_slot, old_slot + 1)
   if not @store.merge(item) { return false }
 
   slot = @store.slot_of(item.key)
-  if @store.slot_count() > @estimates.odds.size {
-    @estimates.add_slot(slot)
-    @leads.split_slot(old_slot)
-  }
-
-  @estimates.clear(slot, slot + 1)
+  if @store.slot_count() > @suspicions.slot_count() { @suspicions.split_slot(old_slot, slot) }
+  @suspicions.clear(slot, slot + 1)
   @owed.add_news(item.key)
   @inbox.keep_wanted(@store)
   @outbox.forget(item.key)
@@ -164,12 +156,12 @@ pub fn Replica.next_repair(edit self, salt: u16) -> Message? {
   (start, end) = try @choose_search(is_busy)
   if end - start <= @entry_capacity() {
     span = @store.span_of(start, end)
-    @leads.drop(start, end, narrowest: 1)
+    @suspicions.drop_leads(start, end, narrowest: 1)
 
     // allow(slow-guard): the guard only reads one message's entries.
     :versions(VersionList { salt, span, entries: @entries(span, salt) })
   } else {
-    @leads.drop(start, end, narrowest: end - start)
+    @suspicions.drop_leads(start, end, narrowest: end - start)
     :summary(@summarize(start, end, salt))
   }
 }
@@ -191,7 +183,7 @@ pub fn Replica.end_turn(edit self, sent_repair: Bool) {
 
 // No neighbor has answered the node's last search, so the next repair starts afresh.
 fn Replica.forget_repair(edit self) {
-  @leads = Leads.new(@store.slot_count())
+  @suspicions.forget_leads()
   @turns_since_lead = 0
   @owed.start_afresh()
   @outbox.start_afresh()

@@ -236,7 +236,7 @@ fn Replica.hear_items(edit self, items: [Item], edit adopted: List<Item>) -> Boo
       if (old @owed).has(key) and not @owed.has(key) { @closing_wait is not none }
     }
 
-    invariant differs or (adopted == old adopted and identical(@estimates, old @estimates))
+    invariant differs or (adopted == old adopted and identical(@suspicions, old @suspicions))
     invariant adopted.size > (old adopted).size or identical(@store, old @store)
     invariant differs == any seen in items[..at] { (old @store).get(seen.key) != seen }
 

@@ -9,8 +9,7 @@ fn Replica.suspect(edit self, span: Span) {
   }
 
   (start, end) = @store.slots_touching(span)
-  @estimates.suspect(start, end)
-  @leads.add(start, end)
+  @suspicions.add(start, end)
 }
 
 fn Replica.clear_suspicion(edit self, span: Span) {
@@ -22,8 +21,8 @@ fn Replica.clear_suspicion(edit self, span: Span) {
   }
 
   (start, end) = @store.slots_within(span)
-  if @estimates.suspects_any(start, end) { @plan_closing_search() }
-  @estimates.clear(start, end)
+  if @suspicions.suspects_any(start, end) { @plan_closing_search() }
+  @suspicions.clear(start, end)
 }
 
 // Returns the slots to search at this turn, if any. Those are usually the likeliest, but a busy
@@ -41,10 +40,14 @@ fn Replica.choose_search(edit self, is_busy: Bool) -> (Size, Size)? {
     @suspect(all_keys)
   }
 
-  likeliest = @estimates.next_search(@entry_capacity())
+  likeliest = @suspicions.likeliest(@entry_capacity())
   if is_busy or (@turns_since_lead >= lead_pause and not @is_settled()) {
     @turns_since_lead = 0
-    oldest = @leads.take_oldest()
+    oldest = @suspicions.take_oldest_lead()
+
+    // Following a lead leaves the estimates alone, so that a narrower suspicion among its slots
+    // still gets its own search. But if the lead is also the likeliest, this is that search too,
+    // and its estimates have to fall or the next turn would repeat it.
     if likeliest != oldest { return oldest }
   }
 
@@ -53,9 +56,9 @@ fn Replica.choose_search(edit self, is_busy: Bool) -> (Size, Size)? {
   // It's now a neighbor's move. If this message is lost, a broader one follows. But while pieces
   // are on their way, that would keep leading back to their value, and hide other differences.
   if @inbox.is_fetching() or not @outbox.is_empty() {
-    @estimates.clear(start, end)
+    @suspicions.clear(start, end)
   } else {
-    @estimates.fade(start, end, @part_capacity())
+    @suspicions.fade(start, end, @part_capacity())
   }
 
   (start, end)

@@ -123,7 +123,7 @@ pub spec fn Replica.is_only_waiting(self) -> Bool {
     and not @inbox.has_request_due()
     and @owed.is_empty()
     and @outbox.is_empty()
-    and @estimates.is_clear()
+    and @suspicions.is_clear()
     and @turns_since_lead < lead_pause
 }
 
@@ -133,7 +133,7 @@ pub spec fn Replica.owes_news(self, key: u32) -> Bool { @owed.get(key) is some(:
 pub spec fn Replica.must_send(self, key: u32) -> Bool { @owed.get(key) is some(:news | :repeat) }
 
 pub spec fn Replica.suspects(self, key: u32) -> Bool {
-  @estimates.odds[@store.slot_of(key)] is not none
+  @suspicions.estimates.odds[@store.slot_of(key)] is not none
 }
 
 // Whether the node can't settle until it has itself searched this key.
