@@ -12,6 +12,7 @@ import ./meaning {
 }
 import ./messages { Entry, Message, Part, Piece, Request, Routine, Summary, VersionList }
 import ./outbox { Outbox }
+import ./progress { Progress, lead_pause }
 import ./ranges { Range }
 import ./store { Item, Label, Span, Store, all_keys, hash_of, news_in, within }
 import ./suspicions { Suspicions }
@@ -21,19 +22,6 @@ import ./suspicions { Suspicions }
 // requests and pieces count too.
 const max_item_streak = 7
 
-// How many turns a node lets pass after it has left something to a neighbor, before it makes its
-// closing search. With fewer, a crowd would keep making sure in the gaps of a long repair. With
-// more, it would spend them on routine summaries.
-const closing_pause = 5
-
-// After this many turns without following a lead, a node that isn't settled gives a spare turn to
-// one. In a crowd that's only waiting, that's an extra message from each node, so it's kept rare.
-const lead_pause = 31
-
-// After this many settled turns in a row, a repair is taken to be over. A neighbor that's still
-// behind has had time to search again by then, however busy it is.
-const max_calm_streak = 8
-
 pub type Replica {
   pub readonly config: Config,
   pub readonly store: Store,
@@ -41,12 +29,8 @@ pub type Replica {
   pub readonly inbox: Inbox,
   pub readonly outbox: Outbox,
   suspicions: Suspicions,
+  progress: Progress,
   item_streak: Int,
-  calm_streak: u8 = 0,
-  turns_since_lead: u8 = 0,
-
-  // The turns to go until the closing search, or none if there's no need for one.
-  closing_wait: u8? = none,
 }
   claim @suspicions.slot_count() == @store.slot_count()
   claim every key, _ in @owed.reasons { @store.get(key) is not none }
@@ -73,6 +57,7 @@ pub fn Replica.new(config: Config, take store: Store) -> Replica {
     inbox: Inbox.new(),
     outbox: Outbox.new(),
     suspicions,
+    progress: Progress.new(),
     item_streak: 0,
   }
 }
@@ -82,13 +67,8 @@ pub fn Replica.is_settled(self) -> Bool {
   not @owes_anything()
     and @suspicions.is_clear()
     and not @inbox.is_fetching()
-    and @closing_wait is none
+    and not @progress.needs_closing_search()
 }
-
-// Has the node search all its keys before it settles. Call this when it turns a value away, or
-// leaves something to a neighbor, which may be out of range of the node that differed. Routine
-// summaries wouldn't do, since a crowd may skip the ones that would show the difference.
-fn Replica.plan_closing_search(edit self, pause: u8 = closing_pause) { @closing_wait = pause }
 
 fn Replica.owes_anything(self) -> Bool { not @owed.is_empty() or not @outbox.is_empty() }
 
@@ -115,7 +95,7 @@ pub fn Replica.adopt(edit self, item: Item) -> Bool {
   @outbox.forget(item.key)
 
   // The slot also had the unused keys below this one, and a neighbor may hold some of those.
-  if was_suspect { @plan_closing_search() }
+  if was_suspect { @progress.plan_closing_search() }
   true
 }
 
@@ -168,23 +148,16 @@ pub fn Replica.next_repair(edit self, salt: u16) -> Message? {
 
 // Call this after each turn, whatever was sent in it.
 pub fn Replica.end_turn(edit self, sent_repair: Bool) {
-  if sent_repair or not @is_settled() {
-    @calm_streak = 0
-    if @turns_since_lead < lead_pause { @turns_since_lead += 1 }
-  } else if @calm_streak < max_calm_streak {
-    @calm_streak += 1
-    if @calm_streak == max_calm_streak { @forget_repair() }
-  }
+  is_calm = not sent_repair and @is_settled()
+  if @progress.end_turn(is_calm) { @forget_repair() }
 
   @inbox.end_turn()
   @inbox.move_line(@store)
-  if @closing_wait is some(turns) and turns > 0 { @closing_wait = turns - 1 }
 }
 
 // No neighbor has answered the node's last search, so the next repair starts afresh.
 fn Replica.forget_repair(edit self) {
   @suspicions.forget_leads()
-  @turns_since_lead = 0
   @owed.start_afresh()
   @outbox.start_afresh()
 }

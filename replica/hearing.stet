@@ -190,7 +190,7 @@ fn Replica.hear_items(edit self, items: [Item], edit adopted: List<Item>) -> Boo
 
   claim @has_kept_pieces(old self) and @has_kept_searches(old self)
   claim every key: u32 {
-    if (old @owed).has(key) and not @owed.has(key) { @closing_wait is not none }
+    if (old @owed).has(key) and not @owed.has(key) { @progress.closing_wait is not none }
   }
 
   claim @store.only_gained(adopted, old @store)
@@ -233,7 +233,7 @@ fn Replica.hear_items(edit self, items: [Item], edit adopted: List<Item>) -> Boo
     invariant adopted == old adopted + news_in(items[..at], old @store.items)
     invariant @has_kept_pieces(old self) and @has_kept_searches(old self)
     invariant every key: u32 {
-      if (old @owed).has(key) and not @owed.has(key) { @closing_wait is not none }
+      if (old @owed).has(key) and not @owed.has(key) { @progress.closing_wait is not none }
     }
 
     invariant differs or (adopted == old adopted and identical(@suspicions, old @suspicions))
@@ -287,7 +287,7 @@ fn Replica.hear_request(edit self, request: Request) -> Bool {
   match standing {
     :held if @is_large(key) => @outbox.add(key, request.ranges)
     :held | :stale => @owed.add_answer(key)
-    :wanted => if @inbox.hear_request(request) { @plan_closing_search() }
+    :wanted => if @inbox.hear_request(request) { @progress.plan_closing_search() }
   }
 
   standing != :wanted
@@ -311,7 +311,7 @@ fn Replica.hear_piece(edit self, piece: Piece, edit adopted: List<Item>) -> Bool
   standing = @store.standing(piece.label)
   match standing {
     :stale => @owed.add_answer(key)
-    :held => if @outbox.leave(key, piece.range()) { @plan_closing_search() }
+    :held => if @outbox.leave(key, piece.range()) { @progress.plan_closing_search() }
     :wanted if @inbox.is_loser(piece.label) => @owed.add_answer(key)
     :wanted => {
       @check_room(piece.label)
@@ -331,10 +331,10 @@ fn Replica.hear_piece(edit self, piece: Piece, edit adopted: List<Item>) -> Bool
 
 // If there's no room for a value, it or another is about to be dropped, and has to be found again.
 fn Replica.check_room(edit self, label: Label) {
-  if not @inbox.has_room_for(label) { @plan_closing_search(pause: 0) }
+  if not @inbox.has_room_for(label) { @progress.plan_closing_search(pause: 0) }
 }
 
 fn Replica.leave_answers(edit self, keys: [u32]) {
   @owed.leave(keys)
-  if not keys.is_empty() { @plan_closing_search() }
+  if not keys.is_empty() { @progress.plan_closing_search() }
 }

@@ -21,7 +21,7 @@ fn Replica.clear_suspicion(edit self, span: Span) {
   }
 
   (start, end) = @store.slots_within(span)
-  if @suspicions.suspects_any(start, end) { @plan_closing_search() }
+  if @suspicions.suspects_any(start, end) { @progress.plan_closing_search() }
   @suspicions.clear(start, end)
 }
 
@@ -35,14 +35,14 @@ fn Replica.choose_search(edit self, is_busy: Bool) -> (Size, Size)? {
     }
   }
 
-  if @closing_wait == 0 and not @inbox.is_fetching() {
-    @closing_wait = none
+  if @progress.is_closing_search_due() and not @inbox.is_fetching() {
+    @progress.note_closing_search()
     @suspect(all_keys)
   }
 
   likeliest = @suspicions.likeliest(@entry_capacity())
-  if is_busy or (@turns_since_lead >= lead_pause and not @is_settled()) {
-    @turns_since_lead = 0
+  if is_busy or (@progress.is_lead_due() and not @is_settled()) {
+    @progress.note_lead_followed()
     oldest = @suspicions.take_oldest_lead()
 
     // Following a lead leaves the estimates alone, so that a narrower suspicion among its slots

@@ -11,9 +11,10 @@ pub spec fn Replica.still_owes(self, earlier: Replica) -> Bool {
 
 // Whether each key that was to be searched earlier still is.
 spec fn Replica.has_kept_searches(self, earlier: Replica) -> Bool {
-  (if earlier.closing_wait is not none { @closing_wait is not none }) and every key: u32 {
-    if earlier.suspects(key) { @will_search(key) }
-  }
+  (if earlier.progress.closing_wait is not none { @progress.closing_wait is not none })
+    and every key: u32 {
+      if earlier.suspects(key) { @will_search(key) }
+    }
 }
 
 // Whether an item, or some of its bytes, has left the queue without being replaced.
@@ -119,12 +120,12 @@ spec fn is_small(item: Item, config: Config) -> Bool {
 // Whether pieces are expected or a closing search isn't due yet, and there's nothing to send, ask
 // for or search for meanwhile.
 pub spec fn Replica.is_only_waiting(self) -> Bool {
-  (@inbox.is_fetching() or (@closing_wait is some(turns) and turns > 0))
+  (@inbox.is_fetching() or (@progress.closing_wait is some(turns) and turns > 0))
     and not @inbox.has_request_due()
     and @owed.is_empty()
     and @outbox.is_empty()
     and @suspicions.is_clear()
-    and @turns_since_lead < lead_pause
+    and @progress.turns_since_lead < lead_pause
 }
 
 pub spec fn Replica.owes_news(self, key: u32) -> Bool { @owed.get(key) is some(:news) }
@@ -138,7 +139,7 @@ pub spec fn Replica.suspects(self, key: u32) -> Bool {
 
 // Whether the node can't settle until it has itself searched this key.
 pub spec fn Replica.will_search(self, key: u32) -> Bool {
-  @suspects(key) or @closing_wait is not none
+  @suspects(key) or @progress.closing_wait is not none
 }
 
 // Whether each of these items is within the Config's limit.
