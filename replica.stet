@@ -17,10 +17,10 @@ import ./ranges { Range }
 import ./store { Item, Label, Span, Store, all_keys, hash_of, news_in, within }
 import ./suspicions { Suspicions }
 
-// After this many messages of items in a row, a turn goes to searching. Otherwise an item that
-// keeps changing would take every turn, and other differences would never be found. Notices,
-// requests and pieces count too.
-const max_item_streak = 7
+// A transfer is a message that moves a value: items, a notice, a request or a piece. After this
+// many in a row, a turn goes to searching. Otherwise an item that keeps changing would take every
+// turn, and other differences would never be found.
+const max_transfer_streak = 7
 
 pub type Replica {
   pub readonly config: Config,
@@ -30,7 +30,9 @@ pub type Replica {
   pub readonly outbox: Outbox,
   suspicions: Suspicions,
   progress: Progress,
-  item_streak: Int,
+
+  // The transfers that the node has sent in a row. A check that cuts in doesn't end the streak.
+  transfer_streak: Int,
 }
   claim @suspicions.slot_count() == @store.slot_count()
   claim every key, _ in @owed.reasons { @store.get(key) is not none }
@@ -41,7 +43,7 @@ pub type Replica {
   claim every _, label in @inbox.line { not is_too_large(label.size, @config) }
   claim every key, _ in @inbox.losers { @store.get(key) is not none }
   claim @outbox.is_within(@store)
-  claim every key, _ in @outbox.queues {
+  claim every key, _ in @outbox.places {
     @store.get(key) is some(item) and not is_small(item, @config)
   }
   claim every method { @store.is_as_new_as(old @store) }
@@ -58,7 +60,7 @@ pub fn Replica.new(config: Config, take store: Store) -> Replica {
     outbox: Outbox.new(),
     suspicions,
     progress: Progress.new(),
-    item_streak: 0,
+    transfer_streak: 0,
   }
 }
 
@@ -127,23 +129,16 @@ pub fn Replica.next_repair(edit self, salt: u16) -> Message? {
   }
 
   is_busy = @owes_anything() or @inbox.has_request_due()
-  if is_busy and @item_streak < max_item_streak {
-    @item_streak += 1
-    return @send_next()
+  if is_busy and @transfer_streak < max_transfer_streak {
+    // Asking and serving take turns, so that neither can hold up the other. Asking has the first.
+    prefers_asking = @transfer_streak % 2 == 0
+    @transfer_streak += 1
+    return @send_transfer(prefers_asking)
   }
 
-  @item_streak = 0
+  @transfer_streak = 0
   (start, end) = try @choose_search(is_busy)
-  if end - start <= @entry_capacity() {
-    span = @store.span_of(start, end)
-    @suspicions.drop_leads(start, end, narrowest: 1)
-
-    // allow(slow-guard): the guard only reads one message's entries.
-    :versions(VersionList { salt, span, entries: @entries(span, salt) })
-  } else {
-    @suspicions.drop_leads(start, end, narrowest: end - start)
-    :summary(@summarize(start, end, salt))
-  }
+  @send_search(start, end, salt)
 }
 
 // Call this after each turn, whatever was sent in it.

@@ -64,6 +64,23 @@ fn Replica.choose_search(edit self, is_busy: Bool) -> (Size, Size)? {
   (start, end)
 }
 
+// A list shows each item, so it follows up every lead in its slots. A summary only follows up those
+// that are as broad as it is.
+fn Replica.send_search(edit self, start: Size, end: Size, salt: u16) -> Message {
+  proved require start < end <= @store.slot_count()
+
+  if end - start <= @entry_capacity() {
+    span = @store.span_of(start, end)
+    @suspicions.drop_leads(start, end, narrowest: 1)
+
+    // allow(slow-guard): the guard only reads one message's entries.
+    :versions(VersionList { salt, span, entries: @entries(span, salt) })
+  } else {
+    @suspicions.drop_leads(start, end, narrowest: end - start)
+    :summary(@summarize(start, end, salt))
+  }
+}
+
 pub fn Replica.routine_summary(self, salt: u16) -> Routine {
   claim result.salt == salt and result.hash == hash_of(@store.items, salt)
 

@@ -4,7 +4,7 @@ part of replica
 
 // Small items and news go first. A notice that's only an answer doesn't, or a neighbor that went on
 // listing the values that it lacks would never be sent their pieces.
-fn Replica.send_next(edit self) -> Message {
+fn Replica.send_transfer(edit self, prefers_asking: Bool) -> Message {
   proved require @owes_anything() or @inbox.has_request_due()
   claim (old self).may_send(result) and @has_sent(result, old self)
   claim result is not :routine(_) and result.size() <= @config.max_message_size
@@ -18,12 +18,11 @@ fn Replica.send_next(edit self) -> Message {
     if reason == :news { return @send_notice(key) }
   }
 
-  // Asking and serving take turns, so that neither can hold up the other.
-  if @inbox.has_request_due() and (@item_streak % 2 == 1 or not @owes_anything()) {
+  if @inbox.has_request_due() and (prefers_asking or not @owes_anything()) {
     return :request(@inbox.next_request(@range_capacity()))
   }
 
-  @send_large()
+  @serve_large()
 }
 
 // Takes small items from the front of the queue until the message is full.
@@ -62,35 +61,46 @@ fn Replica.send_notice(edit self, key: u32) -> Message {
   :notice(@store.label(at))
 }
 
-// Large values are served one at a time, in the order that they were first needed, until one has
-// had more than its share of turns.
-fn Replica.send_large(edit self) -> Message {
+// Large values are served one at a time, in the order of their places in the outbox. A value's turn
+// goes to a piece if any of its bytes are queued, and otherwise to the notice that it's owed.
+fn Replica.serve_large(edit self) -> Message {
   proved require @owes_anything()
     and every key, _ in @owed.reasons { @is_large(key) and not @owes_news(key) }
   claim (old self).may_send(result) and @has_sent(result, old self)
 
-  for key, _ in @owed.reasons {
-    invariant @has_sent(none, old self) and @owes_anything()
-    invariant every other, _ in @owed.reasons { _rest.has(other) or @outbox.queues.has(other) }
-
-    @outbox.reserve(key)
-  }
-
-  key = @next_large() else panic("all that's owed has a place in the outbox")
+  @give_notices_places()
+  key = @next_to_serve() else panic("all that's owed has a place in the outbox")
   item = @store.get(key) else panic("only a value that's held is queued")
   @outbox.count_turn(key, u16(item.value.size.ceil_div(@piece_capacity())))
   if @outbox.next_range(key) is some(range) { @send_piece(key, range) } else { @send_notice(key) }
 }
 
-fn Replica.next_large(self) -> u32? {
+// Only `owed` says whether a notice is to be sent, but one that's an answer shares its value's
+// turns with the pieces, so it needs a place too. It gets one once no small item or news is left to
+// send, behind the values whose bytes have been asked for by then.
+fn Replica.give_notices_places(edit self) {
+  proved require every key, _ in @owed.reasons { @is_large(key) }
+  claim @has_sent(none, old self) and @owes_anything() == (old self).owes_anything()
+  claim every key, _ in @owed.reasons { @outbox.places.has(key) }
+
+  for key, _ in @owed.reasons {
+    invariant @has_sent(none, old self) and @owes_anything() == (old self).owes_anything()
+    invariant every other, _ in @owed.reasons { _rest.has(other) or @outbox.places.has(other) }
+
+    @outbox.give_place(key)
+  }
+}
+
+// Returns the key in the first place that has a piece or a notice to send.
+fn Replica.next_to_serve(self) -> u32? {
   claim if result is some(key) {
-    @outbox.queues.get(key) is some(queue) and (not queue.bytes.is_empty() or @owed.has(key))
+    @outbox.places.get(key) is some(place) and (not place.bytes.is_empty() or @owed.has(key))
   } else {
-    @outbox.is_empty() and every key, _ in @owed.reasons { not @outbox.queues.has(key) }
+    @outbox.is_empty() and every key, _ in @owed.reasons { not @outbox.places.has(key) }
   }
 
-  for key, queue in @outbox.queues {
-    if not queue.bytes.is_empty() or @owed.has(key) { return key }
+  for key, place in @outbox.places {
+    if not place.bytes.is_empty() or @owed.has(key) { return key }
   }
 
   none
