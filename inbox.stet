@@ -1,5 +1,6 @@
 // The large values that a node has only part of. Nothing here is held, shown or summarized.
 
+import ./asking { Asking, Stage }
 import ./messages { Piece, Request }
 import ./ranges { Range, Ranges, covers, end_by }
 import ./store { Item, Label, Store }
@@ -12,31 +13,12 @@ const max_line = 16
 // How many values that lost a tie are remembered for each key.
 const max_losers = 4
 
-// A node gives up on a value after this many requests that bring no answer.
-const max_requests = 6
-
-// How many turns a node lets pass after a request or a piece, before it asks again. One wouldn't
-// do, since a holder spends some of its turns on searches.
-const pause = 2
-
-// After this many turns with no new bytes and no request of its own, a node no longer waits for
-// what it overhears. A neighbor's request may not reach the holder, and pieces may be for another
-// node.
-const max_silence = 24
-
 // The bytes of `value` that are still missing mean nothing.
 pub type Unfinished {
   pub readonly label: Label,
   pub readonly value: List<u8>,
   pub readonly missing: Ranges,
-  requests_left: u8 = max_requests,
-  turns_to_wait: u8 = 0,
-
-  // The turns since new bytes came, or since this node asked for any itself.
-  silence: u8 = 0,
-
-  // This node's own requests since new bytes came. Unlike `requests_left`, no notice resets it.
-  misses: u8 = 0,
+  asking: Asking = Asking.new(),
 
   // Whether it stays until it's stalled, though it has no bytes in or has a later version. That's
   // so if it has waited in the line, or a neighbor still held it after that version was heard of.
@@ -50,25 +32,21 @@ fn Unfinished.new(label: Label) -> Unfinished {
   Unfinished { label, value: List.filled(label.size, 0), missing }
 }
 
-fn Unfinished.is_due(self) -> Bool { @requests_left > 0 and @turns_to_wait == 0 }
-
-fn Unfinished.is_given_up(self) -> Bool { @requests_left == 0 and @turns_to_wait == 0 }
-
-fn Unfinished.is_overdue(self) -> Bool { @silence >= max_silence }
+fn Unfinished.stage(self) -> Stage { @asking.stage() }
 
 // Whether the value isn't coming, even if a holder is still heard. That one may not hear this node.
-fn Unfinished.is_stalled(self) -> Bool { @is_given_up() or @misses > max_requests }
+fn Unfinished.is_stalled(self) -> Bool { @stage() == :given_up or @asking.outcome() == :stalled }
 
 fn Unfinished.is_only_asked_for(self) -> Bool {
-  @misses > 0 and @bytes_in() == 0 and not @keeps_place
+  @asking.outcome() != :unasked and @bytes_in() == 0 and not @keeps_place
 }
 
 fn Unfinished.bytes_in(self) -> i128 { @label.size - @missing.runs.sum(run => i128(run.size())) }
 
 // Returns the item, if this piece completes it.
 fn Unfinished.add(edit self, piece: Piece) -> Item? {
-  proved require piece.label == @label and @requests_left > 0
-  claim @label == old @label and not @is_given_up()
+  proved require piece.label == @label and @asking.requests_left > 0
+  claim @label == old @label and @stage() != :given_up
   claim if result is some(item) { @label.names(item) }
   claim every whole: Item {
     if (old self).is_true_to(whole) and piece.is_true_to(whole) {
@@ -77,12 +55,7 @@ fn Unfinished.add(edit self, piece: Piece) -> Item? {
   }
 
   range = piece.range()
-  if @missing.overlaps(range) {
-    @silence = 0
-    @misses = 0
-  }
-
-  if not @is_overdue() { @turns_to_wait = pause }
+  @asking.hear_piece(has_new_bytes: @missing.overlaps(range))
   @value[range.start..range.end].copy_from(piece.bytes)
   @missing.remove(range)
   if not @missing.is_empty() { return none }
@@ -108,18 +81,18 @@ pub type Inbox {
 pub fn Inbox.new() -> Inbox { Inbox { values: [] } }
 
 // Whether the node is asking for pieces or waiting for them.
-pub fn Inbox.is_fetching(self) -> Bool { @values.any(each => not each.is_given_up()) }
+pub fn Inbox.is_fetching(self) -> Bool { @values.any(each => each.stage() != :given_up) }
 
 pub fn Inbox.has_room_for(self, label: Label) -> Bool {
   @values.size < max_unfinished or @values.any(each => each.label == label)
 }
 
-pub fn Inbox.has_request_due(self) -> Bool { @values.any(each => each.is_due()) }
+pub fn Inbox.has_request_due(self) -> Bool { @values.any(each => each.stage() == :due) }
 
 // Notes that a neighbor holds a value, and returns where that's kept, or none if there's no room.
 pub fn Inbox.hear_holder(edit self, label: Label, has_piece: Bool = false) -> Size? {
   claim if result is some(at) {
-    at < @values.size and @values[at].label == label and @values[at].requests_left > 0
+    at < @values.size and @values[at].label == label and @values[at].asking.requests_left > 0
   } else {
     not (old self).has_room_for(label)
   }
@@ -129,7 +102,7 @@ pub fn Inbox.hear_holder(edit self, label: Label, has_piece: Bool = false) -> Si
   claim @stays_true(old self)
 
   if @values.find_where(each => each.label == label) is some(at) {
-    @values[at].requests_left = max_requests
+    @values[at].asking.hear_holder()
     return at
   }
 
@@ -148,7 +121,7 @@ pub fn Inbox.hear_holder(edit self, label: Label, has_piece: Bool = false) -> Si
 // Returns the value that should make way for a new one. Those that are still on their way stay, or
 // five values could keep pushing each other out. But one key's versions mustn't fill the inbox.
 fn Inbox.find_spare(self, new: Label, has_piece: Bool) -> Size? {
-  @find_emptiest(each => each.is_given_up() or (has_piece and each.bytes_in() == 0))
+  @find_emptiest(each => each.stage() == :given_up or (has_piece and each.bytes_in() == 0))
     else @find_emptiest(
       each => not each.keeps_place and (is_later(new, each.label) or @has_later(each.label))
     )
@@ -159,7 +132,7 @@ fn Inbox.swap_in(edit self, spare: Size, label: Label, keeps_place: Bool) {
   require spare < @values.size
 
   _ = @values.remove(spare)
-  @values.push(Unfinished { ..Unfinished.new(label), silence: max_silence, keeps_place })
+  @values.push(Unfinished { ..Unfinished.new(label), asking: Asking.overdue(), keeps_place })
 }
 
 // A key's earliest version stands for it, since a later one may be out of this node's reach.
@@ -231,7 +204,7 @@ pub fn Inbox.hear_piece(edit self, piece: Piece) -> Item? {
 }
 
 // A neighbor's request for anything that this node lacks counts as its own, so a crowd asks once.
-// Several between two turns count as one. Returns whether that used up the node's last request.
+// Returns whether that used up the node's last request.
 pub fn Inbox.hear_request(edit self, request: Request) -> Bool {
   claim @stays_true(old self)
   claim every each in @values { (old self).has(each.label) }
@@ -239,18 +212,9 @@ pub fn Inbox.hear_request(edit self, request: Request) -> Bool {
 
   at = @values.find_where(each => each.label == request.label) else return false
   edit ours = @values[at]
-
-  // Bytes that are in aren't given up without a request of the node's own.
-  if ours.requests_left > (if ours.bytes_in() > 0 { 1 } else { 0 })
-      and ours.turns_to_wait < pause
-      and not ours.is_overdue()
-      and request.ranges.any(range => ours.missing.overlaps(range)) {
-    ours.requests_left -= 1
-    ours.turns_to_wait = pause
-    return ours.requests_left == 0
-  }
-
-  false
+  if not ours.asking.may_leave_request(has_bytes_in: ours.bytes_in() > 0) { return false }
+  if not request.ranges.any(range => ours.missing.overlaps(range)) { return false }
+  ours.asking.leave_request()
 }
 
 // An overdue value goes first, then a key's latest version, and then the value that has gone
@@ -263,19 +227,14 @@ pub fn Inbox.next_request(edit self, max_ranges: Size) -> Request {
 
   at = @values.find_min_by(
     each => (
-      not each.is_due(),
-      not each.is_overdue(),
+      each.stage() != :due,
+      not each.asking.is_overdue(),
       @has_later(each.label),
-      -Int(each.requests_left),
+      -Int(each.asking.requests_left),
     )
   ) else panic("a request is due")
   edit asked = @values[at]
-  asked.requests_left -= 1
-  asked.silence = 0
-  if asked.misses <= max_requests { asked.misses += 1 }
-
-  // The turn that the request goes out in isn't part of the pause.
-  asked.turns_to_wait = pause + 1
+  asked.asking.note_own_request()
 
   // allow(slow-guard): the guard only reads one message's ranges.
   Request { label: asked.label, ranges: asked.missing.runs.first_items(max_ranges) }
@@ -286,10 +245,7 @@ pub fn Inbox.end_turn(edit self) {
   claim every each in @values { (old self).has(each.label) }
   claim if @is_fetching() { (old self).is_fetching() }
 
-  for edit each in @values {
-    if each.turns_to_wait > 0 { each.turns_to_wait -= 1 }
-    if not each.is_overdue() { each.silence += 1 }
-  }
+  for edit each in @values { each.asking.end_turn() }
 }
 
 pub fn Inbox.note_loser(edit self, label: Label) {
