@@ -1,6 +1,9 @@
 // The large values that a node has only part of. Nothing here is held, shown or summarized.
+//
+// There's room for four. `hold_of` says which of them makes way for a fifth, and if none
+// does, the fifth waits in a line. asking.stet says when the node asks for each.
 
-import ./asking { Asking, Stage }
+import ./asking { Asking, Outcome, Stage }
 import ./messages { Piece, Request }
 import ./ranges { Range, Ranges, covers, end_by }
 import ./store { Item, Label, Store }
@@ -13,16 +16,19 @@ const max_line = 16
 // How many values that lost a tie are remembered for each key.
 const max_losers = 4
 
+// How a value got its place. One that waited in the line has earned a fair try. So has one that
+// took another's place although its own later version had one, since that version may be out of
+// reach. Only an ordinary one makes way for a later version, or after one request that brings
+// nothing.
+type Admission = ordinary | from_line | despite_later
+
 // The bytes of `value` that are still missing mean nothing.
 pub type Unfinished {
   pub readonly label: Label,
   pub readonly value: List<u8>,
   pub readonly missing: Ranges,
   asking: Asking = Asking.new(),
-
-  // Whether it stays until it's stalled, though it has no bytes in or has a later version. That's
-  // so if it has waited in the line, or a neighbor still held it after that version was heard of.
-  keeps_place: Bool = false,
+  admission: Admission = :ordinary,
 }
   claim @value.size == @label.size
   claim @missing.runs.size > 0 and end_by(@missing.runs, @label.size)
@@ -34,12 +40,7 @@ fn Unfinished.new(label: Label) -> Unfinished {
 
 fn Unfinished.stage(self) -> Stage { @asking.stage() }
 
-// Whether the value isn't coming, even if a holder is still heard. That one may not hear this node.
-fn Unfinished.is_stalled(self) -> Bool { @stage() == :given_up or @asking.outcome() == :stalled }
-
-fn Unfinished.is_only_asked_for(self) -> Bool {
-  @asking.outcome() != :unasked and @bytes_in() == 0 and not @keeps_place
-}
+fn Unfinished.is_empty(self) -> Bool { @missing.runs[0].size() == @label.size }
 
 fn Unfinished.bytes_in(self) -> i128 { @label.size - @missing.runs.sum(run => i128(run.size())) }
 
@@ -89,8 +90,10 @@ pub fn Inbox.has_room_for(self, label: Label) -> Bool {
 
 pub fn Inbox.has_request_due(self) -> Bool { @values.any(each => each.stage() == :due) }
 
+pub fn Inbox.hear_notice(edit self, label: Label) { _ = @hear_holder(label, :notice) }
+
 // Notes that a neighbor holds a value, and returns where that's kept, or none if there's no room.
-pub fn Inbox.hear_holder(edit self, label: Label, has_piece: Bool = false) -> Size? {
+fn Inbox.hear_holder(edit self, label: Label, source: Source) -> Size? {
   claim if result is some(at) {
     at < @values.size and @values[at].label == label and @values[at].asking.requests_left > 0
   } else {
@@ -108,77 +111,14 @@ pub fn Inbox.hear_holder(edit self, label: Label, has_piece: Bool = false) -> Si
 
   if @values.size < max_unfinished {
     @values.push(Unfinished.new(label))
-  } else if @find_spare(label, has_piece) is some(spare) {
-    @swap_in(spare, label, keeps_place: @has_later(label))
+  } else if @find_spare(label, source) is some(spare) {
+    @swap_in(spare, label, if @has_later(label) { :despite_later } else { :ordinary })
   } else {
     @join_line(label)
     return none
   }
 
   @values.size - 1
-}
-
-// Returns the value that should make way for a new one. Those that are still on their way stay, or
-// five values could keep pushing each other out. But one key's versions mustn't fill the inbox.
-fn Inbox.find_spare(self, new: Label, has_piece: Bool) -> Size? {
-  @find_emptiest(each => each.stage() == :given_up or (has_piece and each.bytes_in() == 0))
-    else @find_emptiest(
-      each => not each.keeps_place and (is_later(new, each.label) or @has_later(each.label))
-    )
-}
-
-// The new value is overdue, or it could lose its own place before this node had asked for it.
-fn Inbox.swap_in(edit self, spare: Size, label: Label, keeps_place: Bool) {
-  require spare < @values.size
-
-  _ = @values.remove(spare)
-  @values.push(Unfinished { ..Unfinished.new(label), asking: Asking.overdue(), keeps_place })
-}
-
-// A key's earliest version stands for it, since a later one may be out of this node's reach.
-fn Inbox.join_line(edit self, label: Label) {
-  may_join = if @line.get(label.key) is some(waiting) {
-    is_later(waiting, label)
-  } else {
-    @line.size < max_line
-  }
-
-  if may_join { @line[label.key] = label }
-}
-
-// Lets the first value in the line take the place of one that isn't coming, or of one that has only
-// been asked for, whose first piece can take a place again. So holders that can't hear this node
-// can't keep the inbox full with their notices.
-pub fn Inbox.move_line(edit self, held: Store) {
-  claim @stays_true(old self) and if @is_fetching() { (old self).is_fetching() }
-  claim every _, waiting in @line { (old self).is_in_line(waiting) }
-  claim every each in @values {
-    (old self).has(each.label) or ((old self).is_in_line(each.label) and held.wants(each.label))
-  }
-
-  if not @is_fetching() { @line.clear() }
-
-  @line.retain((_, label) => held.standing(label) == :wanted)
-  label = @line.values().first() else return
-  spare = @find_emptiest(each => each.is_stalled() or each.is_only_asked_for()) else return
-  @line.retain((key, _) => key != label.key)
-  if not @has_room_for(label) and not @is_loser(label) { @swap_in(spare, label, keeps_place: true) }
-}
-
-fn Inbox.has_later(self, label: Label) -> Bool { @values.any(each => is_later(each.label, label)) }
-
-fn is_later(label: Label, other: Label) -> Bool {
-  label.key == other.key and label.version > other.version
-}
-
-// The fullest value never goes while another has no bytes in. Notices could otherwise undo all that
-// a busy holder had sent, each time that it turned to something else.
-fn Inbox.find_emptiest(self, may_go: fn(Unfinished) -> Bool) -> Size? {
-  at = try @values.find_min_by(each => (not may_go(each), each.bytes_in()))
-  bytes = @values[at].bytes_in()
-  is_fullest = bytes > 0 and @values.all(each => each.bytes_in() <= bytes)
-  if is_fullest and @values.any(each => each.bytes_in() == 0) { return none }
-  if may_go(@values[at]) { at } else { none }
 }
 
 // Keeps a piece if there's room, and returns the item if that completes it.
@@ -197,7 +137,7 @@ pub fn Inbox.hear_piece(edit self, piece: Piece) -> Item? {
     }
   }
 
-  at = try @hear_holder(piece.label, has_piece: true)
+  at = try @hear_holder(piece.label, :piece)
   item = try @values[at].add(piece)
   _ = @values.remove(at)
   item
@@ -212,7 +152,7 @@ pub fn Inbox.hear_request(edit self, request: Request) -> Bool {
 
   at = @values.find_where(each => each.label == request.label) else return false
   edit ours = @values[at]
-  if not ours.asking.may_leave_request(has_bytes_in: ours.bytes_in() > 0) { return false }
+  if not ours.asking.may_leave_request(has_bytes_in: not ours.is_empty()) { return false }
   if not request.ranges.any(range => ours.missing.overlaps(range)) { return false }
   ours.asking.leave_request()
 }
@@ -262,6 +202,127 @@ pub fn Inbox.keep_wanted(edit self, held: Store) {
   claim every each in @values { (old @values).has(each) and held.wants(each.label) }
 
   @values.retain(each => held.standing(each.label) == :wanted)
+}
+
+// Where a value that needs a place has come from.
+type Source = notice | piece | line
+
+// How a value holds its place against a new one. An idle one makes way first, and a firm one never.
+type Hold = idle | outdated | firm
+
+// Returns the value that makes way for a new one: the emptiest of those with the weakest hold.
+fn Inbox.find_spare(self, new: Label, source: Source) -> Size? {
+  var weakest: (Int, i128, Size)? = none
+  for at, value in @values {
+    hold = @hold_of(value, new, source)
+    if hold == :firm { continue }
+
+    rank = (Int(hold), value.bytes_in(), at)
+    if weakest is not some(lowest) or rank < lowest { weakest = rank }
+  }
+
+  (_, _, spare) = try weakest
+  spare
+}
+
+// A value that's still on its way is firm, or five values could keep pushing each other out.
+fn Inbox.hold_of(self, value: Unfinished, new: Label, source: Source) -> Hold {
+  hold: Hold = if is_idle(
+    source,
+    value.stage(),
+    value.asking.outcome(),
+    value.is_empty(),
+    value.admission,
+  ) {
+    :idle
+  } else if source != :line and @is_outdated(value, new) {
+    :outdated
+  } else {
+    return :firm
+  }
+
+  if @is_protected(value) { :firm } else { hold }
+}
+
+// The first column is about the new value, and the rest are about the one that has the place.
+table is_idle(
+  source: Source,
+  stage: Stage,
+  outcome: Outcome,
+  is_empty: Bool,
+  admission: Admission,
+) -> Bool {
+  _      | :given_up | _           | _    | _         => true
+
+  // A piece shows that the new value is really on its way.
+  :piece | _         | _           | true | _         => true
+
+  // Holders that can't hear this node mustn't keep the inbox full with their notices. An empty
+  // value loses nothing, since its first piece can take a place again.
+  :line  | _         | :stalled    | _    | _         => true
+  :line  | _         | :unanswered | true | :ordinary => true
+  _      | _         | _           | _    | _         => false
+}
+
+// One key's versions mustn't fill the inbox.
+fn Inbox.is_outdated(self, value: Unfinished, new: Label) -> Bool {
+  value.admission == :ordinary and (is_later(new, value.label) or @has_later(value.label))
+}
+
+// The fullest value never goes while another has no bytes in. Notices could otherwise undo all that
+// a busy holder had sent, each time that it turned to something else.
+fn Inbox.is_protected(self, value: Unfinished) -> Bool {
+  if value.is_empty() or not @values.any(each => each.is_empty()) { return false }
+
+  bytes = value.bytes_in()
+  @values.all(each => each.bytes_in() <= bytes)
+}
+
+fn Inbox.has_later(self, label: Label) -> Bool { @values.any(each => is_later(each.label, label)) }
+
+fn is_later(label: Label, other: Label) -> Bool {
+  label.key == other.key and label.version > other.version
+}
+
+// The new value is overdue, or it could lose its own place before this node had asked for it.
+fn Inbox.swap_in(edit self, spare: Size, label: Label, admission: Admission) {
+  require spare < @values.size
+
+  _ = @values.remove(spare)
+  @values.push(Unfinished { ..Unfinished.new(label), asking: Asking.overdue(), admission })
+}
+
+// A key's earliest version stands for it, since a later one may be out of this node's reach.
+fn Inbox.join_line(edit self, label: Label) {
+  may_join = if @line.get(label.key) is some(waiting) {
+    is_later(waiting, label)
+  } else {
+    @line.size < max_line
+  }
+
+  if may_join { @line[label.key] = label }
+}
+
+// Lets the first value in the line take a place, if another makes way. Call this at each turn.
+pub fn Inbox.move_line(edit self, held: Store) {
+  claim @stays_true(old self) and if @is_fetching() { (old self).is_fetching() }
+  claim every _, waiting in @line { (old self).is_in_line(waiting) }
+  claim every each in @values {
+    (old self).has(each.label) or ((old self).is_in_line(each.label) and held.wants(each.label))
+  }
+
+  if not @is_fetching() { @line.clear() }
+
+  @line.retain((_, label) => held.standing(label) == :wanted)
+  label = @line.values().first() else return
+  spare = @find_spare(label, :line) else return
+  @line.retain((key, _) => key != label.key)
+
+  // If there's room, no value has to make way. Either this one has a place already, or its next
+  // notice or piece will take the free one. The closing search, which was planned when it was
+  // turned away, asks for that notice if none comes.
+  if @has_room_for(label) or @is_loser(label) { return }
+  @swap_in(spare, label, :from_line)
 }
 
 pub spec fn Inbox.has(self, label: Label) -> Bool {

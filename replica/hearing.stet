@@ -267,7 +267,7 @@ fn Replica.hear_notice(edit self, label: Label) -> Bool {
     :wanted if @inbox.is_loser(label) => @owed.add_answer(label.key)
     :wanted => {
       @check_room(label)
-      _ = @inbox.hear_holder(label)
+      @inbox.hear_notice(label)
     }
   }
 
