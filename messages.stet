@@ -28,7 +28,7 @@
 import cursor { Cursor }
 import ./config { MessageSize }
 import ./ranges { Range }
-import ./store { Item, Label, Span }
+import ./store { Item, Label, Span, all_keys }
 
 pub type Message =
   | routine(Routine)
@@ -45,6 +45,9 @@ pub data Routine { salt: u16, hash: u32 }
 // A range of keys, split into parts that each have a hash.
 pub data Summary { salt: u16, parts: List<Part> } where are_consecutive(parts)
 pub data Part { span: Span, hash: u32 }
+
+// Whether this is a check, and not a step in a search.
+internal fn Summary.is_check(self) -> Bool { @parts.size == 1 and @parts[0].span == all_keys }
 
 // Every item that the sender holds in a span, so a key that's left out is one that it lacks.
 pub data VersionList { salt: u16, span: Span, entries: List<Entry> }

@@ -64,7 +64,7 @@ pub fn Replica.new(config: Config, take store: Store) -> Replica {
   }
 }
 
-// Whether there's no difference to follow up.
+// Whether there's no difference to follow up, and no closing search to make.
 pub fn Replica.is_settled(self) -> Bool {
   not @owes_anything()
     and @suspicions.is_clear()

@@ -145,7 +145,7 @@ pub fn Node.restore(config: Config, saved: [Item], now: Duration, entropy: u64) 
     invariant all_fit(held.items, config) and held.has_caught_up_with(ordered[..at])
     invariant every kept in held.items { ordered.has(kept) }
 
-    check_size(config, item.key, item.value.size)
+    refuse_if_too_large(config, item.key, item.value.size)
     _ = held.merge(item)
   }
 
@@ -180,8 +180,9 @@ pub fn Node.interval(self) -> Duration {
   @timer.interval
 }
 
-// Whether the node neither knows of a difference from its neighbors, nor suspects one, nor has a
-// check to send.
+// Whether the node has nothing to follow up: no difference from its neighbors that it knows of or
+// suspects, no closing search to make, and no check to send. A closing search is one last look at
+// all its keys, as after it has left part of a repair to a neighbor.
 pub fn Node.is_settled(self) -> Bool { @check_wait is none and @replica.is_settled() }
 
 // Returns when to call `poll`. Any call that edits the node may change that, so ask after each.
@@ -209,7 +210,7 @@ pub fn Node.publish(edit self, key: u32, value: [u8], now: Duration, entropy: u6
   claim @replica.still_owes(old @replica)
   claim if (old self).is_on_time(now) { @has_reached(now) and @checks_as_soon_as(old self) }
 
-  check_size(@timer.config, key, value.size)
+  refuse_if_too_large(@timer.config, key, value.size)
   version = (@get(key)?.version else 0).checked_add(1) else fail OutOfVersions { key }
   _ = @offer(Item { key, version, value }, now, entropy)
   version
@@ -233,7 +234,7 @@ pub fn Node.offer(edit self, item: Item, now: Duration, entropy: u64) -> Bool fa
   claim @replica.still_owes(old @replica)
   claim if (old self).is_on_time(now) { @has_reached(now) and @checks_as_soon_as(old self) }
 
-  check_size(@timer.config, item.key, item.value.size)
+  refuse_if_too_large(@timer.config, item.key, item.value.size)
   if not @replica.adopt(item) { return false }
 
   var rng = random.new(entropy)
@@ -388,9 +389,11 @@ pub fn Node.hear(edit self, message: Message, now: Duration, entropy: u64) -> Li
   claim if (old self).is_on_time(now) { @has_reached(now) and @checks_as_soon_as(old self) }
 
   match message {
-    :items(items) => for item in items { check_size(@timer.config, item.key, item.value.size) }
-    :notice(label) => check_size(@timer.config, label.key, label.size)
-    :piece(piece) => check_size(@timer.config, piece.label.key, piece.label.size)
+    :items(items) => for item in items {
+      refuse_if_too_large(@timer.config, item.key, item.value.size)
+    }
+    :notice(label) => refuse_if_too_large(@timer.config, label.key, label.size)
+    :piece(piece) => refuse_if_too_large(@timer.config, piece.label.key, piece.label.size)
     :routine(_) | :summary(_) | :versions(_) | :request(_) => {}
   }
 
@@ -413,9 +416,9 @@ pub fn Node.poll(edit self, now: Duration, entropy: u64) -> Message? {
   spec is_check_due = (old @check_wait) is some(turns)
     and (turns == 0 or (old @replica).is_settled() or (old @replica).is_only_waiting())
 
-  // A node only speaks at its turn. With no check to send, and no difference to follow up or only
-  // pieces to wait for, that's a routine summary, which is skipped exactly when enough matching
-  // ones were heard.
+  // A node only speaks at its turn. If it has no check to send, and is settled or only waiting for
+  // pieces or for its closing search, that's a routine summary, which is skipped exactly when
+  // enough matching ones were heard.
   claim if not is_turn {
     result is none
   } else if is_check_due {
@@ -517,7 +520,7 @@ fn Node.speak(edit self, salt: u16) -> Message? {
   if @timer.has_heard_enough() { none } else { :routine(@replica.routine_summary(salt)) }
 }
 
-fn check_size(config: Config, key: u32, size: Size) {
+fn refuse_if_too_large(config: Config, key: u32, size: Size) {
   limit: Int = config.max_value_size else messages.max_small_size(config.max_message_size)
   if size > limit { fail TooLarge { key, size, limit } }
 }

@@ -33,8 +33,8 @@ pub fn Replica.hear(edit self, message: Message, edit adopted: List<Item>) -> Bo
 
   match message {
     :routine(routine) => {
-      // One that matches clears no suspicion. Its sender is settled, so it isn't searching, and may
-      // be out of range of the node that differed.
+      // One that matches clears no suspicion. Its sender is settled or only waiting, so it isn't
+      // searching now, and may be out of range of the node that differed.
       differs = @store.hash(all_keys, routine.salt) != routine.hash
       if differs { @suspect(all_keys) }
       differs
@@ -87,7 +87,7 @@ fn Replica.hear_summary(edit self, summary: Summary) -> Bool {
       }
     }
 
-    if @hear_hash(part.span, summary.salt, part.hash) {
+    if @hear_hash(part.span, summary.salt, part.hash, is_search: not summary.is_check()) {
       differs = true
       spec suspected = part.span.first
     }
@@ -96,7 +96,7 @@ fn Replica.hear_summary(edit self, summary: Summary) -> Bool {
   differs
 }
 
-fn Replica.hear_hash(edit self, span: Span, salt: u16, hash: u32) -> Bool {
+fn Replica.hear_hash(edit self, span: Span, salt: u16, hash: u32, is_search: Bool) -> Bool {
   claim if result { @suspects(span.first) }
   claim @has_kept_searches(old self)
   claim every key: u32 {
@@ -112,9 +112,9 @@ fn Replica.hear_hash(edit self, span: Span, salt: u16, hash: u32) -> Bool {
     return true
   }
 
-  // The sender is making the search that this node would have, so a crowd only makes it once. But
-  // one hash of all keys is a check, whose sender may be out of range of the node that differed.
-  if span != all_keys { @clear_suspicion(span) }
+  // A sender that's searching has done what this node would have, so a crowd only does it once. A
+  // check's sender isn't searching, and may be out of range of the node that differed.
+  if is_search { @clear_suspicion(span) }
   false
 }
 
@@ -266,7 +266,7 @@ fn Replica.hear_notice(edit self, label: Label) -> Bool {
     :held => if @owed.may_leave(label.key) { @leave_answers([label.key]) }
     :wanted if @inbox.is_loser(label) => @owed.add_answer(label.key)
     :wanted => {
-      @check_room(label)
+      @plan_search_if_full(label)
       @inbox.hear_notice(label)
     }
   }
@@ -314,7 +314,7 @@ fn Replica.hear_piece(edit self, piece: Piece, edit adopted: List<Item>) -> Bool
     :held => if @outbox.leave(key, piece.range()) { @progress.plan_closing_search() }
     :wanted if @inbox.is_loser(piece.label) => @owed.add_answer(key)
     :wanted => {
-      @check_room(piece.label)
+      @plan_search_if_full(piece.label)
       if @inbox.hear_piece(piece) is some(item) {
         if @adopt(item) {
           adopted.push(item)
@@ -330,7 +330,7 @@ fn Replica.hear_piece(edit self, piece: Piece, edit adopted: List<Item>) -> Bool
 }
 
 // If there's no room for a value, it or another is about to be dropped, and has to be found again.
-fn Replica.check_room(edit self, label: Label) {
+fn Replica.plan_search_if_full(edit self, label: Label) {
   if not @inbox.has_room_for(label) { @progress.plan_closing_search(pause: 0) }
 }
 
