@@ -227,13 +227,8 @@ fn Inbox.find_spare(self, new: Label, source: Source) -> Size? {
 
 // A value that's still on its way is firm, or five values could keep pushing each other out.
 fn Inbox.hold_of(self, value: Unfinished, new: Label, source: Source) -> Hold {
-  hold: Hold = if is_idle(
-    source,
-    value.stage(),
-    value.asking.outcome(),
-    value.is_empty(),
-    value.admission,
-  ) {
+  outcome = value.asking.outcome()
+  hold: Hold = if is_idle(source, value.stage(), outcome, value.is_empty(), value.admission) {
     :idle
   } else if source != :line and @is_outdated(value, new) {
     :outdated

@@ -18,7 +18,8 @@ pub fn ItemQueue.new() -> ItemQueue { ItemQueue { reasons: Map(), left_answers: 
 
 pub fn ItemQueue.is_empty(self) -> Bool { @reasons.is_empty() }
 
-pub fn ItemQueue.has(self, key: u32) -> Bool { @reasons.has(key) }
+// This is inline because a turn may ask it of every place in the outbox.
+pub inline fn ItemQueue.has(self, key: u32) -> Bool { @reasons.has(key) }
 
 pub fn ItemQueue.get(self, key: u32) -> Reason? { @reasons.get(key) }
 

@@ -93,17 +93,14 @@ pub fn Outbox.count_turn(edit self, key: u32, piece_count: u16) {
   if Int(place.turns) + 1 < Int(piece_count) * max_rounds {
     place.turns += 1
   } else {
-    @move_to_back(key)
+    @move_to_back(key, Place { ..place, turns: 0 })
   }
 }
 
-// The value keeps its bytes, and starts a new share of turns.
-fn Outbox.move_to_back(edit self, key: u32) {
-  proved require @places.has(key)
-
-  moved = Place { ..@places[key], turns: 0 }
+// A Map keeps its keys in the order that they were added.
+fn Outbox.move_to_back(edit self, key: u32, take place: Place) {
   @places.retain((other, _) => other != key)
-  @places[key] = moved
+  @places[key] = place
 }
 
 // Drops a value that has been replaced, along with its place.
