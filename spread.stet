@@ -475,11 +475,11 @@ pub fn Node.poll(edit self, now: Duration, entropy: u64) -> Message? {
 
   // An item leaves the queue exactly when it's sent, and the others stay there for the same reason.
   claim every item in @items() {
-    @replica.owed.get(item.key)
+    @replica.owed.reasons.get(item.key)
       == if result is some(sent) and carries(sent, item) {
         none
       } else {
-        (old @replica.owed).get(item.key)
+        (old @replica.owed.reasons).get(item.key)
       }
   }
 
@@ -550,7 +550,7 @@ spec fn Node.is_only_checking(self) -> Bool { @check_wait is not none and @repli
 
 internal spec fn Node.will_search(self, key: u32) -> Bool { @replica.will_search(key) }
 
-spec fn Node.owes(self, key: u32) -> Bool { @replica.owed.has(key) }
+spec fn Node.owes(self, key: u32) -> Bool { @replica.owed.reasons.has(key) }
 
 internal spec fn Node.owes_news(self, key: u32) -> Bool { @replica.owes_news(key) }
 

@@ -5,7 +5,8 @@ part of replica
 // Whether all that was queued earlier still is, and news is still news.
 pub spec fn Replica.still_owes(self, earlier: Replica) -> Bool {
   every key: u32 {
-    (if earlier.owed.has(key) { @owed.has(key) }) and if earlier.owes_news(key) { @owes_news(key) }
+    (if earlier.owed.reasons.has(key) { @owed.reasons.has(key) })
+      and if earlier.owes_news(key) { @owes_news(key) }
   }
 }
 
@@ -20,7 +21,7 @@ spec fn Replica.has_kept_searches(self, earlier: Replica) -> Bool {
 // Whether an item, or some of its bytes, has left the queue without being replaced.
 pub spec fn Replica.has_dropped(self, key: u32, earlier: Replica) -> Bool {
   @store.get(key) == earlier.store.get(key)
-    and ((earlier.owed.has(key) and not @owed.has(key))
+    and ((earlier.owed.reasons.has(key) and not @owed.reasons.has(key))
       or any at: Int { earlier.outbox.has(key, at) and not @outbox.has(key, at) })
 }
 
@@ -28,8 +29,8 @@ pub spec fn Replica.has_dropped(self, key: u32, earlier: Replica) -> Bool {
 // carries it, news stays in any case, and an answer that it carries goes.
 pub spec fn Replica.owes_after(self, message: Message, earlier: Replica) -> Bool {
   needs_stay = every item in @store.items {
-    if earlier.owed.has(item.key) or shows_need(message, item) {
-      @owed.has(item.key) or carries(message, item)
+    if earlier.owed.reasons.has(item.key) or shows_need(message, item) {
+      @owed.reasons.has(item.key) or carries(message, item)
     }
   }
 
@@ -38,7 +39,9 @@ pub spec fn Replica.owes_after(self, message: Message, earlier: Replica) -> Bool
   }
 
   answers_go = every item in earlier.store.items {
-    if not earlier.must_send(item.key) and carries_only(message, item) { not @owed.has(item.key) }
+    if not earlier.must_send(item.key) and carries_only(message, item) {
+      not @owed.reasons.has(item.key)
+    }
   }
 
   needs_stay and news_stays and answers_go
@@ -94,7 +97,9 @@ pub spec fn Replica.may_send(self, message: Message) -> Bool {
         @outbox.has(item.key, at)
       })
       and every other in @store.items {
-        if @owed.has(other.key) { not is_small(other, @config) and not @owes_news(other.key) }
+        if @owed.reasons.has(other.key) {
+          not is_small(other, @config) and not @owes_news(other.key)
+        }
       }
     else => true
   }
@@ -122,16 +127,18 @@ spec fn is_small(item: Item, config: Config) -> Bool {
 pub spec fn Replica.is_only_waiting(self) -> Bool {
   (@inbox.is_fetching() or (@progress.closing_wait is some(turns) and turns > 0))
     and not @inbox.has_request_due()
-    and @owed.is_empty()
+    and @owed.reasons.is_empty()
     and @outbox.is_empty()
-    and @suspicions.is_clear()
+    and @suspicions.estimates.is_clear()
     and @progress.turns_since_lead < lead_pause
 }
 
-pub spec fn Replica.owes_news(self, key: u32) -> Bool { @owed.get(key) is some(:news) }
+pub spec fn Replica.owes_news(self, key: u32) -> Bool { @owed.reasons.get(key) is some(:news) }
 
 // Whether an item is queued, and no other node's will do.
-pub spec fn Replica.must_send(self, key: u32) -> Bool { @owed.get(key) is some(:news | :repeat) }
+pub spec fn Replica.must_send(self, key: u32) -> Bool {
+  @owed.reasons.get(key) is some(:news | :repeat)
+}
 
 pub spec fn Replica.suspects(self, key: u32) -> Bool {
   @suspicions.estimates.odds[@store.slot_of(key)] is not none
