@@ -150,7 +150,7 @@ fn Replica.hear_versions(edit self, list: VersionList) -> Bool {
 
     // With no limit on repeats, a crowd would all send everything to the second of two newcomers.
     if is_needed(entry, theirs.get(entry.key)) {
-      @owed.add_answer(entry.key, may_repeat: needed < @entry_capacity())
+      @owe_answer(entry.key, may_repeat: needed < @entry_capacity())
       needed += 1
     }
   }
@@ -243,7 +243,7 @@ fn Replica.hear_items(edit self, items: [Item], edit adopted: List<Item>) -> Boo
     if @store.get(item.key) == item { continue }
 
     differs = true
-    if @adopt(item) { adopted.push(item) } else { @owed.add_answer(item.key) }
+    if @adopt(item) { adopted.push(item) } else { @owe_answer(item.key) }
   }
 
   differs
@@ -262,9 +262,9 @@ fn Replica.hear_notice(edit self, label: Label) -> Bool {
 
   standing = @store.standing(label)
   match standing {
-    :stale => @owed.add_answer(label.key)
+    :stale => @owe_answer(label.key)
     :held => if @owed.may_leave(label.key) { @leave_answers([label.key]) }
-    :wanted if @inbox.is_loser(label) => @owed.add_answer(label.key)
+    :wanted if @inbox.is_loser(label) => @owe_answer(label.key)
     :wanted => {
       @plan_search_if_full(label)
       @inbox.hear_notice(label)
@@ -286,7 +286,7 @@ fn Replica.hear_request(edit self, request: Request) -> Bool {
   standing = @store.standing(request.label)
   match standing {
     :held if @is_large(key) => @outbox.add(key, request.ranges)
-    :held | :stale => @owed.add_answer(key)
+    :held | :stale => @owe_answer(key)
     :wanted => if @inbox.hear_request(request) { @progress.plan_closing_search() }
   }
 
@@ -310,9 +310,9 @@ fn Replica.hear_piece(edit self, piece: Piece, edit adopted: List<Item>) -> Bool
   key = piece.label.key
   standing = @store.standing(piece.label)
   match standing {
-    :stale => @owed.add_answer(key)
+    :stale => @owe_answer(key)
     :held => if @outbox.leave(key, piece.range()) { @progress.plan_closing_search() }
-    :wanted if @inbox.is_loser(piece.label) => @owed.add_answer(key)
+    :wanted if @inbox.is_loser(piece.label) => @owe_answer(key)
     :wanted => {
       @plan_search_if_full(piece.label)
       if @inbox.hear_piece(piece) is some(item) {
@@ -320,7 +320,7 @@ fn Replica.hear_piece(edit self, piece: Piece, edit adopted: List<Item>) -> Bool
           adopted.push(item)
         } else {
           @inbox.note_loser(piece.label)
-          @owed.add_answer(key)
+          @owe_answer(key)
         }
       }
     }
@@ -332,6 +332,13 @@ fn Replica.hear_piece(edit self, piece: Piece, edit adopted: List<Item>) -> Bool
 // If there's no room for a value, it or another is about to be dropped, and has to be found again.
 fn Replica.plan_search_if_full(edit self, label: Label) {
   if not @inbox.has_room_for(label) { @progress.plan_closing_search(pause: 0) }
+}
+
+// Only an item that's held may be queued.
+fn Replica.owe_answer(edit self, key: u32, may_repeat: Bool = true) {
+  proved require @store.get(key) is not none
+
+  @owed.add_answer(key, may_repeat)
 }
 
 fn Replica.leave_answers(edit self, keys: [u32]) {
