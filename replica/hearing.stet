@@ -77,7 +77,6 @@ fn Replica.hear_summary(edit self, summary: Summary) -> Bool {
       if (old self).suspects(key) { @suspects(key) or searches(:summary(summary), key) }
     }
 
-    invariant @has_kept_searches(old self)
     invariant every key: u32 {
       every done in summary.parts[..at] {
         if done.span.has(key)

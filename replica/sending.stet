@@ -84,7 +84,6 @@ fn Replica.give_notices_places(edit self) {
   claim every key, _ in @owed.reasons { @outbox.places.has(key) }
 
   for key, _ in @owed.reasons {
-    invariant @has_sent(none, old self) and @owes_anything() == (old self).owes_anything()
     invariant every other, _ in @owed.reasons { _rest.has(other) or @outbox.places.has(other) }
 
     @outbox.give_place(key)
