@@ -32,10 +32,11 @@ README.md explains the terms, and gives the limits that some of these rules have
 - A notice of news keeps its item's place in that queue. Pieces, and notices that are only answers, wait for all small items and news. They go out a value at a time, in the order that each value was first needed, and take turns with the node's own requests. A value goes to the back once it has had four turns for each of its pieces. Each piece carries on from where the value's last one ended, and only then do they start again from the beginning.
 - After seven messages of items, notices, requests or pieces in a row, one turn goes to a search. A check doesn't replace it.
 - A check goes out as a summary with one part, for all keys. A node that's settled when it's told to check gives the check its next turn, which comes within one shortest interval even if it has just had one. Any other gives it the first turn that it has no other use for, or else the eighth. So constant checks can't stop a repair.
-- A piece, a notice or a request for an earlier version is answered as a stale item is.
+- An item is queued as an answer when a list or an older item shows that a neighbor needs it. A piece, a notice or a request for an earlier version shows that too. It leaves the queue when the node sends it, and hearing others pass it on doesn't put it back.
+- A value that fits in a message is never sent by a notice or in pieces. Bytes that were asked for stay queued until they're sent, left to a neighbor, or their value is replaced.
 
 ### What's left to a neighbor
-- A node drops a suspicion when a neighbor sends a matching list or split summary for those keys, since that one is already searching. A matching routine summary or check leaves it.
+- A node drops a suspicion when a neighbor sends a list or a matching split summary for those keys, since that one is already searching, or when news arrives there. Nothing else that it hears does, not even a matching routine summary or check.
 - An item that's queued only because a neighbor needs it leaves the queue when another node is heard to send it. One that's also unsent news waits for this node. So does one that it has already left to a neighbor during this repair, and is asked for again. Of the items that a list asks for, that goes for only as many as a list can hold.
 - Bytes leave the queue when another node is heard to send them. But if a request asks again for any that were left to a neighbor during this repair, the node leaves none until it has sent seven pieces of that value itself.
 - A node that leaves something to a neighbor isn't settled until it has made a *closing search* of all its keys. That goes for a search, an answer, a piece and its last request for a value, and for a suspicion that news has cleared. The closing search waits until five turns have passed since the last of those, and the node isn't fetching anything.
@@ -46,6 +47,7 @@ README.md explains the terms, and gives the limits that some of these rules have
 - Eight settled turns in a row end a repair. Its leads are then forgotten, along with what was left to neighbors.
 
 ### Fetching large values
+- A node asks only for the bytes that it lacks, and drops an unfinished value once it holds that or a later version.
 - A node asks for pieces again after two turns without one. A neighbor's request for any piece that it lacks counts as its own. It gives up after six requests with no piece or notice of that value since, and makes the last itself if it has any bytes in. After 24 turns with no new bytes and no request of its own, it's *overdue*: neighbors' requests and pieces that it already has no longer put it off, and that value is asked for first.
 - A fifth unfinished value takes the place of one that was given up, or else of one whose key has a later version on its way. A piece may also take the place of a value with no bytes in. Of those, the one with the fewest bytes in goes, but the fullest never does while another has none. The new value starts overdue. If there's no place, the node turns it away. Either way, the node makes a closing search once it's done with the others.
 - While a node is fetching, the values that it turned away wait in a *line*, with the earliest version of each key. At each turn, the first may take the place of a value that has had seven of the node's own requests with no new bytes, or that was given up, or that has been asked for and has no bytes in. A value from the line isn't dropped for that last reason, or for a later version. Nor is one that took a place while its later version had one.
